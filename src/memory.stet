@@ -1,0 +1,126 @@
+// A stopped machine's memory. The regions are hidden in this module, and `zone_at` is the only way
+// to their bytes, so the rest of the writer can neither save nor follow what's private.
+
+must not panic
+
+import ./span { Span }
+
+// Memory that's mapped at `start`. If the receiver already has it in the firmware image, as with
+// code and constants, set `is_in_image`, and no room is spent on it.
+pub data Region { start: u64, bytes: [u8], is_in_image: Bool = false }
+
+pub type Memory { regions: [Region], private: [Span] }
+  claim every region in @regions { region.start + region.bytes.size <= 1 << 64 }
+  claim every j in 0..@regions.size {
+    every i in 0..j {
+      @regions[i].start + @regions[i].bytes.size <= @regions[j].start
+    }
+  }
+
+// Each case has the position of the region in its list.
+pub type BadRegion = out_of_order(Size) | past_last_address(Size)
+
+BadRegion is Shown {
+  fn text(self) -> Text {
+    match self {
+      :out_of_order(index) => "region {index} starts before the end of the one before it"
+      :past_last_address(index) => "region {index} runs past the last address"
+    }
+  }
+}
+
+// Consecutive addresses that are all of one kind. Only open memory may be saved, and comes with its
+// bytes.
+internal data Zone { span: Span, kind: Kind, bytes: [u8] = [] }
+  where kind != :open or (bytes.size >= 1 and span.last - span.first == u64(bytes.size - 1))
+
+internal type Kind = open | private | in_image | unmapped
+
+// The regions have to be in order of address, and apart. The private spans can be in any order, and
+// can overlap each other and any part of a region. Nothing is copied.
+pub fn Memory.new(regions: [Region], private: [Span]) -> Memory fails BadRegion {
+  claim never allocates
+  claim if succeeds {
+    identical(result.regions, regions) and result.private == private
+  }
+
+  var end = i128(0)
+  for index, region in regions {
+    if i128(region.start) < end { fail :out_of_order(index) }
+    end = i128(region.start) + i128(region.bytes.size)
+    if end > i128(u64.max_value()) + 1 { fail :past_last_address(index) }
+  }
+
+  Memory { regions, private }
+}
+
+// Returns the zone around an address. It never reaches from one region into the next.
+internal fn Memory.zone_at(self, address: u64) -> Zone {
+  claim result.span.has(address)
+
+  // A zone is private in every byte or in none, and a private one gives out no bytes.
+  claim every at: u64 {
+    if result.span.has(at) { @is_private(at) == (result.kind == :private) }
+  }
+
+  claim result.kind == :open or result.bytes.is_empty()
+
+  // The bytes that it does give out are the machine's own, at the right addresses.
+  claim every i, byte in result.bytes { @holds(result.span.first + i, byte) }
+
+  // Any other zone has the kind of the region that it's in, or is unmapped if there's none.
+  claim result.kind == :private or every at: u64 {
+    if result.span.has(at) {
+      every region in @regions {
+        if region.has(at) {
+          result.kind == if region.is_in_image { :in_image } else { :open }
+        }
+      }
+    }
+  }
+
+  claim result.kind is :private | :unmapped or any region in @regions {
+    region.has(result.span.first) and region.has(result.span.last)
+  }
+
+  var first = u64(0), last = u64.max_value()
+  for span in @private {
+    invariant first <= address <= last
+
+    if span.last < address {
+      first = max(first, span.last + 1)
+    } else if span.first > address {
+      last = min(last, span.first - 1)
+    } else {
+      return Zone { span, kind: :private }
+    }
+  }
+
+  next = @regions.partition_point(region => region.start <= address)
+  if next < @regions.size { last = min(last, @regions[next].start - 1) }
+  if next == 0 { return Zone { span: Span { first, last }, kind: :unmapped } }
+
+  region = @regions[next - 1]
+  size = u64(region.bytes.size)
+  if address - region.start >= size {
+    return Zone { span: Span { first: max(first, region.start + size), last }, kind: :unmapped }
+  }
+
+  span = Span { first: max(first, region.start), last: min(last, region.start + (size - 1)) }
+  if region.is_in_image { return Zone { span, kind: :in_image } }
+  bytes = region.bytes[Int(span.first - region.start)..Int(span.last - region.start) + 1]
+  Zone { span, kind: :open, bytes }
+}
+
+internal spec fn Memory.is_private(self, address: Int) -> Bool {
+  any span in @private { span.first <= address <= span.last }
+}
+
+// Whether the machine has this byte at this address.
+internal spec fn Memory.holds(self, address: Int, byte: u8) -> Bool {
+  any region in @regions {
+    region.has(address) and region.bytes[address - region.start] == byte
+  }
+}
+
+spec fn Region.has(self, address: Int) -> Bool { @start <= address < @start + @bytes.size }
