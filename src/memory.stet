@@ -54,6 +54,12 @@ pub fn Memory.new(regions: [Region], private: [Span]) -> Memory fails BadRegion 
   Memory { regions, private }
 }
 
+// Whether no region or private span goes past this address.
+internal fn Memory.ends_by(self, last: u64) -> Bool {
+  @private.all(span => span.last <= last)
+    and @regions.all(region => i128(region.start) + i128(region.bytes.size) <= i128(last) + 1)
+}
+
 // Returns the zone around an address. It never reaches from one region into the next.
 internal fn Memory.zone_at(self, address: u64) -> Zone {
   claim result.span.has(address)

@@ -1,0 +1,39 @@
+import ./memory { Memory }
+import ./span { Span }
+import ./words { Words }
+
+// What's the same for every crash of one kind of processor.
+pub data Cpu {
+  words: Words,
+  stack_pointer: Size,  // Its position among the registers.
+}
+
+// A stopped machine. To save other facts, such as the fault's cause or address, pass them as more
+// registers. `stack` is all of the faulting stack, used or not, and it grows downward.
+pub data Machine { cpu: Cpu, registers: [u64], stack: Span, memory: Memory }
+
+// The machine's description doesn't fit its Cpu.
+pub type BadMachine = no_such_register(Size) | register_too_wide(Size) | address_too_wide
+
+BadMachine is Shown {
+  fn text(self) -> Text {
+    match self {
+      :no_such_register(index) => "the Cpu names register {index}, which the machine doesn't have"
+      :register_too_wide(index) => "register {index} doesn't fit in a word"
+      :address_too_wide => "a region, a private span or the stack goes past the last address"
+    }
+  }
+}
+
+internal fn Machine.check(self) fails BadMachine {
+  if @cpu.stack_pointer >= @registers.size { fail :no_such_register(@cpu.stack_pointer) }
+
+  largest = @cpu.words.width.largest
+  if @registers.find_where(value => value > largest) is some(index) {
+    fail :register_too_wide(index)
+  }
+
+  // A private span that's out of range was probably meant for some real address, which it would
+  // leave unprotected.
+  if @stack.last > largest or not @memory.ends_by(largest) { fail :address_too_wide }
+}

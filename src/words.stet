@@ -1,0 +1,35 @@
+// How a machine keeps a register or a pointer in bytes.
+
+must not panic
+
+pub type ByteOrder = little | big
+
+pub table Width | bytes: Size | largest: u64 {
+  bits32        | 4           | 0xffff_ffff
+  bits64        | 8           | 0xffff_ffff_ffff_ffff
+}
+
+pub data Words { width: Width, order: ByteOrder = :little }
+
+// Returns the word that `bytes` starts with.
+internal fn Words.load(self, bytes: [u8]) -> u64 {
+  require bytes.size >= @width.bytes
+
+  match (@width, @order) {
+    (:bits32, :little) => bytes.load_le32(0)
+    (:bits32, :big) => bytes.load_be32(0)
+    (:bits64, :little) => bytes.load_le64(0)
+    (:bits64, :big) => bytes.load_be64(0)
+  }
+}
+
+internal fn Words.store(self, edit bytes: [u8], word: u64) {
+  require bytes.size >= @width.bytes, word <= @width.largest
+
+  match (@width, @order) {
+    (:bits32, :little) => bytes.store_le32(0, u32(word))
+    (:bits32, :big) => bytes.store_be32(0, u32(word))
+    (:bits64, :little) => bytes.store_le64(0, word)
+    (:bits64, :big) => bytes.store_be64(0, word)
+  }
+}
