@@ -1,0 +1,147 @@
+// The ranges of memory that a dump is going to hold, and exactly how much of the budget they take.
+
+import ./format { varint_size }
+import ./span { Span }
+
+// A range's header takes at least this much, so it's better to save a gap of this size than to
+// start a new range after it.
+const smallest_header = 2
+
+// The first `count` ranges are in use. They're in order of address, and no two touch.
+internal type Plan<n> {
+  ranges: [Span; n] = [Span { first: 0, last: 0 }; n],
+  count: Size = 0,
+  internal readonly room: Size = 0,
+
+  // Something has been cut short or left out for lack of room.
+  internal readonly is_full: Bool = false,
+
+  // Something has been left out because there were already n ranges.
+  internal readonly has_overflowed: Bool = false,
+} where count <= n
+
+// The end of a span that matters most, and that's kept if only part of it can be.
+internal type End = first | last
+
+// The bytes that were new to a plan, and whether they touch a range that was already there.
+internal data Piece { span: Span, joins_previous: Bool, joins_next: Bool }
+
+internal fn Plan.new<n>() -> Plan<n> { Plan {} }
+
+internal fn Plan.start<n>(edit self, room: Size) {
+  (@count, @room, @is_full, @has_overflowed) = (0, room, false, false)
+}
+
+internal fn Plan.chosen<n>(self) -> [Span] { @ranges[..@count] }
+
+internal fn Plan.range_at<n>(self, address: u64) -> Span? {
+  range = try @chosen().get(@position_of(address))
+  if range.has(address) { range } else { none }
+}
+
+// Adds the bytes of `wanted`, starting at one end, until it comes to one that it already has or
+// runs out of room. It may also fill a small gap on either side, but stays inside `allowed`.
+internal fn Plan.add<n>(edit self, wanted: Span, from: End, allowed: Span) -> Piece? {
+  require allowed.has(wanted.first), allowed.has(wanted.last)
+
+  start = if from == :first { wanted.first } else { wanted.last }
+  index = @position_of(start)
+  var span = wanted
+  if index < @count {
+    next = @ranges[index]
+    if next.has(start) { return none }
+    if should_join(span.last, next.first) and allowed.has(next.first - 1) {
+      span.last = next.first - 1
+    }
+  }
+
+  if index > 0 {
+    previous = @ranges[index - 1]
+    if should_join(previous.last, span.first) and allowed.has(previous.last + 1) {
+      span.first = previous.last + 1
+    }
+  }
+
+  loop {
+    decreases span.last - span.first
+
+    piece = @piece_at(index, span)
+    cost = @cost(index, piece)
+    if cost <= @room {
+      return if @insert(index, piece, cost) { piece } else { none }
+    }
+
+    @is_full = true
+    excess = u64(cost - @room)
+    if excess > span.last - span.first { return none }
+    if from == :first { span.last -= excess } else { span.first += excess }
+  }
+}
+
+// Whether a span that ends at `last` runs into one that starts at `first`, or nearly does.
+fn should_join(last: u64, first: u64) -> Bool {
+  first <= last or first - last - 1 <= smallest_header
+}
+
+// Returns the position of the first range that doesn't end before this address.
+fn Plan.position_of<n>(self, address: u64) -> Size {
+  @chosen().partition_point(range => range.last < address)
+}
+
+fn Plan.piece_at<n>(self, index: Size, span: Span) -> Piece {
+  Piece {
+    span,
+    joins_previous: index > 0 and span.first - @ranges[index - 1].last == 1,
+    joins_next: index < @count and @ranges[index].first - span.last == 1,
+  }
+}
+
+// Returns how much a piece would make the dump grow, which is negative if it saves more in headers
+// than it holds. A header has a distance from the range before, so the next one's changes too.
+fn Plan.cost<n>(self, index: Size, piece: Piece) -> Int {
+  span = piece.span
+  base = if index > 0 { @ranges[index - 1].last } else { 0 }
+  var cost = Int(span.last - span.first) + 1 + length_size(@joined(index, piece))
+  if piece.joins_previous {
+    cost -= length_size(@ranges[index - 1])
+  } else {
+    cost += varint_size(span.first - base)
+  }
+
+  if index == @count { return cost }
+  next = @ranges[index]
+  cost -= varint_size(next.first - base)
+  if piece.joins_next {
+    cost - length_size(next)
+  } else {
+    cost + varint_size(next.first - span.last)
+  }
+}
+
+fn length_size(range: Span) -> Size { varint_size(range.last - range.first) }
+
+// Returns the range that a piece makes with the ones that it touches.
+fn Plan.joined<n>(self, index: Size, piece: Piece) -> Span {
+  Span {
+    first: if piece.joins_previous { @ranges[index - 1].first } else { piece.span.first },
+    last: if piece.joins_next { @ranges[index].last } else { piece.span.last },
+  }
+}
+
+// Returns false if the piece needs a range of its own, and there are none left.
+fn Plan.insert<n>(edit self, index: Size, piece: Piece, cost: Int) -> Bool {
+  // The joined range takes the place of those from `low` up to `high`.
+  low = index - Int(piece.joins_previous)
+  high = index + Int(piece.joins_next)
+  if low == high and @count == n {
+    @has_overflowed = true
+    return false
+  }
+
+  range = @joined(index, piece)
+  if high != low + 1 { @ranges.copy_items(high, low + 1, @count - high) }
+  @ranges[low] = range
+  @count += low + 1 - high
+  @room -= cost
+  true
+}
