@@ -2,9 +2,10 @@
 
 pub module
 
+import ./src/chooser
+import ./src/dump
 import ./src/machine
 import ./src/memory
-import ./src/reader
 import ./src/span
 import ./src/words
 import ./src/writer
@@ -24,21 +25,30 @@ pub type BadMachine = machine.BadMachine
 
 // ## Writing
 
+pub type Scratch<n> = chooser.Scratch<n>
+pub type Options = writer.Options
 pub type BudgetTooSmall = writer.BudgetTooSmall
 
 // Writes a dump at the start of `out`, whose size is the budget, and returns how many bytes it
 // took.
-pub fn write(crashed: Machine, edit out: [u8]) -> Size fails BadMachine | BudgetTooSmall {
+pub fn write<n>(
+  crashed: Machine,
+  edit scratch: Scratch<n>,
+  edit out: [u8],
+  options: Options = Options {},
+) -> Size fails BadMachine | BudgetTooSmall {
   claim if succeeds { result <= out.size }
   claim never allocates
 
-  writer.write(crashed, edit out)
+  writer.write(crashed, edit scratch, edit out, options)
 }
 
 // ## Reading
 
-pub type Dump = reader.Dump
-pub type Damaged = reader.Damaged
+pub type Dump = dump.Dump
+pub type Saved = dump.Saved
+pub type Missing = dump.Missing
+pub type Damaged = dump.Damaged
 
 // Reads exactly the bytes that `write` wrote, with nothing after them.
-pub fn read(input: [u8]) -> Dump fails Damaged { reader.read(input) }
+pub fn read(input: [u8]) -> Dump fails Damaged { dump.read(input) }

@@ -4,6 +4,10 @@
 //   1 byte     flags
 //   varint     the number of registers
 //   words      the registers, each as the machine would store it
+//   ranges     in order of address, with no two touching, each as:
+//     varint     its first address, minus the last address of the range before it if there is one
+//     varint     its size, minus 1
+//     bytes      what the machine had there
 //   4 bytes    the CRC-32 of all that came before, lowest byte first
 
 internal const magic: [u8] = [0xcd, 1]
@@ -13,19 +17,5 @@ internal const checksum_size = 4
 
 internal const flag_64_bit: u8 = 1
 internal const flag_big_endian: u8 = 2
-internal const known_flags: u8 = flag_64_bit | flag_big_endian
-
-internal fn varint_size(number: u64) -> Size { ((number | 1).bit_width() + 6) / 7 }
-
-// Writes at `at`, and moves it on. std's version needs a List, which could allocate.
-internal fn put_varint(edit out: [u8], edit at: Size, number: u64) {
-  var rest = number
-  while rest >= 0x80 {
-    out[at] = u8.wrap(rest) | 0x80
-    at += 1
-    rest >>= 7
-  }
-
-  out[at] = u8(rest)
-  at += 1
-}
+internal const flag_scratch_ran_out: u8 = 4
+internal const known_flags: u8 = flag_64_bit | flag_big_endian | flag_scratch_ran_out

@@ -6,6 +6,8 @@ import ./words { Words }
 pub data Cpu {
   words: Words,
   stack_pointer: Size,  // Its position among the registers.
+  // The bytes below the stack pointer that may be in use, such as x86-64's 128.
+  red_zone: Size = 0,
 }
 
 // A stopped machine. To save other facts, such as the fault's cause or address, pass them as more
@@ -36,4 +38,18 @@ internal fn Machine.check(self) fails BadMachine {
   // A private span that's out of range was probably meant for some real address, which it would
   // leave unprotected.
   if @stack.last > largest or not @memory.ends_by(largest) { fail :address_too_wide }
+}
+
+// Returns the part of the stack that's in use, from its top. That starts below `stack` if it has
+// overflowed, and is none if the stack pointer is above it.
+internal fn Machine.live_stack(self) -> Span? {
+  pointer = @registers[@cpu.stack_pointer]
+  if pointer > @stack.last { return none }
+  red_zone = if pointer < @stack.first {
+    0
+  } else {
+    min(u64(@cpu.red_zone), pointer - @stack.first)
+  }
+
+  Span { first: pointer - red_zone, last: @stack.last }
 }

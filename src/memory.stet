@@ -1,7 +1,7 @@
 // A stopped machine's memory. The regions are hidden in this module, and `zone_at` is the only way
 // to their bytes, so the rest of the writer can neither save nor follow what's private.
 
-must not panic
+must only panic explicitly
 
 import ./span { Span }
 
@@ -116,6 +116,25 @@ internal fn Memory.zone_at(self, address: u64) -> Zone {
   if region.is_in_image { return Zone { span, kind: :in_image } }
   bytes = region.bytes[Int(span.first - region.start)..Int(span.last - region.start) + 1]
   Zone { span, kind: :open, bytes }
+}
+
+// Fills `out` with the bytes from `start` on, which may be in several regions, and have to be open.
+internal fn Memory.copy_to(self, edit out: [u8], start: u64) {
+  require i128(start) + i128(out.size) <= i128(u64.max_value()) + 1
+
+  claim every i, byte in out { @holds(start + i, byte) and not @is_private(start + i) }
+
+  var done: Size = 0
+  while done < out.size {
+    decreases out.size - done
+
+    address = start + u64(done)
+    zone = @zone_at(address)
+    if zone.kind != :open { panic("only open memory is chosen for a dump") }
+    bytes = zone.bytes[Int(address - zone.span.first)..].first_items(out.size - done)
+    out[done..done + bytes.size].copy_from(bytes)
+    done += bytes.size
+  }
 }
 
 internal spec fn Memory.is_private(self, address: Int) -> Bool {

@@ -1,11 +1,12 @@
 // The ranges of memory that a dump is going to hold, and exactly how much of the budget they take.
 
-import ./format { varint_size }
 import ./span { Span }
+import ./varint { varint_size }
 
 // A range's header takes at least this much, so it's better to save a gap of this size than to
 // start a new range after it.
 const smallest_header = 2
+const largest_header = 20
 
 // The first `count` ranges are in use. They're in order of address, and no two touch.
 internal type Plan<n> {
@@ -18,7 +19,7 @@ internal type Plan<n> {
 
   // Something has been left out because there were already n ranges.
   internal readonly has_overflowed: Bool = false,
-} where count <= n
+} where n >= 1, count <= n
 
 // The end of a span that matters most, and that's kept if only part of it can be.
 internal type End = first | last
@@ -26,7 +27,11 @@ internal type End = first | last
 // The bytes that were new to a plan, and whether they touch a range that was already there.
 internal data Piece { span: Span, joins_previous: Bool, joins_next: Bool }
 
-internal fn Plan.new<n>() -> Plan<n> { Plan {} }
+internal fn Plan.new<n>() -> Plan<n> {
+  require n >= 1
+
+  Plan {}
+}
 
 internal fn Plan.start<n>(edit self, room: Size) {
   (@count, @room, @is_full, @has_overflowed) = (0, room, false, false)
@@ -72,7 +77,9 @@ internal fn Plan.add<n>(edit self, wanted: Span, from: End, allowed: Span) -> Pi
     }
 
     @is_full = true
-    excess = u64(cost - @room)
+
+    // Cutting a span can shrink its header too, so the last few bytes come off one at a time.
+    excess = u64(max(cost - @room - largest_header, 1))
     if excess > span.last - span.first { return none }
     if from == :first { span.last -= excess } else { span.first += excess }
   }

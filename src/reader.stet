@@ -1,13 +1,6 @@
 // Reads a dump, which may have been damaged or forged.
 
-must not panic
-
-import crc
-import cursor { Cursor }
-import ./format { checksum_size, header_size }
-import ./words { Words }
-
-pub type Dump { pub readonly words: Words, pub readonly registers: List<u64> }
+part of dump
 
 // A dump that was cut short or changed has a `bad_checksum`. One that's `malformed` has a good
 // checksum, but didn't come from this package's writer.
@@ -42,12 +35,38 @@ fn read_body(flags: u8, body: [u8]) -> Dump {
 
   var input = cursor.new(body)
   registers = read_registers(edit input, words)
-  if not input.rest.is_empty() { fail Damaged.malformed }
-  Dump { words, registers }
+  saved = read_ranges(edit input, words.width.largest)
+  Dump { words, registers, saved, scratch_ran_out: (flags & format.flag_scratch_ran_out) != 0 }
 }
 
 fn read_registers(edit input: Cursor, words: Words) -> List<u64> {
   var registers = List<u64>()
   for _ in 0..input.varint_size() { registers.push(words.load(input.bytes(words.width.bytes))) }
   registers
+}
+
+fn read_ranges(edit input: Cursor, last_address: u64) -> List<Saved> {
+  claim if succeeds { are_apart(result) }
+
+  var ranges = List<Saved>(), base = u64(0)
+  while not input.is_at_end() {
+    invariant are_apart(ranges) and every range in ranges { range.span.last <= base }
+    decreases input.remaining()
+
+    distance = input.varint()
+    if not ranges.is_empty() and distance < 2 { fail Damaged.malformed }
+    first = advanced(base, distance, last_address)
+    length = input.varint_size()
+    span = Span { first, last: advanced(first, u64(length), last_address) }
+    ranges.push(Saved { span, bytes: copy input.bytes(length + 1) })
+    base = span.last
+  }
+
+  ranges
+}
+
+fn advanced(address: u64, distance: u64, last_address: u64) -> u64 {
+  sum = address.checked_add(distance) else fail Damaged.malformed
+  if sum > last_address { fail Damaged.malformed }
+  sum
 }

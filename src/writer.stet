@@ -1,6 +1,14 @@
 import crc
-import ./format { checksum_size, header_size, put_varint, varint_size }
+import ./chooser { Scratch }
+import ./format { checksum_size, header_size }
 import ./machine { BadMachine, Machine }
+import ./memory { Memory }
+import ./span { Span }
+import ./varint { put_varint, varint_size }
+
+pub data Options {
+  stack_bytes: Size = 512,  // How much of the top of the stack comes before any other memory.
+}
 
 // The budget has no room for the registers, which take `needed` bytes with the format's own.
 pub data BudgetTooSmall { needed: Int }
@@ -9,14 +17,24 @@ BudgetTooSmall is Shown {
   fn text(self) -> Text { "a dump of this machine needs at least {@needed} bytes" }
 }
 
-pub fn write(machine: Machine, edit out: [u8]) -> Size fails BadMachine | BudgetTooSmall {
+pub fn write<n>(
+  machine: Machine,
+  edit scratch: Scratch<n>,
+  edit out: [u8],
+  options: Options,
+) -> Size fails BadMachine | BudgetTooSmall {
   machine.check()
   needed = smallest_size(machine)
   if out.size < needed { fail BudgetTooSmall { needed } }
 
   var at: Size = header_size
-  put_header(machine, edit out)
   put_registers(machine, edit out, edit at)
+
+  scratch.start(out.size - needed)
+  scratch.save_stack_top(machine, options.stack_bytes)
+
+  put_ranges(machine.memory, scratch.plan.chosen(), edit out, edit at)
+  put_header(machine, scratch.ran_out(), edit out)
   out.store_le32(at, crc.crc32(0, out[..at]))
   at + checksum_size
 }
@@ -26,10 +44,11 @@ fn smallest_size(machine: Machine) -> Int {
   header_size + varint_size(u64(count)) + count * machine.cpu.words.width.bytes + checksum_size
 }
 
-fn put_header(machine: Machine, edit out: [u8]) {
+fn put_header(machine: Machine, scratch_ran_out: Bool, edit out: [u8]) {
   var flags = u8(0)
   if machine.cpu.words.width == :bits64 { flags |= format.flag_64_bit }
   if machine.cpu.words.order == :big { flags |= format.flag_big_endian }
+  if scratch_ran_out { flags |= format.flag_scratch_ran_out }
   out[..format.magic.size].copy_from(format.magic)
   out[format.flags_at] = flags
 }
@@ -39,5 +58,16 @@ fn put_registers(machine: Machine, edit out: [u8], edit at: Size) {
   for value in machine.registers {
     machine.cpu.words.store(edit out[at..], value)
     at += machine.cpu.words.width.bytes
+  }
+}
+
+fn put_ranges(memory: Memory, ranges: [Span], edit out: [u8], edit at: Size) {
+  var base = u64(0)
+  for range in ranges {
+    put_varint(edit out, edit at, range.first - base)
+    put_varint(edit out, edit at, range.last - range.first)
+    end = at + Int(range.last - range.first) + 1
+    memory.copy_to(edit out[at..end], range.first)
+    (at, base) = (end, range.last)
   }
 }
