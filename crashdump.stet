@@ -47,6 +47,8 @@ pub fn write<n>(
 
 pub type Dump = dump.Dump
 pub type Saved = dump.Saved
+pub type Gap = dump.Gap
+pub type Reason = dump.Reason
 pub type Missing = dump.Missing
 pub type Damaged = dump.Damaged
 

@@ -15,27 +15,46 @@ pub type Dump {
   pub readonly registers: List<u64>,
   pub readonly saved: List<Saved>,
 
+  // For each address from 0 on, the reason that applies if it wasn't saved.
+  map: List<Gap>,
+
   // The writer passed over some memory because its Scratch was too small, not its budget.
   pub readonly scratch_ran_out: Bool,
 }
   claim are_apart(@saved)
+  claim every range in @saved { range.span.last <= @words.width.largest }
 
 pub data Saved { span: Span, bytes: List<u8> }
   where bytes.size >= 1 and span.last - span.first == u64(bytes.size - 1)
 
-// The first address that was asked for and isn't in the dump.
-pub data Missing { address: u64 }
+// Why an address isn't in a dump.
+pub table Reason | description: Str {
+  not_chosen     | "not chosen"  // It could have been saved, but other memory came first.
+  private        | "private"
+  in_image       | "in the firmware image"
+  unmapped       | "unmapped"
+  unknown        | "left out, and the dump had no room to say why"
+  out_of_range   | "past the last address"  // What was asked for runs off the end of memory.
+}
+
+// Consecutive addresses that were left out for one reason.
+pub data Gap { span: Span, reason: Reason }
+
+// The first address that was asked for and isn't in the dump. If the request is `out_of_range`,
+// it's the address that the request began at.
+pub data Missing { address: u64, reason: Reason }
 
 Missing is Shown {
-  fn text(self) -> Text { "the byte at {@address.hex(8)} isn't in the dump" }
+  fn text(self) -> Text {
+    "memory at {@address.hex(8)} is missing ({@reason.description})"
+  }
 }
 
 pub fn Dump.byte_at(self, address: u64) -> u8 fails Missing {
   claim succeeds == @has(address)
   claim if succeeds { @holds(address, result) }
 
-  rest = @bytes_from(address)
-  rest.first() else fail Missing { address }
+  @bytes_at(address, 1)[0]
 }
 
 // Returns all of the bytes that were asked for, or else fails.
@@ -44,10 +63,14 @@ pub fn Dump.bytes_at(self, address: u64, size: Size) -> [u8] fails Missing {
     result.size == size and every i, byte in result { @holds(address + i, byte) }
   }
 
-  if i128(address) + i128(size) > i128(@words.width.largest) + 1 { fail Missing { address } }
+  if i128(address) + i128(size) > i128(@words.width.largest) + 1 {
+    fail Missing { address, reason: :out_of_range }
+  }
+
   rest = @bytes_from(address)
-  if rest.size < size { fail Missing { address: address + u64(rest.size) } }
-  rest[..size]
+  if size <= rest.size { return rest[..size] }
+  missing = address + u64(rest.size)
+  fail Missing { address: missing, reason: @map_entry(missing).reason }
 }
 
 // Returns a word of the machine's own width and byte order, such as a pointer.
@@ -55,10 +78,53 @@ pub fn Dump.word_at(self, address: u64) -> u64 fails Missing {
   @words.load(@bytes_at(address, @words.width.bytes))
 }
 
+// Lists every address that isn't in the dump, in order.
+pub fn Dump.left_out(self) -> List<Gap> {
+  claim every at: u64 {
+    if at <= @words.width.largest { @has(at) != result.any(gap => gap.span.has(at)) }
+  }
+
+  var gaps = List<Gap>(), address = u64(0)
+  loop {
+    invariant address <= @words.width.largest
+    invariant every gap in gaps { gap.span.last < address }
+    invariant every at: u64 {
+      if at < address { @has(at) != gaps.any(gap => gap.span.has(at)) }
+    }
+
+    decreases @words.width.largest - address
+
+    var last = @words.width.largest
+    next = @range_from(address)
+    if next is some(range) and range.span.has(address) {
+      last = range.span.last
+    } else {
+      entry = @map_entry(address)
+      last = min(last, entry.span.last)
+      if next is some(range) { last = min(last, range.span.first - 1) }
+      gaps.push(Gap { span: Span { first: address, last }, reason: entry.reason })
+    }
+
+    if last == @words.width.largest { return gaps }
+    address = last + 1
+  }
+}
+
+fn Dump.map_entry(self, address: u64) -> Gap {
+  claim address <= result.span.last
+
+  @map.get(@map.partition_point(entry => entry.span.last < address))
+    else Gap { span: Span { first: address, last: u64.max_value() }, reason: :unknown }
+}
+
+// Returns the first saved range that doesn't end before this address.
+fn Dump.range_from(self, address: u64) -> read Saved? {
+  @saved.get(@saved.partition_point(range => range.span.last < address))
+}
+
 // Returns the saved bytes from this address up to the next that's missing.
 fn Dump.bytes_from(self, address: u64) -> [u8] {
-  index = @saved.partition_point(range => range.span.last < address)
-  range = @saved.get(index) else return []
+  range = @range_from(address) else return []
   if address < range.span.first { [] } else { range.bytes[Int(address - range.span.first)..] }
 }
 

@@ -4,6 +4,10 @@
 //   1 byte     flags
 //   varint     the number of registers
 //   words      the registers, each as the machine would store it
+//   map        what kind of memory each address is, from 0 up to where it ran out of room, as:
+//     1 byte     1 for open, 2 for private, 3 for in the image or 4 for unmapped
+//     varint     how many addresses in a row are of that kind, minus 1
+//   1 byte     0, which ends the map
 //   ranges     in order of address, with no two touching, each as:
 //     varint     its first address, minus the last address of the range before it if there is one
 //     varint     its size, minus 1
@@ -13,9 +17,16 @@
 internal const magic: [u8] = [0xcd, 1]
 internal const flags_at = 2
 internal const header_size = 3
+internal const map_end_size = 1
 internal const checksum_size = 4
 
 internal const flag_64_bit: u8 = 1
 internal const flag_big_endian: u8 = 2
 internal const flag_scratch_ran_out: u8 = 4
 internal const known_flags: u8 = flag_64_bit | flag_big_endian | flag_scratch_ran_out
+
+internal const map_end: u8 = 0
+internal const map_open: u8 = 1
+internal const map_private: u8 = 2
+internal const map_in_image: u8 = 3
+internal const map_unmapped: u8 = 4

@@ -37,6 +37,13 @@ internal fn Plan.start<n>(edit self, room: Size) {
   (@count, @room, @is_full, @has_overflowed) = (0, room, false, false)
 }
 
+// Gives some of the room to another part of the dump.
+internal fn Plan.give_up<n>(edit self, size: Size) {
+  require size <= @room
+
+  @room -= size
+}
+
 internal fn Plan.chosen<n>(self) -> [Span] { @ranges[..@count] }
 
 internal fn Plan.range_at<n>(self, address: u64) -> Span? {

@@ -35,8 +35,9 @@ fn read_body(flags: u8, body: [u8]) -> Dump {
 
   var input = cursor.new(body)
   registers = read_registers(edit input, words)
+  map = read_map(edit input, words.width.largest)
   saved = read_ranges(edit input, words.width.largest)
-  Dump { words, registers, saved, scratch_ran_out: (flags & format.flag_scratch_ran_out) != 0 }
+  Dump { words, registers, saved, map, scratch_ran_out: (flags & format.flag_scratch_ran_out) != 0 }
 }
 
 fn read_registers(edit input: Cursor, words: Words) -> List<u64> {
@@ -45,12 +46,41 @@ fn read_registers(edit input: Cursor, words: Words) -> List<u64> {
   registers
 }
 
+fn read_map(edit input: Cursor, last_address: u64) -> List<Gap> {
+  var map = List<Gap>()
+  loop {
+    decreases input.remaining()
+
+    code = input.u8()
+    if code == format.map_end { return map }
+    reason = reason_for(code) else fail Damaged.malformed
+    first = if map.last() is some(entry) { advanced(entry.span.last, 1, last_address) } else { 0 }
+    last = advanced(first, input.varint(), last_address)
+    if edit map.last() is some(entry) and entry.reason == reason {
+      entry.span.last = last
+    } else {
+      map.push(Gap { span: Span { first, last }, reason })
+    }
+  }
+}
+
+table reason_for(code: u8) -> Reason? {
+  format.map_open     => :not_chosen
+  format.map_private  => :private
+  format.map_in_image => :in_image
+  format.map_unmapped => :unmapped
+  else                => none
+}
+
 fn read_ranges(edit input: Cursor, last_address: u64) -> List<Saved> {
-  claim if succeeds { are_apart(result) }
+  claim if succeeds {
+    are_apart(result) and every range in result { range.span.last <= last_address }
+  }
 
   var ranges = List<Saved>(), base = u64(0)
   while not input.is_at_end() {
-    invariant are_apart(ranges) and every range in ranges { range.span.last <= base }
+    invariant base <= last_address and are_apart(ranges)
+    invariant every range in ranges { range.span.last <= base }
     decreases input.remaining()
 
     distance = input.varint()

@@ -6,11 +6,14 @@ internal fn varint_size(number: u64) -> Size { ((number | 1).bit_width() + 6) / 
 internal fn put_varint(edit out: [u8], edit at: Size, number: u64) {
   var rest = number
   while rest >= 0x80 {
-    out[at] = u8.wrap(rest) | 0x80
-    at += 1
+    put_byte(edit out, edit at, u8.wrap(rest) | 0x80)
     rest >>= 7
   }
 
-  out[at] = u8(rest)
+  put_byte(edit out, edit at, u8(rest))
+}
+
+internal fn put_byte(edit out: [u8], edit at: Size, byte: u8) {
+  out[at] = byte
   at += 1
 }

@@ -1,13 +1,14 @@
 import crc
 import ./chooser { Scratch }
-import ./format { checksum_size, header_size }
+import ./format { checksum_size, header_size, map_end_size }
 import ./machine { BadMachine, Machine }
-import ./memory { Memory }
+import ./memory { Kind, Memory }
 import ./span { Span }
-import ./varint { put_varint, varint_size }
+import ./varint { put_byte, put_varint, varint_size }
 
 pub data Options {
   stack_bytes: Size = 512,  // How much of the top of the stack comes before any other memory.
+  map_bytes: Size = 256,    // The most to spend on the map, which says why a byte was left out.
 }
 
 // The budget has no room for the registers, which take `needed` bytes with the format's own.
@@ -32,6 +33,8 @@ pub fn write<n>(
 
   scratch.start(out.size - needed)
   scratch.save_stack_top(machine, options.stack_bytes)
+  map_size = put_map(machine, min(options.map_bytes, scratch.plan.room), edit out, edit at)
+  scratch.plan.give_up(map_size)
 
   put_ranges(machine.memory, scratch.plan.chosen(), edit out, edit at)
   put_header(machine, scratch.ran_out(), edit out)
@@ -41,7 +44,8 @@ pub fn write<n>(
 
 fn smallest_size(machine: Machine) -> Int {
   count = machine.registers.size
-  header_size + varint_size(u64(count)) + count * machine.cpu.words.width.bytes + checksum_size
+  registers_size = varint_size(u64(count)) + count * machine.cpu.words.width.bytes
+  header_size + registers_size + map_end_size + checksum_size
 }
 
 fn put_header(machine: Machine, scratch_ran_out: Bool, edit out: [u8]) {
@@ -59,6 +63,36 @@ fn put_registers(machine: Machine, edit out: [u8], edit at: Size) {
     machine.cpu.words.store(edit out[at..], value)
     at += machine.cpu.words.width.bytes
   }
+}
+
+// Describes as many zones as fit in `limit` bytes, and returns how many bytes they took. That
+// leaves out the map's end, which every dump has room for.
+fn put_map(machine: Machine, limit: Size, edit out: [u8], edit at: Size) -> Size {
+  last_address = machine.cpu.words.width.largest
+  var address = u64(0), size: Size = 0
+  loop {
+    decreases last_address - address
+
+    zone = machine.memory.zone_at(address)
+    last = min(zone.span.last, last_address)
+    entry_size = 1 + varint_size(last - address)
+    if size + entry_size > limit { break }
+    size += entry_size
+    put_byte(edit out, edit at, map_code(zone.kind))
+    put_varint(edit out, edit at, last - address)
+    if last == last_address { break }
+    address = last + 1
+  }
+
+  put_byte(edit out, edit at, format.map_end)
+  size
+}
+
+table map_code(kind: Kind) -> u8 {
+  :open     => format.map_open
+  :private  => format.map_private
+  :in_image => format.map_in_image
+  :unmapped => format.map_unmapped
 }
 
 fn put_ranges(memory: Memory, ranges: [Span], edit out: [u8], edit at: Size) {

@@ -6,8 +6,8 @@ fn bare(cpu: Cpu, registers: [u64]) -> Machine {
 }
 
 test "the smallest dump, worked by hand" {
-  expect written(bare(cpu32, [0x1020, 7]), 16)
-    == with_checksum([0xcd, 1, 0, 2, 0x20, 0x10, 0, 0, 7, 0, 0, 0])
+  expect written(bare(cpu32, [0x1020, 7]), 17)
+    == with_checksum([0xcd, 1, 0, 2, 0x20, 0x10, 0, 0, 7, 0, 0, 0, 0])
 }
 
 test "registers read back in each width and byte order" {
@@ -19,7 +19,7 @@ test "registers read back in each width and byte order" {
 }
 
 test "a budget without room for the registers is refused" {
-  expect written(bare(cpu32, [0x1020, 7]), each(0..16)) fails BudgetTooSmall { needed: 16 }
+  expect written(bare(cpu32, [0x1020, 7]), each(0..17)) fails BudgetTooSmall { needed: 17 }
 }
 
 test "a machine that doesn't fit its Cpu is refused" {

@@ -7,7 +7,7 @@ const regions = [Region { start: 0x1000, bytes: ram }]
 const stack = Span(0x1800, 0x400)
 
 // The dump's own bytes, one register, and the header of a range of up to 128 bytes.
-const overhead = 15
+const overhead = 16
 
 fn stopped_at(registers: [u64], private: [Span] = []) -> Machine {
   Machine { cpu: cpu32, registers, stack, memory: Memory(regions, private) }
