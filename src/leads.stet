@@ -1,0 +1,80 @@
+// The addresses that are waiting to be saved, best first.
+//
+// A lead's score is that of the memory where it was found, plus a fixed cost for its kind of step.
+// Memory is saved in order of score, so the leads of one kind arrive already sorted. A plain queue
+// for each kind therefore does the work of a heap, and a full one turns away its worst lead.
+
+// How one piece of memory leads to another. Of leads with the same score, the earlier kind is
+// first.
+internal table Step | cost: Size {
+  pointer           | 2
+  after             | 1
+  before            | 3  // Pointers mostly point to the start of things, so what's before is worth less.
+}
+
+// A lower score is better.
+internal data Lead { address: u64, score: Size, step: Step }
+
+type Entry { address: u64 = 0, score: Size = 0 }
+
+// A ring, with `count` entries from `head` on.
+type Queue<n> { entries: [Entry; n] = [Entry {}; n], head: Size = 0, count: Size = 0 }
+  where head < n, count <= n
+
+internal type Leads<n> {
+  queues: [Queue<n>; 3],
+
+  // A hash table of recent pointers, which keeps the copies of one from filling its queue.
+  seen: [u64; n] = [0; n],
+
+  // A lead has been turned away.
+  internal readonly has_overflowed: Bool = false,
+}
+
+internal fn Leads.new<n>() -> Leads<n> {
+  require n >= 1
+
+  Leads { queues: [Queue<n> {}; 3] }
+}
+
+internal fn Leads.clear<n>(edit self) {
+  for edit queue in @queues { queue.count = 0 }
+  @seen.fill(0)
+  @has_overflowed = false
+}
+
+// Notes a pointer, and returns true if it's null or was noted lately. An older one may be
+// forgotten.
+internal fn Leads.is_repeat<n>(edit self, pointer: u64) -> Bool {
+  slot = (pointer *% 0x9e37_79b9_7f4a_7c15).mul_high(u64(n))
+  pointer == 0 or replace(edit @seen[Int(slot)], pointer) == pointer
+}
+
+// The score mustn't be less than that of an earlier lead of the same kind.
+internal fn Leads.push<n>(edit self, lead: Lead) {
+  edit queue = @queues[Int(lead.step)]
+  if queue.count == n {
+    @has_overflowed = true
+    return
+  }
+
+  queue.entries[(queue.head + queue.count) % n] = Entry { address: lead.address, score: lead.score }
+  queue.count += 1
+}
+
+internal fn Leads.pop<n>(edit self) -> Lead? {
+  var best: Lead? = none
+  for step in Step.all {
+    queue = @queues[Int(step)]
+    if queue.count == 0 { continue }
+    entry = queue.entries[queue.head]
+    if best is some(lead) and lead.score <= entry.score { continue }
+    best = Lead { address: entry.address, score: entry.score, step }
+  }
+
+  lead = try best
+  edit queue = @queues[Int(lead.step)]
+  queue.head = (queue.head + 1) % n
+  queue.count -= 1
+  lead
+}
