@@ -1,22 +1,34 @@
 // Decides which memory goes in a dump.
+//
+// The registers and the top of the stack are the roots. From them it searches outward, by
+// Dijkstra's algorithm. Each piece of memory that's saved leads to the piece after it, the piece
+// before it, and whatever its words point to.
 
+import ./leads { Lead, Leads, Step }
 import ./machine { Machine }
-import ./plan { Plan }
+import ./memory { Zone }
+import ./plan { End, Piece, Plan }
 import ./span { Span }
 
-// All the working memory that writing a dump needs. It holds up to n separate ranges, and can be
-// used again.
-pub type Scratch<n> { internal plan: Plan<n> }
+const words_in_piece = 4
+
+// All the working memory that writing a dump needs. It holds up to n separate ranges and n
+// waiting pointers, takes about 72 n bytes, and can be used again.
+pub type Scratch<n> { internal plan: Plan<n>, leads: Leads<n> }
 
 pub fn Scratch.new<n>() -> Scratch<n> {
   require n >= 1
 
-  Scratch { plan: Plan() }
+  Scratch { plan: Plan(), leads: Leads() }
 }
 
-internal fn Scratch.start<n>(edit self, room: Size) { @plan.start(room) }
+internal fn Scratch.start<n>(edit self, machine: Machine, room: Size) {
+  @plan.start(room)
+  @leads.clear()
+  for value in machine.registers { @note_pointer(machine, value, 0) }
+}
 
-internal fn Scratch.ran_out<n>(self) -> Bool { @plan.has_overflowed }
+internal fn Scratch.ran_out<n>(self) -> Bool { @plan.has_overflowed or @leads.has_overflowed }
 
 // Saves the top `size` bytes of the stack, not counting any that it has to step over.
 internal fn Scratch.save_stack_top<n>(edit self, machine: Machine, size: Size) {
@@ -30,7 +42,10 @@ internal fn Scratch.save_stack_top<n>(edit self, machine: Machine, size: Size) {
     if zone.kind == :open {
       last = address + min(last - address, u64(left - 1))
       left -= Int(last - address) + 1
-      _ = @plan.add(Span { first: address, last }, :first, zone.span)
+      if @plan.add(Span { first: address, last }, :first, zone.span) is some(piece) {
+        @note_pointers_in(machine, zone, piece.span, 0)
+        @note_neighbors(piece, 0)
+      }
     } else if address < machine.stack.first {
       // The stack has overflowed into a guard, or the pointer is wild. Either way, there are no
       // frames between here and the stack.
@@ -40,4 +55,75 @@ internal fn Scratch.save_stack_top<n>(edit self, machine: Machine, size: Size) {
     if last == live.last { return }
     address = last + 1
   }
+}
+
+// Saves the best lead, again and again, until the budget or the leads run out.
+internal fn Scratch.follow_leads<n>(edit self, machine: Machine) {
+  while not @plan.is_full {
+    lead = @leads.pop() else return
+    zone = machine.memory.zone_at(lead.address)
+    if zone.kind != :open { continue }
+
+    from: End = if lead.step == :before { :last } else { :first }
+    wanted = piece_at(lead.address, from, u64(machine.cpu.words.width.bytes), zone.span)
+    piece = @plan.add(wanted, from, zone.span) else continue
+    @note_pointers_in(machine, zone, piece.span, lead.score + Step.pointer.cost)
+    @note_neighbors(piece, lead.score)
+  }
+}
+
+// Returns the piece that has `address` at one end, and a word's edge or the zone's at the other.
+fn piece_at(address: u64, from: End, word: u64, zone: Span) -> Span {
+  offset = address & (word - 1)
+  match from {
+    :first => {
+      reach = words_in_piece * word - 1 - offset
+      Span { first: address, last: address + min(reach, zone.last - address) }
+    }
+    :last => {
+      reach = (words_in_piece - 1) * word + offset
+      Span { first: address - min(reach, address - zone.first), last: address }
+    }
+  }
+}
+
+fn Scratch.note_neighbors<n>(edit self, piece: Piece, score: Size) {
+  if not piece.joins_next and piece.span.last < u64.max_value() {
+    @leads.push(Lead { address: piece.span.last + 1, score: score + Step.after.cost, step: :after })
+  }
+
+  if not piece.joins_previous and piece.span.first > 0 {
+    @leads.push(Lead {
+      address: piece.span.first - 1,
+      score: score + Step.before.cost,
+      step: :before,
+    })
+  }
+}
+
+// Looks at each aligned word that starts in `span`, which is part of `zone`. A byte is only saved
+// once, so no word is looked at twice, and a cycle of pointers comes to an end.
+fn Scratch.note_pointers_in<n>(edit self, machine: Machine, zone: Zone, span: Span, score: Size) {
+  words = machine.cpu.words
+  size = words.width.bytes
+  stale = machine.stale_stack()
+  padding = Int((0 -% span.first) & u64(size - 1))
+  start = Int(span.first - zone.span.first) + padding
+  for offset in start..=Int(span.last - zone.span.first) by size {
+    address = zone.span.first + u64(offset)
+    if stale is some(unused) and unused.has(address) { continue }
+    value = if offset + size <= zone.bytes.size {
+      words.load(zone.bytes[offset..])
+    } else {
+      machine.word_at(address) else continue
+    }
+
+    @note_pointer(machine, value, score)
+  }
+}
+
+// Any word may be a pointer, since nothing says which ones are.
+fn Scratch.note_pointer<n>(edit self, machine: Machine, value: u64, score: Size) {
+  if @leads.is_repeat(value) or machine.memory.zone_at(value).kind != :open { return }
+  if @plan.range_at(value) is none { @leads.push(Lead { address: value, score, step: :pointer }) }
 }

@@ -53,3 +53,25 @@ internal fn Machine.live_stack(self) -> Span? {
 
   Span { first: pointer - red_zone, last: @stack.last }
 }
+
+// Returns the rest of the stack. What's there was left by calls that have returned.
+internal fn Machine.stale_stack(self) -> Span? {
+  live = try @live_stack()
+  if live.first > @stack.first { Span { first: @stack.first, last: live.first - 1 } } else { none }
+}
+
+// Returns the word at an aligned address, if every byte of it is open. It may be in several
+// regions.
+internal fn Machine.word_at(self, address: u64) -> u64? {
+  var bytes = [u8(0); 8]
+  var done: Size = 0
+  while done < @cpu.words.width.bytes {
+    zone = @memory.zone_at(address + u64(done))
+    if zone.kind != :open { return none }
+    part = zone.bytes[Int(address + u64(done) - zone.span.first)..].first_items(bytes.size - done)
+    bytes[done..done + part.size].copy_from(part)
+    done += part.size
+  }
+
+  @cpu.words.load(bytes)
+}

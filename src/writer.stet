@@ -31,10 +31,11 @@ pub fn write<n>(
   var at: Size = header_size
   put_registers(machine, edit out, edit at)
 
-  scratch.start(out.size - needed)
+  scratch.start(machine, out.size - needed)
   scratch.save_stack_top(machine, options.stack_bytes)
   map_size = put_map(machine, min(options.map_bytes, scratch.plan.room), edit out, edit at)
   scratch.plan.give_up(map_size)
+  scratch.follow_leads(machine)
 
   put_ranges(machine.memory, scratch.plan.chosen(), edit out, edit at)
   put_header(machine, scratch.ran_out(), edit out)

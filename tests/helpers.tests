@@ -1,4 +1,4 @@
-import crashdump { Cpu, Dump, Machine, Options, Scratch, Span, Words }
+import crashdump { Cpu, Dump, Machine, Memory, Options, Region, Scratch, Span, Words }
 import crc
 
 pub const cpu32 = Cpu { words: Words { width: :bits32 }, stack_pointer: 0 }
@@ -16,3 +16,31 @@ pub fn dumped(machine: Machine, budget: Size, options: Options = Options {}) -> 
 }
 
 pub fn saved_spans(dump: Dump) -> List<Span> { dump.saved.map(range => range.span) }
+
+// A 32-bit machine with 64 KB of RAM at 0x10000, which ends with a stack of 4 KB. Register 0 is the
+// stack pointer.
+pub data Board {
+  cpu: Cpu = cpu32,
+  registers: List<u64> = [top],
+  private: List<Span> = [],
+  ram: List<u8> = List.filled(0x10000, u8(0)),
+}
+
+pub const top: u64 = 0x1f800
+
+pub fn Board.store(edit self, address: u64, word: u64) {
+  @ram.store_le32(Int(address) - 0x10000, u32(word))
+}
+
+pub fn Board.run<R: Owned>(self, use: fn(Machine) -> R) -> R {
+  regions = [Region { start: 0x10000, bytes: @ram }]
+  memory = Memory(regions, @private)
+  use(Machine { cpu: @cpu, registers: @registers, stack: Span(0x1f000, 0x1000), memory })
+}
+
+// Puts just 16 bytes of the stack first, and has no map, so that small budgets show the search.
+pub fn Board.dump(self, budget: Size) -> Dump {
+  @run(machine => dumped(machine, budget, Options { stack_bytes: 16, map_bytes: 0 }))
+}
+
+pub fn has(dump: Dump, address: u64) -> Bool { dump.saved.any(range => range.span.has(address)) }

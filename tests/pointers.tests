@@ -1,0 +1,103 @@
+import crashdump { Machine, Memory, Region, Scratch, Span }
+import ./helpers { Board, cpu32, dumped, has, saved_spans, top }
+
+// Lists the addresses in the order that a growing budget takes them in.
+fn order_saved(board: Board, addresses: [u64]) -> List<u64> {
+  var order = List<u64>()
+  for budget in 24..1000 by 4 {
+    dump = board.dump(budget)
+    for address in addresses {
+      if has(dump, address) { order.push_unique(address) }
+    }
+
+    if order.size == addresses.size { break }
+  }
+
+  order
+}
+
+test "the stack's top, a register's target, the stack's, and then what those point to" {
+  var board = Board { registers: [top, 0x14000] }
+  board.store(top + 4, 0x13000)
+  board.store(0x13000, 0x12000)
+  board.store(0x12008, 0x11000)
+  expect order_saved(board, [0x11000, 0x12000, 0x13000, 0x14000, top + 15])
+    == [top + 15, 0x14000, 0x13000, 0x12000, 0x11000]
+}
+
+test "nearby memory is worth less the further it is, and less before a target than after" {
+  var board = Board { registers: [top, 0x14000] }
+  board.store(0x14000, 0x12000)
+  expect order_saved(board, [0x12000, 0x13fff, 0x14010, 0x14020, 0x14040])
+    == [0x14010, 0x12000, 0x14020, 0x13fff, 0x14040]
+}
+
+test "a pointer into private memory leads nowhere, not even next to it" {
+  board = Board { registers: [top, 0x14000], private: [Span(0x14000, 1)] }
+  expect board.dump(1000).saved.all(range => range.span.first > 0x1f000)
+}
+
+test "a pointer that's even partly private isn't followed" {
+  var board = Board { registers: [top, 0x14000] }
+  board.store(0x14004, 0x12000)
+  expect has(board.dump(1000), 0x12000)
+
+  board.private = [Span(each(u64(0x14004), 0x14007), 1)]
+  expect not has(board.dump(1000), 0x12000)
+}
+
+test "nearby memory ends at a private byte" {
+  board = Board { registers: [top, 0x14000], private: [Span(0x13ffd, 1), Span(0x14005, 1)] }
+  expect saved_spans(board.dump(1000))[0] == Span { first: 0x13ffe, last: 0x14004 }
+}
+
+test "a pointer left by a call that has returned isn't followed" {
+  var board = Board {}
+  board.store(top - 4, 0x12000)
+  dump = board.dump(1000)
+  expect has(dump, top - 4) and not has(dump, 0x12000)
+}
+
+test "a cycle comes to an end, and a large budget gets all that can be reached" {
+  var board = Board { registers: [top, 0x14000] }
+  board.store(0x14000, 0x12000)
+  board.store(0x12000, 0x14000)
+  expect saved_spans(board.dump(100_000)) == [Span(0x10000, 0x10000)]
+}
+
+test "two strings that nearly touch share a header" {
+  board = Board { registers: [top, 0x14000, 0x14012] }
+  expect saved_spans(board.dump(80))[0] == Span(0x14000, 32)
+}
+
+test "null isn't a pointer, even if there's memory at 0" {
+  regions = [Region { start: 0, bytes: [1, 2, 3, 4] }]
+  machine = Machine {
+    cpu: cpu32,
+    registers: [0x900, 0],
+    stack: Span(0x900, 8),
+    memory: Memory(regions, []),
+  }
+
+  expect dumped(machine, 100).saved.is_empty()
+}
+
+test "copies of one pointer don't crowd out the others" {
+  var board = Board {}
+  for slot in 0..100 { board.store(top + u64(4 * slot), 0x14000) }
+  board.store(top + 400, 0x12000)
+
+  var scratch = Scratch<4>(), out = [u8(0); 1000]
+  dump =
+    crashdump.read(out[..board.run(machine => crashdump.write(machine, edit scratch, edit out))])
+  expect has(dump, 0x12000) and not dump.scratch_ran_out
+}
+
+test "a small scratch keeps the best pointers, fills the budget, and says that it ran out" {
+  board = Board { registers: [top, 0x15000, 0x14000, 0x13000, 0x12000, 0x11000] }
+  var scratch = Scratch<3>(), out = [u8(0); 1000]
+  size = board.run(machine => crashdump.write(machine, edit scratch, edit out))
+  dump = crashdump.read(out[..size])
+  expect size == 1000 and dump.scratch_ran_out
+  expect has(dump, top) and has(dump, 0x15000) and has(dump, 0x14000) and dump.saved.size == 3
+}
