@@ -30,29 +30,52 @@ internal fn Scratch.start<n>(edit self, machine: Machine, room: Size) {
 
 internal fn Scratch.ran_out<n>(self) -> Bool { @plan.has_overflowed or @leads.has_overflowed }
 
-// Saves the top `size` bytes of the stack, not counting any that it has to step over.
 internal fn Scratch.save_stack_top<n>(edit self, machine: Machine, size: Size) {
-  live = machine.live_stack() else return
-  var address = live.first, left = size
+  if machine.live_stack() is some(live) { @save_roots(machine, live, size) }
+}
+
+// Saves the link and the return address of each of the top frames, so that a frame with a large
+// buffer doesn't cost the whole backtrace. It stops at a link that doesn't lead up the stack.
+internal fn Scratch.save_frames<n>(edit self, machine: Machine, count: Size) {
+  register = machine.cpu.frame_pointer else return
+  word = u64(machine.cpu.words.width.bytes)
+  var frame = machine.registers[register]
+  if frame < (machine.live_stack() else machine.stack).first { return }
+
+  for _ in 0..count {
+    if @plan.is_full or frame == 0 or frame % word != 0 { return }
+    if frame > machine.stack.last or machine.stack.last - frame < 2 * word - 1 { return }
+    caller = machine.word_at(frame) else return
+    @save_roots(machine, Span(frame, Int(2 * word)), Int(2 * word))
+    if caller <= frame { return }
+    frame = caller
+  }
+}
+
+// Saves the first `size` bytes of a part of the stack, not counting any that it has to step over.
+fn Scratch.save_roots<n>(edit self, machine: Machine, part: Span, size: Size) {
+  var address = part.first, left = size
   while left > 0 and not @plan.is_full {
-    decreases live.last - address
+    decreases part.last - address
 
     zone = machine.memory.zone_at(address)
-    var last = min(zone.span.last, live.last)
-    if zone.kind == :open {
+    var last = min(zone.span.last, part.last)
+    if @plan.range_at(address) is some(saved) {
+      last = min(last, saved.last)
+    } else if zone.kind == :open {
       last = address + min(last - address, u64(left - 1))
       left -= Int(last - address) + 1
       if @plan.add(Span { first: address, last }, :first, zone.span) is some(piece) {
         @note_pointers_in(machine, zone, piece.span, 0)
         @note_neighbors(piece, 0)
       }
-    } else if address < machine.stack.first {
-      // The stack has overflowed into a guard, or the pointer is wild. Either way, there are no
-      // frames between here and the stack.
-      last = machine.stack.first - 1
+    } else if address < machine.stack.first and (address == part.first or zone.kind != :private) {
+      // The stack has overflowed into a guard, or its pointer is wild. Either way, what lies
+      // between here and the stack isn't frames.
+      last = min(machine.stack.first - 1, part.last)
     }
 
-    if last == live.last { return }
+    if last == part.last { return }
     address = last + 1
   }
 }

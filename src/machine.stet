@@ -6,6 +6,11 @@ import ./words { Words }
 pub data Cpu {
   words: Words,
   stack_pointer: Size,  // Its position among the registers.
+
+  // The register that points to the top frame's record, if the code keeps one. A record is the
+  // caller's frame pointer and then the return address, as on x86 and AArch64.
+  frame_pointer: Size? = none,
+
   // The bytes below the stack pointer that may be in use, such as x86-64's 128.
   red_zone: Size = 0,
 }
@@ -29,6 +34,9 @@ BadMachine is Shown {
 
 internal fn Machine.check(self) fails BadMachine {
   if @cpu.stack_pointer >= @registers.size { fail :no_such_register(@cpu.stack_pointer) }
+  if @cpu.frame_pointer is some(index) and index >= @registers.size {
+    fail :no_such_register(index)
+  }
 
   largest = @cpu.words.width.largest
   if @registers.find_where(value => value > largest) is some(index) {

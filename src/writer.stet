@@ -8,6 +8,7 @@ import ./varint { put_byte, put_varint, varint_size }
 
 pub data Options {
   stack_bytes: Size = 512,  // How much of the top of the stack comes before any other memory.
+  frames: Size = 16,        // How many frame records come next, if the Cpu has a frame pointer.
   map_bytes: Size = 256,    // The most to spend on the map, which says why a byte was left out.
 }
 
@@ -33,6 +34,7 @@ pub fn write<n>(
 
   scratch.start(machine, out.size - needed)
   scratch.save_stack_top(machine, options.stack_bytes)
+  scratch.save_frames(machine, options.frames)
   map_size = put_map(machine, min(options.map_bytes, scratch.plan.room), edit out, edit at)
   scratch.plan.give_up(map_size)
   scratch.follow_leads(machine)

@@ -24,6 +24,7 @@ test "a budget without room for the registers is refused" {
 
 test "a machine that doesn't fit its Cpu is refused" {
   expect written(bare(cpu32, []), 100) fails :no_such_register(0)
+  expect written(bare(Cpu { ..cpu32, frame_pointer: 1 }, [0]), 100) fails :no_such_register(1)
   expect written(bare(cpu32, [0, 1 << 32]), 100) fails :register_too_wide(1)
 
   machine = bare(cpu32, [0])

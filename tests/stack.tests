@@ -43,6 +43,16 @@ test "a stack that overflowed into other memory is saved from its real top" {
   expect saved_spans(dumped(stopped_at([0x17f0]), overhead + 40)) == [Span(0x17f0, 40)]
 }
 
+test "a stack that overflowed across a secret is saved on both sides of it" {
+  dump = dumped(stopped_at([0x17e0], [Span(0x17e8, 4)]), overhead + 2 + 40)
+  expect saved_spans(dump) == [Span(0x17e0, 8), Span(0x17ec, 32)]
+}
+
+test "a stack pointer isn't followed into private memory outside the stack" {
+  dump = dumped(stopped_at([0x1100], [Span(0x1100, 4)]), overhead + 40)
+  expect saved_spans(dump) == [Span(0x1800, 40)]
+}
+
 test "if the stack pointer is in unmapped memory below it, the stack is saved from its limit" {
   expect saved_spans(dumped(stopped_at([0x10]), overhead + 40)) == [Span(0x1800, 40)]
 }
