@@ -1,0 +1,49 @@
+import crashdump
+import ./helpers { with_checksum, written }
+import ./samples { Sample }
+
+fn real_dump() -> List<u8> { Sample(1).run(machine => written(machine, 300)) }
+
+test "a dump that's cut short or padded is refused" {
+  bytes = real_dump()
+  expect crashdump.read(bytes) succeeds
+  for size in 0..2 { expect crashdump.read(bytes[..size]) fails :not_a_dump }
+  for size in 2..bytes.size { expect crashdump.read(bytes[..size]) fails :bad_checksum }
+  expect crashdump.read(bytes + [0]) fails :bad_checksum
+}
+
+test "a dump with any bit flipped is refused" {
+  for at in 0..real_dump().size {
+    var bytes = real_dump()
+    for bit in 0..8 {
+      bytes[at] ^= u8(1) << bit
+      if at < 2 {
+        expect crashdump.read(bytes) fails :not_a_dump
+      } else {
+        expect crashdump.read(bytes) fails :bad_checksum
+      }
+
+      bytes[at] ^= u8(1) << bit
+    }
+  }
+}
+
+fn forged(after_magic: [u8]) -> List<u8> { with_checksum(concat([[0xcd, 1], after_magic])) }
+
+test "impossible contents are refused, even with a good checksum" {
+  expect crashdump.read(forged([0, 0, 0, 5, 0, 9, 2, 0, 9])).saved.size == 2
+
+  cases: List<List<u8>> = [
+    [8, 0, 0],                                         // An unknown flag.
+    [0, 0xff, 0xff, 0xff, 0xff, 0x7f, 0],              // More registers than bytes.
+    [0, 0, 5, 0, 0],                                   // An unknown kind of memory.
+    [0, 0, 4, 0xff, 0xff, 0xff, 0xff, 0x0f, 4, 0, 0],  // A map that goes past the last address.
+    [0, 0, 4, 0],                                      // A map with no end.
+    [0, 0, 0, 5, 1, 9],                                // A range with too few bytes.
+    [0, 0, 0, 5, 0, 9, 0, 0, 8],                       // Two values for one address.
+    [0, 0, 0, 5, 0, 9, 1, 0, 8],                       // Two ranges that touch.
+    [0, 0, 0, 0xff, 0xff, 0xff, 0xff, 0x0f, 1, 9, 9],  // A range that goes past the last address.
+  ]
+
+  for case in cases { expect crashdump.read(forged(case)) fails :malformed }
+}

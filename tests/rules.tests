@@ -1,0 +1,77 @@
+// The rules in NOTES.md, on random machines.
+
+import crashdump { Missing, Scratch }
+import ./helpers { written }
+import ./samples { Sample }
+
+// A sample's registers always fit in the least of these, and all of its memory in the greatest.
+type Budget = Int where 41 <= it <= 2200
+
+// Runs `check` on the dumps from a Scratch that's large enough, and from one that's much too small.
+fn for_both_scratches(sample: Sample, budget: Budget, check: fn([u8])) {
+  check(sample.run(machine => written(machine, budget, sample.options)))
+  var out = List.filled(budget, u8(0)), scratch = Scratch<2>()
+  size = sample.run(machine => crashdump.write(machine, edit scratch, edit out, sample.options))
+  check(out[..size])
+}
+
+test "each byte is the original or is missing for a true reason" (seed: Int, budget: Budget) {
+  sample = Sample(seed)
+  for_both_scratches(sample, budget, bytes => {
+    dump = crashdump.read(bytes)
+    expect bytes.size <= budget and dump.registers == sample.registers
+    gaps = dump.left_out()
+    for address in sample.addresses() {
+      reason = sample.reason_at(address)
+      listed = gaps.filter(gap => gap.span.has(address)).map(gap => gap.reason)
+      byte = dump.byte_at(address) catch missing {
+        expect missing.address == address and listed == [missing.reason]
+        expect missing.reason == reason or missing.reason == :unknown
+        continue
+      }
+
+      expect byte == sample.byte_at(address) and reason == :not_chosen and listed.is_empty()
+    }
+  })
+}
+
+test "given room, the map has a reason for everything" (seed: Int) {
+  var sample = Sample(seed)
+  sample.options.map_bytes = 999
+  dump = crashdump.read(sample.run(machine => written(machine, 1500, sample.options)))
+  expect dump.left_out().all(gap => gap.reason != :unknown)
+}
+
+test "what private memory holds makes no difference" (seed: Int, budget: Budget, change: u8) {
+  sample = Sample(seed)
+  var other = copy sample
+  for edit block in other.blocks {
+    for i in 0..block.bytes.size {
+      if sample.reason_at(block.start + u64(i)) == :private { block.bytes[i] ^= change | 1 }
+    }
+  }
+
+  expect other.run(machine => written(machine, budget, sample.options))
+    == sample.run(machine => written(machine, budget, sample.options))
+}
+
+test "every budget is kept, to the byte" (seed: Int) {
+  sample = Sample(seed)
+  sample.run(machine => {
+    whole = written(machine, 9999, sample.options).size
+    for budget in 41..300 {
+      // What's left over is too little for another header and one byte.
+      expect min(whole, budget - 11) <= written(machine, budget, sample.options).size <= budget
+    }
+  })
+}
+
+test "a Scratch keeps nothing from its last use" (earlier: Int, seed: Int, budget: Budget) {
+  var used = Scratch<8>(), fresh = Scratch<8>()
+  var first = List.filled(budget, u8(0)), second = List.filled(budget, u8(0xff))
+  _ = Sample(earlier).run(machine => crashdump.write(machine, edit used, edit first))
+  sample = Sample(seed)
+  first.truncate(sample.run(machine => crashdump.write(machine, edit used, edit first)))
+  second.truncate(sample.run(machine => crashdump.write(machine, edit fresh, edit second)))
+  expect first == second
+}
