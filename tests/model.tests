@@ -1,0 +1,167 @@
+// A slow, plain version of the choice. It knows nothing of budgets, ranges or queues, and just
+// lists every address in the order that it's worth saving. A dump has to hold the start of that
+// list.
+
+import crashdump
+import ./helpers { dumped }
+import ./samples { Sample }
+
+type Way = pointer | after | before
+data Candidate { score: Int, way: Way, address: i128 }
+
+// Addresses are i128s, so that the model can step off either end of memory.
+type Model { sample: Sample, order: Set<i128> = Set(), candidates: List<Candidate> = [] }
+
+fn order_of_worth(sample: Sample) -> List<u64> {
+  var model = Model { sample }
+  for value in sample.registers { model.add_pointer(i128(value), 0) }
+  model.save_top()
+  model.save_frames()
+  while model.candidates.find_min_by(each => (each.score, Int(each.way))) is some(best) {
+    model.visit(model.candidates.remove(best))
+  }
+
+  model.order.keys().map(address => u64(address))
+}
+
+fn Model.word(self) -> i128 { i128(@sample.cpu.words.width.bytes) }
+
+// The block that an address is in, if it may be saved.
+fn Model.open_block(self, address: i128) -> Int? {
+  real = try u64.of(address)
+  if @sample.reason_at(real) == :not_chosen { @sample.block_at(real) } else { none }
+}
+
+fn Model.is_free(self, address: i128, block: Int) -> Bool {
+  @open_block(address) == block and not @order.has(address)
+}
+
+fn Model.word_at(self, address: i128) -> i128? {
+  var value = i128(0)
+  for i in 0..Int(@word()) {
+    at = address + if @sample.cpu.words.order == :big { i128(i) } else { @word() - 1 - i128(i) }
+    _ = try @open_block(at)
+    value = value * 256 + i128(try @sample.byte_at(u64(at)))
+  }
+
+  value
+}
+
+fn Model.top(self) -> i128? {
+  (pointer, limit) = (i128(@sample.registers[0]), i128(@sample.stack.first))
+  if pointer > i128(@sample.stack.last) { return none }
+  min(pointer, max(pointer - i128(@sample.cpu.red_zone), limit))
+}
+
+fn Model.save_top(edit self) {
+  top = @top() else return
+  limit = i128(@sample.stack.first)
+  var addresses = List<i128>(), at = top
+  while addresses.size < @sample.options.stack_bytes and at <= i128(@sample.stack.last) {
+    reason = @sample.reason_at(u64(at))
+    if reason == :not_chosen { addresses.push(at) }
+    is_lost = at < limit and reason != :not_chosen and (at == top or reason != :private)
+    at = if is_lost { limit } else { at + 1 }
+  }
+
+  @save_roots(addresses)
+}
+
+fn Model.save_frames(edit self) {
+  register = @sample.cpu.frame_pointer else return
+  var frame = i128(@sample.registers[register]), floor = @top() else i128(@sample.stack.first)
+  for _ in 0..@sample.options.frames {
+    end = frame + 2 * @word()
+    if frame < max(floor, 1) or frame % @word() != 0 or end > i128(@sample.stack.last) + 1 {
+      return
+    }
+
+    caller = @word_at(frame) else return
+    @save_roots(List.filled_by(Int(end - frame), i => frame + i128(i)))
+    (floor, frame) = (frame + 1, caller)
+  }
+}
+
+fn Model.save_roots(edit self, addresses: [i128]) {
+  var at = 0
+  while at < addresses.size {
+    var size = 1
+    if @open_block(addresses[at]) is some(block) and not @order.has(addresses[at]) {
+      while addresses.get(at + size) == addresses[at] + i128(size)
+          and @is_free(addresses[at + size], block) {
+        size += 1
+      }
+
+      @save(addresses[at], addresses[at + size - 1], block, :after, 0, 0)
+    }
+
+    at += size
+  }
+}
+
+// Saves up to four words, from a candidate's address outward.
+fn Model.visit(edit self, candidate: Candidate) {
+  block = @open_block(candidate.address) else return
+  if @order.has(candidate.address) { return }
+  home = candidate.address / @word()
+  var first = candidate.address, last = candidate.address
+  if candidate.way == :before {
+    while @is_free(first - 1, block) and (first - 1) / @word() > home - 4 { first -= 1 }
+  } else {
+    while @is_free(last + 1, block) and (last + 1) / @word() < home + 4 { last += 1 }
+  }
+
+  @save(first, last, block, candidate.way, candidate.score, candidate.score + 2)
+}
+
+fn Model.save(edit self, from: i128, to: i128, block: Int, way: Way, score: Int, next_score: Int) {
+  first = from - @small_gap(from, -1, block)
+  last = to + @small_gap(to, 1, block)
+  addresses = List.filled_by(Int(last - first) + 1, i => first + i128(i))
+  @order.extend(if way == :before { addresses.reversed() } else { addresses })
+
+  for address in addresses {
+    is_stale = @top() is some(top) and i128(@sample.stack.first) <= address < top
+    if address % @word() == 0 and not is_stale and @word_at(address) is some(value) {
+      @add_pointer(value, next_score)
+    }
+  }
+
+  @candidates.push(Candidate { score: score + 1, way: :after, address: last + 1 })
+  @candidates.push(Candidate { score: score + 3, way: :before, address: first - 1 })
+}
+
+// How many bytes lie between this one and a saved one, if that's just one or two that are free.
+fn Model.small_gap(self, address: i128, direction: i128, block: Int) -> i128 {
+  for size in [i128(1), 2] {
+    if not @is_free(address + direction * size, block) { break }
+    if @order.has(address + direction * (size + 1)) { return size }
+  }
+
+  0
+}
+
+fn Model.add_pointer(edit self, address: i128, score: Int) {
+  if address != 0 {
+    @candidates.push(Candidate { score, way: :pointer, address })
+  }
+}
+
+fn expect_agreement(seed: Int) {
+  sample = Sample(seed)
+  order = order_of_worth(sample)
+  for budget in [41, 50, 70, 100, 150, 220, 300, 450, 700, 1000, 9999] {
+    dump = sample.run(machine => dumped(machine, budget, sample.options))
+    var saved = List<u64>()
+    for range in dump.saved {
+      for address in range.span.first..=range.span.last { saved.push(address) }
+    }
+
+    expect not dump.scratch_ran_out
+    expect saved == order.first_items(if budget == 9999 { order.size } else { saved.size }).sorted()
+  }
+}
+
+test "a dump holds the most useful bytes, whatever its budget" (seed: Int) {
+  expect_agreement(seed)
+}
