@@ -29,7 +29,7 @@ internal type Leads<n> {
 
   // A lead has been turned away.
   internal readonly has_overflowed: Bool = false,
-}
+} where n >= 1
 
 internal fn Leads.new<n>() -> Leads<n> {
   require n >= 1
