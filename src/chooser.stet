@@ -147,6 +147,8 @@ fn Scratch.note_pointers_in<n>(edit self, machine: Machine, zone: Zone, span: Sp
 
 // Any word may be a pointer, since nothing says which ones are.
 fn Scratch.note_pointer<n>(edit self, machine: Machine, value: u64, score: Size) {
-  if @leads.is_repeat(value) or machine.memory.zone_at(value).kind != :open { return }
-  if @plan.range_at(value) is none { @leads.push(Lead { address: value, score, step: :pointer }) }
+  if not machine.memory.may_be_open(value) or @leads.is_repeat(value) { return }
+  if @plan.range_at(value) is none and machine.memory.zone_at(value).kind == :open {
+    @leads.push(Lead { address: value, score, step: :pointer })
+  }
 }

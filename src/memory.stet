@@ -60,6 +60,15 @@ internal fn Memory.ends_by(self, last: u64) -> Bool {
     and @regions.all(region => i128(region.start) + i128(region.bytes.size) <= i128(last) + 1)
 }
 
+// Whether an address is in a region that isn't in the image. That's much quicker to find out than
+// its zone, and rules out most of the words that aren't pointers.
+internal fn Memory.may_be_open(self, address: u64) -> Bool {
+  next = @regions.partition_point(region => region.start <= address)
+  if next == 0 { return false }
+  region = @regions[next - 1]
+  not region.is_in_image and address - region.start < u64(region.bytes.size)
+}
+
 // Returns the zone around an address. It never reaches from one region into the next.
 internal fn Memory.zone_at(self, address: u64) -> Zone {
   claim result.span.has(address)
