@@ -18,7 +18,7 @@ pub type Dump {
   // For each address from 0 on, the reason that applies if it wasn't saved.
   map: List<Gap>,
 
-  // The writer passed over some memory because its Scratch was too small, not its budget.
+  // The writer's Scratch filled up, so it may have passed over memory that the budget had room for.
   pub readonly scratch_ran_out: Bool,
 }
   claim are_apart(@saved)

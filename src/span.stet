@@ -9,7 +9,12 @@ pub fn Span.new(start: u64, size: Size) -> Span {
   Span { first: start, last: start + u64(size - 1) }
 }
 
-pub fn Span.has(self, address: u64) -> Bool { @first <= address <= @last }
+pub fn Span.has(self, address: u64) -> Bool {
+  // Other claims are written in terms of this.
+  claim result == not (address < @first or address > @last)
+
+  @first <= address <= @last
+}
 
 Span is Shown {
   fn text(self) -> Text { "{@first.hex(8)}-{@last.hex(8)}" }

@@ -25,6 +25,10 @@ pub fn write<n>(
   edit out: [u8],
   options: Options,
 ) -> Size fails BadMachine | BudgetTooSmall {
+  // Whatever memory holds, a sound machine with room for its registers is never refused.
+  claim if machine.check() succeeds { succeeds == (out.size >= smallest_size(machine)) }
+  claim if fails { out == old out }
+
   machine.check()
   needed = smallest_size(machine)
   if out.size < needed { fail BudgetTooSmall { needed } }
@@ -46,6 +50,8 @@ pub fn write<n>(
 }
 
 fn smallest_size(machine: Machine) -> Int {
+  claim 9 <= result - machine.registers.size * machine.cpu.words.width.bytes <= 18
+
   count = machine.registers.size
   registers_size = varint_size(u64(count)) + count * machine.cpu.words.width.bytes
   header_size + registers_size + map_end_size + checksum_size

@@ -1,5 +1,6 @@
 import crashdump { Machine, Memory, Region, Scratch, Span }
-import ./helpers { Board, cpu32, dumped, has, saved_spans, top }
+import random
+import ./helpers { Board, cpu32, dumped, has, saved_spans, top, written }
 
 // Lists the addresses in the order that a growing budget takes them in.
 fn order_saved(board: Board, addresses: [u64]) -> List<u64> {
@@ -100,4 +101,17 @@ test "a small scratch keeps the best pointers, fills the budget, and says that i
   dump = crashdump.read(out[..size])
   expect size == 1000 and dump.scratch_ran_out
   expect has(dump, top) and has(dump, 0x15000) and has(dump, 0x14000) and dump.saved.size == 3
+}
+
+test "memory that's nothing but pointers fills the budget with the right bytes" {
+  var board = Board { private: [Span(0x15000, 100)] }, rng = random.new(each(1, 2))
+  for at in 0x10000..0x20000 by 4 { board.store(u64(at), u64(0x10000 + rng.below(0x10000))) }
+
+  budget = each(4096, 60_000)
+  bytes = board.run(machine => written(machine, budget))
+  expect budget - 11 <= bytes.size <= budget
+  for range in crashdump.read(bytes).saved {
+    expect range.bytes == board.ram[Int(range.span.first) - 0x10000..][..range.bytes.size]
+    expect range.span.last < 0x15000 or range.span.first >= 0x15000 + 100
+  }
 }
