@@ -12,3 +12,17 @@
 4. Every address is either saved or listed as left out, and a reason that's given is true.
 5. The registers and the top of the stack are saved first, and then memory in order of how directly live pointers lead to it.
 6. Writing a dump takes no memory but the fixed scratch space and a little stack, and finishes however corrupt the machine's memory is.
+
+## Other rules
+- Any aligned word whose value is an address that may be saved counts as a pointer, apart from 0. Tag bits aren't stripped.
+- A word is only followed if none of its bytes is private. A pointer to private memory is saved as a value, but nothing near its target is saved on its account.
+- Nearby memory ends at the first byte that can't be saved. Only the top of the stack steps over such bytes, and they don't count toward `stack_bytes`.
+- The stack below the stack pointer and its red zone is stale. It can be saved, but its words aren't followed.
+- If the stack pointer is below the stack, the stack has overflowed, and is saved from where it points. If that memory can't be saved, it's saved from the stack's lowest address. If the stack pointer is above the stack, it's followed like any other register.
+- The walk of frames ends at a link that's null, unaligned, unreadable, past the stack's end, or no higher than the last.
+- Choosing stops at the first piece that doesn't fit, which is saved in part.
+- Ranges are merged across a gap only if the gap can be saved, and is in the same region as the piece that's being added.
+- A dump's map shows where private memory is, though not what it holds.
+- Regions have to be in order of address, and apart. Private spans can be in any order, and can overlap. A span has at least one byte.
+- A register, a region, a private span or a stack that doesn't fit the machine's word is refused, and not cut down.
+- `read` takes exactly the bytes that were written, so padding has to be removed first.
