@@ -86,7 +86,6 @@ pub fn Dump.left_out(self) -> List<Gap> {
 
   var gaps = List<Gap>(), address = u64(0)
   loop {
-    invariant address <= @words.width.largest
     invariant every gap in gaps { gap.span.last < address }
     invariant every at: u64 {
       if at < address { @has(at) != gaps.any(gap => gap.span.has(at)) }
