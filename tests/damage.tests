@@ -2,7 +2,10 @@ import crashdump
 import ./helpers { with_checksum, written }
 import ./samples { Sample }
 
-fn real_dump() -> List<u8> { Sample(1).run(machine => written(machine, 300)) }
+fn real_dump() -> List<u8> {
+  sample = Sample(1)
+  sample.run(machine => written(machine, sample.least_budget() + 275))
+}
 
 test "a dump that's cut short or padded is refused" {
   bytes = real_dump()

@@ -48,7 +48,7 @@ fn Model.word_at(self, address: i128) -> i128? {
 }
 
 fn Model.top(self) -> i128? {
-  (pointer, limit) = (i128(@sample.registers[0]), i128(@sample.stack.first))
+  (pointer, limit) = (i128(@sample.registers[@sample.cpu.stack_pointer]), i128(@sample.stack.first))
   if pointer > i128(@sample.stack.last) { return none }
   min(pointer, max(pointer - i128(@sample.cpu.red_zone), limit))
 }
@@ -150,15 +150,15 @@ fn Model.add_pointer(edit self, address: i128, score: Int) {
 fn expect_agreement(seed: Int) {
   sample = Sample(seed)
   order = order_of_worth(sample)
-  for budget in [41, 50, 70, 100, 150, 220, 300, 450, 700, 1000, 9999] {
-    dump = sample.run(machine => dumped(machine, budget, sample.options))
+  for spare in [0, 9, 30, 60, 110, 180, 260, 410, 660, 960, 9999] {
+    dump = sample.run(machine => dumped(machine, sample.least_budget() + spare, sample.options))
     var saved = List<u64>()
     for range in dump.saved {
       for address in range.span.first..=range.span.last { saved.push(address) }
     }
 
     expect not dump.scratch_ran_out
-    expect saved == order.first_items(if budget == 9999 { order.size } else { saved.size }).sorted()
+    expect saved == order.first_items(if spare == 9999 { order.size } else { saved.size }).sorted()
   }
 }
 

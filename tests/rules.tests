@@ -1,22 +1,23 @@
 // The rules in NOTES.md, on random machines.
 
-import crashdump { Missing, Scratch }
+import crashdump { BudgetTooSmall, Missing, Scratch }
 import ./helpers { written }
 import ./samples { Sample }
 
-// A sample's registers always fit in the least of these, and all of its memory in the greatest.
-type Budget = Int where 41 <= it <= 2200
+// How much of a budget is left after the registers. All of a sample's memory fits in the greatest.
+type Spare = Int where 0 <= it <= 2200
 
 // Runs `check` on the dumps from a Scratch that's large enough, and from one that's much too small.
-fn for_both_scratches(sample: Sample, budget: Budget, check: fn([u8])) {
+fn for_both_scratches(sample: Sample, budget: Size, check: fn([u8])) {
   check(sample.run(machine => written(machine, budget, sample.options)))
   var out = List.filled(budget, u8(0)), scratch = Scratch<2>()
   size = sample.run(machine => crashdump.write(machine, edit scratch, edit out, sample.options))
   check(out[..size])
 }
 
-test "each byte is the original or is missing for a true reason" (seed: Int, budget: Budget) {
+test "each byte is the original or is missing for a true reason" (seed: Int, spare: Spare) {
   sample = Sample(seed)
+  budget = sample.least_budget() + spare
   for_both_scratches(sample, budget, bytes => {
     dump = crashdump.read(bytes)
     expect bytes.size <= budget and dump.registers == sample.registers
@@ -38,12 +39,14 @@ test "each byte is the original or is missing for a true reason" (seed: Int, bud
 test "given room, the map has a reason for everything" (seed: Int) {
   var sample = Sample(seed)
   sample.options.map_bytes = 999
-  dump = crashdump.read(sample.run(machine => written(machine, 1500, sample.options)))
+  budget = sample.least_budget() + 1450
+  dump = crashdump.read(sample.run(machine => written(machine, budget, sample.options)))
   expect dump.left_out().all(gap => gap.reason != :unknown)
 }
 
-test "what private memory holds makes no difference" (seed: Int, budget: Budget, change: u8) {
+test "what private memory holds makes no difference" (seed: Int, spare: Spare, change: u8) {
   sample = Sample(seed)
+  budget = sample.least_budget() + spare
   var other = copy sample
   for edit block in other.blocks {
     for i in 0..block.bytes.size {
@@ -59,18 +62,21 @@ test "every budget is kept, to the byte" (seed: Int) {
   sample = Sample(seed)
   sample.run(machine => {
     whole = written(machine, 9999, sample.options).size
-    for budget in 41..300 {
+    needed = sample.least_budget()
+    expect written(machine, needed - 1, sample.options) fails BudgetTooSmall { needed }
+    for budget in needed..needed + 275 {
       // What's left over is too little for another header and one byte.
       expect min(whole, budget - 11) <= written(machine, budget, sample.options).size <= budget
     }
   })
 }
 
-test "a Scratch keeps nothing from its last use" (earlier: Int, seed: Int, budget: Budget) {
+test "a Scratch keeps nothing from its last use" (earlier: Int, seed: Int, spare: Spare) {
+  (other, sample) = (Sample(earlier), Sample(seed))
+  budget = max(other.least_budget(), sample.least_budget()) + spare
   var used = Scratch<8>(), fresh = Scratch<8>()
   var first = List.filled(budget, u8(0)), second = List.filled(budget, u8(0xff))
-  _ = Sample(earlier).run(machine => crashdump.write(machine, edit used, edit first))
-  sample = Sample(seed)
+  _ = other.run(machine => crashdump.write(machine, edit used, edit first))
   first.truncate(sample.run(machine => crashdump.write(machine, edit used, edit first)))
   second.truncate(sample.run(machine => crashdump.write(machine, edit fresh, edit second)))
   expect first == second

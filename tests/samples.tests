@@ -1,6 +1,6 @@
 // Small random machines, with the awkward parts made common: regions that touch or are empty, both
-// ends of the address space, private spans of a byte or two, and pointers that are unaligned or
-// wild.
+// ends of the address space, private spans of a byte or two, and stacks, frames and pointers that
+// are unaligned or wild.
 
 import crashdump { ByteOrder, Cpu, Machine, Memory, Options, Reason, Region, Span, Width, Words }
 import random { Rng }
@@ -23,33 +23,47 @@ pub fn Sample.new(seed: Int) -> Sample {
   var rng = random.new(seed)
   words = Words { width: Width.all[rng.below(2)], order: ByteOrder.all[rng.below(2)] }
   base = [u64(0), 0x2000_0000, words.width.largest - (extent - 1)][rng.below(3)]
-  stack = Span(base + 8 * u64(rng.below(150)), 8 * (1 + rng.below(50)))
+  alignment = [8, 8, 4, 1][rng.below(4)]
+  stack = Span(
+    base + u64(alignment * rng.below(1200 / alignment)),
+    alignment * (1 + rng.below(400 / alignment)),
+  )
 
   var image = List.filled_by(extent, _ => u8(rng.below(256)))
   for _ in 0..rng.below(80) {
     plant(edit image, words, rng.below(extent), base + u64(rng.below(extent)))
   }
 
-  stack_pointer = if rng.below(4) == 0 {
-    base + u64(rng.below(extent))
-  } else {
-    inside(stack, edit rng)
-  }
-
-  var frames = List.filled_by(4, _ => inside(stack, edit rng))
+  var frames = List.filled_by(4, _ => inside(stack, words, edit rng))
   frames.sort()
   for i in 0..3 {
-    plant(edit image, words, Int(frames[i] - base), frames[i + 1])
+    link = if rng.below(6) == 0 { wild(base, stack, words, edit rng) } else { frames[i + 1] }
+    plant(edit image, words, Int(frames[i] - base), link)
+  }
+
+  // From 128 registers on, their number takes a second byte.
+  count = [1, 2, 3, 4, 4, 4, 17, 33, 127, 128][rng.below(10)]
+  var registers = List.filled_by(count, _ => {
+    if rng.below(count) < 2 { wild(base, stack, words, edit rng) } else { u64(rng.below(9)) }
+  })
+
+  // These may be the same register.
+  (stack_pointer, frame_pointer) = (rng.below(count), rng.below(count))
+  for (register, usual) in [
+    (frame_pointer, frames[0]),
+    (stack_pointer, inside(stack, words, edit rng)),
+  ] {
+    registers[register] = if rng.below(3) == 0 { wild(base, stack, words, edit rng) } else { usual }
   }
 
   Sample {
     cpu: Cpu {
       words,
-      stack_pointer: 0,
-      frame_pointer: if rng.below(3) == 0 { none } else { 1 },
-      red_zone: [0, 0, 16][rng.below(3)],
+      stack_pointer,
+      frame_pointer: if rng.below(3) == 0 { none } else { frame_pointer },
+      red_zone: [0, 0, 0, 3, 16, 128][rng.below(6)],
     },
-    registers: [stack_pointer, frames[0], base + u64(rng.below(extent)), u64(rng.below(9))],
+    registers,
     stack,
     blocks: cut_into_blocks(image, base, edit rng),
     private: List.filled_by(rng.below(8), _ => {
@@ -63,8 +77,21 @@ pub fn Sample.new(seed: Int) -> Sample {
   }
 }
 
-fn inside(stack: Span, edit rng: Rng) -> u64 {
-  stack.first + 8 * u64(rng.below(Int(stack.last - stack.first) / 8 + 1))
+// The address of a word that has a byte of the stack.
+fn inside(stack: Span, words: Words, edit rng: Rng) -> u64 {
+  address = stack.first + u64(rng.below(Int(stack.last - stack.first) + 1))
+  address - address % u64(words.width.bytes)
+}
+
+// What a corrupt pointer might hold.
+fn wild(base: u64, stack: Span, words: Words, edit rng: Rng) -> u64 {
+  largest = words.width.largest
+  match rng.below(8) {
+    0 => [0, 1, largest - 7, largest][rng.below(4)]
+    1 | 2 => ([stack.first, stack.last][rng.below(2)] +% u64(rng.below(33)) -% 16) & largest
+    3 | 4 => base + u64(8 * rng.below(extent / 8))
+    else => base + u64(rng.below(extent))
+  }
 }
 
 // Stores a pointer in the word that `offset` is in.
@@ -105,7 +132,12 @@ pub fn Sample.run<R: Owned>(self, use: fn(Machine) -> R) -> R {
   })
 }
 
-// The rest answers questions about a sample one byte at a time, without the package's help.
+// The rest answers questions about a sample without the package's help.
+
+// The budget that has room for the registers and nothing else.
+pub fn Sample.least_budget(self) -> Size {
+  @registers.size * @cpu.words.width.bytes + if @registers.size < 128 { 9 } else { 10 }
+}
 
 pub fn Sample.block_at(self, address: u64) -> Int? {
   @blocks.find_where(
