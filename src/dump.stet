@@ -59,8 +59,18 @@ pub fn Dump.byte_at(self, address: u64) -> u8 fails Missing {
 
 // Returns all of the bytes that were asked for, or else fails.
 pub fn Dump.bytes_at(self, address: u64, size: Size) -> [u8] fails Missing {
+  spec is_in_range = address + size <= @words.width.largest + 1
+
+  claim succeeds == (is_in_range and every at in Int(address)..address + size { @has(at) })
   claim if succeeds {
     result.size == size and every i, byte in result { @holds(address + i, byte) }
+  }
+
+  // A failure names the first address that's missing.
+  claim if fails missing and is_in_range {
+    address <= missing.address < address + size
+      and not @has(missing.address)
+      and every at in address..missing.address { @has(at) }
   }
 
   if i128(address) + i128(size) > i128(@words.width.largest) + 1 {
@@ -75,6 +85,11 @@ pub fn Dump.bytes_at(self, address: u64, size: Size) -> [u8] fails Missing {
 
 // Returns a word of the machine's own width and byte order, such as a pointer.
 pub fn Dump.word_at(self, address: u64) -> u64 fails Missing {
+  spec size = @words.width.bytes
+
+  claim succeeds == every at in Int(address)..address + size { @has(at) }
+  claim if succeeds { result == @words.value_of(@bytes_at(address, size)) }
+
   @words.load(@bytes_at(address, @words.width.bytes))
 }
 
@@ -123,6 +138,10 @@ fn Dump.range_from(self, address: u64) -> read Saved? {
 
 // Returns the saved bytes from this address up to the next that's missing.
 fn Dump.bytes_from(self, address: u64) -> [u8] {
+  claim every i, byte in result { @holds(address + i, byte) }
+  claim every at in Int(address)..address + result.size { @has(at) }
+  claim not @has(address + result.size)
+
   range = @range_from(address) else return []
   if address < range.span.first { [] } else { range.bytes[Int(address - range.span.first)..] }
 }

@@ -15,6 +15,8 @@ pub data Words { width: Width, order: ByteOrder = :little }
 internal fn Words.load(self, bytes: [u8]) -> u64 {
   require bytes.size >= @width.bytes
 
+  claim result == @value_of(bytes[..@width.bytes])
+
   match (@width, @order) {
     (:bits32, :little) => bytes.load_le32(0)
     (:bits32, :big) => bytes.load_be32(0)
@@ -32,4 +34,9 @@ internal fn Words.store(self, edit bytes: [u8], word: u64) {
     (:bits64, :little) => bytes.store_le64(0, word)
     (:bits64, :big) => bytes.store_be64(0, word)
   }
+}
+
+// The number that a word's bytes stand for.
+internal spec fn Words.value_of(self, bytes: [u8]) -> Int {
+  if @order == :big { big_endian(bytes) } else { little_endian(bytes) }
 }
