@@ -14,6 +14,9 @@
 //     bytes      what the machine had there
 //   4 bytes    the CRC-32 of all that came before, lowest byte first
 
+import leb128
+import ./span { Span }
+
 internal const magic: [u8] = [0xcd, 1]
 internal const flags_at = 2
 internal const header_size = 3
@@ -30,3 +33,29 @@ internal const map_open: u8 = 1
 internal const map_private: u8 = 2
 internal const map_in_image: u8 = 3
 internal const map_unmapped: u8 = 4
+
+// ## The layout, for proofs
+
+// Whether the ranges are in order, and no two touch.
+internal spec fn are_apart(ranges: [Span]) -> Bool {
+  every j in 0..ranges.size {
+    every i in 0..j { ranges[i].last + 1 < ranges[j].first }
+  }
+}
+
+internal spec fn covers(ranges: [Span], address: Int) -> Bool {
+  any range in ranges { range.first <= address <= range.last }
+}
+
+// `base` is the last address of the range before this one, or 0 if there's none.
+internal spec fn range_header(base: u64, range: Span) -> List<u8> {
+  leb128.encoding(max(range.first - base, 0)) + leb128.encoding(range.last - range.first)
+}
+
+// How many bytes these ranges take in a dump.
+internal spec fn ranges_size(base: u64, ranges: [Span]) -> Int {
+  claim result >= ranges.sum(range => range.size())
+
+  range = ranges.first() else return 0
+  range_header(base, range).size + range.size() + ranges_size(range.last, ranges[1..])
+}

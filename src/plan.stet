@@ -1,5 +1,9 @@
 // The ranges of memory that a dump is going to hold, and exactly how much of the budget they take.
 
+part proofs/plan
+
+import leb128
+import ./format { are_apart, covers, range_header, ranges_size }
 import ./span { Span }
 import ./varint { varint_size }
 
@@ -8,7 +12,10 @@ import ./varint { varint_size }
 const smallest_header = 2
 const largest_header = 20
 
-// The first `count` ranges are in use. They're in order of address, and no two touch.
+// No buffer or region is larger than this, so sums of sizes can't overflow.
+const largest_slice = 1 << 48
+
+// The first `count` ranges are in use.
 internal type Plan<n> {
   ranges: [Span; n] = [Span { first: 0, last: 0 }; n],
   count: Size = 0,
@@ -20,6 +27,8 @@ internal type Plan<n> {
   // Something has been left out because there were already n ranges.
   internal readonly has_overflowed: Bool = false,
 } where n >= 1, count <= n
+  claim are_apart(@chosen())
+  claim @budget() <= largest_slice
 
 // The end of a span that matters most, and that's kept if only part of it can be.
 internal type End = first | last
@@ -34,6 +43,10 @@ internal fn Plan.new<n>() -> Plan<n> {
 }
 
 internal fn Plan.start<n>(edit self, room: Size) {
+  require room <= largest_slice
+
+  claim @chosen().is_empty() and @room == room
+
   (@count, @room, @is_full, @has_overflowed) = (0, room, false, false)
 }
 
@@ -41,12 +54,16 @@ internal fn Plan.start<n>(edit self, room: Size) {
 internal fn Plan.give_up<n>(edit self, size: Size) {
   require size <= @room
 
+  claim @chosen() == (old self).chosen() and @room == old @room - size
+
   @room -= size
 }
 
 internal fn Plan.chosen<n>(self) -> [Span] { @ranges[..@count] }
 
 internal fn Plan.range_at<n>(self, address: u64) -> Span? {
+  claim if result is some(range) { range.has(address) } else { not @has(address) }
+
   range = try @chosen().get(@position_of(address))
   if range.has(address) { range } else { none }
 }
@@ -55,6 +72,23 @@ internal fn Plan.range_at<n>(self, address: u64) -> Span? {
 // runs out of room. It may also fill a small gap on either side, but stays inside `allowed`.
 internal fn Plan.add<n>(edit self, wanted: Span, from: End, allowed: Span) -> Piece? {
   require allowed.has(wanted.first), allowed.has(wanted.last)
+  require wanted.last - wanted.first < largest_slice
+
+  claim never panics
+  claim terminates
+
+  // The room goes down by exactly what the dump grows by.
+  claim @budget() == (old self).budget()
+
+  // Nothing is lost, and nothing is added but the piece.
+  claim if result is some(piece) {
+    allowed.has(piece.span.first)
+      and allowed.has(piece.span.last)
+      and @held() == (old self).held() + piece.span.size()
+      and every at: u64 { @has(at) == ((old self).has(at) or piece.span.has(at)) }
+  } else {
+    @chosen() == (old self).chosen()
+  }
 
   start = if from == :first { wanted.first } else { wanted.last }
   index = @position_of(start)
@@ -75,11 +109,14 @@ internal fn Plan.add<n>(edit self, wanted: Span, from: End, allowed: Span) -> Pi
   }
 
   loop {
+    invariant is_gap(@chosen(), index, span) and span.size() <= largest_slice + 2 * smallest_header
+    invariant allowed.has(span.first) and allowed.has(span.last)
     decreases span.last - span.first
 
     piece = @piece_at(index, span)
     cost = @cost(index, piece)
     if cost <= @room {
+      proof piece_is_added(@chosen(), index, piece)
       return if @insert(index, piece, cost) { piece } else { none }
     }
 
@@ -99,10 +136,16 @@ fn should_join(last: u64, first: u64) -> Bool {
 
 // Returns the position of the first range that doesn't end before this address.
 fn Plan.position_of<n>(self, address: u64) -> Size {
+  claim result <= @count
+  claim every i, range in @chosen() { (i < result) == (range.last < address) }
+
   @chosen().partition_point(range => range.last < address)
 }
 
 fn Plan.piece_at<n>(self, index: Size, span: Span) -> Piece {
+  proved require is_gap(@chosen(), index, span)
+  claim result.span == span and has_place(@chosen(), index, result)
+
   Piece {
     span,
     joins_previous: index > 0 and span.first - @ranges[index - 1].last == 1,
@@ -113,6 +156,11 @@ fn Plan.piece_at<n>(self, index: Size, span: Span) -> Piece {
 // Returns how much a piece would make the dump grow, which is negative if it saves more in headers
 // than it holds. A header has a distance from the range before, so the next one's changes too.
 fn Plan.cost<n>(self, index: Size, piece: Piece) -> Int {
+  proved require has_place(@chosen(), index, piece) and piece.span.size() <= 2 * largest_slice
+  claim result == ranges_size(0, with_piece(@chosen(), index, piece)) - ranges_size(0, @chosen())
+  claim -2 * largest_header <= result <= piece.span.size() + 2 * largest_header
+
+  proof growth(@chosen(), index, piece)
   span = piece.span
   base = if index > 0 { @ranges[index - 1].last } else { 0 }
   var cost = Int(span.last - span.first) + 1 + length_size(@joined(index, piece))
@@ -136,6 +184,8 @@ fn length_size(range: Span) -> Size { varint_size(range.last - range.first) }
 
 // Returns the range that a piece makes with the ones that it touches.
 fn Plan.joined<n>(self, index: Size, piece: Piece) -> Span {
+  proved require has_place(@chosen(), index, piece)
+
   Span {
     first: if piece.joins_previous { @ranges[index - 1].first } else { piece.span.first },
     last: if piece.joins_next { @ranges[index].last } else { piece.span.last },
@@ -144,6 +194,15 @@ fn Plan.joined<n>(self, index: Size, piece: Piece) -> Span {
 
 // Returns false if the piece needs a range of its own, and there are none left.
 fn Plan.insert<n>(edit self, index: Size, piece: Piece, cost: Int) -> Bool {
+  proved require has_place(@chosen(), index, piece) and cost <= @room
+  proved require cost
+    == ranges_size(0, with_piece(@chosen(), index, piece)) - ranges_size(0, @chosen())
+  claim @budget() == (old self).budget()
+  claim @chosen()
+    == if result { with_piece((old self).chosen(), index, piece) } else { (old self).chosen() }
+
+  proof piece_is_added(@chosen(), index, piece)
+
   // The joined range takes the place of those from `low` up to `high`.
   low = index - Int(piece.joins_previous)
   high = index + Int(piece.joins_next)
@@ -159,3 +218,11 @@ fn Plan.insert<n>(edit self, index: Size, piece: Piece, cost: Int) -> Bool {
   @room -= cost
   true
 }
+
+// What the ranges take in a dump, and the room that's left.
+internal spec fn Plan.budget<n>(self) -> Int { ranges_size(0, @ranges[..@count]) + @room }
+
+// How many bytes of memory the ranges hold.
+internal spec fn Plan.held<n>(self) -> Int { @ranges[..@count].sum(range => range.size()) }
+
+internal spec fn Plan.has<n>(self, address: Int) -> Bool { covers(@ranges[..@count], address) }

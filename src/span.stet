@@ -16,6 +16,8 @@ pub fn Span.has(self, address: u64) -> Bool {
   @first <= address <= @last
 }
 
+internal spec fn Span.size(self) -> Int { @last - @first + 1 }
+
 Span is Shown {
   fn text(self) -> Text { "{@first.hex(8)}-{@last.hex(8)}" }
 }
