@@ -14,7 +14,9 @@ const words_in_piece = 4
 
 // All the working memory that writing a dump needs. It holds up to n separate ranges and n
 // waiting pointers, takes about 72 n bytes, and can be used again.
-pub type Scratch<n> { internal plan: Plan<n>, leads: Leads<n> }
+pub type Scratch<n> { internal readonly plan: Plan<n>, leads: Leads<n> }
+  // A score only grows when something is saved, so it can't overflow.
+  claim @leads.worst <= Step.before.cost * @plan.held()
 
 pub fn Scratch.new<n>() -> Scratch<n> {
   require n >= 1
@@ -23,26 +25,45 @@ pub fn Scratch.new<n>() -> Scratch<n> {
 }
 
 internal fn Scratch.start<n>(edit self, machine: Machine, room: Size) {
+  proved require room <= 1 << 48
+  claim @plan.chosen().is_empty() and @plan.room == room
+
   @plan.start(room)
   @leads.clear()
   for value in machine.registers { @note_pointer(machine, value, 0) }
 }
 
+// Gives some of the room to another part of the dump.
+internal fn Scratch.give_up<n>(edit self, size: Size) {
+  proved require size <= @plan.room
+  claim @plan.chosen() == (old @plan).chosen() and @plan.room == old @plan.room - size
+
+  @plan.give_up(size)
+}
+
 internal fn Scratch.ran_out<n>(self) -> Bool { @plan.has_overflowed or @leads.has_overflowed }
 
 internal fn Scratch.save_stack_top<n>(edit self, machine: Machine, size: Size) {
+  proved require machine.has_pointers()
+  claim @plan.extends(old @plan, machine.memory)
+
   if machine.live_stack() is some(live) { @save_roots(machine, live, size) }
 }
 
 // Saves the link and the return address of each of the top frames, so that a frame with a large
 // buffer doesn't cost the whole backtrace. It stops at a link that doesn't lead up the stack.
 internal fn Scratch.save_frames<n>(edit self, machine: Machine, count: Size) {
+  proved require machine.has_pointers()
+  claim @plan.extends(old @plan, machine.memory)
+
   register = machine.cpu.frame_pointer else return
   word = u64(machine.cpu.words.width.bytes)
   var frame = machine.registers[register]
   if frame < (machine.live_stack() else machine.stack).first { return }
 
   for _ in 0..count {
+    invariant @plan.extends(old @plan, machine.memory)
+
     if @plan.is_full or frame == 0 or frame % word != 0 { return }
     if frame > machine.stack.last or machine.stack.last - frame < 2 * word - 1 { return }
     caller = machine.word_at(frame) else return
@@ -54,8 +75,13 @@ internal fn Scratch.save_frames<n>(edit self, machine: Machine, count: Size) {
 
 // Saves the first `size` bytes of a part of the stack, not counting any that it has to step over.
 fn Scratch.save_roots<n>(edit self, machine: Machine, part: Span, size: Size) {
+  proved require machine.has_pointers()
+  claim @plan.extends(old @plan, machine.memory)
+
   var address = part.first, left = size
   while left > 0 and not @plan.is_full {
+    invariant @plan.extends(old @plan, machine.memory)
+    invariant address <= part.last
     decreases part.last - address
 
     zone = machine.memory.zone_at(address)
@@ -82,7 +108,16 @@ fn Scratch.save_roots<n>(edit self, machine: Machine, part: Span, size: Size) {
 
 // Saves the best lead, again and again, until the budget or the leads run out.
 internal fn Scratch.follow_leads<n>(edit self, machine: Machine) {
+  proved require machine.has_pointers()
+  claim @plan.extends(old @plan, machine.memory)
+  claim terminates
+
   while not @plan.is_full {
+    invariant @plan.extends(old @plan, machine.memory)
+
+    // Each pass either saves a byte or uses up a lead.
+    decreases (@plan.budget() - @plan.held(), @leads.count())
+
     lead = @leads.pop() else return
     zone = machine.memory.zone_at(lead.address)
     if zone.kind != :open { continue }
@@ -97,6 +132,9 @@ internal fn Scratch.follow_leads<n>(edit self, machine: Machine) {
 
 // Returns the piece that has `address` at one end, and a word's edge or the zone's at the other.
 fn piece_at(address: u64, from: End, word: u64, zone: Span) -> Span {
+  proved require word is 4 | 8 and zone.has(address)
+  claim zone.has(result.first) and zone.has(result.last) and result.size() <= words_in_piece * word
+
   offset = address & (word - 1)
   match from {
     :first => {
@@ -111,6 +149,8 @@ fn piece_at(address: u64, from: End, word: u64, zone: Span) -> Span {
 }
 
 fn Scratch.note_neighbors<n>(edit self, piece: Piece, score: Size) {
+  proved require score + Step.before.cost <= Step.before.cost * @plan.held()
+
   if not piece.joins_next and piece.span.last < u64.max_value() {
     @leads.push(Lead { address: piece.span.last + 1, score: score + Step.after.cost, step: :after })
   }
@@ -127,12 +167,18 @@ fn Scratch.note_neighbors<n>(edit self, piece: Piece, score: Size) {
 // Looks at each aligned word that starts in `span`, which is part of `zone`. A byte is only saved
 // once, so no word is looked at twice, and a cycle of pointers comes to an end.
 fn Scratch.note_pointers_in<n>(edit self, machine: Machine, zone: Zone, span: Span, score: Size) {
+  proved require machine.has_pointers() and score <= Step.before.cost * @plan.held()
+  proved require zone.kind == :open and zone.span.has(span.first) and zone.span.has(span.last)
+
   words = machine.cpu.words
   size = words.width.bytes
   stale = machine.stale_stack()
   padding = Int((0 -% span.first) & u64(size - 1))
+  prove (span.first + padding) % size == 0 by { cases words.width }
   start = Int(span.first - zone.span.first) + padding
   for offset in start..=Int(span.last - zone.span.first) by size {
+    invariant (zone.span.first + offset) % size == 0 by { cases words.width }
+
     address = zone.span.first + u64(offset)
     if stale is some(unused) and unused.has(address) { continue }
     value = if offset + size <= zone.bytes.size {
@@ -147,6 +193,8 @@ fn Scratch.note_pointers_in<n>(edit self, machine: Machine, zone: Zone, span: Sp
 
 // Any word may be a pointer, since nothing says which ones are.
 fn Scratch.note_pointer<n>(edit self, machine: Machine, value: u64, score: Size) {
+  proved require score <= Step.before.cost * @plan.held()
+
   if not machine.memory.may_be_open(value) or @leads.is_repeat(value) { return }
   if @plan.range_at(value) is none and machine.memory.zone_at(value).kind == :open {
     @leads.push(Lead { address: value, score, step: :pointer })

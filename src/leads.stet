@@ -4,6 +4,8 @@
 // Memory is saved in order of score, so the leads of one kind arrive already sorted. A plain queue
 // for each kind therefore does the work of a heap, and a full one turns away its worst lead.
 
+must not panic
+
 // How one piece of memory leads to another. Of leads with the same score, the earlier kind is
 // first.
 internal table Step | cost: Size {
@@ -29,18 +31,27 @@ internal type Leads<n> {
 
   // A lead has been turned away.
   internal readonly has_overflowed: Bool = false,
+
+  // The worst score that has been pushed since it was cleared.
+  internal readonly worst: ProofOnly<Size> = proof_only(0),
 } where n >= 1
+  claim every queue in @queues { queue.scores_are_within(@worst) }
 
 internal fn Leads.new<n>() -> Leads<n> {
   require n >= 1
+
+  claim result.worst == 0
 
   Leads { queues: [Queue<n> {}; 3] }
 }
 
 internal fn Leads.clear<n>(edit self) {
+  claim @worst == 0
+
   for edit queue in @queues { queue.count = 0 }
   @seen.fill(0)
   @has_overflowed = false
+  @worst = proof_only(0)
 }
 
 // Notes a pointer, and returns true if it's null or was noted lately. An older one may be
@@ -52,6 +63,9 @@ internal fn Leads.is_repeat<n>(edit self, pointer: u64) -> Bool {
 
 // The score mustn't be less than that of an earlier lead of the same kind.
 internal fn Leads.push<n>(edit self, lead: Lead) {
+  claim @worst == max(old @worst, lead.score)
+
+  @worst = proof_only(max(@worst, lead.score))
   edit queue = @queues[Int(lead.step)]
   if queue.count == n {
     @has_overflowed = true
@@ -63,6 +77,9 @@ internal fn Leads.push<n>(edit self, lead: Lead) {
 }
 
 internal fn Leads.pop<n>(edit self) -> Lead? {
+  claim if result is some(lead) { lead.score <= @worst and @count() == (old self).count() - 1 }
+  claim (result is none) == ((old self).count() == 0)
+
   var best: Lead? = none
   for step in Step.all {
     queue = @queues[Int(step)]
@@ -77,4 +94,14 @@ internal fn Leads.pop<n>(edit self) -> Lead? {
   queue.head = (queue.head + 1) % n
   queue.count -= 1
   lead
+}
+
+internal spec fn Leads.count<n>(self) -> Int {
+  @queues[0].count + @queues[1].count + @queues[2].count
+}
+
+spec fn Queue.scores_are_within<n>(self, worst: Int) -> Bool {
+  every i in 0..n {
+    if @head <= i < @head + @count or i + n < @head + @count { @entries[i].score <= worst }
+  }
 }

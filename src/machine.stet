@@ -33,6 +33,8 @@ BadMachine is Shown {
 }
 
 internal fn Machine.check(self) fails BadMachine {
+  claim succeeds == @is_valid()
+
   if @cpu.stack_pointer >= @registers.size { fail :no_such_register(@cpu.stack_pointer) }
   if @cpu.frame_pointer is some(index) and index >= @registers.size {
     fail :no_such_register(index)
@@ -51,6 +53,8 @@ internal fn Machine.check(self) fails BadMachine {
 // Returns the part of the stack that's in use, from its top. That starts below `stack` if it has
 // overflowed, and is none if the stack pointer is above it.
 internal fn Machine.live_stack(self) -> Span? {
+  proved require @has_pointers()
+
   pointer = @registers[@cpu.stack_pointer]
   if pointer > @stack.last { return none }
   red_zone = if pointer < @stack.first {
@@ -64,6 +68,8 @@ internal fn Machine.live_stack(self) -> Span? {
 
 // Returns the rest of the stack. What's there was left by calls that have returned.
 internal fn Machine.stale_stack(self) -> Span? {
+  proved require @has_pointers()
+
   live = try @live_stack()
   if live.first > @stack.first { Span { first: @stack.first, last: live.first - 1 } } else { none }
 }
@@ -71,9 +77,13 @@ internal fn Machine.stale_stack(self) -> Span? {
 // Returns the word at an aligned address, if every byte of it is open. It may be in several
 // regions.
 internal fn Machine.word_at(self, address: u64) -> u64? {
+  proved require address % @cpu.words.width.bytes == 0
+
   var bytes = [u8(0); 8]
   var done: Size = 0
   while done < @cpu.words.width.bytes {
+    decreases @cpu.words.width.bytes - done
+
     zone = @memory.zone_at(address + u64(done))
     if zone.kind != :open { return none }
     part = zone.bytes[Int(address + u64(done) - zone.span.first)..].first_items(bytes.size - done)
@@ -82,4 +92,18 @@ internal fn Machine.word_at(self, address: u64) -> u64? {
   }
 
   @cpu.words.load(bytes)
+}
+
+// Whether the description fits the Cpu.
+internal spec fn Machine.is_valid(self) -> Bool {
+  largest = @cpu.words.width.largest
+  @has_pointers()
+    and (every value in @registers { value <= largest })
+    and @stack.last <= largest
+    and @memory.lies_within(largest)
+}
+
+// Whether the machine has the registers that its Cpu names.
+internal spec fn Machine.has_pointers(self) -> Bool {
+  @cpu.stack_pointer < @registers.size and (@cpu.frame_pointer else 0) < @registers.size
 }

@@ -56,6 +56,8 @@ pub fn Memory.new(regions: [Region], private: [Span]) -> Memory fails BadRegion 
 
 // Whether no region or private span goes past this address.
 internal fn Memory.ends_by(self, last: u64) -> Bool {
+  claim result == @lies_within(last)
+
   @private.all(span => span.last <= last)
     and @regions.all(region => i128(region.start) + i128(region.bytes.size) <= i128(last) + 1)
 }
@@ -63,6 +65,8 @@ internal fn Memory.ends_by(self, last: u64) -> Bool {
 // Whether an address is in a region that isn't in the image. That's much quicker to find out than
 // its zone, and rules out most of the words that aren't pointers.
 internal fn Memory.may_be_open(self, address: u64) -> Bool {
+  claim if @kind_at(address) == :open { result }
+
   next = @regions.partition_point(region => region.start <= address)
   if next == 0 { return false }
   region = @regions[next - 1]
@@ -72,6 +76,9 @@ internal fn Memory.may_be_open(self, address: u64) -> Bool {
 // Returns the zone around an address. It never reaches from one region into the next.
 internal fn Memory.zone_at(self, address: u64) -> Zone {
   claim result.span.has(address)
+  claim every at: u64 {
+    if result.span.has(at) { @kind_at(at) == result.kind }
+  }
 
   // A zone is private in every byte or in none, and a private one gives out no bytes.
   claim every at: u64 {
@@ -144,6 +151,19 @@ internal fn Memory.copy_to(self, edit out: [u8], start: u64) {
     out[done..done + bytes.size].copy_from(bytes)
     done += bytes.size
   }
+}
+
+internal spec fn Memory.kind_at(self, address: Int) -> Kind {
+  opaque
+
+  if @is_private(address) { return :private }
+  if any region in @regions { region.has(address) and region.is_in_image } { return :in_image }
+  if any region in @regions { region.has(address) } { :open } else { :unmapped }
+}
+
+internal spec fn Memory.lies_within(self, last: u64) -> Bool {
+  (every span in @private { span.last <= last })
+    and every region in @regions { region.start + region.bytes.size <= last + 1 }
 }
 
 internal spec fn Memory.is_private(self, address: Int) -> Bool {

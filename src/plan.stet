@@ -4,6 +4,7 @@ part proofs/plan
 
 import leb128
 import ./format { are_apart, covers, range_header, ranges_size }
+import ./memory { Memory }
 import ./span { Span }
 import ./varint { varint_size }
 
@@ -226,3 +227,11 @@ internal spec fn Plan.budget<n>(self) -> Int { ranges_size(0, @ranges[..@count])
 internal spec fn Plan.held<n>(self) -> Int { @ranges[..@count].sum(range => range.size()) }
 
 internal spec fn Plan.has<n>(self, address: Int) -> Bool { covers(@ranges[..@count], address) }
+
+// Whether this plan has the budget of an earlier one and all of its addresses, and has added only
+// open memory.
+internal spec fn Plan.extends<n>(self, earlier: Plan<n>, memory: Memory) -> Bool {
+  @budget() == earlier.budget() and every at: u64 {
+    if earlier.has(at) { @has(at) } else { not @has(at) or memory.kind_at(at) == :open }
+  }
+}

@@ -40,7 +40,7 @@ pub fn write<n>(
   scratch.save_stack_top(machine, options.stack_bytes)
   scratch.save_frames(machine, options.frames)
   map_size = put_map(machine, min(options.map_bytes, scratch.plan.room), edit out, edit at)
-  scratch.plan.give_up(map_size)
+  scratch.give_up(map_size)
   scratch.follow_leads(machine)
 
   put_ranges(machine.memory, scratch.plan.chosen(), edit out, edit at)
