@@ -2,6 +2,10 @@
 
 pub module
 
+// The writer runs after a crash, where a panic would lose the only dump, and the reader is given
+// whatever was uploaded. This line covers every module of both.
+must not panic
+
 import ./src/chooser
 import ./src/dump
 import ./src/machine
@@ -39,6 +43,8 @@ pub fn write<n>(
 ) -> Size fails BadMachine | BudgetTooSmall {
   claim if succeeds { result <= out.size }
   claim never allocates
+  claim never panics
+  claim terminates
 
   writer.write(crashed, edit scratch, edit out, options)
 }
@@ -53,4 +59,8 @@ pub type Missing = dump.Missing
 pub type Damaged = dump.Damaged
 
 // Reads exactly the bytes that `write` wrote, with nothing after them.
-pub fn read(input: [u8]) -> Dump fails Damaged { dump.read(input) }
+pub fn read(input: [u8]) -> Dump fails Damaged {
+  claim terminates
+
+  dump.read(input)
+}

@@ -110,7 +110,6 @@ fn Scratch.save_roots<n>(edit self, machine: Machine, part: Span, size: Size) {
 internal fn Scratch.follow_leads<n>(edit self, machine: Machine) {
   proved require machine.has_pointers()
   claim @plan.extends(old @plan, machine.memory)
-  claim terminates
 
   while not @plan.is_full {
     invariant @plan.extends(old @plan, machine.memory)

@@ -2,8 +2,6 @@
 
 part reader
 
-must not panic
-
 import crc
 import cursor { Cursor }
 import ./format { checksum_size, header_size }
@@ -98,6 +96,8 @@ pub fn Dump.left_out(self) -> List<Gap> {
   claim every at: u64 {
     if at <= @words.width.largest { @has(at) != result.any(gap => gap.span.has(at)) }
   }
+
+  claim terminates
 
   var gaps = List<Gap>(), address = u64(0)
   loop {

@@ -4,8 +4,6 @@
 // Memory is saved in order of score, so the leads of one kind arrive already sorted. A plain queue
 // for each kind therefore does the work of a heap, and a full one turns away its worst lead.
 
-must not panic
-
 // How one piece of memory leads to another. Of leads with the same score, the earlier kind is
 // first.
 internal table Step | cost: Size {

@@ -1,8 +1,6 @@
 // A stopped machine's memory. The regions are hidden in this module, and `zone_at` is the only way
 // to their bytes, so the rest of the writer can neither save nor follow what's private.
 
-must only panic explicitly
-
 import ./span { Span }
 
 // Memory that's mapped at `start`. If the receiver already has it in the firmware image, as with
@@ -138,6 +136,7 @@ internal fn Memory.zone_at(self, address: u64) -> Zone {
 internal fn Memory.copy_to(self, edit out: [u8], start: u64) {
   require i128(start) + i128(out.size) <= i128(u64.max_value()) + 1
 
+  proved require every at in Int(start)..start + out.size { @kind_at(at) == :open }
   claim every i, byte in out { @holds(start + i, byte) and not @is_private(start + i) }
 
   var done: Size = 0

@@ -75,9 +75,6 @@ internal fn Plan.add<n>(edit self, wanted: Span, from: End, allowed: Span) -> Pi
   require allowed.has(wanted.first), allowed.has(wanted.last)
   require wanted.last - wanted.first < largest_slice
 
-  claim never panics
-  claim terminates
-
   // The room goes down by exactly what the dump grows by.
   claim @budget() == (old self).budget()
 

@@ -1,7 +1,5 @@
 // How a machine keeps a register or a pointer in bytes.
 
-must not panic
-
 pub type ByteOrder = little | big
 
 pub table Width | bytes: Size | largest: u64 {
@@ -28,6 +26,8 @@ internal fn Words.load(self, bytes: [u8]) -> u64 {
 internal fn Words.store(self, edit bytes: [u8], word: u64) {
   require bytes.size >= @width.bytes, word <= @width.largest
 
+  claim bytes[..@width.bytes] == @bytes_of(word)
+
   match (@width, @order) {
     (:bits32, :little) => bytes.store_le32(0, u32(word))
     (:bits32, :big) => bytes.store_be32(0, u32(word))
@@ -39,4 +39,13 @@ internal fn Words.store(self, edit bytes: [u8], word: u64) {
 // The number that a word's bytes stand for.
 internal spec fn Words.value_of(self, bytes: [u8]) -> Int {
   if @order == :big { big_endian(bytes) } else { little_endian(bytes) }
+}
+
+// The bytes that stand for a word.
+internal spec fn Words.bytes_of(self, word: u64) -> List<u8> {
+  claim result.size == @width.bytes
+  claim if word <= @width.largest { @value_of(result) == word }
+
+  bytes = big_endian_bytes(word, @width.bytes)
+  if @order == :big { bytes } else { bytes.reversed() }
 }

@@ -1,6 +1,7 @@
 import crc
+import leb128
 import ./chooser { Scratch }
-import ./format { checksum_size, header_size, map_end_size }
+import ./format { are_apart, checksum_size, covers, header_size, map_end_size, ranges_size }
 import ./machine { BadMachine, Machine }
 import ./memory { Kind, Memory }
 import ./span { Span }
@@ -29,6 +30,9 @@ pub fn write<n>(
   claim if machine.check() succeeds { succeeds == (out.size >= smallest_size(machine)) }
   claim if fails { out == old out }
 
+  // The plan counts every byte that's written, and no others.
+  claim if succeeds { result + scratch.plan.room == out.size }
+
   machine.check()
   needed = smallest_size(machine)
   if out.size < needed { fail BudgetTooSmall { needed } }
@@ -51,13 +55,16 @@ pub fn write<n>(
 
 fn smallest_size(machine: Machine) -> Int {
   claim 9 <= result - machine.registers.size * machine.cpu.words.width.bytes <= 18
+  claim result == header_size + registers_size(machine) + map_end_size + checksum_size
 
   count = machine.registers.size
-  registers_size = varint_size(u64(count)) + count * machine.cpu.words.width.bytes
-  header_size + registers_size + map_end_size + checksum_size
+  size = varint_size(u64(count)) + count * machine.cpu.words.width.bytes
+  header_size + size + map_end_size + checksum_size
 }
 
 fn put_header(machine: Machine, scratch_ran_out: Bool, edit out: [u8]) {
+  proved require out.size >= header_size
+
   var flags = u8(0)
   if machine.cpu.words.width == :bits64 { flags |= format.flag_64_bit }
   if machine.cpu.words.order == :big { flags |= format.flag_big_endian }
@@ -66,9 +73,20 @@ fn put_header(machine: Machine, scratch_ran_out: Bool, edit out: [u8]) {
   out[format.flags_at] = flags
 }
 
+spec fn registers_size(machine: Machine) -> Int {
+  leb128.encoding(machine.registers.size).size
+    + machine.registers.size * machine.cpu.words.width.bytes
+}
+
 fn put_registers(machine: Machine, edit out: [u8], edit at: Size) {
+  proved require machine.is_valid() and at + registers_size(machine) <= out.size
+  claim at == old at + registers_size(machine)
+
   put_varint(edit out, edit at, u64(machine.registers.size))
-  for value in machine.registers {
+  for i, value in machine.registers {
+    invariant at
+      == old at + leb128.encoding(machine.registers.size).size + i * machine.cpu.words.width.bytes
+
     machine.cpu.words.store(edit out[at..], value)
     at += machine.cpu.words.width.bytes
   }
@@ -77,9 +95,13 @@ fn put_registers(machine: Machine, edit out: [u8], edit at: Size) {
 // Describes as many zones as fit in `limit` bytes, and returns how many bytes they took. That
 // leaves out the map's end, which every dump has room for.
 fn put_map(machine: Machine, limit: Size, edit out: [u8], edit at: Size) -> Size {
+  proved require at + limit + map_end_size <= out.size
+  claim result <= limit and at == old at + result + map_end_size
+
   last_address = machine.cpu.words.width.largest
   var address = u64(0), size: Size = 0
   loop {
+    invariant address <= last_address and size <= limit and at == old at + size
     decreases last_address - address
 
     zone = machine.memory.zone_at(address)
@@ -105,8 +127,18 @@ table map_code(kind: Kind) -> u8 {
 }
 
 fn put_ranges(memory: Memory, ranges: [Span], edit out: [u8], edit at: Size) {
+  proved require are_apart(ranges) and at + ranges_size(0, ranges) <= out.size
+  proved require every address: u64 {
+    if covers(ranges, address) { memory.kind_at(address) == :open }
+  }
+
+  claim at == old at + ranges_size(0, ranges)
+
   var base = u64(0)
-  for range in ranges {
+  for i, range in ranges {
+    invariant base == if i == 0 { 0 } else { ranges[i - 1].last }
+    invariant at + ranges_size(base, ranges[i..]) == old at + ranges_size(0, ranges)
+
     put_varint(edit out, edit at, range.first - base)
     put_varint(edit out, edit at, range.last - range.first)
     end = at + Int(range.last - range.first) + 1
