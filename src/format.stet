@@ -14,8 +14,10 @@
 //     bytes      what the machine had there
 //   4 bytes    the CRC-32 of all that came before, lowest byte first
 
+import crc
 import leb128
 import ./span { Span }
+import ./words { Words }
 
 internal const magic: [u8] = [0xcd, 1]
 internal const flags_at = 2
@@ -35,6 +37,76 @@ internal const map_in_image: u8 = 3
 internal const map_unmapped: u8 = 4
 
 // ## The layout, for proofs
+// The writer claims to write the `encoding` of some Contents, and the reader to get those back.
+
+// What a dump says.
+internal spec data Contents {
+  words: Words,
+  scratch_ran_out: Bool,
+  registers: List<u64>,
+  map: List<Stretch>,
+  ranges: List<Range>,
+}
+
+// One entry of the map.
+internal spec data Stretch { span: Span, code: u8 }
+
+internal spec data Range { span: Span, bytes: List<u8> }
+
+internal spec fn Contents.encoding(self) -> List<u8> {
+  with_checksum(magic + [flags_for(@words, @scratch_ran_out)] + @body())
+}
+
+internal spec fn with_checksum(bytes: [u8]) -> List<u8> {
+  bytes + Words { width: :bits32 }.bytes_of(crc.crc32_of(0, bytes))
+}
+
+internal spec fn Contents.body(self) -> List<u8> {
+  registers_bytes(@words, @registers) + map_bytes(@map) + ranges_bytes(0, @ranges)
+}
+
+// Whether the format can say this.
+internal spec fn Contents.is_well_formed(self) -> Bool {
+  largest = @words.width.largest
+  (every value in @registers { value <= largest })
+    and is_map_from(0, @map, largest)
+    and are_ranges(@ranges, largest)
+}
+
+internal spec fn flags_for(words: Words, scratch_ran_out: Bool) -> u8 {
+  (if words.width == :bits64 { flag_64_bit } else { 0 })
+    | (if words.order == :big { flag_big_endian } else { 0 })
+    | (if scratch_ran_out { flag_scratch_ran_out } else { 0 })
+}
+
+internal spec fn registers_bytes(words: Words, registers: [u64]) -> List<u8> {
+  leb128.encoding(registers.size) + registers.flat_map(value => words.bytes_of(value))
+}
+
+internal spec fn map_bytes(map: [Stretch]) -> List<u8> {
+  stretch = map.first() else return [map_end]
+  [stretch.code] + leb128.encoding(stretch.span.size() - 1) + map_bytes(map[1..])
+}
+
+// Whether the stretches are of known kinds, and follow one another from `start` on.
+internal spec fn is_map_from(start: Int, map: [Stretch], largest: u64) -> Bool {
+  stretch = map.first() else return true
+  stretch.span.first == start
+    and stretch.span.last <= largest
+    and map_open <= stretch.code <= map_unmapped
+    and is_map_from(stretch.span.last + 1, map[1..], largest)
+}
+
+internal spec fn ranges_bytes(base: u64, ranges: [Range]) -> List<u8> {
+  range = ranges.first() else return []
+  range_header(base, range.span) + range.bytes + ranges_bytes(range.span.last, ranges[1..])
+}
+
+internal spec fn are_ranges(ranges: [Range], largest: u64) -> Bool {
+  are_apart(ranges.map(range => range.span)) and every range in ranges {
+    range.span.last <= largest and range.bytes.size == range.span.size()
+  }
+}
 
 // Whether the ranges are in order, and no two touch.
 internal spec fn are_apart(ranges: [Span]) -> Bool {

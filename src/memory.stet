@@ -137,10 +137,12 @@ internal fn Memory.copy_to(self, edit out: [u8], start: u64) {
   require i128(start) + i128(out.size) <= i128(u64.max_value()) + 1
 
   proved require every at in Int(start)..start + out.size { @kind_at(at) == :open }
+  claim out == @bytes_at(start, out.size)
   claim every i, byte in out { @holds(start + i, byte) and not @is_private(start + i) }
 
   var done: Size = 0
   while done < out.size {
+    invariant every i in 0..done { out[i] == @byte_at(start + i) }
     decreases out.size - done
 
     address = start + u64(done)
@@ -174,6 +176,24 @@ internal spec fn Memory.holds(self, address: Int, byte: u8) -> Bool {
   any region in @regions {
     region.has(address) and region.bytes[address - region.start] == byte
   }
+}
+
+// What the machine has at an address, which means nothing if that's unmapped.
+internal spec fn Memory.byte_at(self, address: Int) -> u8 {
+  opaque
+
+  claim every byte: u8 {
+    if @holds(address, byte) { result == byte }
+  }
+
+  claim @kind_at(address) != :open or @holds(address, result)
+
+  region = @regions.first_where(region => region.has(address)) else return 0
+  region.bytes[address - region.start]
+}
+
+internal spec fn Memory.bytes_at(self, start: Int, size: Int) -> List<u8> {
+  range_list(0, size).map(i => @byte_at(start + i))
 }
 
 spec fn Region.has(self, address: Int) -> Bool { @start <= address < @start + @bytes.size }

@@ -1,7 +1,12 @@
+part proofs/writer
+
 import crc
 import leb128
 import ./chooser { Scratch }
-import ./format { are_apart, checksum_size, covers, header_size, map_end_size, ranges_size }
+import ./format {
+  Contents, Range, Stretch, are_apart, checksum_size, covers, header_size, map_end_size,
+  ranges_size,
+}
 import ./machine { BadMachine, Machine }
 import ./memory { Kind, Memory }
 import ./span { Span }
@@ -33,6 +38,17 @@ pub fn write<n>(
   // The plan counts every byte that's written, and no others.
   claim if succeeds { result + scratch.plan.room == out.size }
 
+  // The dump says what the machine held, in the ranges that were chosen.
+  claim if succeeds {
+    any map_limit: Size {
+      out[..result] == contents_of(machine, map_limit, scratch).encoding()
+    }
+  }
+
+  claim if succeeds {
+    machine.is_valid() and is_open(machine.memory, scratch.plan.chosen())
+  }
+
   machine.check()
   needed = smallest_size(machine)
   if out.size < needed { fail BudgetTooSmall { needed } }
@@ -43,14 +59,18 @@ pub fn write<n>(
   scratch.start(machine, out.size - needed)
   scratch.save_stack_top(machine, options.stack_bytes)
   scratch.save_frames(machine, options.frames)
-  map_size = put_map(machine, min(options.map_bytes, scratch.plan.room), edit out, edit at)
+  map_limit = min(options.map_bytes, scratch.plan.room)
+  map_size = put_map(machine, map_limit, edit out, edit at)
   scratch.give_up(map_size)
   scratch.follow_leads(machine)
 
   put_ranges(machine.memory, scratch.plan.chosen(), edit out, edit at)
+  spec contents = contents_of(machine, map_limit, scratch)
+  prove out[header_size..at] == contents.body()
   put_header(machine, scratch.ran_out(), edit out)
-  out.store_le32(at, crc.crc32(0, out[..at]))
-  at + checksum_size
+  put_checksum(edit out, edit at)
+  prove out[..at] == contents.encoding()
+  at
 }
 
 fn smallest_size(machine: Machine) -> Int {
@@ -64,6 +84,10 @@ fn smallest_size(machine: Machine) -> Int {
 
 fn put_header(machine: Machine, scratch_ran_out: Bool, edit out: [u8]) {
   proved require out.size >= header_size
+  claim out
+    == format.magic
+      + [format.flags_for(machine.cpu.words, scratch_ran_out)]
+      + (old out)[header_size..]
 
   var flags = u8(0)
   if machine.cpu.words.width == :bits64 { flags |= format.flag_64_bit }
@@ -81,11 +105,17 @@ spec fn registers_size(machine: Machine) -> Int {
 fn put_registers(machine: Machine, edit out: [u8], edit at: Size) {
   proved require machine.is_valid() and at + registers_size(machine) <= out.size
   claim at == old at + registers_size(machine)
+  claim out[..at]
+    == (old out)[..old at] + format.registers_bytes(machine.cpu.words, machine.registers)
 
   put_varint(edit out, edit at, u64(machine.registers.size))
   for i, value in machine.registers {
     invariant at
       == old at + leb128.encoding(machine.registers.size).size + i * machine.cpu.words.width.bytes
+    invariant out[..at]
+      == (old out)[..old at]
+        + leb128.encoding(machine.registers.size)
+        + machine.registers[..i].flat_map(each => machine.cpu.words.bytes_of(each))
 
     machine.cpu.words.store(edit out[at..], value)
     at += machine.cpu.words.width.bytes
@@ -97,11 +127,14 @@ fn put_registers(machine: Machine, edit out: [u8], edit at: Size) {
 fn put_map(machine: Machine, limit: Size, edit out: [u8], edit at: Size) -> Size {
   proved require at + limit + map_end_size <= out.size
   claim result <= limit and at == old at + result + map_end_size
+  claim out[..at] == (old out)[..old at] + format.map_bytes(map_of(machine, 0, limit))
 
   last_address = machine.cpu.words.width.largest
   var address = u64(0), size: Size = 0
   loop {
     invariant address <= last_address and size <= limit and at == old at + size
+    invariant out[..at] + format.map_bytes(map_of(machine, address, limit - size))
+      == (old out)[..old at] + format.map_bytes(map_of(machine, 0, limit))
     decreases last_address - address
 
     zone = machine.memory.zone_at(address)
@@ -128,16 +161,16 @@ table map_code(kind: Kind) -> u8 {
 
 fn put_ranges(memory: Memory, ranges: [Span], edit out: [u8], edit at: Size) {
   proved require are_apart(ranges) and at + ranges_size(0, ranges) <= out.size
-  proved require every address: u64 {
-    if covers(ranges, address) { memory.kind_at(address) == :open }
-  }
-
+  proved require is_open(memory, ranges)
   claim at == old at + ranges_size(0, ranges)
+  claim out[..at] == (old out)[..old at] + format.ranges_bytes(0, filled(memory, ranges))
 
   var base = u64(0)
   for i, range in ranges {
     invariant base == if i == 0 { 0 } else { ranges[i - 1].last }
     invariant at + ranges_size(base, ranges[i..]) == old at + ranges_size(0, ranges)
+    invariant out[..at] + format.ranges_bytes(base, filled(memory, ranges)[i..])
+      == (old out)[..old at] + format.ranges_bytes(0, filled(memory, ranges))
 
     put_varint(edit out, edit at, range.first - base)
     put_varint(edit out, edit at, range.last - range.first)
@@ -145,4 +178,13 @@ fn put_ranges(memory: Memory, ranges: [Span], edit out: [u8], edit at: Size) {
     memory.copy_to(edit out[at..end], range.first)
     (at, base) = (end, range.last)
   }
+}
+
+fn put_checksum(edit out: [u8], edit at: Size) {
+  proved require at + checksum_size <= out.size
+  claim at == old at + checksum_size
+  claim out[..at] == format.with_checksum((old out)[..old at])
+
+  out.store_le32(at, crc.crc32(0, out[..at]))
+  at += checksum_size
 }
