@@ -1,10 +1,14 @@
 // What a dump says about the machine that it came from.
 
-part reader
+part reader, proofs/dump
 
 import crc
 import cursor { Cursor }
-import ./format { checksum_size, header_size }
+import leb128
+import ./format {
+  Contents, Range, Stretch, are_ranges, checksum_size, header_size, is_map_from, map_bytes,
+  ranges_bytes, registers_bytes,
+}
 import ./span { Span }
 import ./words { Words }
 
@@ -19,7 +23,7 @@ pub type Dump {
   // The writer's Scratch filled up, so it may have passed over memory that the budget had room for.
   pub readonly scratch_ran_out: Bool,
 }
-  claim are_apart(@saved)
+  claim are_apart(@saved) and are_consecutive(@map)
   claim every range in @saved { range.span.last <= @words.width.largest }
 
 pub data Saved { span: Span, bytes: List<u8> }

@@ -68,7 +68,8 @@ internal spec fn Contents.body(self) -> List<u8> {
 // Whether the format can say this.
 internal spec fn Contents.is_well_formed(self) -> Bool {
   largest = @words.width.largest
-  (every value in @registers { value <= largest })
+  max(@registers.size, max(@map.size, @ranges.size)) <= 1 << 48
+    and @words.can_hold(@registers)
     and is_map_from(0, @map, largest)
     and are_ranges(@ranges, largest)
 }

@@ -98,7 +98,7 @@ internal fn Machine.word_at(self, address: u64) -> u64? {
 internal spec fn Machine.is_valid(self) -> Bool {
   largest = @cpu.words.width.largest
   @has_pointers()
-    and (every value in @registers { value <= largest })
+    and @cpu.words.can_hold(@registers)
     and @stack.last <= largest
     and @memory.lies_within(largest)
 }

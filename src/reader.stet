@@ -17,6 +17,12 @@ Damaged is Shown {
 }
 
 pub fn read(input: [u8]) -> Dump fails Damaged {
+  claim every contents: Contents {
+    if contents.is_well_formed() and input == contents.encoding() {
+      succeeds and result.says(contents)
+    }
+  }
+
   if not input.starts_with(format.magic) { fail :not_a_dump }
   end = input.size - checksum_size
   if end < header_size or crc.crc32(0, input[..end]) != input.load_le32(end) { fail :bad_checksum }
@@ -27,28 +33,93 @@ pub fn read(input: [u8]) -> Dump fails Damaged {
 }
 
 fn read_body(flags: u8, body: [u8]) -> Dump {
+  claim every contents: Contents {
+    if is_written_as(contents, flags, body) { succeeds and result.says(contents) }
+  }
+
   if (flags & ~format.known_flags) != 0 { fail Damaged.malformed }
   words = Words {
     width: if (flags & format.flag_64_bit) != 0 { :bits64 } else { :bits32 },
     order: if (flags & format.flag_big_endian) != 0 { :big } else { :little },
   }
 
+  prove every contents: Contents {
+    if is_written_as(contents, flags, body) {
+      words == contents.words and body.starts_with(registers_bytes(words, contents.registers))
+    }
+  }
+
   var input = cursor.new(body)
   registers = read_registers(edit input, words)
+  prove every contents: Contents {
+    if is_written_as(contents, flags, body) {
+      registers == contents.registers
+        and input.rest == map_bytes(contents.map) + ranges_bytes(0, contents.ranges)
+    }
+  }
+
   map = read_map(edit input, words.width.largest)
+  prove every contents: Contents {
+    if is_written_as(contents, flags, body) {
+      agrees(map, contents.map) and input.rest == ranges_bytes(0, contents.ranges)
+    }
+  }
+
   saved = read_ranges(edit input, words.width.largest)
   Dump { words, registers, saved, map, scratch_ran_out: (flags & format.flag_scratch_ran_out) != 0 }
 }
 
 fn read_registers(edit input: Cursor, words: Words) -> List<u64> {
+  claim every written: List<u64> {
+    if words.can_hold(written) and (old input.rest).starts_with(registers_bytes(words, written)) {
+      succeeds
+        and result == written
+        and old input.rest == registers_bytes(words, written) + input.rest
+    }
+  }
+
+  count = input.varint_size()
   var registers = List<u64>()
-  for _ in 0..input.varint_size() { registers.push(words.load(input.bytes(words.width.bytes))) }
+  for i in 0..count {
+    invariant every written: List<u64> {
+      if words.can_hold(written) and (old input.rest).starts_with(registers_bytes(words, written)) {
+        count == written.size
+          and registers == written[..i]
+          and old input.rest
+            == leb128.encoding(count)
+              + written[..i].flat_map(value => words.bytes_of(value))
+              + input.rest
+      }
+    }
+
+    registers.push(words.load(input.bytes(words.width.bytes)))
+  }
+
   registers
 }
 
 fn read_map(edit input: Cursor, last_address: u64) -> List<Gap> {
+  claim if succeeds { are_consecutive(result) }
+  claim every written: List<Stretch> {
+    if is_map_from(0, written, last_address) and (old input.rest).starts_with(map_bytes(written)) {
+      succeeds and agrees(result, written) and old input.rest == map_bytes(written) + input.rest
+    }
+  }
+
   var map = List<Gap>()
+  spec var done = 0
   loop {
+    invariant are_consecutive(map) and done >= 0
+    invariant every written: List<Stretch> {
+      if is_map_from(0, written, last_address)
+          and (old input.rest).starts_with(map_bytes(written)) {
+        done <= written.size
+          and is_map_from(end_of(map), written[done..], last_address)
+          and agrees(map, written)
+          and input.rest == map_bytes(written[done..]) + (old input.rest)[map_bytes(written).size..]
+      }
+    }
+
     decreases input.remaining()
 
     code = input.u8()
@@ -61,6 +132,8 @@ fn read_map(edit input: Cursor, last_address: u64) -> List<Gap> {
     } else {
       map.push(Gap { span: Span { first, last }, reason })
     }
+
+    spec done += 1
   }
 }
 
@@ -77,10 +150,25 @@ fn read_ranges(edit input: Cursor, last_address: u64) -> List<Saved> {
     are_apart(result) and every range in result { range.span.last <= last_address }
   }
 
+  claim every written: List<Range> {
+    if are_ranges(written, last_address) and old input.rest == ranges_bytes(0, written) {
+      succeeds and are_same(result, written)
+    }
+  }
+
   var ranges = List<Saved>(), base = u64(0)
   while not input.is_at_end() {
     invariant base <= last_address and are_apart(ranges)
     invariant every range in ranges { range.span.last <= base }
+    invariant base == (ranges.last()?.span.last else 0)
+    invariant every written: List<Range> {
+      if are_ranges(written, last_address) and old input.rest == ranges_bytes(0, written) {
+        ranges.size <= written.size
+          and are_same(ranges, written[..ranges.size])
+          and input.rest == ranges_bytes(base, written[ranges.size..])
+      }
+    }
+
     decreases input.remaining()
 
     distance = input.varint()

@@ -49,3 +49,7 @@ internal spec fn Words.bytes_of(self, word: u64) -> List<u8> {
   bytes = big_endian_bytes(word, @width.bytes)
   if @order == :big { bytes } else { bytes.reversed() }
 }
+
+internal spec fn Words.can_hold(self, values: [u64]) -> Bool {
+  every value in values { value <= @width.largest }
+}
