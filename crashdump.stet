@@ -10,6 +10,7 @@ import ./src/chooser
 import ./src/dump
 import ./src/machine
 import ./src/memory
+import ./src/round_trip
 import ./src/span
 import ./src/words
 import ./src/writer
@@ -42,6 +43,16 @@ pub fn write<n>(
   options: Options = Options {},
 ) -> Size fails BadMachine | BudgetTooSmall {
   claim if succeeds { result <= out.size }
+
+  // `read` accepts the dump. It has the machine's registers and the ranges that were chosen, each
+  // byte is the machine's own and isn't private, and each reason that it gives is true.
+  claim if succeeds {
+    round_trip.is_true_of(read(out[..result]), crashed)
+      and round_trip.has_choice(read(out[..result]), scratch)
+  } by {
+    round_trip.reads_back(crashed, scratch, out[..result])
+  }
+
   claim never allocates
   claim never panics
   claim terminates

@@ -55,6 +55,9 @@ Missing is Shown {
 pub fn Dump.byte_at(self, address: u64) -> u8 fails Missing {
   claim succeeds == @has(address)
   claim if succeeds { @holds(address, result) }
+  claim if fails missing and address <= @words.width.largest {
+    missing.address == address and @gives(address, missing.reason)
+  }
 
   @bytes_at(address, 1)[0]
 }
@@ -72,6 +75,7 @@ pub fn Dump.bytes_at(self, address: u64, size: Size) -> [u8] fails Missing {
   claim if fails missing and is_in_range {
     address <= missing.address < address + size
       and not @has(missing.address)
+      and @gives(missing.address, missing.reason)
       and every at in address..missing.address { @has(at) }
   }
 
@@ -101,11 +105,12 @@ pub fn Dump.left_out(self) -> List<Gap> {
     if at <= @words.width.largest { @has(at) != result.any(gap => gap.span.has(at)) }
   }
 
+  claim every gap in result { @explains(gap) }
   claim terminates
 
   var gaps = List<Gap>(), address = u64(0)
   loop {
-    invariant every gap in gaps { gap.span.last < address }
+    invariant every gap in gaps { gap.span.last < address and @explains(gap) }
     invariant every at: u64 {
       if at < address { @has(at) != gaps.any(gap => gap.span.has(at)) }
     }
@@ -129,7 +134,7 @@ pub fn Dump.left_out(self) -> List<Gap> {
 }
 
 fn Dump.map_entry(self, address: u64) -> Gap {
-  claim address <= result.span.last
+  claim result.span.has(address) and @explains(result)
 
   @map.get(@map.partition_point(entry => entry.span.last < address))
     else Gap { span: Span { first: address, last: u64.max_value() }, reason: :unknown }
@@ -150,14 +155,25 @@ fn Dump.bytes_from(self, address: u64) -> [u8] {
   if address < range.span.first { [] } else { range.bytes[Int(address - range.span.first)..] }
 }
 
-spec fn Dump.has(self, address: Int) -> Bool {
+internal spec fn Dump.has(self, address: Int) -> Bool {
   any range in @saved { range.span.first <= address <= range.span.last }
 }
 
-spec fn Dump.holds(self, address: Int, byte: u8) -> Bool {
+internal spec fn Dump.holds(self, address: Int, byte: u8) -> Bool {
   any range in @saved {
     range.span.first <= address <= range.span.last
       and range.bytes[address - range.span.first] == byte
+  }
+}
+
+// Whether the dump may give this reason for an address that it doesn't have.
+internal spec fn Dump.gives(self, address: u64, reason: Reason) -> Bool {
+  reason == :unknown or any entry in @map { entry.span.has(address) and entry.reason == reason }
+}
+
+spec fn Dump.explains(self, gap: Gap) -> Bool {
+  every address: u64 {
+    if gap.span.has(address) { @gives(address, gap.reason) }
   }
 }
 

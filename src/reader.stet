@@ -137,7 +137,7 @@ fn read_map(edit input: Cursor, last_address: u64) -> List<Gap> {
   }
 }
 
-table reason_for(code: u8) -> Reason? {
+internal table reason_for(code: u8) -> Reason? {
   format.map_open     => :not_chosen
   format.map_private  => :private
   format.map_in_image => :in_image

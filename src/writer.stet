@@ -39,15 +39,7 @@ pub fn write<n>(
   claim if succeeds { result + scratch.plan.room == out.size }
 
   // The dump says what the machine held, in the ranges that were chosen.
-  claim if succeeds {
-    any map_limit: Size {
-      out[..result] == contents_of(machine, map_limit, scratch).encoding()
-    }
-  }
-
-  claim if succeeds {
-    machine.is_valid() and is_open(machine.memory, scratch.plan.chosen())
-  }
+  claim if succeeds { is_dump_of(out[..result], machine, scratch) }
 
   machine.check()
   needed = smallest_size(machine)
@@ -152,7 +144,7 @@ fn put_map(machine: Machine, limit: Size, edit out: [u8], edit at: Size) -> Size
   size
 }
 
-table map_code(kind: Kind) -> u8 {
+internal table map_code(kind: Kind) -> u8 {
   :open     => format.map_open
   :private  => format.map_private
   :in_image => format.map_in_image

@@ -2,7 +2,6 @@
 // lists every address in the order that it's worth saving. A dump has to hold the start of that
 // list.
 
-import crashdump
 import ./helpers { dumped }
 import ./samples { Sample }
 

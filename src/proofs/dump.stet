@@ -26,12 +26,12 @@ spec fn are_same(saved: [Saved], ranges: [Range]) -> Bool {
 spec fn agrees(map: [Gap], stretches: [Stretch]) -> Bool {
   every gap in map {
     every address: u64 {
-      if gap.span.has(address) { gives(stretches, address, gap.reason) }
+      if gap.span.has(address) { is_given(stretches, address, gap.reason) }
     }
   }
 }
 
-spec fn gives(stretches: [Stretch], address: u64, reason: Reason) -> Bool {
+internal spec fn is_given(stretches: [Stretch], address: u64, reason: Reason) -> Bool {
   any stretch in stretches {
     stretch.span.has(address) and reason_for(stretch.code) == reason
   }
@@ -47,4 +47,10 @@ spec fn are_consecutive(map: [Gap]) -> Bool {
 // The first address that the map doesn't reach.
 spec fn end_of(map: [Gap]) -> Int {
   if map.last() is some(gap) { gap.span.last + 1 } else { 0 }
+}
+
+internal proof fn reads_contents(input: [u8], contents: Contents) {
+  require contents.is_well_formed(), input == contents.encoding()
+
+  claim read(input).says(contents)
 }

@@ -1,0 +1,52 @@
+// What a dump says of the machine that it came from, once it has been written and read.
+
+import ./chooser { Scratch }
+import ./dump { Dump, Reason }
+import ./machine { Machine }
+import ./memory { Kind }
+import ./writer
+
+pub spec fn is_true_of(found: Dump, crashed: Machine) -> Bool {
+  memory = crashed.memory
+  found.words == crashed.cpu.words
+    and found.registers == crashed.registers
+    and (every address: u64 {
+      every byte: u8 {
+        if found.holds(address, byte) {
+          memory.holds(address, byte) and memory.kind_at(address) == :open
+        }
+      }
+    })
+    and every address: u64 {
+      every reason: Reason {
+        if found.gives(address, reason) {
+          reason == :unknown or reason == true_reason(memory.kind_at(address))
+        }
+      }
+    }
+}
+
+spec fn true_reason(kind: Kind) -> Reason {
+  match kind {
+    :open => :not_chosen
+    :private => :private
+    :in_image => :in_image
+    :unmapped => :unmapped
+  }
+}
+
+// Whether the dump has all the ranges that the writer chose, and no others.
+pub spec fn has_choice<n>(found: Dump, scratch: Scratch<n>) -> Bool {
+  found.saved.map(range => range.span) == scratch.plan.chosen()
+    and found.scratch_ran_out == scratch.ran_out()
+}
+
+pub proof fn reads_back<n>(crashed: Machine, scratch: Scratch<n>, bytes: [u8]) {
+  require writer.is_dump_of(bytes, crashed, scratch)
+
+  claim is_true_of(dump.read(bytes), crashed) and has_choice(dump.read(bytes), scratch)
+
+  map_limit = writer.map_limit_of(bytes, crashed, scratch)
+  writer.contents_are_true(crashed, map_limit, scratch)
+  dump.reads_contents(bytes, writer.contents_of(crashed, map_limit, scratch))
+}
