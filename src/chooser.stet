@@ -4,6 +4,8 @@
 // Dijkstra's algorithm. Each piece of memory that's saved leads to the piece after it, the piece
 // before it, and whatever its words point to.
 
+part proofs/chooser
+
 import ./leads { Lead, Leads, Step }
 import ./machine { Machine }
 import ./memory { Zone }
@@ -12,11 +14,12 @@ import ./span { Span }
 
 const words_in_piece = 4
 
+// Every score is proved to stay below this, which leaves room to add a step's cost.
+const worst_score = 1 << 50
+
 // All the working memory that writing a dump needs. It holds up to n separate ranges and n
 // waiting pointers, takes about 72 n bytes, and can be used again.
-pub type Scratch<n> { internal readonly plan: Plan<n>, leads: Leads<n> }
-  // A score only grows when something is saved, so it can't overflow.
-  claim @leads.worst <= Step.before.cost * @plan.held()
+pub type Scratch<n> { internal plan: Plan<n>, leads: Leads<n> }
 
 pub fn Scratch.new<n>() -> Scratch<n> {
   require n >= 1
@@ -25,27 +28,26 @@ pub fn Scratch.new<n>() -> Scratch<n> {
 }
 
 internal fn Scratch.start<n>(edit self, machine: Machine, room: Size) {
-  proved require room <= 1 << 48
-  claim @plan.chosen().is_empty() and @plan.room == room
+  require room <= 1 << 48
+
+  claim @plan.chosen().is_empty() and @plan.room == room and @has_only_roots()
 
   @plan.start(room)
   @leads.clear()
-  for value in machine.registers { @note_pointer(machine, value, 0) }
-}
+  for value in machine.registers {
+    invariant @leads.worst == 0
 
-// Gives some of the room to another part of the dump.
-internal fn Scratch.give_up<n>(edit self, size: Size) {
-  proved require size <= @plan.room
-  claim @plan.chosen() == (old @plan).chosen() and @plan.room == old @plan.room - size
-
-  @plan.give_up(size)
+    @note_pointer(machine, value, 0)
+  }
 }
 
 internal fn Scratch.ran_out<n>(self) -> Bool { @plan.has_overflowed or @leads.has_overflowed }
 
 internal fn Scratch.save_stack_top<n>(edit self, machine: Machine, size: Size) {
-  proved require machine.has_pointers()
+  require machine.has_pointers()
+
   claim @plan.extends(old @plan, machine.memory)
+  claim if (old self).has_only_roots() { @has_only_roots() }
 
   if machine.live_stack() is some(live) { @save_roots(machine, live, size) }
 }
@@ -53,16 +55,16 @@ internal fn Scratch.save_stack_top<n>(edit self, machine: Machine, size: Size) {
 // Saves the link and the return address of each of the top frames, so that a frame with a large
 // buffer doesn't cost the whole backtrace. It stops at a link that doesn't lead up the stack.
 internal fn Scratch.save_frames<n>(edit self, machine: Machine, count: Size) {
-  proved require machine.has_pointers()
+  require machine.has_pointers()
+
   claim @plan.extends(old @plan, machine.memory)
+  claim if (old self).has_only_roots() { @has_only_roots() }
 
-  register = machine.cpu.frame_pointer else return
   word = u64(machine.cpu.words.width.bytes)
-  var frame = machine.registers[register]
-  if frame < (machine.live_stack() else machine.stack).first { return }
-
+  var frame = machine.top_frame()
   for _ in 0..count {
     invariant @plan.extends(old @plan, machine.memory)
+    invariant if (old self).has_only_roots() { @has_only_roots() }
 
     if @plan.is_full or frame == 0 or frame % word != 0 { return }
     if frame > machine.stack.last or machine.stack.last - frame < 2 * word - 1 { return }
@@ -75,12 +77,15 @@ internal fn Scratch.save_frames<n>(edit self, machine: Machine, count: Size) {
 
 // Saves the first `size` bytes of a part of the stack, not counting any that it has to step over.
 fn Scratch.save_roots<n>(edit self, machine: Machine, part: Span, size: Size) {
-  proved require machine.has_pointers()
+  require machine.has_pointers()
+
   claim @plan.extends(old @plan, machine.memory)
+  claim if (old self).has_only_roots() { @has_only_roots() }
 
   var address = part.first, left = size
   while left > 0 and not @plan.is_full {
     invariant @plan.extends(old @plan, machine.memory)
+    invariant if (old self).has_only_roots() { @has_only_roots() }
     invariant address <= part.last
     decreases part.last - address
 
@@ -91,10 +96,7 @@ fn Scratch.save_roots<n>(edit self, machine: Machine, part: Span, size: Size) {
     } else if zone.kind == :open {
       last = address + min(last - address, u64(left - 1))
       left -= Int(last - address) + 1
-      if @plan.add(Span { first: address, last }, :first, zone.span) is some(piece) {
-        @note_pointers_in(machine, zone, piece.span, 0)
-        @note_neighbors(piece, 0)
-      }
+      @save(machine, zone, Span { first: address, last }, :first, score: 0, target_score: 0)
     } else if address < machine.stack.first and (address == part.first or zone.kind != :private) {
       // The stack has overflowed into a guard, or its pointer is wild. Either way, what lies
       // between here and the stack isn't frames.
@@ -108,11 +110,15 @@ fn Scratch.save_roots<n>(edit self, machine: Machine, part: Span, size: Size) {
 
 // Saves the best lead, again and again, until the budget or the leads run out.
 internal fn Scratch.follow_leads<n>(edit self, machine: Machine) {
-  proved require machine.has_pointers()
+  require machine.has_pointers(), @has_only_roots()
+
   claim @plan.extends(old @plan, machine.memory)
 
   while not @plan.is_full {
     invariant @plan.extends(old @plan, machine.memory)
+
+    // A score only grows when something is saved, so it can't overflow.
+    invariant @leads.worst <= Step.before.cost * (@plan.held() + 1)
 
     // Each pass either saves a byte or uses up a lead.
     decreases (@plan.budget() - @plan.held(), @leads.count())
@@ -123,15 +129,42 @@ internal fn Scratch.follow_leads<n>(edit self, machine: Machine) {
 
     from: End = if lead.step == :before { :last } else { :first }
     wanted = piece_at(lead.address, from, u64(machine.cpu.words.width.bytes), zone.span)
-    piece = @plan.add(wanted, from, zone.span) else continue
-    @note_pointers_in(machine, zone, piece.span, lead.score + Step.pointer.cost)
-    @note_neighbors(piece, lead.score)
+    @save(machine, zone, wanted, from, lead.score, target_score: lead.score + Step.pointer.cost)
   }
+}
+
+// Saves what it can of `wanted`, and notes where that leads. `target_score` is the score of what
+// its words point to.
+fn Scratch.save<n>(
+  edit self,
+  machine: Machine,
+  zone: Zone,
+  wanted: Span,
+  from: End,
+  score: Size,
+  target_score: Size,
+) {
+  require machine.has_pointers(), can_save(zone, wanted), score <= worst_score
+
+  claim @plan.budget() == (old @plan).budget()
+  claim if machine.memory.is_open(zone.span) { @plan.extends(old @plan, machine.memory) }
+  claim @plan.held() > (old @plan).held()
+    or (@plan.held() == (old @plan).held() and identical(@leads, old @leads))
+  claim @leads.worst <= max(old @leads.worst, max(score + Step.before.cost, target_score))
+
+  piece = @plan.add(wanted, from, zone.span) else return
+  @note_pointers_in(machine, zone, piece.span, target_score)
+  @note_neighbors(piece, score)
+}
+
+fn can_save(zone: Zone, span: Span) -> Bool {
+  zone.kind == :open and zone.span.has(span.first) and zone.span.has(span.last)
 }
 
 // Returns the piece that has `address` at one end, and a word's edge or the zone's at the other.
 fn piece_at(address: u64, from: End, word: u64, zone: Span) -> Span {
-  proved require word is 4 | 8 and zone.has(address)
+  require word is 4 | 8, zone.has(address)
+
   claim zone.has(result.first) and zone.has(result.last) and result.size() <= words_in_piece * word
 
   offset = address & (word - 1)
@@ -148,7 +181,9 @@ fn piece_at(address: u64, from: End, word: u64, zone: Span) -> Span {
 }
 
 fn Scratch.note_neighbors<n>(edit self, piece: Piece, score: Size) {
-  proved require score + Step.before.cost <= Step.before.cost * @plan.held()
+  require score <= worst_score
+
+  claim @leads.worst <= max(old @leads.worst, score + Step.before.cost)
 
   if not piece.joins_next and piece.span.last < u64.max_value() {
     @leads.push(Lead { address: piece.span.last + 1, score: score + Step.after.cost, step: :after })
@@ -166,8 +201,9 @@ fn Scratch.note_neighbors<n>(edit self, piece: Piece, score: Size) {
 // Looks at each aligned word that starts in `span`, which is part of `zone`. A byte is only saved
 // once, so no word is looked at twice, and a cycle of pointers comes to an end.
 fn Scratch.note_pointers_in<n>(edit self, machine: Machine, zone: Zone, span: Span, score: Size) {
-  proved require machine.has_pointers() and score <= Step.before.cost * @plan.held()
-  proved require zone.kind == :open and zone.span.has(span.first) and zone.span.has(span.last)
+  require machine.has_pointers(), can_save(zone, span)
+
+  claim @leads.worst <= max(old @leads.worst, score)
 
   words = machine.cpu.words
   size = words.width.bytes
@@ -176,6 +212,7 @@ fn Scratch.note_pointers_in<n>(edit self, machine: Machine, zone: Zone, span: Sp
   prove (span.first + padding) % size == 0 by { cases words.width }
   start = Int(span.first - zone.span.first) + padding
   for offset in start..=Int(span.last - zone.span.first) by size {
+    invariant @leads.worst <= max(old @leads.worst, score)
     invariant (zone.span.first + offset) % size == 0 by { cases words.width }
 
     address = zone.span.first + u64(offset)
@@ -192,10 +229,13 @@ fn Scratch.note_pointers_in<n>(edit self, machine: Machine, zone: Zone, span: Sp
 
 // Any word may be a pointer, since nothing says which ones are.
 fn Scratch.note_pointer<n>(edit self, machine: Machine, value: u64, score: Size) {
-  proved require score <= Step.before.cost * @plan.held()
+  claim @leads.worst <= max(old @leads.worst, score)
 
   if not machine.memory.may_be_open(value) or @leads.is_repeat(value) { return }
   if @plan.range_at(value) is none and machine.memory.zone_at(value).kind == :open {
     @leads.push(Lead { address: value, score, step: :pointer })
   }
 }
+
+// Whether every lead is at most one step from the registers and the top of the stack.
+internal fn Scratch.has_only_roots<n>(self) -> Bool { @leads.worst <= Step.before.cost }

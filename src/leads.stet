@@ -30,8 +30,8 @@ internal type Leads<n> {
   // A lead has been turned away.
   internal readonly has_overflowed: Bool = false,
 
-  // The worst score that has been pushed since it was cleared.
-  internal readonly worst: ProofOnly<Size> = proof_only(0),
+  // The worst score that has been pushed since it was cleared. It shows that no score overflows.
+  internal readonly worst: Size = 0,
 } where n >= 1
   claim every queue in @queues { queue.scores_are_within(@worst) }
 
@@ -49,7 +49,7 @@ internal fn Leads.clear<n>(edit self) {
   for edit queue in @queues { queue.count = 0 }
   @seen.fill(0)
   @has_overflowed = false
-  @worst = proof_only(0)
+  @worst = 0
 }
 
 // Notes a pointer, and returns true if it's null or was noted lately. An older one may be
@@ -63,7 +63,7 @@ internal fn Leads.is_repeat<n>(edit self, pointer: u64) -> Bool {
 internal fn Leads.push<n>(edit self, lead: Lead) {
   claim @worst == max(old @worst, lead.score)
 
-  @worst = proof_only(max(@worst, lead.score))
+  @worst = max(@worst, lead.score)
   edit queue = @queues[Int(lead.step)]
   if queue.count == n {
     @has_overflowed = true

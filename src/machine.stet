@@ -53,7 +53,7 @@ internal fn Machine.check(self) fails BadMachine {
 // Returns the part of the stack that's in use, from its top. That starts below `stack` if it has
 // overflowed, and is none if the stack pointer is above it.
 internal fn Machine.live_stack(self) -> Span? {
-  proved require @has_pointers()
+  require @has_pointers()
 
   pointer = @registers[@cpu.stack_pointer]
   if pointer > @stack.last { return none }
@@ -68,16 +68,24 @@ internal fn Machine.live_stack(self) -> Span? {
 
 // Returns the rest of the stack. What's there was left by calls that have returned.
 internal fn Machine.stale_stack(self) -> Span? {
-  proved require @has_pointers()
+  require @has_pointers()
 
   live = try @live_stack()
   if live.first > @stack.first { Span { first: @stack.first, last: live.first - 1 } } else { none }
 }
 
+// Returns the frame pointer, or null if there's none or it's below the top of the stack.
+internal fn Machine.top_frame(self) -> u64 {
+  require @has_pointers()
+
+  frame = @registers[@cpu.frame_pointer else return 0]
+  if frame < (@live_stack() else @stack).first { 0 } else { frame }
+}
+
 // Returns the word at an aligned address, if every byte of it is open. It may be in several
 // regions.
 internal fn Machine.word_at(self, address: u64) -> u64? {
-  proved require address % @cpu.words.width.bytes == 0
+  require address % @cpu.words.width.bytes == 0
 
   var bytes = [u8(0); 8]
   var done: Size = 0
@@ -104,6 +112,21 @@ internal spec fn Machine.is_valid(self) -> Bool {
 }
 
 // Whether the machine has the registers that its Cpu names.
-internal spec fn Machine.has_pointers(self) -> Bool {
+internal fn Machine.has_pointers(self) -> Bool {
   @cpu.stack_pointer < @registers.size and (@cpu.frame_pointer else 0) < @registers.size
+}
+
+// Whether two machines are the same in all but what their private bytes hold.
+pub spec fn Machine.looks_like(self, other: Machine) -> Bool {
+  @cpu == other.cpu
+    and @registers == other.registers
+    and @stack == other.stack
+    and @memory.looks_like(other.memory)
+}
+
+internal proof fn words_are_same(a: Machine, b: Machine, address: u64) {
+  require a.looks_like(b), address % a.cpu.words.width.bytes == 0
+
+  about a.looks_like(b), a.word_at(address)
+  claim a.word_at(address) == b.word_at(address)
 }

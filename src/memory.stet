@@ -1,6 +1,8 @@
 // A stopped machine's memory. The regions are hidden in this module, and `zone_at` is the only way
 // to their bytes, so the rest of the writer can neither save nor follow what's private.
 
+part proofs/memory
+
 import ./span { Span }
 
 // Memory that's mapped at `start`. If the receiver already has it in the firmware image, as with
@@ -103,9 +105,19 @@ internal fn Memory.zone_at(self, address: u64) -> Zone {
     region.has(result.span.first) and region.has(result.span.last)
   }
 
+  // Where it starts and ends depends only on where things are, and not on what they hold.
+  claim if result.kind == :private {
+    @private.first_where(span => span.has(address)) == result.span
+  } else {
+    @is_edge(result.span.first)
+      and @is_edge(result.span.last + 1)
+      and every at in result.span.first + 1..result.span.last + 1 { not @is_edge(at) }
+  }
+
   var first = u64(0), last = u64.max_value()
   for span in @private {
     invariant first <= address <= last
+    invariant @is_edge(first) and @is_edge(last + 1)
 
     if span.last < address {
       first = max(first, span.last + 1)
@@ -162,6 +174,12 @@ internal spec fn Memory.kind_at(self, address: Int) -> Kind {
   if any region in @regions { region.has(address) } { :open } else { :unmapped }
 }
 
+internal spec fn Memory.is_open(self, span: Span) -> Bool {
+  every address: u64 {
+    if span.has(address) { @kind_at(address) == :open }
+  }
+}
+
 internal spec fn Memory.lies_within(self, last: u64) -> Bool {
   (every span in @private { span.last <= last })
     and every region in @regions { region.start + region.bytes.size <= last + 1 }
@@ -196,4 +214,29 @@ internal spec fn Memory.bytes_at(self, start: Int, size: Int) -> List<u8> {
   range_list(0, size).map(i => @byte_at(start + i))
 }
 
+// Whether a region, a private span or the address space starts at this address, or ends before it.
+internal spec fn Memory.is_edge(self, address: Int) -> Bool {
+  address == 0
+    or address == 1 << 64
+    or (any span in @private { address == span.first or address == span.last + 1 })
+    or any region in @regions {
+      address == region.start or address == region.start + region.bytes.size
+    }
+}
+
 spec fn Region.has(self, address: Int) -> Bool { @start <= address < @start + @bytes.size }
+
+// Whether two memories are the same in all but what their private bytes hold.
+pub spec fn Memory.looks_like(self, other: Memory) -> Bool {
+  opaque
+
+  @private == other.private
+    and @regions.size == other.regions.size
+    and every index, region in @regions {
+      twin = other.regions[index]
+      region.start == twin.start
+        and region.is_in_image == twin.is_in_image
+        and region.bytes.size == twin.bytes.size
+        and every i, byte in region.bytes { @is_private(region.start + i) or byte == twin.bytes[i] }
+    }
+}

@@ -41,6 +41,14 @@ pub fn write<n>(
   // The dump says what the machine held, in the ranges that were chosen.
   claim if succeeds { is_dump_of(out[..result], machine, scratch) }
 
+  // This names each step, so that two calls can be compared.
+  spec rooted = with_roots(old scratch, machine, out.size, options)
+  spec limit = min(options.map_bytes, rooted.plan.room)
+  claim if succeeds {
+    scratch == chooser.after_leads(after_map(rooted, size_of_map(machine, limit)), machine)
+      and out[..result] == contents_of(machine, limit, scratch).encoding()
+  }
+
   machine.check()
   needed = smallest_size(machine)
   if out.size < needed { fail BudgetTooSmall { needed } }
@@ -51,9 +59,11 @@ pub fn write<n>(
   scratch.start(machine, out.size - needed)
   scratch.save_stack_top(machine, options.stack_bytes)
   scratch.save_frames(machine, options.frames)
+  prove scratch == rooted
   map_limit = min(options.map_bytes, scratch.plan.room)
   map_size = put_map(machine, map_limit, edit out, edit at)
-  scratch.give_up(map_size)
+  scratch.plan.give_up(map_size)
+  prove scratch == after_map(rooted, size_of_map(machine, limit))
   scratch.follow_leads(machine)
 
   put_ranges(machine.memory, scratch.plan.chosen(), edit out, edit at)
@@ -118,6 +128,7 @@ fn put_registers(machine: Machine, edit out: [u8], edit at: Size) {
 // leaves out the map's end, which every dump has room for.
 fn put_map(machine: Machine, limit: Size, edit out: [u8], edit at: Size) -> Size {
   proved require at + limit + map_end_size <= out.size
+  claim result == size_of_map(machine, limit)
   claim result <= limit and at == old at + result + map_end_size
   claim out[..at] == (old out)[..old at] + format.map_bytes(map_of(machine, 0, limit))
 

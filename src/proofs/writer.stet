@@ -40,6 +40,7 @@ internal spec fn contents_of<n>(machine: Machine, map_limit: Int, scratch: Scrat
 spec fn map_of(machine: Machine, address: Int, limit: Int) -> List<Stretch> {
   decreases (1 << 64) - address
   claim result.size <= max(limit, 0)
+  claim map_end_size <= format.map_bytes(result).size <= max(limit, 0) + map_end_size
   claim format.is_map_from(address, result, machine.cpu.words.width.largest)
   claim every stretch in result { is_true_in(machine.memory, stretch) }
 
@@ -78,4 +79,92 @@ internal proof fn contents_are_true<n>(machine: Machine, map_limit: Int, scratch
   claim every stretch in contents.map { is_true_in(machine.memory, stretch) }
 
   prove every range in scratch.plan.chosen() { covers(scratch.plan.chosen(), range.last) }
+}
+
+// ## Private memory
+
+// Two calls of `write` take the same steps, if their machines differ only in private bytes.
+pub proof fn same_steps<n>(s: Scratch<n>, a: Machine, b: Machine, budget: Size, options: Options) {
+  require a.looks_like(b), budget <= 1 << 48
+
+  spec rooted = with_roots(s, a, budget, options)
+  spec limit = min(options.map_bytes, rooted.plan.room)
+  spec mapped = after_map(rooted, size_of_map(a, limit))
+  spec chosen = chooser.after_leads(mapped, a)
+  claim a.is_valid() == b.is_valid()
+  claim if a.is_valid() and smallest_size(a) <= budget {
+    rooted == with_roots(s, b, budget, options)
+      and size_of_map(a, limit) == size_of_map(b, limit)
+      and chosen == chooser.after_leads(mapped, b)
+      and if is_open(a.memory, chosen.plan.chosen()) {
+        contents_of(a, limit, chosen) == contents_of(b, limit, chosen)
+      }
+  } by {
+    same_roots(s, a, b, budget, options)
+    same_map(a, b, 0, limit)
+    chooser.same_leads(mapped, a, b)
+    same_contents(chosen, a, b, limit)
+  }
+
+  memory.extents_are_same(a.memory, b.memory, a.cpu.words.width.largest)
+}
+
+fn with_roots<n>(
+  scratch: Scratch<n>,
+  machine: Machine,
+  budget: Size,
+  options: Options,
+) -> Scratch<n> {
+  require machine.has_pointers(), smallest_size(machine) <= budget <= 1 << 48
+
+  started = chooser.after_start(scratch, machine, budget - smallest_size(machine))
+  with_top = chooser.after_stack_top(started, machine, options.stack_bytes)
+  chooser.after_frames(with_top, machine, options.frames)
+}
+
+proof fn same_roots<n>(s: Scratch<n>, a: Machine, b: Machine, budget: Size, options: Options) {
+  require a.looks_like(b), a.has_pointers(), smallest_size(a) <= budget <= 1 << 48
+
+  claim with_roots(s, a, budget, options) == with_roots(s, b, budget, options)
+
+  chooser.same_start(s, a, b, budget - smallest_size(a))
+  started = chooser.after_start(s, a, budget - smallest_size(a))
+  chooser.same_stack_top(started, a, b, options.stack_bytes)
+  chooser.same_frames(
+    chooser.after_stack_top(started, a, options.stack_bytes),
+    a,
+    b,
+    options.frames,
+  )
+}
+
+// How many bytes the map takes, apart from its end.
+spec fn size_of_map(machine: Machine, limit: Int) -> Int {
+  claim 0 <= result <= max(limit, 0)
+
+  format.map_bytes(map_of(machine, 0, limit)).size - map_end_size
+}
+
+fn after_map<n>(scratch: Scratch<n>, size: Size) -> Scratch<n> {
+  require size <= scratch.plan.room
+
+  var after = copy scratch
+  after.plan.give_up(size)
+  after
+}
+
+proof fn same_map(a: Machine, b: Machine, address: Int, limit: Int) {
+  require a.looks_like(b)
+
+  claim map_of(a, address, limit) == map_of(b, address, limit)
+}
+
+proof fn same_contents<n>(s: Scratch<n>, a: Machine, b: Machine, map_limit: Int) {
+  require a.looks_like(b)
+
+  claim if is_open(a.memory, s.plan.chosen()) {
+    contents_of(a, map_limit, s) == contents_of(b, map_limit, s)
+  }
+
+  same_map(a, b, 0, map_limit)
 }

@@ -1,0 +1,291 @@
+// Each step of the choice does the same on two machines that differ only in private bytes. Where it
+// has a loop, the two runs are compared after each pass.
+//
+// A claim can't make a call that edits its argument, so each step has a function that takes it on a
+// copy. Nothing but these proofs calls those.
+
+part of chooser
+
+// ## The registers
+
+internal fn after_start<n>(scratch: Scratch<n>, machine: Machine, room: Size) -> Scratch<n> {
+  require room <= 1 << 48
+
+  var after = copy scratch
+  after.start(machine, room)
+  after
+}
+
+internal proof fn same_start<n>(s: Scratch<n>, a: Machine, b: Machine, room: Size) {
+  require a.looks_like(b), room <= 1 << 48
+
+  claim after_start(s, a, room) == after_start(s, b, room)
+
+  passes =
+    min(Scratch<n>.start.given(s, a, room).passes(), Scratch<n>.start.given(s, b, room).passes())
+  prove every i in 0..passes + 1 {
+    Scratch<n>.start.given(s, a, room).after(i).self
+      == Scratch<n>.start.given(s, b, room).after(i).self
+  }
+}
+
+// ## The top of the stack
+
+internal fn after_stack_top<n>(scratch: Scratch<n>, machine: Machine, size: Size) -> Scratch<n> {
+  require machine.has_pointers()
+
+  var after = copy scratch
+  after.save_stack_top(machine, size)
+  after
+}
+
+internal proof fn same_stack_top<n>(s: Scratch<n>, a: Machine, b: Machine, size: Size) {
+  require a.looks_like(b), a.has_pointers()
+
+  claim after_stack_top(s, a, size) == after_stack_top(s, b, size)
+
+  if a.live_stack() is some(live) { same_roots(s, a, b, live, size) }
+}
+
+fn after_roots<n>(scratch: Scratch<n>, machine: Machine, part: Span, size: Size) -> Scratch<n> {
+  require machine.has_pointers()
+
+  var after = copy scratch
+  after.save_roots(machine, part, size)
+  after
+}
+
+proof fn same_roots<n>(s: Scratch<n>, a: Machine, b: Machine, part: Span, size: Size) {
+  require a.looks_like(b), a.has_pointers()
+
+  claim after_roots(s, a, part, size) == after_roots(s, b, part, size)
+
+  passes = min(
+    Scratch<n>.save_roots.given(s, a, part, size).passes(),
+    Scratch<n>.save_roots.given(s, b, part, size).passes(),
+  )
+  prove every i in 0..passes + 1 {
+    Scratch<n>.save_roots.given(s, a, part, size).after(i).self
+        == Scratch<n>.save_roots.given(s, b, part, size).after(i).self
+      and Scratch<n>.save_roots.given(s, a, part, size).after(i).address
+        == Scratch<n>.save_roots.given(s, b, part, size).after(i).address
+      and Scratch<n>.save_roots.given(s, a, part, size).after(i).left
+        == Scratch<n>.save_roots.given(s, b, part, size).after(i).left
+  } by {
+    if i > 0 {
+      same_root(
+        Scratch<n>.save_roots.given(s, a, part, size).after(i - 1).self,
+        a,
+        b,
+        Scratch<n>.save_roots.given(s, a, part, size).after(i - 1).address,
+        part.last,
+        Scratch<n>.save_roots.given(s, a, part, size).after(i - 1).left,
+      )
+    }
+  }
+
+  same_root(
+    Scratch<n>.save_roots.given(s, a, part, size).after(passes).self,
+    a,
+    b,
+    Scratch<n>.save_roots.given(s, a, part, size).after(passes).address,
+    part.last,
+    Scratch<n>.save_roots.given(s, a, part, size).after(passes).left,
+  )
+}
+
+proof fn same_root<n>(s: Scratch<n>, a: Machine, b: Machine, address: u64, last: u64, left: Size) {
+  require a.looks_like(b), a.has_pointers()
+
+  spec zone = a.memory.zone_at(address)
+  spec wanted = Span {
+    first: address,
+    last: address + min(min(zone.span.last, last) - address, u64(left - 1)),
+  }
+
+  claim zone == b.memory.zone_at(address)
+  claim if zone.kind == :open and address <= last and left > 0 {
+    after_save(s, a, zone, wanted, :first, 0, 0) == after_save(s, b, zone, wanted, :first, 0, 0)
+  } by {
+    same_save(s, a, b, zone, wanted, :first, 0, 0)
+  }
+}
+
+// ## The frames
+
+internal fn after_frames<n>(scratch: Scratch<n>, machine: Machine, count: Size) -> Scratch<n> {
+  require machine.has_pointers()
+
+  var after = copy scratch
+  after.save_frames(machine, count)
+  after
+}
+
+internal proof fn same_frames<n>(s: Scratch<n>, a: Machine, b: Machine, count: Size) {
+  require a.looks_like(b), a.has_pointers()
+
+  claim after_frames(s, a, count) == after_frames(s, b, count)
+
+  passes = min(
+    Scratch<n>.save_frames.given(s, a, count).passes(),
+    Scratch<n>.save_frames.given(s, b, count).passes(),
+  )
+  prove every i in 0..passes + 1 {
+    Scratch<n>.save_frames.given(s, a, count).after(i).self
+        == Scratch<n>.save_frames.given(s, b, count).after(i).self
+      and Scratch<n>.save_frames.given(s, a, count).after(i).frame
+        == Scratch<n>.save_frames.given(s, b, count).after(i).frame
+  } by {
+    if i > 0 {
+      same_frame(
+        Scratch<n>.save_frames.given(s, a, count).after(i - 1).self,
+        a,
+        b,
+        Scratch<n>.save_frames.given(s, a, count).after(i - 1).frame,
+      )
+    }
+  }
+
+  same_frame(
+    Scratch<n>.save_frames.given(s, a, count).after(passes).self,
+    a,
+    b,
+    Scratch<n>.save_frames.given(s, a, count).after(passes).frame,
+  )
+}
+
+proof fn same_frame<n>(s: Scratch<n>, a: Machine, b: Machine, frame: u64) {
+  require a.looks_like(b), a.has_pointers()
+
+  spec size = 2 * a.cpu.words.width.bytes
+  claim if frame + size <= 1 << 64 {
+    after_roots(s, a, Span(frame, size), size) == after_roots(s, b, Span(frame, size), size)
+  } by {
+    same_roots(s, a, b, Span(frame, size), size)
+  }
+}
+
+// ## The search
+
+internal fn after_leads<n>(scratch: Scratch<n>, machine: Machine) -> Scratch<n> {
+  require machine.has_pointers(), scratch.has_only_roots()
+
+  var after = copy scratch
+  after.follow_leads(machine)
+  after
+}
+
+internal proof fn same_leads<n>(s: Scratch<n>, a: Machine, b: Machine) {
+  require a.looks_like(b), a.has_pointers(), s.has_only_roots()
+
+  claim after_leads(s, a) == after_leads(s, b)
+
+  passes =
+    min(Scratch<n>.follow_leads.given(s, a).passes(), Scratch<n>.follow_leads.given(s, b).passes())
+  prove every i in 0..passes + 1 {
+    Scratch<n>.follow_leads.given(s, a).after(i).self
+      == Scratch<n>.follow_leads.given(s, b).after(i).self
+  } by {
+    if i > 0 {
+      same_lead(after_pop(Scratch<n>.follow_leads.given(s, a).after(i - 1).self), a, b)
+    }
+  }
+
+  same_lead(after_pop(Scratch<n>.follow_leads.given(s, a).after(passes).self), a, b)
+}
+
+fn after_pop<n>(scratch: Scratch<n>) -> (Scratch<n>, Lead?) {
+  var after = copy scratch
+  lead = after.leads.pop()
+  (after, lead)
+}
+
+proof fn same_lead<n>(popped: (Scratch<n>, Lead?), a: Machine, b: Machine) {
+  require a.looks_like(b), a.has_pointers()
+
+  spec lead = popped.1 else Lead { address: 0, score: 0, step: :pointer }
+  spec zone = a.memory.zone_at(lead.address)
+  spec from = if lead.step == :before { End.last } else { End.first }
+  spec wanted = piece_at(lead.address, from, u64(a.cpu.words.width.bytes), zone.span)
+  spec target_score = lead.score + Step.pointer.cost
+  claim if zone.kind == :open and lead.score <= worst_score {
+    after_save(popped.0, a, zone, wanted, from, lead.score, target_score)
+      == after_save(popped.0, b, zone, wanted, from, lead.score, target_score)
+  } by {
+    same_save(popped.0, a, b, zone, wanted, from, lead.score, target_score)
+  }
+}
+
+// ## One piece
+
+fn after_save<n>(
+  scratch: Scratch<n>,
+  machine: Machine,
+  zone: Zone,
+  wanted: Span,
+  from: End,
+  score: Size,
+  target_score: Size,
+) -> Scratch<n> {
+  require machine.has_pointers(), can_save(zone, wanted), score <= worst_score
+
+  var after = copy scratch
+  after.save(machine, zone, wanted, from, score, target_score)
+  after
+}
+
+proof fn same_save<n>(
+  s: Scratch<n>,
+  a: Machine,
+  b: Machine,
+  zone: Zone,
+  wanted: Span,
+  from: End,
+  score: Size,
+  target_score: Size,
+) {
+  require a.looks_like(b), a.has_pointers(), can_save(zone, wanted), score <= worst_score
+
+  claim after_save(s, a, zone, wanted, from, score, target_score)
+    == after_save(s, b, zone, wanted, from, score, target_score)
+
+  (added, found) = after_add(s, zone, wanted, from)
+  if found is some(piece) { same_words(added, a, b, zone, piece.span, target_score) }
+}
+
+fn after_add<n>(scratch: Scratch<n>, zone: Zone, wanted: Span, from: End) -> (Scratch<n>, Piece?) {
+  require can_save(zone, wanted)
+
+  var after = copy scratch
+  piece = after.plan.add(wanted, from, zone.span)
+  (after, piece)
+}
+
+fn after_words<n>(
+  scratch: Scratch<n>,
+  machine: Machine,
+  zone: Zone,
+  span: Span,
+  score: Size,
+) -> Scratch<n> {
+  require machine.has_pointers(), can_save(zone, span)
+
+  var after = copy scratch
+  after.note_pointers_in(machine, zone, span, score)
+  after
+}
+
+proof fn same_words<n>(s: Scratch<n>, a: Machine, b: Machine, zone: Zone, span: Span, score: Size) {
+  require a.looks_like(b), a.has_pointers(), can_save(zone, span)
+
+  claim after_words(s, a, zone, span, score) == after_words(s, b, zone, span, score)
+
+  passes = min(
+    Scratch<n>.note_pointers_in.given(s, a, zone, span, score).passes(),
+    Scratch<n>.note_pointers_in.given(s, b, zone, span, score).passes(),
+  )
+  prove every i in 0..passes + 1 {
+    Scratch<n>.note_pointers_in.given(s, a, zone, span, score).after(i).self
+      == Scratch<n>.note_pointers_in.given(s, b, zone, span, score).after(i).self
+  }
+}

@@ -1,0 +1,47 @@
+// Every way of looking at memory gives the same answer, whatever its private bytes hold.
+
+part of memory
+
+internal proof fn zones_are_same(a: Memory, b: Memory, address: u64) {
+  require a.looks_like(b)
+
+  about a.looks_like(b), a.zone_at(address)
+  claim a.zone_at(address) == b.zone_at(address)
+
+  (x, y) = (a.zone_at(address), b.zone_at(address))
+  layouts_are_same(a, b, address)
+  layouts_are_same(a, b, x.span.first)
+  layouts_are_same(a, b, y.span.first)
+  layouts_are_same(a, b, x.span.last + 1)
+  layouts_are_same(a, b, y.span.last + 1)
+  prove a.private == b.private
+  prove x.kind == y.kind and x.span == y.span
+  prove every i in 0..x.bytes.size { x.bytes[i] == y.bytes[i] } by {
+    open_bytes_are_same(a, b, u64(x.span.first + i))
+  }
+}
+
+proof fn layouts_are_same(a: Memory, b: Memory, address: Int) {
+  require a.looks_like(b)
+
+  claim a.kind_at(address) == b.kind_at(address) and a.is_edge(address) == b.is_edge(address)
+}
+
+internal proof fn guesses_are_same(a: Memory, b: Memory, address: u64) {
+  require a.looks_like(b)
+
+  about a.looks_like(b), a.may_be_open(address)
+  claim a.may_be_open(address) == b.may_be_open(address)
+}
+
+internal proof fn open_bytes_are_same(a: Memory, b: Memory, address: u64) {
+  require a.looks_like(b), a.kind_at(address) == :open
+
+  claim a.byte_at(address) == b.byte_at(address)
+}
+
+internal proof fn extents_are_same(a: Memory, b: Memory, last: u64) {
+  require a.looks_like(b)
+
+  claim a.lies_within(last) == b.lies_within(last)
+}
