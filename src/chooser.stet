@@ -95,8 +95,11 @@ fn Scratch.save_roots<n>(edit self, machine: Machine, part: Span, size: Size) {
       last = min(last, saved.last)
     } else if zone.kind == :open {
       last = address + min(last - address, u64(left - 1))
-      left -= Int(last - address) + 1
       @save(machine, zone, Span { first: address, last }, :first, score: 0, target_score: 0)
+
+      // That stops at a range that was already there, and there may be more to save beyond it.
+      if @plan.range_at(address) is some(saved) { last = min(last, saved.last) }
+      left -= Int(last - address) + 1
     } else if address < machine.stack.first and (address == part.first or zone.kind != :private) {
       // The stack has overflowed into a guard, or its pointer is wild. Either way, what lies
       // between here and the stack isn't frames.

@@ -48,6 +48,14 @@ test "a record that starts in the top of the stack is finished" {
   expect board.dump(21 + (4 + 20)).word_at(top + 16) == 0x123
 }
 
+test "a record is finished even if the top of the stack starts and ends inside it" {
+  // The stack pointer is wild, so the top is at 0x1f000, in the middle of the record.
+  var board = Board { cpu: Cpu { ..cpu32, frame_pointer: 1 }, registers: [0, 0x1effc, 0x12000] }
+  board.store(0x1f000, 0x123)
+  options = Options { stack_bytes: 1, map_bytes: 0 }
+  expect board.run(machine => dumped(machine, 21 + (4 + 8), options)).word_at(0x1f000) == 0x123
+}
+
 test "the backtrace survives a wild stack pointer" {
   var board = three_calls()
   board.registers[0] = each(u64(0), 0xdead_beef)
