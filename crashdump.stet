@@ -53,6 +53,15 @@ pub fn write<n>(
     round_trip.reads_back(crashed, scratch, out[..result])
   }
 
+  // The top of the stack comes next after the registers. The format takes at most 18 bytes, and a
+  // range's header at most 20.
+  spec room = old out.size - crashed.registers.size * crashed.cpu.words.width.bytes - 18 - 20
+  claim if succeeds {
+    round_trip.has_stack_top(read(out[..result]), crashed, min(options.stack_bytes, room))
+  } by {
+    round_trip.reads_back(crashed, scratch, out[..result])
+  }
+
   claim never allocates
   claim never panics
   claim terminates

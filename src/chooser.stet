@@ -9,7 +9,7 @@ part proofs/chooser
 import ./leads { Lead, Leads, Step }
 import ./machine { Machine }
 import ./memory { Zone }
-import ./plan { End, Piece, Plan }
+import ./plan { End, Piece, Plan, largest_header }
 import ./span { Span }
 
 const words_in_piece = 4
@@ -30,7 +30,7 @@ pub fn Scratch.new<n>() -> Scratch<n> {
 internal fn Scratch.start<n>(edit self, machine: Machine, room: Size) {
   require room <= 1 << 48
 
-  claim @plan.chosen().is_empty() and @plan.room == room and @has_only_roots()
+  claim @plan.is_fresh() and @plan.room == room and @has_only_roots()
 
   @plan.start(room)
   @leads.clear()
@@ -48,6 +48,9 @@ internal fn Scratch.save_stack_top<n>(edit self, machine: Machine, size: Size) {
 
   claim @plan.extends(old @plan, machine.memory)
   claim if (old self).has_only_roots() { @has_only_roots() }
+  claim if (old @plan).is_fresh() and machine.live_stack() is some(live) {
+    @plan.has_all(live.first, sure_size(machine, live, size, old @plan.room))
+  }
 
   if machine.live_stack() is some(live) { @save_roots(machine, live, size) }
 }
@@ -82,8 +85,16 @@ fn Scratch.save_roots<n>(edit self, machine: Machine, part: Span, size: Size) {
   claim @plan.extends(old @plan, machine.memory)
   claim if (old self).has_only_roots() { @has_only_roots() }
 
+  spec sure = sure_size(machine, part, size, old @plan.room)
+  claim if (old @plan).is_fresh() { @plan.has_all(part.first, sure) }
+
   var address = part.first, left = size
   while left > 0 and not @plan.is_full {
+    invariant if (old @plan).is_fresh() {
+      @plan.has_all(part.first, sure)
+        or (@plan == old @plan and address == part.first and left == size)
+    }
+
     invariant @plan.extends(old @plan, machine.memory)
     invariant if (old self).has_only_roots() { @has_only_roots() }
     invariant address <= part.last
@@ -154,6 +165,9 @@ fn Scratch.save<n>(
   claim @plan.held() > (old @plan).held()
     or (@plan.held() == (old @plan).held() and identical(@leads, old @leads))
   claim @leads.worst <= max(old @leads.worst, max(score + Step.before.cost, target_score))
+  claim if (old @plan).is_fresh() and from == :first {
+    @plan.has_all(wanted.first, min(wanted.size(), old @plan.room - largest_header))
+  }
 
   piece = @plan.add(wanted, from, zone.span) else return
   @note_pointers_in(machine, zone, piece.span, target_score)
@@ -242,3 +256,10 @@ fn Scratch.note_pointer<n>(edit self, machine: Machine, value: u64, score: Size)
 
 // Whether every lead is at most one step from the registers and the top of the stack.
 internal fn Scratch.has_only_roots<n>(self) -> Bool { @leads.worst <= Step.before.cost }
+
+// How many bytes at the start of `part` are sure to be saved, if nothing comes before them.
+internal spec fn sure_size(machine: Machine, part: Span, size: Size, room: Int) -> Int {
+  zone = machine.memory.zone_at(part.first)
+  if zone.kind != :open { return 0 }
+  min(min(zone.span.last, part.last) - part.first + 1, min(size, room - largest_header))
+}

@@ -11,7 +11,7 @@ import ./varint { varint_size }
 // A range's header takes at least this much, so it's better to save a gap of this size than to
 // start a new range after it.
 const smallest_header = 2
-const largest_header = 20
+internal const largest_header = 20
 
 // No buffer or region is larger than this, so sums of sizes can't overflow.
 const largest_slice = 1 << 48
@@ -46,7 +46,7 @@ internal fn Plan.new<n>() -> Plan<n> {
 internal fn Plan.start<n>(edit self, room: Size) {
   require room <= largest_slice
 
-  claim @chosen().is_empty() and @room == room
+  claim @is_fresh() and @room == room
 
   (@count, @room, @is_full, @has_overflowed) = (0, room, false, false)
 }
@@ -88,6 +88,13 @@ internal fn Plan.add<n>(edit self, wanted: Span, from: End, allowed: Span) -> Pi
     @chosen() == (old self).chosen()
   }
 
+  // The first span gets all the room that its header leaves.
+  spec is_first = (old self).is_fresh() and from == :first
+  spec sure_size = min(wanted.size(), old @room - largest_header)
+  claim if is_first and sure_size > 0 {
+    result is some(piece) and piece.span.first == wanted.first and piece.span.size() >= sure_size
+  }
+
   start = if from == :first { wanted.first } else { wanted.last }
   index = @position_of(start)
   var span = wanted
@@ -109,6 +116,8 @@ internal fn Plan.add<n>(edit self, wanted: Span, from: End, allowed: Span) -> Pi
   loop {
     invariant is_gap(@chosen(), index, span) and span.size() <= largest_slice + 2 * smallest_header
     invariant allowed.has(span.first) and allowed.has(span.last)
+    invariant @room == old @room and @chosen() == (old self).chosen()
+    invariant if is_first { span.first == wanted.first and span.size() >= sure_size }
     decreases span.last - span.first
 
     piece = @piece_at(index, span)
@@ -157,6 +166,7 @@ fn Plan.cost<n>(self, index: Size, piece: Piece) -> Int {
   proved require has_place(@chosen(), index, piece) and piece.span.size() <= 2 * largest_slice
   claim result == ranges_size(0, with_piece(@chosen(), index, piece)) - ranges_size(0, @chosen())
   claim -2 * largest_header <= result <= piece.span.size() + 2 * largest_header
+  claim if @count == 0 { result <= piece.span.size() + largest_header }
 
   proof growth(@chosen(), index, piece)
   span = piece.span
@@ -195,6 +205,7 @@ fn Plan.insert<n>(edit self, index: Size, piece: Piece, cost: Int) -> Bool {
   proved require has_place(@chosen(), index, piece) and cost <= @room
   proved require cost
     == ranges_size(0, with_piece(@chosen(), index, piece)) - ranges_size(0, @chosen())
+  claim result or old @count == n
   claim @budget() == (old self).budget()
   claim @chosen()
     == if result { with_piece((old self).chosen(), index, piece) } else { (old self).chosen() }
@@ -215,6 +226,15 @@ fn Plan.insert<n>(edit self, index: Size, piece: Piece, cost: Int) -> Bool {
   @count += low + 1 - high
   @room -= cost
   true
+}
+
+internal spec fn Plan.is_fresh<n>(self) -> Bool { @count == 0 and not @is_full }
+
+// Whether it has every one of `size` addresses.
+internal spec fn Plan.has_all<n>(self, start: Int, size: Int) -> Bool {
+  every address: u64 {
+    if start <= address < start + size { @has(address) }
+  }
 }
 
 // What the ranges take in a dump, and the room that's left.

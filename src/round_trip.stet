@@ -41,10 +41,25 @@ pub spec fn has_choice<n>(found: Dump, scratch: Scratch<n>) -> Bool {
     and found.scratch_ran_out == scratch.ran_out()
 }
 
+// Whether the dump has the top `size` bytes of the stack, from its red zone on, as far as they're
+// open and in one region. It says nothing if the stack pointer is outside the stack.
+pub spec fn has_stack_top(found: Dump, crashed: Machine, size: Int) -> Bool {
+  pointer = crashed.registers.get(crashed.cpu.stack_pointer) else return false
+  if not crashed.stack.has(pointer) { return true }
+  top = max(pointer - crashed.cpu.red_zone, crashed.stack.first)
+  zone = crashed.memory.zone_at(u64(top))
+  zone.kind != :open or every address: u64 {
+    if top <= address < top + size and zone.span.has(address) and crashed.stack.has(address) {
+      found.has(address)
+    }
+  }
+}
+
 pub proof fn reads_back<n>(crashed: Machine, scratch: Scratch<n>, bytes: [u8]) {
   require writer.is_dump_of(bytes, crashed, scratch)
 
   claim is_true_of(dump.read(bytes), crashed) and has_choice(dump.read(bytes), scratch)
+  claim every address: u64 { dump.read(bytes).has(address) == scratch.plan.has(address) }
 
   map_limit = writer.map_limit_of(bytes, crashed, scratch)
   writer.contents_are_true(crashed, map_limit, scratch)

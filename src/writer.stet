@@ -41,6 +41,11 @@ pub fn write<n>(
   // The dump says what the machine held, in the ranges that were chosen.
   claim if succeeds { is_dump_of(out[..result], machine, scratch) }
 
+  // The top of the stack gets the room that the registers leave, before anything else does.
+  claim if succeeds {
+    has_top(scratch, machine, out.size - smallest_size(machine), options)
+  }
+
   // This names each step, so that two calls can be compared.
   spec rooted = with_roots(old scratch, machine, out.size, options)
   spec limit = min(options.map_bytes, rooted.plan.room)
@@ -56,9 +61,7 @@ pub fn write<n>(
   var at: Size = header_size
   put_registers(machine, edit out, edit at)
 
-  scratch.start(machine, out.size - needed)
-  scratch.save_stack_top(machine, options.stack_bytes)
-  scratch.save_frames(machine, options.frames)
+  choose_roots(machine, edit scratch, out.size - needed, options)
   prove scratch == rooted
   map_limit = min(options.map_bytes, scratch.plan.room)
   map_size = put_map(machine, map_limit, edit out, edit at)
@@ -73,6 +76,19 @@ pub fn write<n>(
   put_checksum(edit out, edit at)
   prove out[..at] == contents.encoding()
   at
+}
+
+// Chooses all that comes before the map.
+fn choose_roots<n>(machine: Machine, edit scratch: Scratch<n>, room: Size, options: Options) {
+  require machine.has_pointers(), room <= 1 << 48
+
+  claim scratch.plan.budget() == room and scratch.plan.room <= room and scratch.has_only_roots()
+  claim is_open(machine.memory, scratch.plan.chosen())
+  claim has_top(scratch, machine, room, options)
+
+  scratch.start(machine, room)
+  scratch.save_stack_top(machine, options.stack_bytes)
+  scratch.save_frames(machine, options.frames)
 }
 
 fn smallest_size(machine: Machine) -> Int {

@@ -81,6 +81,13 @@ internal proof fn contents_are_true<n>(machine: Machine, map_limit: Int, scratch
   prove every range in scratch.plan.chosen() { covers(scratch.plan.chosen(), range.last) }
 }
 
+spec fn has_top<n>(scratch: Scratch<n>, machine: Machine, room: Int, options: Options) -> Bool {
+  require machine.has_pointers()
+
+  live = machine.live_stack() else return true
+  scratch.plan.has_all(live.first, chooser.sure_size(machine, live, options.stack_bytes, room))
+}
+
 // ## Private memory
 
 // Two calls of `write` take the same steps, if their machines differ only in private bytes.
@@ -117,9 +124,9 @@ fn with_roots<n>(
 ) -> Scratch<n> {
   require machine.has_pointers(), smallest_size(machine) <= budget <= 1 << 48
 
-  started = chooser.after_start(scratch, machine, budget - smallest_size(machine))
-  with_top = chooser.after_stack_top(started, machine, options.stack_bytes)
-  chooser.after_frames(with_top, machine, options.frames)
+  var after = copy scratch
+  choose_roots(machine, edit after, budget - smallest_size(machine), options)
+  after
 }
 
 proof fn same_roots<n>(s: Scratch<n>, a: Machine, b: Machine, budget: Size, options: Options) {
