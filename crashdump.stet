@@ -15,6 +15,8 @@ import ./src/span
 import ./src/words
 import ./src/writer
 
+pub type Kind = memory.Kind
+
 // ## Describing a machine
 
 pub type Machine = machine.Machine
@@ -42,22 +44,20 @@ pub fn write<n>(
   edit out: [u8],
   options: Options = Options {},
 ) -> Size fails BadMachine | BudgetTooSmall {
-  claim if succeeds { result <= out.size }
+  // The budget that the registers leave, at the least, since the format's own bytes are at most 18.
+  spec room = old out.size - crashed.registers.size * crashed.cpu.words.width.bytes - 18
+
+  claim if crashed.is_valid() and room >= 0 { succeeds }
+  claim if succeeds { result <= out.size } else { out == old out }
 
   // `read` accepts the dump. It has the machine's registers and the ranges that were chosen, each
-  // byte is the machine's own and isn't private, and each reason that it gives is true.
+  // byte is the machine's own and isn't private, and each reason that it gives is true. The top of
+  // the stack gets all the room that its header of at most 20 bytes leaves.
   claim if succeeds {
-    round_trip.is_true_of(read(out[..result]), crashed)
-      and round_trip.has_choice(read(out[..result]), scratch)
-  } by {
-    round_trip.reads_back(crashed, scratch, out[..result])
-  }
-
-  // The top of the stack comes next after the registers. The format takes at most 18 bytes, and a
-  // range's header at most 20.
-  spec room = old out.size - crashed.registers.size * crashed.cpu.words.width.bytes - 18 - 20
-  claim if succeeds {
-    round_trip.has_stack_top(read(out[..result]), crashed, min(options.stack_bytes, room))
+    found = read(out[..result])
+    round_trip.is_true_of(found, crashed)
+      and round_trip.has_choice(found, scratch)
+      and round_trip.has_stack_top(found, crashed, min(options.stack_bytes, room - 20))
   } by {
     round_trip.reads_back(crashed, scratch, out[..result])
   }

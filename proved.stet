@@ -1,7 +1,99 @@
 // Laws that take more than one call to state. They make the calls that a user would.
 
-import ./crashdump { Machine, Options, Scratch }
+import crc
+import ./crashdump { Dump, Machine, Memory, Options, Reason, Region, Scratch, Span }
+import ./src/round_trip
 import ./src/writer
+
+// Each address is read back with the byte that the machine had, or is missing. Only a missing one
+// is listed as left out, and any reason that's given for it is true. This looks at the regions and
+// the private spans as the user gave them, and not through the package's own lookups.
+fn address_is_reported_truly<n>(
+  crashed: Machine,
+  regions: [Region],
+  private: [Span],
+  scratch: Scratch<n>,
+  buffer: [u8],
+  options: Options,
+  address: u64,
+) -> Bool {
+  claim result
+
+  memory = Memory(regions, private) catch _ { return true }
+  bytes = written(Machine { ..crashed, memory }, scratch, buffer, options) else return true
+  dump = crashdump.read(bytes) catch _ { return false }
+  if address > dump.words.width.largest { return true }
+
+  truth = reason_at(regions, private, address)
+  original = original_byte(regions, address)
+  prove truth == round_trip.true_reason(memory.kind_at(address)) by {
+    unfold memory.kind_at(address)
+  }
+
+  prove every byte: u8 {
+    if memory.holds(address, byte) { original == byte }
+  }
+
+  prove every reason: Reason {
+    if dump.gives(address, reason) { reason == truth or reason == :unknown }
+  }
+
+  prove every byte: u8 {
+    if dump.holds(address, byte) { truth == :not_chosen and original == byte }
+  }
+
+  listed = listed_reason(dump, address)
+  byte = dump.byte_at(address) catch missing {
+    return (missing.reason == truth or missing.reason == :unknown)
+      and (listed == truth or listed == :unknown)
+  }
+
+  listed is none and truth == :not_chosen and original == byte
+}
+
+// Why an address would be missing, if it were.
+fn reason_at(regions: [Region], private: [Span], address: u64) -> Reason {
+  if private.any(span => span.first <= address <= span.last) { return :private }
+  region = regions.first_where(each => has(each, address)) else return :unmapped
+  if region.is_in_image { :in_image } else { :not_chosen }
+}
+
+fn original_byte(regions: [Region], address: u64) -> u8? {
+  region = try regions.first_where(each => has(each, address))
+  region.bytes[Int(address - region.start)]
+}
+
+fn has(region: Region, address: u64) -> Bool {
+  region.start <= address and address - region.start < u64(region.bytes.size)
+}
+
+fn listed_reason(dump: Dump, address: u64) -> Reason? {
+  claim if address <= dump.words.width.largest { (result is none) == dump.has(address) }
+  claim if result is some(reason) { dump.gives(address, reason) }
+
+  dump.left_out().first_where(gap => gap.span.has(address))?.reason
+}
+
+// If any one byte of a dump is changed, it's refused.
+pub fn changed_byte_is_noticed(bytes: [u8], at: Size, byte: u8) -> Bool {
+  claim result
+
+  if at >= bytes.size or bytes[at] == byte { return true }
+  _ = crashdump.read(bytes) catch _ { return true }
+  var changed = copy bytes
+  changed[at] = byte
+  end = bytes.size - 4
+  proof if at < end {
+    crc.crc32_shows_change(0, bytes[..end], at, byte)
+    prove changed[..end] == bytes[..end].with_item_at(at, byte) and changed[end..] == bytes[end..]
+  } else {
+    little_endian_same(bytes[end..], changed[end..])
+    prove changed[..end] == bytes[..end]
+  }
+
+  _ = crashdump.read(changed) catch _ { return true }
+  false
+}
 
 // Whatever private memory holds, the dump is the same, and so is whether there is one.
 fn private_bytes_make_no_difference<n>(
@@ -34,24 +126,15 @@ inline fn written<n>(
 
 // Stet proves generic code for each size that's used, and not for all sizes at once. These calls
 // choose the sizes of Scratch for which the laws, and the claims of `write`, are proved.
-pub fn laws_hold(a: Machine, b: Machine, buffer: [u8], options: Options) -> Bool {
-  proved require a.looks_like(b)
-
-  laws_hold_with(Scratch<1>(), a, b, buffer, options)
-    and laws_hold_with(Scratch<64>(), a, b, buffer, options)
-    and laws_hold_with(Scratch<128>(), a, b, buffer, options)
-    and laws_hold_with(Scratch<256>(), a, b, buffer, options)
+pub fn choose_sizes(crashed: Machine) {
+  use_laws(Scratch<1>(), crashed)
+  use_laws(Scratch<64>(), crashed)
+  use_laws(Scratch<128>(), crashed)
+  use_laws(Scratch<256>(), crashed)
 }
 
-fn laws_hold_with<n>(
-  scratch: Scratch<n>,
-  a: Machine,
-  b: Machine,
-  buffer: [u8],
-  options: Options,
-) -> Bool {
-  proved require a.looks_like(b)
-  claim result
-
-  private_bytes_make_no_difference(a, b, scratch, buffer, options)
+// Each law is proved for any arguments, so these ones don't matter.
+fn use_laws<n>(scratch: Scratch<n>, crashed: Machine) {
+  _ = address_is_reported_truly(crashed, [], [], scratch, [], Options {}, 0)
+  _ = private_bytes_make_no_difference(crashed, crashed, scratch, [], Options {})
 }

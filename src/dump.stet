@@ -106,6 +106,7 @@ pub fn Dump.left_out(self) -> List<Gap> {
   }
 
   claim every gap in result { @explains(gap) }
+  claim every i in 1..result.size { result[i - 1].span.last < result[i].span.first }
   claim terminates
 
   var gaps = List<Gap>(), address = u64(0)
@@ -155,11 +156,11 @@ fn Dump.bytes_from(self, address: u64) -> [u8] {
   if address < range.span.first { [] } else { range.bytes[Int(address - range.span.first)..] }
 }
 
-internal spec fn Dump.has(self, address: Int) -> Bool {
+pub spec fn Dump.has(self, address: Int) -> Bool {
   any range in @saved { range.span.first <= address <= range.span.last }
 }
 
-internal spec fn Dump.holds(self, address: Int, byte: u8) -> Bool {
+pub spec fn Dump.holds(self, address: Int, byte: u8) -> Bool {
   any range in @saved {
     range.span.first <= address <= range.span.last
       and range.bytes[address - range.span.first] == byte
@@ -167,7 +168,7 @@ internal spec fn Dump.holds(self, address: Int, byte: u8) -> Bool {
 }
 
 // Whether the dump may give this reason for an address that it doesn't have.
-internal spec fn Dump.gives(self, address: u64, reason: Reason) -> Bool {
+pub spec fn Dump.gives(self, address: u64, reason: Reason) -> Bool {
   reason == :unknown or any entry in @map { entry.span.has(address) and entry.reason == reason }
 }
 

@@ -103,7 +103,7 @@ internal fn Machine.word_at(self, address: u64) -> u64? {
 }
 
 // Whether the description fits the Cpu.
-internal spec fn Machine.is_valid(self) -> Bool {
+pub spec fn Machine.is_valid(self) -> Bool {
   largest = @cpu.words.width.largest
   @has_pointers()
     and @cpu.words.can_hold(@registers)

@@ -34,7 +34,7 @@ BadRegion is Shown {
 internal data Zone { span: Span, kind: Kind, bytes: [u8] = [] }
   where kind != :open or (bytes.size >= 1 and span.last - span.first == u64(bytes.size - 1))
 
-internal type Kind = open | private | in_image | unmapped
+pub type Kind = open | private | in_image | unmapped
 
 // The regions have to be in order of address, and apart. The private spans can be in any order, and
 // can overlap each other and any part of a region. Nothing is copied.
@@ -166,7 +166,7 @@ internal fn Memory.copy_to(self, edit out: [u8], start: u64) {
   }
 }
 
-internal spec fn Memory.kind_at(self, address: Int) -> Kind {
+pub spec fn Memory.kind_at(self, address: Int) -> Kind {
   opaque
 
   if @is_private(address) { return :private }
@@ -190,7 +190,7 @@ internal spec fn Memory.is_private(self, address: Int) -> Bool {
 }
 
 // Whether the machine has this byte at this address.
-internal spec fn Memory.holds(self, address: Int, byte: u8) -> Bool {
+pub spec fn Memory.holds(self, address: Int, byte: u8) -> Bool {
   any region in @regions {
     region.has(address) and region.bytes[address - region.start] == byte
   }

@@ -17,6 +17,12 @@ Damaged is Shown {
 }
 
 pub fn read(input: [u8]) -> Dump fails Damaged {
+  spec checked_size = input.size - checksum_size
+  claim if succeeds {
+    checked_size >= 0
+      and little_endian(input[checked_size..]) == crc.crc32_of(0, input[..checked_size])
+  }
+
   claim every contents: Contents {
     if contents.is_well_formed() and input == contents.encoding() {
       succeeds and result.says(contents)

@@ -26,7 +26,7 @@ pub spec fn is_true_of(found: Dump, crashed: Machine) -> Bool {
     }
 }
 
-spec fn true_reason(kind: Kind) -> Reason {
+pub spec fn true_reason(kind: Kind) -> Reason {
   match kind {
     :open => :not_chosen
     :private => :private
