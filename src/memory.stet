@@ -115,8 +115,11 @@ internal fn Memory.zone_at(self, address: u64) -> Zone {
   }
 
   var first = u64(0), last = u64.max_value()
-  for span in @private {
+  for i, span in @private {
     invariant first <= address <= last
+
+    // No span so far reaches into what's left.
+    invariant every other in @private[..i] { other.last < first or last < other.first }
     invariant @is_edge(first) and @is_edge(last + 1)
 
     if span.last < address {

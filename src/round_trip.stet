@@ -56,7 +56,7 @@ pub spec fn has_stack_top(found: Dump, crashed: Machine, size: Int) -> Bool {
 }
 
 pub proof fn reads_back<n>(crashed: Machine, scratch: Scratch<n>, bytes: [u8]) {
-  require writer.is_dump_of(bytes, crashed, scratch)
+  require writer.is_dump_of(bytes, crashed, scratch), bytes.size <= Size.max_items()
 
   claim is_true_of(dump.read(bytes), crashed) and has_choice(dump.read(bytes), scratch)
   claim every address: u64 { dump.read(bytes).has(address) == scratch.plan.has(address) }

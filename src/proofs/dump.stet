@@ -50,7 +50,7 @@ spec fn end_of(map: [Gap]) -> Int {
 }
 
 internal proof fn reads_contents(input: [u8], contents: Contents) {
-  require contents.is_well_formed(), input == contents.encoding()
+  require contents.is_well_formed(), input == contents.encoding(), input.size <= Size.max_items()
 
   claim read(input).says(contents)
 }
