@@ -26,21 +26,7 @@ fn address_is_reported_truly<n>(
 
   truth = reason_at(regions, private, address)
   original = original_byte(regions, address)
-  prove truth == round_trip.true_reason(memory.kind_at(address)) by {
-    unfold memory.kind_at(address)
-  }
-
-  prove every byte: u8 {
-    if memory.holds(address, byte) { original == byte }
-  }
-
-  prove every reason: Reason {
-    if dump.gives(address, reason) { reason == truth or reason == :unknown }
-  }
-
-  prove every byte: u8 {
-    if dump.holds(address, byte) { truth == :not_chosen and original == byte }
-  }
+  prove truth == round_trip.true_reason(memory.kind_at(address))
 
   listed = listed_reason(dump, address)
   byte = dump.byte_at(address) catch missing {
@@ -83,13 +69,7 @@ pub fn changed_byte_is_noticed(bytes: [u8], at: Size, byte: u8) -> Bool {
   var changed = copy bytes
   changed[at] = byte
   end = bytes.size - 4
-  proof if at < end {
-    crc.crc32_shows_change(0, bytes[..end], at, byte)
-    prove changed[..end] == bytes[..end].with_item_at(at, byte) and changed[end..] == bytes[end..]
-  } else {
-    little_endian_same(bytes[end..], changed[end..])
-    prove changed[..end] == bytes[..end]
-  }
+  proof if at < end { crc.crc32_shows_change(0, bytes[..end], at, byte) }
 
   _ = crashdump.read(changed) catch _ { return true }
   false

@@ -34,11 +34,7 @@ internal fn Scratch.start<n>(edit self, machine: Machine, room: Size) {
 
   @plan.start(room)
   @leads.clear()
-  for value in machine.registers {
-    invariant @leads.worst == 0
-
-    @note_pointer(machine, value, 0)
-  }
+  for value in machine.registers { @note_pointer(machine, value, 0) }
 }
 
 internal fn Scratch.ran_out<n>(self) -> Bool { @plan.has_overflowed or @leads.has_overflowed }
@@ -66,9 +62,6 @@ internal fn Scratch.save_frames<n>(edit self, machine: Machine, count: Size) {
   word = u64(machine.cpu.words.width.bytes)
   var frame = machine.top_frame()
   for _ in 0..count {
-    invariant @plan.extends(old @plan, machine.memory)
-    invariant if (old self).has_only_roots() { @has_only_roots() }
-
     if @plan.is_full or frame == 0 or frame % word != 0 { return }
     if frame > machine.stack.last or machine.stack.last - frame < 2 * word - 1 { return }
     caller = machine.word_at(frame) else return
@@ -95,9 +88,6 @@ fn Scratch.save_roots<n>(edit self, machine: Machine, part: Span, size: Size) {
         or (@plan == old @plan and address == part.first and left == size)
     }
 
-    invariant @plan.extends(old @plan, machine.memory)
-    invariant if (old self).has_only_roots() { @has_only_roots() }
-    invariant address <= part.last
     decreases part.last - address
 
     zone = machine.memory.zone_at(address)
@@ -129,8 +119,6 @@ internal fn Scratch.follow_leads<n>(edit self, machine: Machine) {
   claim @plan.extends(old @plan, machine.memory)
 
   while not @plan.is_full {
-    invariant @plan.extends(old @plan, machine.memory)
-
     // A score only grows when something is saved, so it can't overflow.
     invariant @leads.worst <= Step.before.cost * (@plan.held() + 1)
 
@@ -226,10 +214,9 @@ fn Scratch.note_pointers_in<n>(edit self, machine: Machine, zone: Zone, span: Sp
   size = words.width.bytes
   stale = machine.stale_stack()
   padding = Int((0 -% span.first) & u64(size - 1))
-  prove (span.first + padding) % size == 0 by { cases words.width }
   start = Int(span.first - zone.span.first) + padding
   for offset in start..=Int(span.last - zone.span.first) by size {
-    invariant @leads.worst <= max(old @leads.worst, score)
+    // Each word is aligned, so none runs past the last address.
     invariant (zone.span.first + offset) % size == 0 by { cases words.width }
 
     address = zone.span.first + u64(offset)

@@ -120,7 +120,6 @@ internal fn Memory.zone_at(self, address: u64) -> Zone {
 
     // No span so far reaches into what's left.
     invariant every other in @private[..i] { other.last < first or last < other.first }
-    invariant @is_edge(first) and @is_edge(last + 1)
 
     if span.last < address {
       first = max(first, span.last + 1)

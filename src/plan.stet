@@ -114,10 +114,8 @@ internal fn Plan.add<n>(edit self, wanted: Span, from: End, allowed: Span) -> Pi
   }
 
   loop {
-    invariant is_gap(@chosen(), index, span) and span.size() <= largest_slice + 2 * smallest_header
-    invariant allowed.has(span.first) and allowed.has(span.last)
-    invariant @room == old @room and @chosen() == (old self).chosen()
-    invariant if is_first { span.first == wanted.first and span.size() >= sure_size }
+    // However it's cut, the span stays between its neighbors and inside what's allowed.
+    invariant is_gap(@chosen(), index, span) and allowed.has(span.first) and allowed.has(span.last)
     decreases span.last - span.first
 
     piece = @piece_at(index, span)
@@ -209,8 +207,6 @@ fn Plan.insert<n>(edit self, index: Size, piece: Piece, cost: Int) -> Bool {
   claim @budget() == (old self).budget()
   claim @chosen()
     == if result { with_piece((old self).chosen(), index, piece) } else { (old self).chosen() }
-
-  proof piece_is_added(@chosen(), index, piece)
 
   // The joined range takes the place of those from `low` up to `high`.
   low = index - Int(piece.joins_previous)

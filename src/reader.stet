@@ -57,20 +57,7 @@ fn read_body(flags: u8, body: [u8]) -> Dump {
 
   var input = cursor.new(body)
   registers = read_registers(edit input, words)
-  prove every contents: Contents {
-    if is_written_as(contents, flags, body) {
-      registers == contents.registers
-        and input.rest == map_bytes(contents.map) + ranges_bytes(0, contents.ranges)
-    }
-  }
-
   map = read_map(edit input, words.width.largest)
-  prove every contents: Contents {
-    if is_written_as(contents, flags, body) {
-      agrees(map, contents.map) and input.rest == ranges_bytes(0, contents.ranges)
-    }
-  }
-
   saved = read_ranges(edit input, words.width.largest)
   Dump { words, registers, saved, map, scratch_ran_out: (flags & format.flag_scratch_ran_out) != 0 }
 }

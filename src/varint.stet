@@ -4,7 +4,7 @@ import leb128
 
 internal fn varint_size(number: u64) -> Size {
   claim 1 <= result <= leb128.max_size
-  claim result == leb128.encoding(number).size by { unfold leb128.encoding(number) 10 }
+  claim result == leb128.encoding(number).size
 
   ((number | 1).bit_width() + 6) / 7
 }

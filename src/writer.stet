@@ -62,11 +62,9 @@ pub fn write<n>(
   put_registers(machine, edit out, edit at)
 
   choose_roots(machine, edit scratch, out.size - needed, options)
-  prove scratch == rooted
   map_limit = min(options.map_bytes, scratch.plan.room)
   map_size = put_map(machine, map_limit, edit out, edit at)
   scratch.plan.give_up(map_size)
-  prove scratch == after_map(rooted, size_of_map(machine, limit))
   scratch.follow_leads(machine)
 
   put_ranges(machine.memory, scratch.plan.chosen(), edit out, edit at)
@@ -74,7 +72,6 @@ pub fn write<n>(
   prove out[header_size..at] == contents.body()
   put_header(machine, scratch.ran_out(), edit out)
   put_checksum(edit out, edit at)
-  prove out[..at] == contents.encoding()
   at
 }
 

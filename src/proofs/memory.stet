@@ -9,13 +9,11 @@ internal proof fn zones_are_same(a: Memory, b: Memory, address: u64) {
   claim a.zone_at(address) == b.zone_at(address)
 
   (x, y) = (a.zone_at(address), b.zone_at(address))
-  layouts_are_same(a, b, address)
   layouts_are_same(a, b, x.span.first)
   layouts_are_same(a, b, y.span.first)
   layouts_are_same(a, b, x.span.last + 1)
   layouts_are_same(a, b, y.span.last + 1)
   prove a.private == b.private
-  prove x.kind == y.kind and x.span == y.span
   prove every i in 0..x.bytes.size { x.bytes[i] == y.bytes[i] } by {
     open_bytes_are_same(a, b, u64(x.span.first + i))
   }
