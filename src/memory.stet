@@ -40,6 +40,11 @@ pub type Kind = open | private | in_image | unmapped
 // can overlap each other and any part of a region. Nothing is copied.
 pub fn Memory.new(regions: [Region], private: [Span]) -> Memory fails BadRegion {
   claim never allocates
+  claim succeeds == every i, region in regions {
+    region.start + region.bytes.size
+      <= if i + 1 < regions.size { Int(regions[i + 1].start) } else { 1 << 64 }
+  }
+
   claim if succeeds {
     identical(result.regions, regions) and result.private == private
   }
