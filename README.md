@@ -73,15 +73,36 @@ A `Scratch<n>` takes about 72 n bytes, and holds n ranges and n waiting pointers
 On one x86-64 core, a 4 KB dump of a machine with 256 MB takes about 14 µs to write, and 3 µs to read. The time depends mostly on the budget and on the number of private spans, and 1,000 of those make it 0.35 ms. bench/main.stet measures these.
 
 ## What's proved
-- A dump is never larger than its budget, and writing one never uses the heap.
+Of `write`, whatever the machine's memory holds:
+- It never panics, always ends, and never uses the heap.
+- A dump is never larger than its budget. The room that the writer counts as spent is exactly the size of what it writes.
 - A machine whose description is valid is refused only if the budget is too small for its registers, and a refusal leaves the buffer as it was.
-- The one lookup through which the writer sees memory's contents never gives out a private byte. The bytes that it does give out are the machine's own, and those that are copied into a range are the ones at that range's addresses.
-- No input makes the reader panic. `byte_at` succeeds exactly when one of the dump's ranges has the address, and returns that range's byte. `left_out` lists exactly the addresses that no range has.
+- Two machines that differ only in what their private bytes hold give the same dump, byte for byte, from the same Scratch and buffer. That says nothing of how long each takes.
 
-The claims about `write` are proved for a few sizes of `Scratch`, and are about calls that return. That the chosen ranges fit the budget, and have no private byte, is checked on every call: a bug there would panic, and not overrun or leak.
+Of a dump that's written and then read:
+- `read` accepts it, and gives back the registers, and exactly the ranges that the writer chose.
+- Each saved byte is the one that the machine had at that address. None is private or in the image.
+- Each reason that's given for a missing address is true, or is `unknown`.
+- If the stack pointer is inside the stack, the top `stack_bytes` of the stack are saved, as far as the budget goes after the registers and 38 bytes for headers. The proof stops at the first byte that can't be saved, and at the end of a region.
+- If any one byte of it is changed, `read` refuses it.
+
+Of the reader, on any input:
+- It never panics, and `read` and `left_out` always end.
+- `byte_at`, `word_at` and `bytes_at` return what was saved. Within the machine's addresses, they succeed exactly when all that they ask for is saved, and otherwise `byte_at` and `bytes_at` name the first address that's missing. `left_out` lists exactly the addresses that aren't saved, in order.
+
+The claims are on `write` in crashdump.stet, and in proved.stet, which states the rules that take several calls. `stet prove --list-claims` lists them, and `stet prove proved.stet -v` shows every size that each is proved for. They rely on the claims of Stet's `cursor`, `leb128` and `crc`.
+
+Stet proves generic code one size at a time, so the claims about writing are proved for a `Scratch` of 1, 64, 128 and 256. For another size, add it to `choose_sizes` in proved.stet. A program that imports the package can also prove the first rule for its own size, by putting `claim never panics` and `claim terminates` on a function that calls `write`. `must not panic` won't do there, since it doesn't use a package's claims.
 
 ## What's only tested
-- That the writer finishes without a panic, and that the ranges and registers which are read back are the ones that were written.
-- That the dump is the same whatever private memory holds, and that the reasons in the map are true.
-- The order in which memory is chosen, against a plain model on random machines, and that at most 11 bytes of the budget go unused while there's more to save.
-- That a dump which is cut short or has a flipped bit is refused. The checksum is a CRC-32, so it doesn't stop a forgery.
+The proofs say nothing of which memory is chosen after the top of the stack, or of how much. So these are tested, by example and on random machines:
+- The order in which memory is chosen, against a plain model. That includes the frame records, a stack that has overflowed or has private bytes in it, and that a pointer into private memory leads to nothing near its target.
+- That at most 11 bytes of the budget go unused while there's more to save, and that ranges are merged across small gaps.
+- That the map has a reason for every address if it has room, and that `scratch_ran_out` is set when it should be.
+- That a Scratch keeps nothing from its last use.
+- That the bytes are laid out as the comment in src/format.stet says, by dumps that were worked by hand. The proofs show that the writer and the reader agree.
+- That a dump which is cut short or padded is refused. The checksum is a CRC-32, so it can miss damage to several bytes, once in about four billion times, and it doesn't stop a forgery.
+
+How much stack the writer takes is neither proved nor tested. It doesn't recurse.
+
+`Span(start, size)` and `Scratch<n>()` check their arguments at run time, and panic if a span is empty or runs past the last address, or if n is 0.

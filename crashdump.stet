@@ -44,7 +44,7 @@ pub fn write<n>(
   edit out: [u8],
   options: Options = Options {},
 ) -> Size fails BadMachine | BudgetTooSmall {
-  // The budget that the registers leave, at the least, since the format's own bytes are at most 18.
+  // At least this much is left after the registers, since the format's own bytes are at most 18.
   spec room = old out.size - crashed.registers.size * crashed.cpu.words.width.bytes - 18
 
   claim if crashed.is_valid() and room >= 0 { succeeds }
