@@ -1,5 +1,6 @@
 import crashdump
-import ./helpers { with_checksum, written }
+import crc
+import ./helpers { Board, with_checksum, written }
 import ./samples { Sample }
 
 fn real_dump() -> List<u8> {
@@ -13,6 +14,14 @@ test "a dump that's cut short or padded is refused" {
   for size in 0..2 { expect crashdump.read(bytes[..size]) fails :not_a_dump }
   for size in 2..bytes.size { expect crashdump.read(bytes[..size]) fails :bad_checksum }
   expect crashdump.read(bytes + [0]) fails :bad_checksum
+}
+
+test "a dump that still has its transport's CRC-32 on the end is refused" {
+  // For a few of these, the dump's own checksum looks like one more range.
+  for value in 0..2000 {
+    bytes = Board { registers: [0x1f000, u64(value)] }.run(machine => written(machine, 60))
+    expect crashdump.read(concat([bytes, crc.crc32(0, bytes).le_bytes()])) fails _
+  }
 }
 
 test "a dump with any bit flipped is refused" {
