@@ -24,6 +24,18 @@ test "a dump that still has its transport's CRC-32 on the end is refused" {
   }
 }
 
+test "the checksum notices whatever a transport adds" (seed: Int, padding: List<u8>) {
+  sample = Sample(seed)
+  padded = sample.run(machine => written(machine, sample.least_budget() + 60)) + padding
+  if not padding.is_empty() { expect crashdump.read(padded) fails :bad_checksum }
+
+  // Transports differ in whether they invert a CRC-32 before and after, and in how they store it.
+  sum = crc.crc32(each(u32(0), 0xffff_ffff), padded) ^ each(u32(0), 0xffff_ffff)
+  for trailer in [sum.le_bytes(), sum.be_bytes()] {
+    expect crashdump.read(concat([padded, trailer])) fails :bad_checksum
+  }
+}
+
 test "a dump with any bit flipped is refused" {
   for at in 0..real_dump().size {
     var bytes = real_dump()
