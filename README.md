@@ -101,7 +101,7 @@ The proofs say nothing of which memory is chosen after the top of the stack, or 
 - That the map has a reason for every address if it has room, and that `scratch_ran_out` is set when it should be.
 - That a Scratch keeps nothing from its last use.
 - That the bytes are laid out as the comment in src/format.stet says, by dumps that were worked by hand. The proofs show that the writer and the reader agree.
-- That a dump which is cut short or padded is refused. The checksum is a CRC-32, so it can miss damage to several bytes, once in about four billion times, and it doesn't stop a forgery.
+- That a dump which is cut short or padded is refused, even if what's added is a transport's own CRC-32. The checksum is a CRC-32, so it can miss damage to several bytes, once in about four billion times, and it doesn't stop a forgery.
 
 How much stack the writer takes is neither proved nor tested. It doesn't recurse.
 

@@ -69,7 +69,9 @@ pub fn changed_byte_is_noticed(bytes: [u8], at: Size, byte: u8) -> Bool {
   var changed = copy bytes
   changed[at] = byte
   end = bytes.size - 4
-  proof if at < end { crc.crc32_shows_change(0, bytes[..end], at, byte) }
+  proof if at < end {
+    crc.crc32_shows_change(u32.wrap(end), bytes[..end], at, byte)
+  }
 
   _ = crashdump.read(changed) catch _ { return true }
   false

@@ -2,7 +2,6 @@
 
 part reader, proofs/dump
 
-import crc
 import cursor { Cursor }
 import leb128
 import ./format {

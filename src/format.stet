@@ -1,6 +1,6 @@
 // The layout of a dump. A varint is an unsigned LEB128 number.
 //
-//   2 bytes    0xcd, and the version, which is 1
+//   2 bytes    0xcd, and the version, which is 2
 //   1 byte     flags
 //   varint     the number of registers
 //   words      the registers, each as the machine would store it
@@ -12,14 +12,15 @@
 //     varint     its first address, minus the last address of the range before it if there is one
 //     varint     its size, minus 1
 //     bytes      what the machine had there
-//   4 bytes    the CRC-32 of all that came before, lowest byte first
+//   4 bytes    the checksum of all that came before, lowest byte first. It's zlib's
+//              crc32(start, bytes), where start is the number of those bytes and not the usual 0.
 
 import crc
 import leb128
 import ./span { Span }
 import ./words { Words }
 
-internal const magic: [u8] = [0xcd, 1]
+internal const magic: [u8] = [0xcd, 2]
 internal const flags_at = 2
 internal const header_size = 3
 internal const map_end_size = 1
@@ -35,6 +36,14 @@ internal const map_open: u8 = 1
 internal const map_private: u8 = 2
 internal const map_in_image: u8 = 3
 internal const map_unmapped: u8 = 4
+
+// Starting from the size keeps this from being a plain CRC-32. Otherwise one that a transport had
+// left on the end of a dump would pass for it, and the real checksum would be read as memory.
+internal fn checksum(bytes: [u8]) -> u32 {
+  claim result == checksum_of(bytes)
+
+  crc.crc32(u32.wrap(bytes.size), bytes)
+}
 
 // ## The layout, for proofs
 // The writer claims to write the `encoding` of some Contents, and the reader to get those back.
@@ -58,8 +67,10 @@ internal spec fn Contents.encoding(self) -> List<u8> {
 }
 
 internal spec fn with_checksum(bytes: [u8]) -> List<u8> {
-  bytes + Words { width: :bits32 }.bytes_of(crc.crc32_of(0, bytes))
+  bytes + Words { width: :bits32 }.bytes_of(checksum_of(bytes))
 }
+
+internal spec fn checksum_of(bytes: [u8]) -> u32 { crc.crc32_of(u32.wrap(bytes.size), bytes) }
 
 internal spec fn Contents.body(self) -> List<u8> {
   registers_bytes(@words, @registers) + map_bytes(@map) + ranges_bytes(0, @ranges)

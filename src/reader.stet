@@ -20,7 +20,7 @@ pub fn read(input: [u8]) -> Dump fails Damaged {
   spec checked_size = input.size - checksum_size
   claim if succeeds {
     checked_size >= 0
-      and little_endian(input[checked_size..]) == crc.crc32_of(0, input[..checked_size])
+      and little_endian(input[checked_size..]) == format.checksum_of(input[..checked_size])
   }
 
   claim every contents: Contents {
@@ -31,7 +31,9 @@ pub fn read(input: [u8]) -> Dump fails Damaged {
 
   if not input.starts_with(format.magic) { fail :not_a_dump }
   end = input.size - checksum_size
-  if end < header_size or crc.crc32(0, input[..end]) != input.load_le32(end) { fail :bad_checksum }
+  if end < header_size or format.checksum(input[..end]) != input.load_le32(end) {
+    fail :bad_checksum
+  }
 
   read_body(input[format.flags_at], input[header_size..end]) catch cursor.Error(_) {
     fail Damaged.malformed

@@ -1,6 +1,5 @@
 part proofs/writer
 
-import crc
 import leb128
 import ./chooser { Scratch }
 import ./format {
@@ -201,6 +200,6 @@ fn put_checksum(edit out: [u8], edit at: Size) {
   claim at == old at + checksum_size
   claim out[..at] == format.with_checksum((old out)[..old at])
 
-  out.store_le32(at, crc.crc32(0, out[..at]))
+  out.store_le32(at, format.checksum(out[..at]))
   at += checksum_size
 }

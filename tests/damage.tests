@@ -52,7 +52,7 @@ test "a dump with any bit flipped is refused" {
   }
 }
 
-fn forged(after_magic: [u8]) -> List<u8> { with_checksum(concat([[0xcd, 1], after_magic])) }
+fn forged(after_magic: [u8]) -> List<u8> { with_checksum(concat([[0xcd, 2], after_magic])) }
 
 test "impossible contents are refused, even with a good checksum" {
   expect crashdump.read(forged([0, 0, 0, 5, 0, 9, 2, 0, 9])).saved.size == 2

@@ -9,7 +9,9 @@ pub fn written(machine: Machine, budget: Size, options: Options = Options {}) ->
   out
 }
 
-pub fn with_checksum(bytes: [u8]) -> List<u8> { concat([bytes, crc.crc32(0, bytes).le_bytes()]) }
+pub fn with_checksum(bytes: [u8]) -> List<u8> {
+  concat([bytes, crc.crc32(u32(bytes.size), bytes).le_bytes()])
+}
 
 pub fn dumped(machine: Machine, budget: Size, options: Options = Options {}) -> Dump {
   crashdump.read(written(machine, budget, options))

@@ -20,7 +20,7 @@ fn device() -> Machine {
 fn gap(first: u64, last: u64, reason: Reason) -> Gap { Gap { span: Span { first, last }, reason } }
 
 test "a dump with a map and ranges, worked by hand" {
-  header: [u8] = [0xcd, 1, 0, 1, 0x20, 0, 0, 0]
+  header: [u8] = [0xcd, 2, 0, 1, 0x20, 0, 0, 0]
   low_map: [u8] = [3, 3, 4, 11, 1, 1, 4, 13]
   high_map: [u8] = [1, 1, 2, 1, 2, 0, 1, 2, 4, 0xd7, 0xff, 0xff, 0xff, 0x0f, 0]
   ranges: [u8] = [0x20, 1, 0xa0, 0xa1, 4, 2, 0xa5, 0xa6, 0xa7]

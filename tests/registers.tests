@@ -7,7 +7,7 @@ fn bare(cpu: Cpu, registers: [u64]) -> Machine {
 
 test "the smallest dump, worked by hand" {
   expect written(bare(cpu32, [0x1020, 7]), 17)
-    == with_checksum([0xcd, 1, 0, 2, 0x20, 0x10, 0, 0, 7, 0, 0, 0, 0])
+    == with_checksum([0xcd, 2, 0, 2, 0x20, 0x10, 0, 0, 7, 0, 0, 0, 0])
 }
 
 test "registers read back in each width and byte order" {
