@@ -45,4 +45,9 @@ pub fn Board.dump(self, budget: Size) -> Dump {
   @run(machine => dumped(machine, budget, Options { stack_bytes: 16, map_bytes: 0 }))
 }
 
+pub fn Board.dump_with<n>(self, edit scratch: Scratch<n>, budget: Size) -> Dump {
+  var out = List.filled(budget, u8(0))
+  crashdump.read(out[..@run(machine => crashdump.write(machine, edit scratch, edit out))])
+}
+
 pub fn has(dump: Dump, address: u64) -> Bool { dump.saved.any(range => range.span.has(address)) }

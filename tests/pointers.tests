@@ -103,6 +103,21 @@ test "a small scratch keeps the best pointers, fills the budget, and says that i
   expect has(dump, top) and has(dump, 0x15000) and has(dump, 0x14000) and dump.saved.size == 3
 }
 
+test "a piece that there's no range for doesn't end the search, however large it is" {
+  var scratch = Scratch<1>()
+  dump = Board { private: [Span(top + 8, 4)] }.dump_with(edit scratch, 400)
+  expect has(dump, top + 7) and has(dump, top - 300)
+}
+
+test "an array whose items are all pointed to is saved past its end" {
+  // That's 64 pointers with the stack pointer, and they make 3 ranges.
+  var board = Board {}, scratch = Scratch<64>()
+  for item in 0..63 { board.store(top + u64(4 * item), 0x14000 + u64(16 * item)) }
+  board.private = [Span(top + 252, 1)]
+  dump = board.dump_with(edit scratch, 4096)
+  expect has(dump, 0x14000 + 16 * 63) and not dump.scratch_ran_out
+}
+
 test "memory that's nothing but pointers fills the budget with the right bytes" {
   var board = Board { private: [Span(0x15000, 100)] }, rng = random.new(each(1, 2))
   for at in 0x10000..0x20000 by 4 { board.store(u64(at), u64(0x10000 + rng.below(0x10000))) }
