@@ -71,6 +71,27 @@ test "every budget is kept, to the byte" (seed: Int) {
   })
 }
 
+fn expect_no_waste<n>(sample: Sample, budget: Size, edit scratch: Scratch<n>) {
+  var out = List.filled(budget, u8(0))
+  size = sample.run(machine => crashdump.write(machine, edit scratch, edit out, sample.options))
+  if size >= budget - 11 { return }
+
+  for range in crashdump.read(out[..size]).saved {
+    for neighbor in [range.span.first.checked_sub(1), range.span.last.checked_add(1)] {
+      if neighbor is some(address) { expect sample.reason_at(address) != :not_chosen }
+    }
+  }
+}
+
+test "with any Scratch, the budget is spent unless no range can grow" (seed: Int, spare: Spare) {
+  sample = Sample(seed)
+  budget = sample.least_budget() + spare
+  var one = Scratch<1>(), two = Scratch<2>(), eight = Scratch<8>()
+  expect_no_waste(sample, budget, edit one)
+  expect_no_waste(sample, budget, edit two)
+  expect_no_waste(sample, budget, edit eight)
+}
+
 test "a Scratch keeps nothing from its last use" (earlier: Int, seed: Int, spare: Spare) {
   (other, sample) = (Sample(earlier), Sample(seed))
   budget = max(other.least_budget(), sample.least_budget()) + spare
