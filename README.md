@@ -97,7 +97,8 @@ Stet proves generic code one size at a time, so the claims about writing are pro
 ## What's only tested
 The proofs say nothing of which memory is chosen after the top of the stack, or of how much. So these are tested, by example and on random machines:
 - The order in which memory is chosen, against a plain model. That includes the frame records, a stack that has overflowed or has private bytes in it, and that a pointer into private memory leads to nothing near its target.
-- That at most 11 bytes of the budget go unused while there's more to save, and that ranges are merged across small gaps.
+- That at most 11 bytes of the budget go unused while there's more to save. With a Scratch that has filled up, that means while any saved range could grow.
+- That ranges are merged across small gaps.
 - That the map has a reason for every address if it has room, and that `scratch_ran_out` is set when it should be.
 - That a Scratch keeps nothing from its last use.
 - That the bytes are laid out as the comment in src/format.stet says, by dumps that were worked by hand. The proofs show that the writer and the reader agree.

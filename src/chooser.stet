@@ -185,16 +185,19 @@ fn piece_at(address: u64, from: End, word: u64, zone: Span) -> Span {
   }
 }
 
+// A range has just one unsaved neighbor at each end, so there's always room to be made for these.
 fn Scratch.note_neighbors<n>(edit self, piece: Piece, score: Size) {
   require score <= worst_score
 
   claim @leads.worst <= max(old @leads.worst, score + Step.before.cost)
 
   if not piece.joins_next and piece.span.last < u64.max_value() {
+    @leads.make_room(:after, @plan)
     @leads.push(Lead { address: piece.span.last + 1, score: score + Step.after.cost, step: :after })
   }
 
   if not piece.joins_previous and piece.span.first > 0 {
+    @leads.make_room(:before, @plan)
     @leads.push(Lead {
       address: piece.span.first - 1,
       score: score + Step.before.cost,

@@ -4,6 +4,8 @@
 // Memory is saved in order of score, so the leads of one kind arrive already sorted. A plain queue
 // for each kind therefore does the work of a heap, and a full one turns away its worst lead.
 
+import ./plan { Plan }
+
 // How one piece of memory leads to another. Of leads with the same score, the earlier kind is
 // first.
 internal table Step | cost: Size {
@@ -72,6 +74,24 @@ internal fn Leads.push<n>(edit self, lead: Lead) {
 
   queue.entries[(queue.head + queue.count) % n] = Entry { address: lead.address, score: lead.score }
   queue.count += 1
+}
+
+// If this kind's queue is full, drops the leads in it that have been saved while they waited.
+internal fn Leads.make_room<n>(edit self, step: Step, plan: Plan<n>) {
+  claim @worst == old @worst
+
+  edit queue = @queues[Int(step)]
+  if queue.count < n { return }
+  var kept: Size = 0
+  for i in 0..n {
+    entry = queue.entries[(queue.head + i) % n]
+    if plan.range_at(entry.address) is none {
+      queue.entries[(queue.head + kept) % n] = entry
+      kept += 1
+    }
+  }
+
+  queue.count = kept
 }
 
 internal fn Leads.pop<n>(edit self) -> Lead? {

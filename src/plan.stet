@@ -113,23 +113,35 @@ internal fn Plan.add<n>(edit self, wanted: Span, from: End, allowed: Span) -> Pi
     }
   }
 
+  var is_cut = false
   loop {
     // However it's cut, the span stays between its neighbors and inside what's allowed.
     invariant is_gap(@chosen(), index, span) and allowed.has(span.first) and allowed.has(span.last)
     decreases span.last - span.first
 
     piece = @piece_at(index, span)
+    if @count == n and not piece.joins_previous and not piece.joins_next {
+      // The plan isn't full on this account, since the ranges that it has can still use the room.
+      @has_overflowed = true
+      return none
+    }
+
     cost = @cost(index, piece)
     if cost <= @room {
       proof piece_is_added(@chosen(), index, piece)
-      return if @insert(index, piece, cost) { piece } else { none }
+      @insert(index, piece, cost)
+      if is_cut { @is_full = true }
+      return piece
     }
-
-    @is_full = true
 
     // Cutting a span can shrink its header too, so the last few bytes come off one at a time.
     excess = u64(max(cost - @room - largest_header, 1))
-    if excess > span.last - span.first { return none }
+    if excess > span.last - span.first {
+      @is_full = true
+      return none
+    }
+
+    is_cut = true
     if from == :first { span.last -= excess } else { span.first += excess }
   }
 }
@@ -198,30 +210,22 @@ fn Plan.joined<n>(self, index: Size, piece: Piece) -> Span {
   }
 }
 
-// Returns false if the piece needs a range of its own, and there are none left.
-fn Plan.insert<n>(edit self, index: Size, piece: Piece, cost: Int) -> Bool {
+fn Plan.insert<n>(edit self, index: Size, piece: Piece, cost: Int) {
+  proved require @count < n or piece.joins_previous or piece.joins_next
   proved require has_place(@chosen(), index, piece) and cost <= @room
   proved require cost
     == ranges_size(0, with_piece(@chosen(), index, piece)) - ranges_size(0, @chosen())
-  claim result or old @count == n
   claim @budget() == (old self).budget()
-  claim @chosen()
-    == if result { with_piece((old self).chosen(), index, piece) } else { (old self).chosen() }
+  claim @chosen() == with_piece((old self).chosen(), index, piece)
 
   // The joined range takes the place of those from `low` up to `high`.
   low = index - Int(piece.joins_previous)
   high = index + Int(piece.joins_next)
-  if low == high and @count == n {
-    @has_overflowed = true
-    return false
-  }
-
   range = @joined(index, piece)
   if high != low + 1 { @ranges.copy_items(high, low + 1, @count - high) }
   @ranges[low] = range
   @count += low + 1 - high
   @room -= cost
-  true
 }
 
 internal spec fn Plan.is_fresh<n>(self) -> Bool { @count == 0 and not @is_full }
