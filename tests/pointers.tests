@@ -118,6 +118,12 @@ test "an array whose items are all pointed to is saved past its end" {
   expect has(dump, 0x14000 + 16 * 63) and not dump.scratch_ran_out
 }
 
+test "a pointer that was turned away is followed if it's found again when there's room" {
+  var board = Board { registers: [top, 0x14000, 0x14001, 0x14002, 0x12000] }, scratch = Scratch<4>()
+  board.store(0x14000, 0x12000)
+  expect has(board.dump_with(edit scratch, 1000), 0x12000)
+}
+
 test "memory that's nothing but pointers fills the budget with the right bytes" {
   var board = Board { private: [Span(0x15000, 100)] }, rng = random.new(each(1, 2))
   for at in 0x10000..0x20000 by 4 { board.store(u64(at), u64(0x10000 + rng.below(0x10000))) }
