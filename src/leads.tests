@@ -34,3 +34,21 @@ test "only null and pointers that were really noted count as repeats" {
   leads.clear()
   expect not leads.is_repeat(19)
 }
+
+// Each number is a pointer that's found, apart from 0, which takes the best lead.
+test "a pointer only counts as a repeat if it once got into the queue" (numbers: List<u8>) {
+  var leads = Leads<3>(), queued = Set<u64>(), count = 0
+  for number in numbers {
+    pointer = u64(number % 8)
+    if pointer == 0 {
+      if leads.pop() is not none { count -= 1 }
+    } else if leads.is_repeat(pointer) {
+      expect queued.has(pointer)
+    } else {
+      leads.push(Lead { address: pointer, score: 0, step: :pointer })
+      if count == 3 { continue }
+      queued.add(pointer)
+      count += 1
+    }
+  }
+}
