@@ -57,8 +57,15 @@ internal fn Leads.clear<n>(edit self) {
 // Notes a pointer, and returns true if it's null or was noted lately. An older one may be
 // forgotten.
 internal fn Leads.is_repeat<n>(edit self, pointer: u64) -> Bool {
-  slot = (pointer *% 0x9e37_79b9_7f4a_7c15).mul_high(u64(n))
-  pointer == 0 or replace(edit @seen[Int(slot)], pointer) == pointer
+  pointer == 0 or replace(edit @seen[slot_of(pointer, n)], pointer) == pointer
+}
+
+fn slot_of(pointer: u64, slots: Size) -> Size {
+  require slots >= 1
+
+  claim result < slots
+
+  Int((pointer *% 0x9e37_79b9_7f4a_7c15).mul_high(u64(slots)))
 }
 
 // The score mustn't be less than that of an earlier lead of the same kind.
@@ -68,6 +75,8 @@ internal fn Leads.push<n>(edit self, lead: Lead) {
   @worst = max(@worst, lead.score)
   edit queue = @queues[Int(lead.step)]
   if queue.count == n {
+    // A later copy of this pointer may find room.
+    if lead.step == :pointer { @seen[slot_of(lead.address, n)] = 0 }
     @has_overflowed = true
     return
   }
