@@ -59,6 +59,13 @@ test "a pointer left by a call that has returned isn't followed" {
   expect has(dump, top - 4) and not has(dump, 0x12000)
 }
 
+test "all of an empty stack is stale" {
+  var board = Board { registers: [0x20000, 0x1fff0] }
+  board.store(0x1fff0, 0x12000)
+  dump = board.dump(1000)
+  expect has(dump, 0x1fff0) and not has(dump, 0x12000)
+}
+
 test "a cycle comes to an end, and a large budget gets all that can be reached" {
   var board = Board { registers: [top, 0x14000] }
   board.store(0x14000, 0x12000)

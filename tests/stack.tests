@@ -39,6 +39,11 @@ test "the red zone is part of the top" {
   expect saved_spans(dumped(machine, overhead + 40)) == [Span(0x18f0, 40)]
 }
 
+test "an empty stack's red zone is saved" {
+  machine = Machine { ..stopped_at([stack.last + 1]), cpu: Cpu { ..cpu32, red_zone: 16 } }
+  expect saved_spans(dumped(machine, overhead + 16)) == [Span(stack.last - 15, 16)]
+}
+
 test "a stack that overflowed into other memory is saved from its real top" {
   expect saved_spans(dumped(stopped_at([0x17f0]), overhead + 40)) == [Span(0x17f0, 40)]
 }
