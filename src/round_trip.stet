@@ -42,10 +42,10 @@ pub spec fn has_choice<n>(found: Dump, scratch: Scratch<n>) -> Bool {
 }
 
 // Whether the dump has the top `size` bytes of the stack, from its red zone on, as far as they're
-// open and in one region. It says nothing if the stack pointer is outside the stack.
+// open and in one region. It says nothing if the stack has overflowed, or its pointer is wild.
 pub spec fn has_stack_top(found: Dump, crashed: Machine, size: Int) -> Bool {
   pointer = crashed.registers.get(crashed.cpu.stack_pointer) else return false
-  if not crashed.stack.has(pointer) { return true }
+  if not crashed.stack.first <= pointer <= crashed.stack.last + 1 { return true }
   top = max(pointer - crashed.cpu.red_zone, crashed.stack.first)
   zone = crashed.memory.zone_at(u64(top))
   zone.kind != :open or every address: u64 {

@@ -48,7 +48,7 @@ fn Model.word_at(self, address: i128) -> i128? {
 
 fn Model.top(self) -> i128? {
   (pointer, limit) = (i128(@sample.registers[@sample.cpu.stack_pointer]), i128(@sample.stack.first))
-  if pointer > i128(@sample.stack.last) { return none }
+  if pointer > i128(@sample.stack.last) + 1 { return none }
   min(pointer, max(pointer - i128(@sample.cpu.red_zone), limit))
 }
 

@@ -86,10 +86,11 @@ fn inside(stack: Span, words: Words, edit rng: Rng) -> u64 {
 // What a corrupt pointer might hold.
 fn wild(base: u64, stack: Span, words: Words, edit rng: Rng) -> u64 {
   largest = words.width.largest
-  match rng.below(8) {
+  match rng.below(9) {
     0 => [0, 1, largest - 7, largest][rng.below(4)]
     1 | 2 => ([stack.first, stack.last][rng.below(2)] +% u64(rng.below(33)) -% 16) & largest
     3 | 4 => base + u64(8 * rng.below(extent / 8))
+    5 => (stack.last +% 1) & largest  // That's no corruption in the pointer to an empty stack.
     else => base + u64(rng.below(extent))
   }
 }
