@@ -18,7 +18,7 @@
 - A word is only followed if none of its bytes is private. A pointer to private memory is saved as a value, but nothing near its target is saved on its account.
 - Nearby memory ends at the first byte that can't be saved. Only the top of the stack steps over such bytes, and they don't count toward `stack_bytes`.
 - The stack below the stack pointer and its red zone is stale. It can be saved, but its words aren't followed.
-- If the stack pointer is below the stack, the stack has overflowed, and is saved from where it points. If that memory can't be saved, it's saved from the stack's lowest address. If the stack pointer is above the stack, it's followed like any other register.
+- If the stack pointer is below the stack, the stack has overflowed, and is saved from where it points. If that memory can't be saved, it's saved from the stack's lowest address. If the stack pointer is just past the stack's last byte, the stack is empty, apart from its red zone. Any higher, and it's followed like any other register.
 - The walk of frames ends at a link that's null, unaligned, unreadable, past the stack's end, or no higher than the last.
 - Choosing stops at the first piece that doesn't fit, which is saved in part.
 - Ranges are merged across a gap only if the gap can be saved, and is in the same region as the piece that's being added.

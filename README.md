@@ -43,7 +43,7 @@ demo/main.stet is a longer example, which recovers a backtrace and a message fro
 In this order, until the budget is spent:
 
 1. The registers. The smallest budget is their size plus 9 bytes, if there are fewer than 128.
-2. The top 512 bytes of the stack (`Options.stack_bytes`).
+2. The top 512 bytes of the stack (`Options.stack_bytes`). If the `Cpu` has a `red_zone`, that comes first, and counts toward them.
 3. The link and return address of the top 16 frames (`Options.frames`), if the `Cpu` has a `frame_pointer`.
 4. Up to 256 bytes of a map that says why each address was left out (`Options.map_bytes`).
 5. Other memory, in pieces of four words, lowest score first:
@@ -83,7 +83,7 @@ Of a dump that's written and then read:
 - `read` accepts it, and gives back the registers, and exactly the ranges that the writer chose.
 - Each saved byte is the one that the machine had at that address. None is private or in the image.
 - Each reason that's given for a missing address is true, or is `unknown`.
-- If the stack pointer is inside the stack, the top `stack_bytes` of the stack are saved, as far as the budget goes after the registers and 38 bytes for headers. The proof stops at the first byte that can't be saved, and at the end of a region.
+- If the stack pointer is inside the stack or the stack is empty, the top `stack_bytes` of the stack are saved, counting from the far end of the red zone, as far as the budget goes after the registers and 38 bytes for headers. The proof stops at the first byte that can't be saved, and at the end of a region.
 - If any one byte of it is changed, `read` refuses it.
 
 Of the reader, on any input:

@@ -50,28 +50,32 @@ internal fn Machine.check(self) fails BadMachine {
   if @stack.last > largest or not @memory.ends_by(largest) { fail :address_too_wide }
 }
 
-// Returns the part of the stack that's in use, from its top. That starts below `stack` if it has
-// overflowed, and is none if the stack pointer is above it.
-internal fn Machine.live_stack(self) -> Span? {
+// Returns the address where the stack's stale part ends and its live part starts. That's below
+// `stack` if it has overflowed, and just past it if it's empty. It's none if the stack pointer is
+// any higher.
+fn Machine.stack_top(self) -> u64? {
   require @has_pointers()
 
   pointer = @registers[@cpu.stack_pointer]
-  if pointer > @stack.last { return none }
-  red_zone = if pointer < @stack.first {
-    0
-  } else {
-    min(u64(@cpu.red_zone), pointer - @stack.first)
-  }
+  if pointer < @stack.first { return pointer }
+  if pointer > @stack.last and pointer - @stack.last > 1 { return none }
+  pointer - min(u64(@cpu.red_zone), pointer - @stack.first)
+}
 
-  Span { first: pointer - red_zone, last: @stack.last }
+// Returns the part of the stack that's in use.
+internal fn Machine.live_stack(self) -> Span? {
+  require @has_pointers()
+
+  top = try @stack_top()
+  if top <= @stack.last { Span { first: top, last: @stack.last } } else { none }
 }
 
 // Returns the rest of the stack. What's there was left by calls that have returned.
 internal fn Machine.stale_stack(self) -> Span? {
   require @has_pointers()
 
-  live = try @live_stack()
-  if live.first > @stack.first { Span { first: @stack.first, last: live.first - 1 } } else { none }
+  top = try @stack_top()
+  if top > @stack.first { Span { first: @stack.first, last: top - 1 } } else { none }
 }
 
 // Returns the frame pointer, or null if there's none or it's below the top of the stack.
@@ -79,7 +83,7 @@ internal fn Machine.top_frame(self) -> u64 {
   require @has_pointers()
 
   frame = @registers[@cpu.frame_pointer else return 0]
-  if frame < (@live_stack() else @stack).first { 0 } else { frame }
+  if frame < (@stack_top() else @stack.first) { 0 } else { frame }
 }
 
 // Returns the word at an aligned address, if every byte of it is open. It may be in several
