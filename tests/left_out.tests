@@ -48,6 +48,24 @@ test "past the end of a short map, the addresses are still listed" {
   ]
 }
 
+test "RAM that's given a page at a time doesn't use up the map" {
+  page = [u8(0); 4096]
+  var pages = List<Region>()
+  for i in 0..256 { pages.push(Region { start: u64(4096 * i), bytes: page }) }
+  key = [Span(0x8_0000, 16)]
+  stack = Span(0xf_f000, 4096)
+  machine = Machine {
+    cpu: cpu32,
+    registers: [stack.first, 0x1000],
+    stack,
+    memory: Memory(pages, key),
+  }
+
+  dump = dumped(machine, 768)
+  expect dump.byte_at(0x8_0000) fails Missing { reason: :private, .. }
+  expect dump.bytes_at(0x1000, 32) succeeds
+}
+
 test "a read that fails says why" {
   dump = dumped(device(), 100)
   expect dump.word_at(0x20) fails Missing { address: 0x22, reason: :private }
