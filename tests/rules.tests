@@ -2,7 +2,7 @@
 
 import crashdump { BudgetTooSmall, Missing, Scratch }
 import ./helpers { written }
-import ./samples { Sample }
+import ./samples { Block, Sample }
 
 // How much of a budget is left after the registers. All of a sample's memory fits in the greatest.
 type Spare = Int where 0 <= it <= 2200
@@ -42,6 +42,29 @@ test "given room, the map has a reason for everything" (seed: Int) {
   budget = sample.least_budget() + 1450
   dump = crashdump.read(sample.run(machine => written(machine, budget, sample.options)))
   expect dump.left_out().all(gap => gap.reason != :unknown)
+}
+
+type Limit = Int where 0 <= it <= 60
+type PageSize = Int where 1 <= it <= 100
+
+test "how memory is cut into regions changes no reason, and costs no room" (
+  seed: Int,
+  limit: Limit,
+  page_size: PageSize,
+) {
+  var sample = Sample(seed)
+  sample.options.map_bytes = limit
+
+  var blocks = List<Block>()
+  for block in sample.blocks {
+    for at in 0..block.bytes.size by page_size {
+      bytes = block.bytes[at..].first_items(page_size)
+      blocks.push(Block { start: block.start + u64(at), bytes, is_in_image: block.is_in_image })
+    }
+  }
+
+  expect Sample { ..sample, blocks }.run(machine => written(machine, 9999, sample.options))
+    == sample.run(machine => written(machine, 9999, sample.options))
 }
 
 test "what private memory holds makes no difference" (seed: Int, spare: Spare, change: u8) {
