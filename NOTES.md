@@ -22,7 +22,7 @@
 - The walk of frames ends at a link that's null, unaligned, unreadable, past the stack's end, or no higher than the last.
 - Choosing stops at the first piece that doesn't fit, which is saved in part.
 - Ranges are merged across a gap only if the gap can be saved, and is in the same region as the piece that's being added.
-- A dump's map shows where private memory is, though not what it holds.
+- A dump's map shows where private memory is, though not what it holds. Regions of one kind that touch share an entry in it, but each private span has its own.
 - Regions have to be in order of address, and apart. Private spans can be in any order, and can overlap. A span has at least one byte.
 - A register, a region, a private span or a stack that doesn't fit the machine's word is refused, and not cut down.
 - `read` takes exactly the bytes that were written, so padding has to be removed first.

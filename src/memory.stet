@@ -151,6 +151,55 @@ internal fn Memory.zone_at(self, address: u64) -> Zone {
   Zone { span, kind: :open, bytes }
 }
 
+// Returns where the zone around an address would end, if regions of one kind that touch were one.
+// Private spans aren't joined, since they aren't sorted, and finding each would take a search.
+internal fn Memory.stretch_end(self, address: u64) -> u64 {
+  claim result >= address and every at: u64 {
+    if address <= at <= result { @kind_at(at) == @kind_at(address) }
+  }
+
+  claim if @kind_at(address) == :private {
+    result == @zone_at(address).span.last
+  } else {
+    result == u64.max_value() or @kind_at(result + 1) != @kind_at(address)
+  }
+
+  zone = @zone_at(address)
+  if zone.kind == :private { return zone.span.last }
+
+  // The private spans are searched once here, and not again for each region.
+  limit = @last_before_private(address)
+  public = Memory { regions: @regions, private: [] }
+  var last = zone.span.last
+  while last < limit {
+    invariant address <= last and every at: u64 {
+      if address <= at <= last { @kind_at(at) == zone.kind }
+    }
+
+    decreases limit - last
+
+    next = public.zone_at(last + 1)
+    if next.kind != zone.kind { break }
+    last = min(next.span.last, limit)
+  }
+
+  last
+}
+
+// Returns the last address before the next private span, or of all if there's none.
+fn Memory.last_before_private(self, address: u64) -> u64 {
+  claim result >= address
+  claim every span in @private { span.first <= address or result < span.first }
+  claim result == u64.max_value() or @is_private(result + 1)
+
+  var last = u64.max_value()
+  for span in @private {
+    if span.first > address { last = min(last, span.first - 1) }
+  }
+
+  last
+}
+
 // Fills `out` with the bytes from `start` on, which may be in several regions, and have to be open.
 internal fn Memory.copy_to(self, edit out: [u8], start: u64) {
   require i128(start) + i128(out.size) <= i128(u64.max_value()) + 1

@@ -136,7 +136,7 @@ fn put_registers(machine: Machine, edit out: [u8], edit at: Size) {
   }
 }
 
-// Describes as many zones as fit in `limit` bytes, and returns how many bytes they took. That
+// Describes as much of memory as fits in `limit` bytes, and returns how many bytes they took. That
 // leaves out the map's end, which every dump has room for.
 fn put_map(machine: Machine, limit: Size, edit out: [u8], edit at: Size) -> Size {
   proved require at + limit + map_end_size <= out.size
@@ -152,12 +152,11 @@ fn put_map(machine: Machine, limit: Size, edit out: [u8], edit at: Size) -> Size
       == (old out)[..old at] + format.map_bytes(map_of(machine, 0, limit))
     decreases last_address - address
 
-    zone = machine.memory.zone_at(address)
-    last = min(zone.span.last, last_address)
+    last = min(machine.memory.stretch_end(address), last_address)
     entry_size = 1 + varint_size(last - address)
     if size + entry_size > limit { break }
     size += entry_size
-    put_byte(edit out, edit at, map_code(zone.kind))
+    put_byte(edit out, edit at, map_code(machine.memory.zone_at(address).kind))
     put_varint(edit out, edit at, last - address)
     if last == last_address { break }
     address = last + 1

@@ -19,6 +19,17 @@ internal proof fn zones_are_same(a: Memory, b: Memory, address: u64) {
   }
 }
 
+internal proof fn stretches_are_same(a: Memory, b: Memory, address: u64) {
+  require a.looks_like(b)
+
+  about a.looks_like(b), a.stretch_end(address)
+  claim a.stretch_end(address) == b.stretch_end(address)
+
+  layouts_are_same(a, b, address)
+  layouts_are_same(a, b, a.stretch_end(address) + 1)
+  layouts_are_same(a, b, b.stretch_end(address) + 1)
+}
+
 proof fn layouts_are_same(a: Memory, b: Memory, address: Int) {
   require a.looks_like(b)
 

@@ -36,7 +36,7 @@ internal spec fn contents_of<n>(machine: Machine, map_limit: Int, scratch: Scrat
   }
 }
 
-// The zones from `address` on, for as long as they fit in `limit` bytes.
+// The stretches from `address` on, for as long as they fit in `limit` bytes.
 spec fn map_of(machine: Machine, address: Int, limit: Int) -> List<Stretch> {
   decreases (1 << 64) - address
   claim result.size <= max(limit, 0)
@@ -47,7 +47,7 @@ spec fn map_of(machine: Machine, address: Int, limit: Int) -> List<Stretch> {
   largest = machine.cpu.words.width.largest
   if not 0 <= address <= largest { return [] }
   zone = machine.memory.zone_at(u64(address))
-  span = Span { first: u64(address), last: min(zone.span.last, largest) }
+  span = Span { first: u64(address), last: min(machine.memory.stretch_end(u64(address)), largest) }
   left = limit - 1 - leb128.encoding(span.size() - 1).size
   if left < 0 { return [] }
   [Stretch { span, code: map_code(zone.kind) }] + map_of(machine, span.last + 1, left)
