@@ -115,6 +115,24 @@ test "with any Scratch, the budget is spent unless no range can grow" (seed: Int
   expect_no_waste(sample, budget, edit eight)
 }
 
+fn expect_no_silent_loss<n>(sample: Sample, budget: Size, edit scratch: Scratch<n>) {
+  var out = List.filled(budget, u8(0))
+  size = sample.run(machine => crashdump.write(machine, edit scratch, edit out, sample.options))
+  if crashdump.read(out[..size]).scratch_ran_out { return }
+  expect out[..size] == sample.run(machine => written(machine, budget, sample.options))
+}
+
+test "a small Scratch gives the same dump as a large one, or says that it ran out" (
+  seed: Int,
+  spare: Spare,
+) {
+  sample = Sample(seed)
+  budget = sample.least_budget() + spare
+  var two = Scratch<2>(), eight = Scratch<8>()
+  expect_no_silent_loss(sample, budget, edit two)
+  expect_no_silent_loss(sample, budget, edit eight)
+}
+
 test "a Scratch keeps nothing from its last use" (earlier: Int, seed: Int, spare: Spare) {
   (other, sample) = (Sample(earlier), Sample(seed))
   budget = max(other.least_budget(), sample.least_budget()) + spare
