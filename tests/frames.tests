@@ -61,3 +61,10 @@ test "the backtrace survives a wild stack pointer" {
   board.registers[0] = each(u64(0), 0xdead_beef)
   expect tight_dump(board).word_at(frames[2] + 4) == 0x102
 }
+
+test "an empty stack has no frames to walk" {
+  var board = three_calls()
+  board.registers[0] = 0x20000
+  dump = tight_dump(board)
+  expect has(dump, 0x12000) and not has(dump, frames[1])
+}
