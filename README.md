@@ -70,7 +70,7 @@ A `Scratch<n>` takes about 72 n bytes, and holds n ranges and n waiting pointers
 | `left_out()` | Every other address, as ranges that are `not_chosen`, `private`, `in_image`, `unmapped`, or `unknown` if the map ran out of room |
 
 ## Speed
-On one x86-64 core, a 4 KB dump of a machine with 256 MB takes about 14 µs to write, and 3 µs to read. The time depends mostly on the budget and on the number of private spans, and 1,000 of those make it 0.35 ms. bench/main.stet measures these.
+On one x86-64 core, a 4 KB dump of a machine with 256 MB takes about 14 µs to write, and 3 µs to read. The time depends mostly on the budget and on the number of private spans, and 1,000 of those make it 0.4 ms. bench/main.stet measures these. The map can take a pass over the regions too, which is about 6 ms if those 256 MB are given as pages of 4 KB.
 
 ## What's proved
 Of `write`, whatever the machine's memory holds:
@@ -99,11 +99,12 @@ The proofs say nothing of which memory is chosen after the top of the stack, or 
 - The order in which memory is chosen, against a plain model. That includes the frame records, a stack that has overflowed or has private bytes in it, and that a pointer into private memory leads to nothing near its target.
 - That at most 11 bytes of the budget go unused while there's more to save. With a Scratch that has filled up, that means while any saved range could grow.
 - That ranges are merged across small gaps.
-- That the map has a reason for every address if it has room, and that `scratch_ran_out` is set when it should be.
+- That the map has a reason for every address if it has room, and that cutting memory into more regions doesn't make it longer.
+- That a small Scratch gives the same dump as a large one, or else sets `scratch_ran_out`.
 - That a Scratch keeps nothing from its last use.
 - That the bytes are laid out as the comment in src/format.stet says, by dumps that were worked by hand. The proofs show that the writer and the reader agree.
 - That a dump which is cut short or padded is refused, even if what's added is a transport's own CRC-32. The checksum is a CRC-32, so it can miss damage to several bytes, once in about four billion times, and it doesn't stop a forgery.
 
-How much stack the writer takes is neither proved nor tested. It doesn't recurse.
+How much stack the writer takes is neither proved nor tested. It doesn't recurse, and `stet release --lib c` reported about 5.5 KB on x86-64, for a Scratch of 64 or of 4,096. Making a Scratch can take more, such as 64 KB for one of 4,096, so make it before the crash.
 
 `Span(start, size)` and `Scratch<n>()` check their arguments at run time, and panic if a span is empty or runs past the last address, or if n is 0.
