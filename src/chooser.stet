@@ -220,7 +220,7 @@ fn Scratch.note_pointers_in<n>(edit self, machine: Machine, zone: Zone, span: Sp
   start = Int(span.first - zone.span.first) + padding
   for offset in start..=Int(span.last - zone.span.first) by size {
     // Each word is aligned, so none runs past the last address.
-    invariant (zone.span.first + offset) % size == 0 by { cases words.width }
+    invariant (zone.span.first + offset) % size == 0
 
     address = zone.span.first + u64(offset)
     if stale is some(unused) and unused.has(address) { continue }

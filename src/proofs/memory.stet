@@ -9,6 +9,8 @@ internal proof fn zones_are_same(a: Memory, b: Memory, address: u64) {
   claim a.zone_at(address) == b.zone_at(address)
 
   (x, y) = (a.zone_at(address), b.zone_at(address))
+
+  // Neither zone has an edge inside it, so each ends where the other does.
   layouts_are_same(a, b, x.span.first)
   layouts_are_same(a, b, y.span.first)
   layouts_are_same(a, b, x.span.last + 1)
@@ -25,7 +27,6 @@ internal proof fn stretches_are_same(a: Memory, b: Memory, address: u64) {
   about a.looks_like(b), a.stretch_end(address)
   claim a.stretch_end(address) == b.stretch_end(address)
 
-  layouts_are_same(a, b, address)
   layouts_are_same(a, b, a.stretch_end(address) + 1)
   layouts_are_same(a, b, b.stretch_end(address) + 1)
 }
