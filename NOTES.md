@@ -1,11 +1,7 @@
 # Notes
 
 ## Open questions about the spec
-- **Are copies of private bytes private?** Privacy goes by address. A key that the program had loaded into a register, or copied to the stack, is saved like any other value. So is one that's visible at a second address, unless that is marked too.
-- **How much does "identifies everything left out" have to say?** The reader always lists every missing address. Saying why takes a map of memory in the dump, which comes after the top of the stack and has a limit of its own. Past the end of that map, the reason is "unknown".
-- **What if even the registers don't fit?** The write fails, and says how many bytes it needs. That number depends only on how many registers there are and how wide they are, so it can be found before a device ships.
 - **Is a stack pointer far below the stack an overflow, or is it corrupt?** It's taken for an overflow, however far below it is. So if it lands in the heap, the dump may have none of the real stack, apart from the frame records. The alternative is a limit on the distance, which only the device's author could choose.
-- **Is the red zone part of the "top stack frames"?** It's saved first, from its far end. So with no more than `red_zone` bytes to spare, a dump has nothing at or above the stack pointer. The alternative is to save it after the top frames, though a leaf function's locals are in it.
 - **Should an empty private span be allowed?** `Span(start, 0)` panics, so a crash handler has to skip a secret whose size is 0, or it loses the dump. The alternative is a constructor that returns none.
 
 ## Rules that must always hold
@@ -17,6 +13,10 @@
 6. Writing a dump takes no memory but the fixed scratch space and a little stack, and finishes however corrupt the machine's memory is.
 
 ## Other rules
+- Privacy goes by address. A key that the program had loaded into a register, or copied to the stack, is saved like any other value. So is one that's visible at a second address, unless that is marked too.
+- The reader lists every missing address, but past the end of the dump's map, the reason is `unknown`.
+- A budget that's too small for the registers is refused, and the failure says how many bytes are needed. That depends only on how many registers there are and how wide they are, so it can be found before a device ships.
+- The red zone is saved first, from its far end. So with no more than `red_zone` bytes to spare, a dump has nothing at or above the stack pointer.
 - Any aligned word whose value is an address that may be saved counts as a pointer, apart from 0. Tag bits aren't stripped.
 - A word is only followed if none of its bytes is private. A pointer to private memory is saved as a value, but nothing near its target is saved on its account.
 - Nearby memory ends at the first byte that can't be saved. Only the top of the stack steps over such bytes, and they don't count toward `stack_bytes`.
@@ -29,3 +29,4 @@
 - Regions have to be in order of address, and apart. Private spans can be in any order, and can overlap. A span has at least one byte.
 - A register, a region, a private span or a stack that doesn't fit the machine's word is refused, and not cut down.
 - `read` takes exactly the bytes that were written, so padding has to be removed first.
+- `read` refuses a dump of version 1 as `not_a_dump`.
