@@ -92,7 +92,7 @@ Of the reader, on any input:
 
 The claims are on `write` in crashdump.stet, and in proved.stet, which states the rules that take several calls. `stet prove --list-claims` lists them, and `stet prove proved.stet -v` shows every size that each is proved for. They rely on the claims of Stet's `cursor`, `leb128` and `crc`.
 
-Stet proves generic code one size at a time, so the claims about writing are proved for a `Scratch` of 1, 64, 128 and 256. For another size, add it to `choose_sizes` in proved.stet. A program that imports the package can also prove the first rule for its own size, by putting `claim never panics` and `claim terminates` on a function that calls `write`. `must not panic` won't do there, since it doesn't use a package's claims.
+Stet proves generic code one size at a time, so the claims about writing are proved for a `Scratch` of 1, 64, 128 and 256. For another size, add it to `choose_sizes` in proved.stet. A program that imports the package can be released with any size, and needs no proofs of its own. It can also prove the first rule for its own size, by putting `claim never panics` and `claim terminates` on a function that calls `write`. `must not panic` won't do there, since it doesn't use a package's claims.
 
 ## What's only tested
 The proofs say nothing of which memory is chosen after the top of the stack, or of how much. So these are tested, by example and on random machines:
@@ -103,6 +103,7 @@ The proofs say nothing of which memory is chosen after the top of the stack, or 
 - That a small Scratch gives the same dump as a large one, or else sets `scratch_ran_out`.
 - That a Scratch keeps nothing from its last use.
 - That the bytes are laid out as the comment in src/format.stet says, by dumps that were worked by hand. The proofs show that the writer and the reader agree.
+- That a new program which adds the package can be released, at several sizes of Scratch (test/importer.sh).
 - That a dump which is cut short or padded is refused, even if what's added is a transport's own CRC-32. The checksum is a CRC-32, so it can miss damage to several bytes, once in about four billion times, and it doesn't stop a forgery.
 
 How much stack the writer takes is neither proved nor tested. It doesn't recurse, and `stet release --lib c` reported about 5.5 KB on x86-64, for a Scratch of 64 or of 4,096. Making a Scratch can take more, such as 64 KB for one of 4,096, so make it before the crash.

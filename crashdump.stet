@@ -2,10 +2,6 @@
 
 pub module
 
-// The writer runs after a crash, where a panic would lose the only dump, and the reader is given
-// whatever was uploaded. This line covers every module of both.
-must not panic
-
 import ./src/chooser
 import ./src/dump
 import ./src/machine

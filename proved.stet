@@ -1,5 +1,11 @@
 // Laws that take more than one call to state. They make the calls that a user would.
 
+// The writer runs after a crash, where a panic would lose the only dump, and the reader is given
+// whatever was uploaded. This line covers every module of both. It can't go in a file that users
+// import, since their releases would check the generic code again, without the claims that it
+// needs.
+must not panic
+
 import crc
 import ./crashdump { Dump, Machine, Memory, Options, Reason, Region, Scratch, Span }
 import ./src/round_trip
