@@ -16,6 +16,7 @@ fn order_of_worth(sample: Sample) -> List<u64> {
   for value in sample.registers { model.add_pointer(i128(value), 0) }
   model.save_top()
   model.save_frames()
+  model.save_oldest()
   while model.candidates.find_min_by(each => (each.score, Int(each.way))) is some(best) {
     model.visit(model.candidates.remove(best))
   }
@@ -63,7 +64,7 @@ fn Model.save_top(edit self) {
     at = if is_lost { limit } else { at + 1 }
   }
 
-  @save_roots(addresses)
+  @save_roots(addresses, :after)
 }
 
 fn Model.save_frames(edit self) {
@@ -76,22 +77,33 @@ fn Model.save_frames(edit self) {
     }
 
     caller = @word_at(frame) else return
-    @save_roots(List.filled_by(Int(end - frame), i => frame + i128(i)))
+    @save_roots(List.filled_by(Int(end - frame), i => frame + i128(i)), :after)
     (floor, frame) = (frame + 1, caller)
   }
 }
 
-fn Model.save_roots(edit self, addresses: [i128]) {
+fn Model.save_oldest(edit self) {
+  pointer = i128(@sample.registers[@sample.cpu.stack_pointer])
+  (first, last) = (i128(@sample.stack.first), i128(@sample.stack.last))
+  if first <= pointer <= last + 1 { return }
+  addresses = List.filled_by(@sample.options.stack_bytes, i => last - i128(i))
+  @save_roots(addresses.filter(address => address >= first), :before)
+}
+
+// The addresses go upward if the way is `after`, and downward if it's `before`.
+fn Model.save_roots(edit self, addresses: [i128], way: Way) {
+  direction = if way == :before { i128(-1) } else { i128(1) }
   var at = 0
   while at < addresses.size {
     var size = 1
     if @open_block(addresses[at]) is some(block) and not @order.has(addresses[at]) {
-      while addresses.get(at + size) == addresses[at] + i128(size)
+      while addresses.get(at + size) == addresses[at] + direction * i128(size)
           and @is_free(addresses[at + size], block) {
         size += 1
       }
 
-      @save(addresses[at], addresses[at + size - 1], block, :after, 0, 0)
+      (start, end) = (addresses[at], addresses[at + size - 1])
+      @save(min(start, end), max(start, end), block, way, 0, 0)
     }
 
     at += size

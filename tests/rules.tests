@@ -1,7 +1,7 @@
 // The rules in NOTES.md, on random machines.
 
 import crashdump { BudgetTooSmall, Missing, Scratch }
-import ./helpers { written }
+import ./helpers { has, written }
 import ./samples { Block, Sample }
 
 // How much of a budget is left after the registers. All of a sample's memory fits in the greatest.
@@ -79,6 +79,36 @@ test "what private memory holds makes no difference" (seed: Int, spare: Spare, c
 
   expect other.run(machine => written(machine, budget, sample.options))
     == sample.run(machine => written(machine, budget, sample.options))
+}
+
+test "wherever a lost stack pointer is, the oldest frames aren't passed over" (
+  seed: Int,
+  spare: Spare,
+  distance: u16,
+) {
+  var sample = Sample(seed)
+  (stack, options, width) = (sample.stack, sample.options, sample.cpu.words.width)
+  pointer = each(stack.first -% 1 -% distance, stack.last +% 2 +% distance, 0, u64.max_value())
+    & width.largest
+  if stack.has(pointer) or pointer.checked_sub(1) == stack.last { return }
+  sample.registers[sample.cpu.stack_pointer] = pointer
+
+  budget = sample.least_budget() + spare
+  bytes = sample.run(machine => written(machine, budget, options))
+  dump = crashdump.read(bytes)
+  oldest = sample.addresses().filter(address => {
+    stack.has(address) and stack.last - address < u64(options.stack_bytes)
+  })
+
+  if oldest.all(address => has(dump, address) or sample.reason_at(address) != :not_chosen) {
+    return
+  }
+
+  // Some are missing, so the budget has to be spent, on nothing else but the top of the stack, the
+  // frame records, and gaps of two bytes beside those.
+  others = dump.saved.sum(range => range.bytes.size) - oldest.count(address => has(dump, address))
+  expect bytes.size >= budget - 11
+  expect others <= options.stack_bytes + options.frames * (2 * width.bytes + 4) + 2
 }
 
 test "every budget is kept, to the byte" (seed: Int) {
