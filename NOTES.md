@@ -1,7 +1,6 @@
 # Notes
 
 ## Open questions about the spec
-- **Is a stack pointer far below the stack an overflow, or is it corrupt?** It's taken for an overflow, however far below it is. So if it lands in the heap, the dump may have none of the real stack, apart from the frame records. The alternative is a limit on the distance, which only the device's author could choose.
 - **Should an empty private span be allowed?** `Span(start, 0)` panics, so a crash handler has to skip a secret whose size is 0, or it loses the dump. The alternative is a constructor that returns none.
 
 ## Rules that must always hold
@@ -9,7 +8,7 @@
 2. No private byte is in a dump, and no pointer is followed into or out of private memory. Whatever private memory holds, the dump is the same.
 3. The reader gives the byte that the machine had, or says that it's missing. It never makes one up, and refuses a dump that was damaged on the way.
 4. Every address is either saved or listed as left out, and a reason that's given is true.
-5. The registers and the top of the stack are saved first, and then memory in order of how directly live pointers lead to it.
+5. The registers and the top of the stack are saved first, then the oldest frames if the stack pointer is outside the stack, and then memory in order of how directly live pointers lead to it.
 6. Writing a dump takes no memory but the fixed scratch space and a little stack, and finishes however corrupt the machine's memory is.
 
 ## Other rules
@@ -19,9 +18,9 @@
 - The red zone is saved first, from its far end. So with no more than `red_zone` bytes to spare, a dump has nothing at or above the stack pointer.
 - Any aligned word whose value is an address that may be saved counts as a pointer, apart from 0. Tag bits aren't stripped.
 - A word is only followed if none of its bytes is private. A pointer to private memory is saved as a value, but nothing near its target is saved on its account.
-- Nearby memory ends at the first byte that can't be saved. Only the top of the stack steps over such bytes, and they don't count toward `stack_bytes`.
+- Nearby memory ends at the first byte that can't be saved. Only the top of the stack and the oldest frames step over such bytes. They don't count toward `stack_bytes` in the top, but do in the oldest frames.
 - The stack below the stack pointer and its red zone is stale. It can be saved, but its words aren't followed.
-- If the stack pointer is below the stack, the stack has overflowed, and is saved from where it points. If that memory can't be saved, it's saved from the stack's lowest address. If the stack pointer is just past the stack's last byte, the stack is empty, apart from its red zone. Any higher, and it's followed like any other register.
+- If the stack pointer is below the stack, however far, the top of the stack is saved from where it points. If that memory can't be saved, the top is saved from the stack's lowest address. If the stack pointer is just past the stack's last byte, the stack is empty, apart from its red zone. Any higher, and the stack has no top, and the pointer is followed like any other register.
 - The walk of frames ends at a link that's null, unaligned, unreadable, past the stack's end, or no higher than the last.
 - Choosing stops at the first piece that doesn't fit, which is saved in part.
 - Ranges are merged across a gap only if the gap can be saved, and is in the same region as the piece that's being added.

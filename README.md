@@ -46,11 +46,12 @@ In this order, until the budget is spent:
 2. The top 512 bytes of the stack (`Options.stack_bytes`). If the `Cpu` has a `red_zone`, that comes first, and counts toward them.
 3. The link and return address of the top 16 frames (`Options.frames`), if the `Cpu` has a `frame_pointer`.
 4. Up to 256 bytes of a map that says why each address was left out (`Options.map_bytes`).
-5. Other memory, in pieces of four words, lowest score first:
+5. If the stack pointer is lost, the oldest frames (see below).
+6. Other memory, in pieces of four words, lowest score first:
 
 | Memory | Score |
 |-|-|
-| What the registers and the words of steps 2 and 3 point to | 0 |
+| What the registers and the words of steps 2, 3 and 5 point to | 0 |
 | The piece after one that's saved, including the rest of the stack | That one's, plus 1 |
 | What a word in a saved piece points to | That one's, plus 2 |
 | The piece before one that's saved | That one's, plus 3 |
@@ -58,6 +59,11 @@ In this order, until the budget is spent:
 Private memory is never saved or followed, and nor is a region marked `is_in_image`, since the receiver already has it. Each range has a header, usually of 2 to 5 bytes. Ranges are merged if they touch, or if the gap between them is no larger than the smallest header. The format is described in src/format.stet.
 
 A `Scratch<n>` takes about 72 n bytes, and holds n ranges and n waiting pointers. If it fills up, the best ones are kept, the rest of the budget goes to what they lead to, and the dump says `scratch_ran_out`.
+
+### If the stack pointer is lost
+It's lost if it's below the stack, or above the place where the stack is empty, which is just past its last byte. Nothing tells an overflow from a corrupt pointer, so the distance makes no difference. Step 5 then saves the stack's last `stack_bytes` addresses, or all of a smaller stack. It goes from the highest downward, so a short budget keeps the highest. Bytes that can't be saved are stepped over, and count toward those addresses.
+
+The limit of this rule is that those are the oldest frames, and not the ones that crashed. On a deeper stack, the newest are only saved if the search or the frame pointer leads to them. Steps 1 to 4 still come first, so a pointer into the heap spends `stack_bytes` there, and a budget or a Scratch that those steps fill has no room for step 5. A corrupt pointer that lands inside the stack is believed.
 
 ## Reading
 `read` fails if the dump's checksum is wrong, as when its upload was cut short.
@@ -96,7 +102,7 @@ Stet proves generic code one size at a time, so the claims about writing are pro
 
 ## What's only tested
 The proofs say nothing of which memory is chosen after the top of the stack, or of how much. So these are tested, by example and on random machines:
-- The order in which memory is chosen, against a plain model. That includes the frame records, a stack that has overflowed or has private bytes in it, and that a pointer into private memory leads to nothing near its target.
+- The order in which memory is chosen, against a plain model. That includes the frame records, the oldest frames when the stack pointer is lost, a stack that has overflowed or has private bytes in it, and that a pointer into private memory leads to nothing near its target.
 - That at most 11 bytes of the budget go unused while there's more to save. With a Scratch that has filled up, that means while any saved range could grow.
 - That ranges are merged across small gaps.
 - That the map has a reason for every address if it has room, and that cutting memory into more regions doesn't make it longer.

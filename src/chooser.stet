@@ -1,8 +1,8 @@
 // Decides which memory goes in a dump.
 //
-// The registers and the top of the stack are the roots. From them it searches outward, by
-// Dijkstra's algorithm. Each piece of memory that's saved leads to the piece after it, the piece
-// before it, and whatever its words point to.
+// The registers and the top of the stack are the roots, and so are the oldest frames if the stack
+// pointer is lost. From them it searches outward, by Dijkstra's algorithm. Each piece of memory
+// that's saved leads to the piece after it, the piece before it, and whatever its words point to.
 
 part proofs/chooser
 
@@ -109,6 +109,41 @@ fn Scratch.save_roots<n>(edit self, machine: Machine, part: Span, size: Size) {
 
     if last == part.last { return }
     address = last + 1
+  }
+}
+
+// A lost stack pointer doesn't say where the newest frames are, but the oldest never move.
+internal fn Scratch.save_oldest_frames<n>(edit self, machine: Machine, size: Size) {
+  require machine.has_pointers()
+
+  claim @plan.extends(old @plan, machine.memory)
+  claim if (old self).has_only_roots() { @has_only_roots() }
+
+  if machine.oldest_frames(size) is some(oldest) { @save_downward(machine, oldest) }
+}
+
+// Saves all that it can of a part of the stack, from its highest byte downward.
+fn Scratch.save_downward<n>(edit self, machine: Machine, part: Span) {
+  require machine.has_pointers()
+
+  claim @plan.extends(old @plan, machine.memory)
+  claim if (old self).has_only_roots() { @has_only_roots() }
+
+  var address = part.last
+  while not @plan.is_full {
+    decreases address
+
+    zone = machine.memory.zone_at(address)
+    var first = max(zone.span.first, part.first)
+    if zone.kind == :open {
+      @save(machine, zone, Span { first, last: address }, :last, score: 0, target_score: 0)
+
+      // That stops at a range that was already there, and there may be more to save below it.
+      if @plan.range_at(address) is some(saved) { first = max(first, saved.first) }
+    }
+
+    if first == part.first { return }
+    address = first - 1
   }
 }
 
@@ -244,7 +279,7 @@ fn Scratch.note_pointer<n>(edit self, machine: Machine, value: u64, score: Size)
   }
 }
 
-// Whether every lead is at most one step from the registers and the top of the stack.
+// Whether every lead is at most one step from the roots.
 internal fn Scratch.has_only_roots<n>(self) -> Bool { @leads.worst <= Step.before.cost }
 
 // How many bytes at the start of `part` are sure to be saved, if nothing comes before them.

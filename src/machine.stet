@@ -78,6 +78,15 @@ internal fn Machine.stale_stack(self) -> Span? {
   if top > @stack.first { Span { first: @stack.first, last: top - 1 } } else { none }
 }
 
+// Returns the stack's last `size` addresses, if its pointer is lost: below the stack, or above
+// where it's empty. Nothing tells an overflow from a corrupt pointer, so it doesn't matter how far.
+internal fn Machine.oldest_frames(self, size: Size) -> Span? {
+  require @has_pointers()
+
+  if size == 0 or (@stack_top() is some(top) and top >= @stack.first) { return none }
+  Span { first: @stack.last - min(@stack.last - @stack.first, u64(size - 1)), last: @stack.last }
+}
+
 // Returns the frame pointer, or null if there's none or it's below the top of the stack.
 internal fn Machine.top_frame(self) -> u64 {
   require @has_pointers()

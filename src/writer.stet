@@ -12,9 +12,12 @@ import ./span { Span }
 import ./varint { put_byte, put_varint, varint_size }
 
 pub data Options {
-  stack_bytes: Size = 512,  // How much of the top of the stack comes before any other memory.
-  frames: Size = 16,        // How many frame records come next, if the Cpu has a frame pointer.
-  map_bytes: Size = 256,    // The most to spend on the map, which says why a byte was left out.
+  // How much of the top of the stack comes before any other memory. If the stack pointer is lost,
+  // as much of the stack's other end comes after the map.
+  stack_bytes: Size = 512,
+
+  frames: Size = 16,      // How many frame records come next, if the Cpu has a frame pointer.
+  map_bytes: Size = 256,  // The most to spend on the map, which says why a byte was left out.
 }
 
 // The budget has no room for the registers, which take `needed` bytes with the format's own.
@@ -48,8 +51,10 @@ pub fn write<n>(
   // This names each step, so that two calls can be compared.
   spec rooted = with_roots(old scratch, machine, out.size, options)
   spec limit = min(options.map_bytes, rooted.plan.room)
+  spec mapped = after_map(rooted, size_of_map(machine, limit))
+  spec with_oldest = chooser.after_oldest_frames(mapped, machine, options.stack_bytes)
   claim if succeeds {
-    scratch == chooser.after_leads(after_map(rooted, size_of_map(machine, limit)), machine)
+    scratch == chooser.after_leads(with_oldest, machine)
       and out[..result] == contents_of(machine, limit, scratch).encoding()
   }
 
@@ -64,6 +69,7 @@ pub fn write<n>(
   map_limit = min(options.map_bytes, scratch.plan.room)
   map_size = put_map(machine, map_limit, edit out, edit at)
   scratch.plan.give_up(map_size)
+  scratch.save_oldest_frames(machine, options.stack_bytes)
   scratch.follow_leads(machine)
 
   put_ranges(machine.memory, scratch.plan.chosen(), edit out, edit at)

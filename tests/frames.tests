@@ -1,5 +1,5 @@
 import crashdump { Cpu, Dump, Options, Span }
-import ./helpers { Board, cpu32, dumped, has, top }
+import ./helpers { Board, cpu32, dumped, has, saved_spans, top }
 
 const frames = [top + 0x200, top + 0x400, top + 0x600]
 
@@ -60,6 +60,14 @@ test "the backtrace survives a wild stack pointer" {
   var board = three_calls()
   board.registers[0] = each(u64(0), 0xdead_beef)
   expect tight_dump(board).word_at(frames[2] + 4) == 0x102
+}
+
+test "the oldest frames are saved on both sides of a record that's among them" {
+  var board = three_calls()
+  board.registers = [0xdead_beef, 0x1fff0, 0x12000]
+  options = Options { stack_bytes: 32, map_bytes: 0 }
+  dump = board.run(machine => dumped(machine, 21 + (4 + 32), options))
+  expect saved_spans(dump) == [Span(0x1ffe0, 32)]
 }
 
 test "an empty stack has no frames to walk" {

@@ -62,9 +62,9 @@ test "if the stack pointer is in unmapped memory below it, the stack is saved fr
   expect saved_spans(dumped(stopped_at([0x10]), overhead + 40)) == [Span(0x1800, 40)]
 }
 
-test "a stack pointer in unmapped memory above it leaves just the registers" {
-  dump = dumped(stopped_at([0xdead_beef]), 4096)
-  expect dump.registers == [0xdead_beef] and dump.saved.is_empty()
+test "if the stack pointer is in unmapped memory above it, the stack is saved from its end" {
+  dump = dumped(stopped_at([0xdead_beef]), overhead + 40, Options { map_bytes: 0 })
+  expect dump.registers == [0xdead_beef] and saved_spans(dump) == [Span(stack.last - 39, 40)]
 }
 
 test "one range can cross from a region into the next" {

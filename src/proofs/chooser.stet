@@ -165,6 +165,84 @@ proof fn same_frame<n>(s: Scratch<n>, a: Machine, b: Machine, frame: u64) {
   }
 }
 
+// ## The oldest frames
+
+internal fn after_oldest_frames<n>(
+  scratch: Scratch<n>,
+  machine: Machine,
+  size: Size,
+) -> Scratch<n> {
+  require machine.has_pointers()
+
+  var after = copy scratch
+  after.save_oldest_frames(machine, size)
+  after
+}
+
+internal proof fn same_oldest_frames<n>(s: Scratch<n>, a: Machine, b: Machine, size: Size) {
+  require a.looks_like(b), a.has_pointers()
+
+  claim after_oldest_frames(s, a, size) == after_oldest_frames(s, b, size)
+
+  if a.oldest_frames(size) is some(oldest) { same_downward(s, a, b, oldest) }
+}
+
+fn after_downward<n>(scratch: Scratch<n>, machine: Machine, part: Span) -> Scratch<n> {
+  require machine.has_pointers()
+
+  var after = copy scratch
+  after.save_downward(machine, part)
+  after
+}
+
+proof fn same_downward<n>(s: Scratch<n>, a: Machine, b: Machine, part: Span) {
+  require a.looks_like(b), a.has_pointers()
+
+  claim after_downward(s, a, part) == after_downward(s, b, part)
+
+  passes = min(
+    Scratch<n>.save_downward.given(s, a, part).passes(),
+    Scratch<n>.save_downward.given(s, b, part).passes(),
+  )
+  prove every i in 0..passes + 1 {
+    Scratch<n>.save_downward.given(s, a, part).after(i).self
+        == Scratch<n>.save_downward.given(s, b, part).after(i).self
+      and Scratch<n>.save_downward.given(s, a, part).after(i).address
+        == Scratch<n>.save_downward.given(s, b, part).after(i).address
+  } by {
+    if i > 0 {
+      same_zone_downward(
+        Scratch<n>.save_downward.given(s, a, part).after(i - 1).self,
+        a,
+        b,
+        Scratch<n>.save_downward.given(s, a, part).after(i - 1).address,
+        part.first,
+      )
+    }
+  }
+
+  same_zone_downward(
+    Scratch<n>.save_downward.given(s, a, part).after(passes).self,
+    a,
+    b,
+    Scratch<n>.save_downward.given(s, a, part).after(passes).address,
+    part.first,
+  )
+}
+
+proof fn same_zone_downward<n>(s: Scratch<n>, a: Machine, b: Machine, address: u64, lowest: u64) {
+  require a.looks_like(b), a.has_pointers()
+
+  spec zone = a.memory.zone_at(address)
+  spec wanted = Span { first: max(zone.span.first, lowest), last: address }
+  claim zone == b.memory.zone_at(address)
+  claim if zone.kind == :open and lowest <= address {
+    after_save(s, a, zone, wanted, :last, 0, 0) == after_save(s, b, zone, wanted, :last, 0, 0)
+  } by {
+    same_save(s, a, b, zone, wanted, :last, 0, 0)
+  }
+}
+
 // ## The search
 
 internal fn after_leads<n>(scratch: Scratch<n>, machine: Machine) -> Scratch<n> {

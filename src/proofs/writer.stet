@@ -97,19 +97,22 @@ pub proof fn same_steps<n>(s: Scratch<n>, a: Machine, b: Machine, budget: Size, 
   spec rooted = with_roots(s, a, budget, options)
   spec limit = min(options.map_bytes, rooted.plan.room)
   spec mapped = after_map(rooted, size_of_map(a, limit))
-  spec chosen = chooser.after_leads(mapped, a)
+  spec with_oldest = chooser.after_oldest_frames(mapped, a, options.stack_bytes)
+  spec chosen = chooser.after_leads(with_oldest, a)
   claim a.is_valid() == b.is_valid()
   claim if a.is_valid() and smallest_size(a) <= budget {
     rooted == with_roots(s, b, budget, options)
       and size_of_map(a, limit) == size_of_map(b, limit)
-      and chosen == chooser.after_leads(mapped, b)
+      and with_oldest == chooser.after_oldest_frames(mapped, b, options.stack_bytes)
+      and chosen == chooser.after_leads(with_oldest, b)
       and if is_open(a.memory, chosen.plan.chosen()) {
         contents_of(a, limit, chosen) == contents_of(b, limit, chosen)
       }
   } by {
     same_roots(s, a, b, budget, options)
     same_map(a, b, 0, limit)
-    chooser.same_leads(mapped, a, b)
+    chooser.same_oldest_frames(mapped, a, b, options.stack_bytes)
+    chooser.same_leads(with_oldest, a, b)
     same_contents(chosen, a, b, limit)
   }
 
