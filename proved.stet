@@ -100,6 +100,16 @@ fn private_bytes_make_no_difference<n>(
   first == second
 }
 
+// Marking a secret of any place and size doesn't panic. It covers just the secret's addresses, and
+// is refused exactly when some of them don't exist.
+pub fn secret_is_marked_exactly(start: u64, size: u64, address: u64) -> Bool {
+  claim result
+
+  end = i128(start) + i128(size)
+  span = Span(start, Int(size))
+  end <= 1 << 64 and span.has(address) == (start <= address and i128(address) < end)
+}
+
 // Returns the dump, or none if it's refused.
 inline fn written<n>(
   crashed: Machine,
