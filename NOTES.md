@@ -1,7 +1,7 @@
 # Notes
 
 ## Open questions about the spec
-- **Should an empty private span be allowed?** `Span(start, 0)` panics, so a crash handler has to skip a secret whose size is 0, or it loses the dump. The alternative is a constructor that returns none.
+None.
 
 ## Rules that must always hold
 1. A dump is never larger than its budget.

@@ -10,7 +10,11 @@ fn main() {
   // A stopped machine with 64 KB of RAM. Register 0 is its stack pointer.
   ram = List.filled(0x10000, u8(7))
   regions = [Region { start: 0x2000_0000, bytes: ram }]
-  private = [Span(0x2000_0400, 16)]
+
+  // A session key, whose size would be 0 if there were no session.
+  key = Span.unless_empty(0x2000_0400, 16)
+  private: [Span] = if key is some(span) { [span] } else { [] }
+
   machine = Machine {
     cpu: Cpu { words: Words { width: :bits32 }, stack_pointer: 0 },
     registers: [0x2000_f800, 0x2000_03f0],
@@ -36,6 +40,8 @@ fn main() {
   for gap in dump.left_out() { Console.print("{gap.span} {gap.reason.description}") }
 }
 ```
+
+`Span.unless_empty(start, size)` never panics, so use it for a size that's only known at the crash. Size 0 gives none. It fails with `BadSpan` if the span would run past the last 64-bit address, or the size is negative, so a corrupt size can't pass for "no secret". Don't then write a dump with that secret unmarked.
 
 demo/main.stet is a longer example, which recovers a backtrace and a message from a dump of 1 KB. Build and run it with `stet build demo/main.stet -o tmp/demo && tmp/demo`.
 
@@ -95,6 +101,9 @@ Of a dump that's written and then read:
 Of the reader, on any input:
 - It never panics, and `read` and `left_out` always end.
 - `byte_at`, `word_at` and `bytes_at` return what was saved. Within the machine's addresses, they succeed exactly when all that they ask for is saved, and otherwise `byte_at` and `bytes_at` name the first address that's missing. `left_out` lists exactly the addresses that aren't saved, in order.
+
+Of `Span.unless_empty`, for any start and size:
+- It never panics or uses the heap. It gives none exactly when the size is 0, fails exactly when the size is negative or runs past the last 64-bit address, and otherwise gives just the addresses that were asked for.
 
 The claims are on `write` in crashdump.stet, and in proved.stet, which states the rules that take several calls. `stet prove --list-claims` lists them, and `stet prove proved.stet -v` shows every size that each is proved for. They rely on the claims of Stet's `cursor`, `leb128` and `crc`.
 

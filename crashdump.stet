@@ -23,6 +23,7 @@ pub type ByteOrder = words.ByteOrder
 pub type Memory = memory.Memory
 pub type Region = memory.Region
 pub type Span = span.Span
+pub type BadSpan = span.BadSpan
 pub type BadRegion = memory.BadRegion
 pub type BadMachine = machine.BadMachine
 

@@ -101,13 +101,14 @@ fn private_bytes_make_no_difference<n>(
 }
 
 // Marking a secret of any place and size doesn't panic. It covers just the secret's addresses, and
-// is refused exactly when some of them don't exist.
-pub fn secret_is_marked_exactly(start: u64, size: u64, address: u64) -> Bool {
+// is refused exactly when no secret could have that size there.
+pub fn secret_is_marked_exactly(start: u64, size: i128, address: u64) -> Bool {
   claim result
 
-  end = i128(start) + i128(size)
-  span = Span(start, Int(size))
-  end <= 1 << 64 and span.has(address) == (start <= address and i128(address) < end)
+  is_possible = 0 <= size <= (1 << 64) - i128(start)
+  secret = Span.unless_empty(start, size) catch _ { return not is_possible }
+  span = secret else return size == 0
+  is_possible and span.has(address) == (0 <= i128(address) - i128(start) < size)
 }
 
 // Returns the dump, or none if it's refused.

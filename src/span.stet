@@ -9,6 +9,25 @@ pub fn Span.new(start: u64, size: Size) -> Span {
   Span { first: start, last: start + u64(size - 1) }
 }
 
+// The same, or none if the size is 0. It never panics, so it suits a crash handler. The size is an
+// i128 so that a caller needn't convert an Int or a u64, which could panic if it's corrupt.
+pub fn Span.unless_empty(start: u64, size: i128) -> Span? fails BadSpan {
+  claim never allocates
+
+  if size == 0 { return none }
+  if size < 0 or size - 1 > i128(u64.max_value() - start) { fail BadSpan { start, size } }
+  Span { first: start, last: start + u64(size - 1) }
+}
+
+// The size is negative, or the span would run past the last 64-bit address.
+pub data BadSpan { start: u64, size: i128 }
+
+BadSpan is Shown {
+  fn text(self) -> Text {
+    "a span that starts at {@start.hex(8)} can't have {@size} bytes"
+  }
+}
+
 pub fn Span.has(self, address: u64) -> Bool {
   // Other claims are written in terms of this.
   claim result == not (address < @first or address > @last)
