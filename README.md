@@ -121,6 +121,6 @@ The proofs say nothing of which memory is chosen after the top of the stack, or 
 - That a new program which adds the package can be released, at several sizes of Scratch (test/importer.sh).
 - That a dump which is cut short or padded is refused, even if what's added is a transport's own CRC-32. The checksum is a CRC-32, so it can miss damage to several bytes, once in about four billion times, and it doesn't stop a forgery.
 
-How much stack the writer takes is neither proved nor tested. It doesn't recurse, and `stet release --lib c` reported about 5.5 KB on x86-64, for a Scratch of 64 or of 4,096. Making a Scratch can take more, such as 64 KB for one of 4,096, so make it before the crash.
+That writing takes at most 8 KB of stack on x86-64 isn't proved either. test/stack.sh checks the figure that `stet release --lib c` gives for a Scratch of 1, 64, 4,096 and 65,536, which is about 5.7 KB. Making a Scratch can take more, such as 64 KB for one of 4,096, so make it before the crash.
 
 `Span(start, size)` and `Scratch<n>()` check their arguments at run time, and panic if a span is empty or runs past the last address, or if n is 0.
