@@ -12,8 +12,8 @@ internal proof fn zones_are_same(a: Memory, b: Memory, address: u64) {
 
   // Neither zone has an edge inside it, so each ends where the other does.
   layouts_are_same(a, b, x.span.first)
-  layouts_are_same(a, b, y.span.first)
-  layouts_are_same(a, b, x.span.last + 1)
+  layouts_are_same(a, b, y.span.first)     // The argument is the same for either zone,
+  layouts_are_same(a, b, x.span.last + 1)  // and for either end.
   layouts_are_same(a, b, y.span.last + 1)
   prove a.private == b.private
   prove every i in 0..x.bytes.size { x.bytes[i] == y.bytes[i] } by {
