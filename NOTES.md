@@ -8,7 +8,7 @@ None.
 2. No private byte is in a dump, and no pointer is followed into or out of private memory. Whatever private memory holds, the dump is the same.
 3. The reader gives the byte that the machine had, or says that it's missing. It never makes one up, and refuses a dump that was damaged on the way.
 4. Every address is either saved or listed as left out, and a reason that's given is true.
-5. The registers and the top of the stack are saved first, then the oldest frames if the stack pointer is outside the stack, and then memory in order of how directly live pointers lead to it.
+5. The registers and the top of the stack are saved first, then the oldest frames if the stack pointer is lost (below the stack, or above where it's empty), and then memory in order of how directly live pointers lead to it.
 6. Writing a dump takes no memory but the fixed scratch space and a little stack (at most 8 KB on x86-64, whatever the Scratch's size), and finishes however corrupt the machine's memory is.
 
 ## Other rules
