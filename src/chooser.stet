@@ -9,8 +9,8 @@ part proofs/chooser
 import ./leads { Lead, Leads, Step }
 import ./machine { Machine }
 import ./memory { Zone }
-import ./plan { End, Piece, Plan, largest_header }
-import ./span { Span }
+import ./plan { Piece, Plan, largest_header }
+import ./span { End, Span }
 
 const words_in_piece = 4
 

@@ -5,7 +5,7 @@ part proofs/plan
 import leb128
 import ./format { are_apart, covers, range_header, ranges_size }
 import ./memory { Memory }
-import ./span { Span }
+import ./span { End, Span }
 import ./varint { varint_size }
 
 // A range's header takes at least this much, so it's better to save a gap of this size than to
@@ -30,9 +30,6 @@ internal type Plan<n> {
 } where n >= 1, count <= n
   claim are_apart(@chosen())
   claim @budget() <= largest_slice
-
-// The end of a span that matters most, and that's kept if only part of it can be.
-internal type End = first | last
 
 // The bytes that were new to a plan, and whether they touch a range that was already there.
 internal data Piece { span: Span, joins_previous: Bool, joins_next: Bool }

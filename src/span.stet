@@ -37,6 +37,18 @@ pub fn Span.has(self, address: u64) -> Bool {
 
 internal spec fn Span.size(self) -> Int { @last - @first + 1 }
 
+// The end of a span that matters most, and that's kept if only part of it can be.
+internal type End = first | last
+
+// Returns what's left after `count` addresses are taken off one end.
+internal fn Span.skip(self, count: u64, from: End) -> Span? {
+  if count > @last - @first { return none }
+  match from {
+    :first => Span { first: @first + count, last: @last }
+    :last => Span { first: @first, last: @last - count }
+  }
+}
+
 Span is Shown {
   fn text(self) -> Text { "{@first.hex(8)}-{@last.hex(8)}" }
 }

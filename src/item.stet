@@ -1,0 +1,59 @@
+// The memory that a device asks for by name, and the order of its addresses. The writer saves an
+// item in that order, and the reader follows it to the first address that's missing.
+
+import ./span { End, Span }
+
+// The tag is the device's own name for the item, and needn't be unique. The writer goes through at
+// most `limit` of the item's addresses.
+pub data Item { tag: u16, kind: ItemKind, span: Span, limit: u16 }
+
+// A `block` goes from its first address upward.
+//
+// A `log` is a ring buffer, with the count of all the bytes ever written to it. It goes from the
+// newest byte to the oldest.
+//
+// A `task` is a stack, with its saved stack pointer. It goes from there up to the stack's end, or
+// from the end downward if the pointer is lost.
+pub type ItemKind = block | log(u64) | task(u64)
+
+// What a dump says of an item.
+pub data Entry { tag: u16, kind: ItemKind, span: Span }
+
+internal fn Item.entry(self) -> Entry { Entry { tag: @tag, kind: @kind, span: @span } }
+
+// Returns the end of each run that comes first in the item's order.
+internal fn Entry.leading_end(self) -> End {
+  match @kind {
+    :block => :first
+    :log(_) => :last
+    :task(pointer) => if is_lost(pointer, @span) { :last } else { :first }
+  }
+}
+
+// Returns the item's addresses from a position in its order, up to where it ends or a log wraps.
+// It's none if the item isn't that long.
+internal fn Entry.run_from(self, position: Size) -> Span? {
+  match @kind {
+    :block => @span.skip(u64(position), :first)
+    :log(count) => log_run(@span, count, u64(position))
+    :task(pointer) if is_lost(pointer, @span) => @span.skip(u64(position), :last)
+    :task(pointer) => (try @span.skip(pointer - @span.first, :first)).skip(u64(position), :first)
+  }
+}
+
+// A pointer just past the stack isn't lost, since that's where an empty stack's is.
+fn is_lost(pointer: u64, stack: Span) -> Bool {
+  pointer < stack.first or (pointer > stack.last and pointer - stack.last > 1)
+}
+
+// `age` is how many bytes were written after the run's newest.
+fn log_run(ring: Span, count: u64, age: u64) -> Span? {
+  // The ring's size is one more than this, which may not fit in a u64.
+  last_offset = ring.last - ring.first
+  if age >= count or age > last_offset { return none }
+
+  number = count - 1 - age
+  offset = if number <= last_offset { number } else { number % (last_offset + 1) }
+  older = min(offset, last_offset - age)
+  Span { first: ring.first + (offset - older), last: ring.first + offset }
+}
