@@ -4,6 +4,7 @@ pub module
 
 import ./src/chooser
 import ./src/dump
+import ./src/item
 import ./src/machine
 import ./src/memory
 import ./src/round_trip
@@ -31,15 +32,18 @@ pub type BadMachine = machine.BadMachine
 
 pub type Scratch<n> = chooser.Scratch<n>
 pub type Options = writer.Options
+pub type Item = item.Item
+pub type ItemKind = item.ItemKind
 pub type BudgetTooSmall = writer.BudgetTooSmall
 
 // Writes a dump at the start of `out`, whose size is the budget, and returns how many bytes it
-// took.
+// took. The items may be corrupt, since none can make it fail.
 pub fn write<n>(
   crashed: Machine,
   edit scratch: Scratch<n>,
   edit out: [u8],
   options: Options = Options {},
+  items: [Item] = [],
 ) -> Size fails BadMachine | BudgetTooSmall {
   // At least this much is left after the registers, since the format's own bytes are at most 18.
   spec room = old out.size - crashed.registers.size * crashed.cpu.words.width.bytes - 18
@@ -56,20 +60,27 @@ pub fn write<n>(
       and round_trip.has_choice(found, scratch)
       and round_trip.has_stack_top(found, crashed, min(options.stack_bytes, room - 20))
   } by {
-    round_trip.reads_back(crashed, scratch, out[..result])
+    round_trip.reads_back(
+      crashed,
+      items,
+      writer.listed_count(old scratch, crashed, out.size, options, items),
+      scratch,
+      out[..result],
+    )
   }
 
   claim never allocates
   claim never panics
   claim terminates
 
-  writer.write(crashed, edit scratch, edit out, options)
+  writer.write(crashed, edit scratch, edit out, options, items)
 }
 
 // ## Reading
 
 pub type Dump = dump.Dump
 pub type Saved = dump.Saved
+pub type Entry = item.Entry
 pub type Gap = dump.Gap
 pub type Reason = dump.Reason
 pub type Missing = dump.Missing

@@ -7,7 +7,7 @@
 must not panic
 
 import crc
-import ./crashdump { Dump, Machine, Memory, Options, Reason, Region, Scratch, Span }
+import ./crashdump { Dump, Item, Machine, Memory, Options, Reason, Region, Scratch, Span }
 import ./src/round_trip
 import ./src/writer
 
@@ -21,12 +21,13 @@ fn address_is_reported_truly<n>(
   scratch: Scratch<n>,
   buffer: [u8],
   options: Options,
+  items: [Item],
   address: u64,
 ) -> Bool {
   claim result
 
   memory = Memory(regions, private) catch _ { return true }
-  bytes = written(Machine { ..crashed, memory }, scratch, buffer, options) else return true
+  bytes = written(Machine { ..crashed, memory }, scratch, buffer, options, items) else return true
   dump = crashdump.read(bytes) catch _ { return false }
   if address > dump.words.width.largest { return true }
 
@@ -90,13 +91,14 @@ fn private_bytes_make_no_difference<n>(
   scratch: Scratch<n>,
   buffer: [u8],
   options: Options,
+  items: [Item],
 ) -> Bool {
   proved require a.looks_like(b)
   claim result
 
-  first = written(a, scratch, buffer, options)
-  second = written(b, scratch, buffer, options)
-  proof writer.same_steps(scratch, a, b, buffer.size, options)
+  first = written(a, scratch, buffer, options, items)
+  second = written(b, scratch, buffer, options, items)
+  proof writer.same_steps(scratch, a, b, buffer.size, options, items)
   first == second
 }
 
@@ -117,9 +119,10 @@ inline fn written<n>(
   scratch: Scratch<n>,
   buffer: [u8],
   options: Options,
+  items: [Item],
 ) -> List<u8>? {
   var used = copy scratch, out = copy buffer
-  size = crashdump.write(crashed, edit used, edit out, options) catch _ { return none }
+  size = crashdump.write(crashed, edit used, edit out, options, items) catch _ { return none }
   copy out[..size]
 }
 
@@ -134,6 +137,6 @@ pub fn choose_sizes(crashed: Machine) {
 
 // Each law is proved for any arguments, so these ones don't matter.
 fn use_laws<n>(scratch: Scratch<n>, crashed: Machine) {
-  _ = address_is_reported_truly(crashed, [], [], scratch, [], Options {}, 0)
-  _ = private_bytes_make_no_difference(crashed, crashed, scratch, [], Options {})
+  _ = address_is_reported_truly(crashed, [], [], scratch, [], Options {}, [], 0)
+  _ = private_bytes_make_no_difference(crashed, crashed, scratch, [], Options {}, [])
 }

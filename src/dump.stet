@@ -8,8 +8,9 @@ import ./format {
   Contents, Range, Stretch, are_ranges, checksum_size, header_size, is_map_from, map_bytes,
   ranges_bytes, registers_bytes,
 }
+import ./item { Entry, ItemKind }
 import ./span { Span }
-import ./words { Words }
+import ./words { Width, Words }
 
 pub type Dump {
   pub readonly words: Words,
@@ -21,6 +22,12 @@ pub type Dump {
 
   // The writer's Scratch filled up, so it may have passed over memory that the budget had room for.
   pub readonly scratch_ran_out: Bool,
+
+  // The items that the device asked for, in its order.
+  pub readonly items: List<Entry>,
+
+  // One that it asked for isn't listed, since it had no room or didn't fit the machine's word.
+  pub readonly item_was_dropped: Bool,
 }
   claim are_apart(@saved) and are_consecutive(@map)
   claim every range in @saved { range.span.last <= @words.width.largest }

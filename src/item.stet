@@ -2,6 +2,7 @@
 // item in that order, and the reader follows it to the first address that's missing.
 
 import ./span { End, Span }
+import ./words { Width }
 
 // The tag is the device's own name for the item, and needn't be unique. The writer goes through at
 // most `limit` of the item's addresses.
@@ -20,6 +21,18 @@ pub type ItemKind = block | log(u64) | task(u64)
 pub data Entry { tag: u16, kind: ItemKind, span: Span }
 
 internal fn Item.entry(self) -> Entry { Entry { tag: @tag, kind: @kind, span: @span } }
+
+// Returns a log's count or a task's pointer.
+internal fn ItemKind.word(self) -> u64? {
+  match self {
+    :block => none
+    :log(word) | :task(word) => word
+  }
+}
+
+internal fn Entry.fits(self, width: Width) -> Bool {
+  @span.last <= width.largest and (@kind.word() else 0) <= width.largest
+}
 
 // Returns the end of each run that comes first in the item's order.
 internal fn Entry.leading_end(self) -> End {

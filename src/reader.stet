@@ -60,8 +60,22 @@ fn read_body(flags: u8, body: [u8]) -> Dump {
   var input = cursor.new(body)
   registers = read_registers(edit input, words)
   map = read_map(edit input, words.width.largest)
+  items = if (flags & format.flag_has_entries) != 0 {
+    read_entries(edit input, words.width)
+  } else {
+    []
+  }
+
   saved = read_ranges(edit input, words.width.largest)
-  Dump { words, registers, saved, map, scratch_ran_out: (flags & format.flag_scratch_ran_out) != 0 }
+  Dump {
+    words,
+    registers,
+    saved,
+    map,
+    scratch_ran_out: (flags & format.flag_scratch_ran_out) != 0,
+    items,
+    item_was_dropped: (flags & format.flag_item_was_dropped) != 0,
+  }
 }
 
 fn read_registers(edit input: Cursor, words: Words) -> List<u64> {
@@ -138,6 +152,31 @@ internal table reason_for(code: u8) -> Reason? {
   format.map_in_image => :in_image
   format.map_unmapped => :unmapped
   else                => none
+}
+
+fn read_entries(edit input: Cursor, width: Width) -> List<Entry> {
+  var entries = List<Entry>()
+  while read_entry(edit input, width) is some(entry) { entries.push(entry) }
+  entries
+}
+
+// Returns none at the end of the entries.
+fn read_entry(edit input: Cursor, width: Width) -> Entry? {
+  code = input.u8()
+  if code == format.entries_end { return none }
+  tag = u16.of(input.varint()) else fail Damaged.malformed
+  first = input.varint()
+  span = Span { first, last: advanced(first, input.varint(), width.largest) }
+  kind: ItemKind = match code {
+    format.entry_block => :block
+    format.entry_log => :log(input.varint())
+    format.entry_task => :task(input.varint())
+    else => fail Damaged.malformed
+  }
+
+  entry = Entry { tag, kind, span }
+  if not entry.fits(width) { fail Damaged.malformed }
+  entry
 }
 
 fn read_ranges(edit input: Cursor, last_address: u64) -> List<Saved> {

@@ -2,6 +2,7 @@
 
 import ./chooser { Scratch }
 import ./dump { Dump, Reason }
+import ./item { Item }
 import ./machine { Machine }
 import ./memory { Kind }
 import ./writer
@@ -55,13 +56,19 @@ pub spec fn has_stack_top(found: Dump, crashed: Machine, size: Int) -> Bool {
   }
 }
 
-pub proof fn reads_back<n>(crashed: Machine, scratch: Scratch<n>, bytes: [u8]) {
-  require writer.is_dump_of(bytes, crashed, scratch), bytes.size <= Size.max_items()
+pub proof fn reads_back<n>(
+  crashed: Machine,
+  items: [Item],
+  count: Size,
+  scratch: Scratch<n>,
+  bytes: [u8],
+) {
+  require writer.is_dump_of(bytes, crashed, items, count, scratch), bytes.size <= Size.max_items()
 
   claim is_true_of(dump.read(bytes), crashed) and has_choice(dump.read(bytes), scratch)
   claim every address: u64 { dump.read(bytes).has(address) == scratch.plan.has(address) }
 
-  map_limit = writer.map_limit_of(bytes, crashed, scratch)
-  writer.contents_are_true(crashed, map_limit, scratch)
-  dump.reads_contents(bytes, writer.contents_of(crashed, map_limit, scratch))
+  map_limit = writer.map_limit_of(bytes, crashed, items, count, scratch)
+  writer.contents_are_true(crashed, map_limit, items, count, scratch)
+  dump.reads_contents(bytes, writer.contents_of(crashed, map_limit, items, count, scratch))
 }

@@ -6,6 +6,8 @@ import ./format {
   Contents, Range, Stretch, are_apart, checksum_size, covers, header_size, map_end_size,
   ranges_size,
 }
+import ./item { Item }
+import ./listing { Listing, entries_of, put_entries }
 import ./machine { BadMachine, Machine }
 import ./memory { Kind, Memory }
 import ./span { Span }
@@ -32,6 +34,7 @@ pub fn write<n>(
   edit scratch: Scratch<n>,
   edit out: [u8],
   options: Options,
+  items: [Item],
 ) -> Size fails BadMachine | BudgetTooSmall {
   // Whatever memory holds, a sound machine with room for its registers is never refused.
   claim if machine.check() succeeds { succeeds == (out.size >= smallest_size(machine)) }
@@ -39,9 +42,6 @@ pub fn write<n>(
 
   // The plan counts every byte that's written, and no others.
   claim if succeeds { result + scratch.plan.room == out.size }
-
-  // The dump says what the machine held, in the ranges that were chosen.
-  claim if succeeds { is_dump_of(out[..result], machine, scratch) }
 
   // The top of the stack gets the room that the registers leave, before anything else does.
   claim if succeeds {
@@ -51,11 +51,17 @@ pub fn write<n>(
   // This names each step, so that two calls can be compared.
   spec rooted = with_roots(old scratch, machine, out.size, options)
   spec limit = min(options.map_bytes, rooted.plan.room)
-  spec mapped = after_map(rooted, size_of_map(machine, limit))
+  spec mapped = after_giving_up(rooted, size_of_map(machine, limit))
   spec with_oldest = chooser.after_oldest_frames(mapped, machine, options.stack_bytes)
+  spec expected = Listing(items, machine.cpu.words.width, with_oldest.plan.room)
   claim if succeeds {
-    scratch == chooser.after_leads(with_oldest, machine)
-      and out[..result] == contents_of(machine, limit, scratch).encoding()
+    scratch == chooser.after_leads(after_giving_up(with_oldest, expected.size), machine)
+      and out[..result] == contents_of(machine, limit, items, expected.count, scratch).encoding()
+  }
+
+  // The dump says what the machine held, in the ranges that were chosen.
+  claim if succeeds {
+    is_dump_of(out[..result], machine, items, expected.count, scratch)
   }
 
   machine.check()
@@ -70,12 +76,16 @@ pub fn write<n>(
   map_size = put_map(machine, map_limit, edit out, edit at)
   scratch.plan.give_up(map_size)
   scratch.save_oldest_frames(machine, options.stack_bytes)
+
+  listed = Listing(items, machine.cpu.words.width, scratch.plan.room)
+  put_entries(items[..listed.count], machine.cpu.words.width, edit out, edit at)
+  scratch.plan.give_up(listed.size)
   scratch.follow_leads(machine)
 
   put_ranges(machine.memory, scratch.plan.chosen(), edit out, edit at)
-  spec contents = contents_of(machine, map_limit, scratch)
+  spec contents = contents_of(machine, map_limit, items, listed.count, scratch)
   prove out[header_size..at] == contents.body()
-  put_header(machine, scratch.ran_out(), edit out)
+  put_header(machine, scratch.ran_out(), listed, edit out)
   put_checksum(edit out, edit at)
   at
 }
@@ -102,17 +112,19 @@ fn smallest_size(machine: Machine) -> Int {
   header_size + size + map_end_size + checksum_size
 }
 
-fn put_header(machine: Machine, scratch_ran_out: Bool, edit out: [u8]) {
+fn put_header(machine: Machine, scratch_ran_out: Bool, listed: Listing, edit out: [u8]) {
   proved require out.size >= header_size
   claim out
     == format.magic
-      + [format.flags_for(machine.cpu.words, scratch_ran_out)]
+      + [format.flags_for(machine.cpu.words, scratch_ran_out, listed.size > 0, listed.has_dropped)]
       + (old out)[header_size..]
 
   var flags = u8(0)
   if machine.cpu.words.width == :bits64 { flags |= format.flag_64_bit }
   if machine.cpu.words.order == :big { flags |= format.flag_big_endian }
   if scratch_ran_out { flags |= format.flag_scratch_ran_out }
+  if listed.size > 0 { flags |= format.flag_has_entries }
+  if listed.has_dropped { flags |= format.flag_item_was_dropped }
   out[..format.magic.size].copy_from(format.magic)
   out[format.flags_at] = flags
 }

@@ -1,4 +1,4 @@
-import crashdump
+import crashdump { Entry, Span }
 import crc
 import ./helpers { Board, with_checksum, written }
 import ./samples { Sample }
@@ -58,7 +58,7 @@ test "impossible contents are refused, even with a good checksum" {
   expect crashdump.read(forged([0, 0, 0, 5, 0, 9, 2, 0, 9])).saved.size == 2
 
   cases: List<List<u8>> = [
-    [8, 0, 0],                                         // An unknown flag.
+    [32, 0, 0],                                        // An unknown flag.
     [0, 0xff, 0xff, 0xff, 0xff, 0x7f, 0],              // More registers than bytes.
     [0, 0, 5, 0, 0],                                   // An unknown kind of memory.
     [0, 0, 4, 0xff, 0xff, 0xff, 0xff, 0x0f, 4, 0, 0],  // A map that goes past the last address.
@@ -70,4 +70,22 @@ test "impossible contents are refused, even with a good checksum" {
   ]
 
   for case in cases { expect crashdump.read(forged(case)) fails :malformed }
+}
+
+test "impossible entries are refused too" {
+  expect crashdump.read(forged([8, 0, 0, 2, 9, 5, 3, 7, 0])).items
+    == [Entry { tag: 9, kind: :log(7), span: Span(5, 4) }]
+
+  cases: List<List<u8>> = [
+    [4, 9, 5, 3, 7, 0],                             // An unknown kind of item.
+    [1, 9, 5, 3],                                   // Entries with no end.
+    [1, 0x80, 0x80, 4, 5, 3, 0],                    // A tag of 65,536.
+    [1, 9, 0xff, 0xff, 0xff, 0xff, 0x0f, 1, 0],     // A span that goes past the last address.
+    [2, 9, 5, 3, 0x80, 0x80, 0x80, 0x80, 0x10, 0],  // A count that doesn't fit a word.
+    [3, 9, 5, 3, 0x80, 0x80, 0x80, 0x80, 0x10, 0],  // A pointer that doesn't.
+  ]
+
+  for case in cases {
+    expect crashdump.read(forged(concat([[8, 0, 0], case]))) fails :malformed
+  }
 }

@@ -1,4 +1,4 @@
-import crashdump { Cpu, Dump, Machine, Memory, Options, Region, Scratch, Span, Words }
+import crashdump { Cpu, Dump, Item, Machine, Memory, Options, Region, Scratch, Span, Words }
 import crc
 
 pub const cpu32 = Cpu { words: Words { width: :bits32 }, stack_pointer: 0 }
@@ -51,3 +51,35 @@ pub fn Board.dump_with<n>(self, edit scratch: Scratch<n>, budget: Size) -> Dump 
 }
 
 pub fn has(dump: Dump, address: u64) -> Bool { dump.saved.any(range => range.span.has(address)) }
+
+pub const ram_start: u64 = 0x2000_0000
+
+// A 32-bit machine with 64 KB of RAM, whose one register is the stack pointer.
+pub data Crash {
+  pointer: u64 = 0x2000_ff00,
+  stack: Span = Span(0x2000_f000, 0x1000),
+  private: List<Span> = [],
+  items: List<Item> = [],
+  ram: List<u8> = List.filled(0x10000, u8(7)),
+}
+
+pub fn Crash.store(edit self, address: u64, word: u32) {
+  @ram.store_le32(Int(address - ram_start), word)
+}
+
+pub fn Crash.written(self, budget: Size, options: Options = Options {}) -> List<u8> {
+  regions = [Region { start: ram_start, bytes: @ram }]
+  registers = [@pointer]
+  machine = Machine { cpu: cpu32, registers, stack: @stack, memory: Memory(regions, @private) }
+  var scratch = Scratch<128>(), out = List.filled(budget, u8(0))
+  out.truncate(crashdump.write(machine, edit scratch, edit out, options, @items))
+  out
+}
+
+pub fn Crash.dump(self, budget: Size, options: Options = Options {}) -> Dump {
+  crashdump.read(@written(budget, options))
+}
+
+pub fn has_all(dump: Dump, first: u64, last: u64) -> Bool {
+  dump.saved.any(range => range.span.has(first) and range.span.has(last))
+}

@@ -1,40 +1,10 @@
 // The stack pointer is outside the stack, so the dump keeps the stack's oldest frames too.
 
-import crashdump { Dump, Machine, Memory, Missing, Options, Region, Scratch, Span }
-import ./helpers { cpu32, has, saved_spans }
+import crashdump { Missing, Options, Span }
+import ./helpers { Crash, has, has_all, ram_start, saved_spans }
 
-const ram_start: u64 = 0x2000_0000
 const in_heap: u64 = 0x2000_1000
 const wild: u64 = 0xdead_beef
-
-// A 32-bit machine with 64 KB of RAM, whose one register is the stack pointer.
-data Crash {
-  pointer: u64,
-  stack: Span = Span(0x2000_f000, 0x1000),
-  private: List<Span> = [],
-  ram: List<u8> = List.filled(0x10000, u8(7)),
-}
-
-fn Crash.store(edit self, address: u64, word: u32) {
-  @ram.store_le32(Int(address - ram_start), word)
-}
-
-fn Crash.written(self, budget: Size, options: Options = Options {}) -> List<u8> {
-  regions = [Region { start: ram_start, bytes: @ram }]
-  registers = [@pointer]
-  machine = Machine { cpu: cpu32, registers, stack: @stack, memory: Memory(regions, @private) }
-  var scratch = Scratch<128>(), out = List.filled(budget, u8(0))
-  out.truncate(crashdump.write(machine, edit scratch, edit out, options))
-  out
-}
-
-fn Crash.dump(self, budget: Size, options: Options = Options {}) -> Dump {
-  crashdump.read(@written(budget, options))
-}
-
-fn has_all(dump: Dump, first: u64, last: u64) -> Bool {
-  dump.saved.any(range => range.span.has(first) and range.span.has(last))
-}
 
 test "a stack pointer in the heap keeps both what it points to and the oldest frames" {
   dump = Crash { pointer: in_heap }.dump(4096)

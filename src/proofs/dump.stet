@@ -5,15 +5,15 @@ part of dump
 internal spec fn Dump.says(self, contents: Contents) -> Bool {
   @words == contents.words
     and @scratch_ran_out == contents.scratch_ran_out
+    and @item_was_dropped == contents.item_was_dropped
+    and @items == contents.entries
     and @registers == contents.registers
     and agrees(@map, contents.map)
     and are_same(@saved, contents.ranges)
 }
 
 spec fn is_written_as(contents: Contents, flags: u8, body: [u8]) -> Bool {
-  contents.is_well_formed()
-    and flags == format.flags_for(contents.words, contents.scratch_ran_out)
-    and body == contents.body()
+  contents.is_well_formed() and flags == contents.flags() and body == contents.body()
 }
 
 spec fn are_same(saved: [Saved], ranges: [Range]) -> Bool {

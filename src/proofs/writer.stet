@@ -2,36 +2,59 @@
 
 part of writer
 
-// Whether these bytes are a dump of the machine, with the ranges that the Scratch holds.
-internal spec fn is_dump_of<n>(bytes: [u8], machine: Machine, scratch: Scratch<n>) -> Bool {
+// Whether these bytes are a dump of the machine, with the ranges that the Scratch holds, and the
+// entries of the first `count` items.
+internal spec fn is_dump_of<n>(
+  bytes: [u8],
+  machine: Machine,
+  items: [Item],
+  count: Size,
+  scratch: Scratch<n>,
+) -> Bool {
   machine.is_valid()
     and is_open(machine.memory, scratch.plan.chosen())
     and any map_limit in 0..=1 << 48 {
-      bytes == contents_of(machine, map_limit, scratch).encoding()
+      bytes == contents_of(machine, map_limit, items, count, scratch).encoding()
     }
 }
 
 // A limit on the map that gives this dump.
-internal spec fn map_limit_of<n>(bytes: [u8], machine: Machine, scratch: Scratch<n>) -> Int {
+internal spec fn map_limit_of<n>(
+  bytes: [u8],
+  machine: Machine,
+  items: [Item],
+  count: Size,
+  scratch: Scratch<n>,
+) -> Int {
   opaque
 
-  require is_dump_of(bytes, machine, scratch)
+  require is_dump_of(bytes, machine, items, count, scratch)
 
-  claim 0 <= result <= 1 << 48 and bytes == contents_of(machine, result, scratch).encoding()
+  claim 0 <= result <= 1 << 48
+    and bytes == contents_of(machine, result, items, count, scratch).encoding()
 
   for limit in 0..=1 << 48 {
-    if bytes == contents_of(machine, limit, scratch).encoding() { return limit }
+    if bytes == contents_of(machine, limit, items, count, scratch).encoding() { return limit }
   }
 
   never
 }
 
-internal spec fn contents_of<n>(machine: Machine, map_limit: Int, scratch: Scratch<n>) -> Contents {
+internal spec fn contents_of<n>(
+  machine: Machine,
+  map_limit: Int,
+  items: [Item],
+  count: Size,
+  scratch: Scratch<n>,
+) -> Contents {
+  entries = entries_of(items.first_items(count), machine.cpu.words.width)
   Contents {
     words: machine.cpu.words,
     scratch_ran_out: scratch.ran_out(),
+    item_was_dropped: entries.size < items.size,
     registers: machine.registers,
     map: map_of(machine, 0, map_limit),
+    entries,
     ranges: filled(machine.memory, scratch.plan.chosen()),
   }
 }
@@ -69,12 +92,18 @@ internal spec fn is_true_in(memory: Memory, stretch: Stretch) -> Bool {
   }
 }
 
-internal proof fn contents_are_true<n>(machine: Machine, map_limit: Int, scratch: Scratch<n>) {
+internal proof fn contents_are_true<n>(
+  machine: Machine,
+  map_limit: Int,
+  items: [Item],
+  count: Size,
+  scratch: Scratch<n>,
+) {
   require machine.is_valid(),
     is_open(machine.memory, scratch.plan.chosen()),
     0 <= map_limit <= 1 << 48
 
-  spec contents = contents_of(machine, map_limit, scratch)
+  spec contents = contents_of(machine, map_limit, items, count, scratch)
   claim contents.is_well_formed()
   claim every stretch in contents.map { is_true_in(machine.memory, stretch) }
 
@@ -91,29 +120,39 @@ spec fn has_top<n>(scratch: Scratch<n>, machine: Machine, room: Int, options: Op
 // ## Private memory
 
 // Two calls of `write` take the same steps, if their machines differ only in private bytes.
-pub proof fn same_steps<n>(s: Scratch<n>, a: Machine, b: Machine, budget: Size, options: Options) {
+pub proof fn same_steps<n>(
+  s: Scratch<n>,
+  a: Machine,
+  b: Machine,
+  budget: Size,
+  options: Options,
+  items: [Item],
+) {
   require a.looks_like(b), budget <= 1 << 48
 
   spec rooted = with_roots(s, a, budget, options)
   spec limit = min(options.map_bytes, rooted.plan.room)
-  spec mapped = after_map(rooted, size_of_map(a, limit))
+  spec mapped = after_giving_up(rooted, size_of_map(a, limit))
   spec with_oldest = chooser.after_oldest_frames(mapped, a, options.stack_bytes)
-  spec chosen = chooser.after_leads(with_oldest, a)
+  spec listed = Listing(items, a.cpu.words.width, with_oldest.plan.room)
+  spec with_entries = after_giving_up(with_oldest, listed.size)
+  spec chosen = chooser.after_leads(with_entries, a)
   claim a.is_valid() == b.is_valid()
   claim if a.is_valid() and smallest_size(a) <= budget {
     rooted == with_roots(s, b, budget, options)
       and size_of_map(a, limit) == size_of_map(b, limit)
       and with_oldest == chooser.after_oldest_frames(mapped, b, options.stack_bytes)
-      and chosen == chooser.after_leads(with_oldest, b)
+      and chosen == chooser.after_leads(with_entries, b)
       and if is_open(a.memory, chosen.plan.chosen()) {
-        contents_of(a, limit, chosen) == contents_of(b, limit, chosen)
+        contents_of(a, limit, items, listed.count, chosen)
+          == contents_of(b, limit, items, listed.count, chosen)
       }
   } by {
     same_roots(s, a, b, budget, options)
     same_map(a, b, 0, limit)
     chooser.same_oldest_frames(mapped, a, b, options.stack_bytes)
-    chooser.same_leads(with_oldest, a, b)
-    same_contents(chosen, a, b, limit)
+    chooser.same_leads(with_entries, a, b)
+    same_contents(chosen, a, b, limit, items, listed.count)
   }
 
   memory.extents_are_same(a.memory, b.memory, a.cpu.words.width.largest)
@@ -130,6 +169,22 @@ fn with_roots<n>(
   var after = copy scratch
   choose_roots(machine, edit after, budget - smallest_size(machine), options)
   after
+}
+
+// How many of the items have been looked at when the room for entries runs out.
+pub spec fn listed_count<n>(
+  scratch: Scratch<n>,
+  machine: Machine,
+  budget: Size,
+  options: Options,
+  items: [Item],
+) -> Size {
+  require machine.has_pointers(), smallest_size(machine) <= budget <= 1 << 48
+
+  rooted = with_roots(scratch, machine, budget, options)
+  mapped = after_giving_up(rooted, size_of_map(machine, min(options.map_bytes, rooted.plan.room)))
+  with_oldest = chooser.after_oldest_frames(mapped, machine, options.stack_bytes)
+  Listing(items, machine.cpu.words.width, with_oldest.plan.room).count
 }
 
 proof fn same_roots<n>(s: Scratch<n>, a: Machine, b: Machine, budget: Size, options: Options) {
@@ -155,7 +210,7 @@ spec fn size_of_map(machine: Machine, limit: Int) -> Int {
   format.map_bytes(map_of(machine, 0, limit)).size - map_end_size
 }
 
-fn after_map<n>(scratch: Scratch<n>, size: Size) -> Scratch<n> {
+fn after_giving_up<n>(scratch: Scratch<n>, size: Size) -> Scratch<n> {
   require size <= scratch.plan.room
 
   var after = copy scratch
@@ -169,11 +224,18 @@ proof fn same_map(a: Machine, b: Machine, address: Int, limit: Int) {
   claim map_of(a, address, limit) == map_of(b, address, limit)
 }
 
-proof fn same_contents<n>(s: Scratch<n>, a: Machine, b: Machine, map_limit: Int) {
+proof fn same_contents<n>(
+  s: Scratch<n>,
+  a: Machine,
+  b: Machine,
+  map_limit: Int,
+  items: [Item],
+  count: Size,
+) {
   require a.looks_like(b)
 
   claim if is_open(a.memory, s.plan.chosen()) {
-    contents_of(a, map_limit, s) == contents_of(b, map_limit, s)
+    contents_of(a, map_limit, items, count, s) == contents_of(b, map_limit, items, count, s)
   }
 
   same_map(a, b, 0, map_limit)
