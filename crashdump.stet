@@ -81,6 +81,7 @@ pub fn write<n>(
 pub type Dump = dump.Dump
 pub type Saved = dump.Saved
 pub type Entry = item.Entry
+pub type ItemContents = dump.ItemContents
 pub type Gap = dump.Gap
 pub type Reason = dump.Reason
 pub type Missing = dump.Missing

@@ -58,6 +58,10 @@ Missing is Shown {
   }
 }
 
+// What a dump has of an item. `missing` is the first address in the item's order that wasn't saved,
+// or none if the item is whole.
+pub data ItemContents { bytes: List<u8>, missing: Missing? }
+
 pub fn Dump.byte_at(self, address: u64) -> u8 fails Missing {
   claim succeeds == @has(address)
   claim if succeeds { @holds(address, result) }
@@ -103,6 +107,24 @@ pub fn Dump.word_at(self, address: u64) -> u64 fails Missing {
   claim if succeeds { result == @words.value_of(@bytes_at(address, size)) }
 
   @words.load(@bytes_at(address, @words.width.bytes))
+}
+
+// Returns the saved bytes of one of `items`, as far as they go unbroken in its order. A log's come
+// oldest first, and the others' in order of address.
+pub fn Dump.contents(self, entry: Entry) -> ItemContents {
+  from = entry.leading_end()
+  var bytes = List<u8>(), missing: Missing? = none
+  while entry.run_from(bytes.size) is some(run) {
+    byte = @byte_at(run.end(from)) catch first_missing {
+      missing = first_missing
+      break
+    }
+
+    bytes.push(byte)
+  }
+
+  if from == :last { bytes.reverse() }
+  ItemContents { bytes, missing }
 }
 
 // Lists every address that isn't in the dump, in order.

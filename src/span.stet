@@ -40,6 +40,10 @@ internal spec fn Span.size(self) -> Int { @last - @first + 1 }
 // The end of a span that matters most, and that's kept if only part of it can be.
 internal type End = first | last
 
+internal fn Span.end(self, end: End) -> u64 {
+  if end == :first { @first } else { @last }
+}
+
 // Returns what's left after `count` addresses are taken off one end.
 internal fn Span.skip(self, count: u64, from: End) -> Span? {
   if count > @last - @first { return none }

@@ -83,3 +83,8 @@ pub fn Crash.dump(self, budget: Size, options: Options = Options {}) -> Dump {
 pub fn has_all(dump: Dump, first: u64, last: u64) -> Bool {
   dump.saved.any(range => range.span.has(first) and range.span.has(last))
 }
+
+pub fn Crash.store_bytes(edit self, address: u64, bytes: [u8]) {
+  at = Int(address - ram_start)
+  @ram[at..at + bytes.size].copy_from(bytes)
+}
