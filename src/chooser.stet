@@ -6,6 +6,7 @@
 
 part proofs/chooser
 
+import ./item { Item }
 import ./leads { Lead, Leads, Step }
 import ./machine { Machine }
 import ./memory { Zone }
@@ -13,6 +14,7 @@ import ./plan { Piece, Plan, largest_header }
 import ./span { End, Span }
 
 const words_in_piece = 4
+const addresses_in_turn = 16
 
 // Every score is proved to stay below this, which leaves room to add a step's cost.
 const worst_score = 1 << 50
@@ -145,6 +147,72 @@ fn Scratch.save_downward<n>(edit self, machine: Machine, part: Span) {
     if first == part.first { return }
     address = first - 1
   }
+}
+
+// The items take turns, so that none starves. Every turn has as many addresses, so the round alone
+// says where each item has got to, and any number of them need no scratch space.
+internal fn Scratch.save_items<n>(edit self, machine: Machine, items: [Item]) {
+  require machine.has_pointers()
+
+  claim @plan.extends(old @plan, machine.memory)
+  claim if (old self).has_only_roots() { @has_only_roots() }
+
+  for start in 0..Int(u16.max_value()) by addresses_in_turn {
+    if @plan.is_full or not items.any(item => item.reaches(start, machine.cpu.words.width)) {
+      return
+    }
+
+    @take_round(machine, items, start)
+  }
+}
+
+fn Scratch.take_round<n>(edit self, machine: Machine, items: [Item], start: Size) {
+  require machine.has_pointers()
+
+  claim @plan.extends(old @plan, machine.memory)
+  claim if (old self).has_only_roots() { @has_only_roots() }
+
+  for item in items {
+    if item.reaches(start, machine.cpu.words.width) { @take_turn(machine, item, start) }
+  }
+}
+
+// `start` is a position in the item's order.
+fn Scratch.take_turn<n>(edit self, machine: Machine, item: Item, start: Size) {
+  require machine.has_pointers()
+
+  claim @plan.extends(old @plan, machine.memory)
+  claim if (old self).has_only_roots() { @has_only_roots() }
+
+  from = item.entry().leading_end()
+  end = min(start + addresses_in_turn, Int(item.limit))
+  var position = start
+  while position < end and not @plan.is_full {
+    decreases end - position
+
+    run = item.entry().run_from(position) else return
+    position += @cover(machine, run.keep(end - position, from), from)
+  }
+}
+
+// Saves or steps over some of an item's addresses, from one end of `part`, and returns how many.
+fn Scratch.cover<n>(edit self, machine: Machine, part: Span, from: End) -> Size {
+  require machine.has_pointers(), part.last - part.first < addresses_in_turn
+
+  claim 1 <= result <= part.size()
+  claim @plan.extends(old @plan, machine.memory)
+  claim if (old self).has_only_roots() { @has_only_roots() }
+
+  zone = machine.memory.zone_at(part.end(from))
+  var covered = part.overlap(zone.span)
+  if zone.kind == :open {
+    _ = @plan.add(covered, from, zone.span)
+
+    // That stops at a range that was already there, and there may be more to save beyond it.
+    if @plan.range_at(part.end(from)) is some(saved) { covered = covered.overlap(saved) }
+  }
+
+  Int(covered.last - covered.first) + 1
 }
 
 // Saves the best lead, again and again, until the budget or the leads run out.

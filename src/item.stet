@@ -34,6 +34,11 @@ internal fn Entry.fits(self, width: Width) -> Bool {
   @span.last <= width.largest and (@kind.word() else 0) <= width.largest
 }
 
+// Whether the writer goes as far as this position in the item's order.
+internal fn Item.reaches(self, position: Size, width: Width) -> Bool {
+  position < @limit and @entry().fits(width) and @entry().run_from(position) is not none
+}
+
 // Returns the end of each run that comes first in the item's order.
 internal fn Entry.leading_end(self) -> End {
   match @kind {

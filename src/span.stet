@@ -40,8 +40,25 @@ internal spec fn Span.size(self) -> Int { @last - @first + 1 }
 // The end of a span that matters most, and that's kept if only part of it can be.
 internal type End = first | last
 
+internal fn Span.overlap(self, other: Span) -> Span {
+  require @first <= other.last, other.first <= @last
+
+  Span { first: max(@first, other.first), last: min(@last, other.last) }
+}
+
 internal fn Span.end(self, end: End) -> u64 {
   if end == :first { @first } else { @last }
+}
+
+// Returns the `count` addresses at one end, or all of them if there are fewer.
+internal fn Span.keep(self, count: Size, from: End) -> Span {
+  require count >= 1
+
+  reach = min(u64(count - 1), @last - @first)
+  match from {
+    :first => Span { first: @first, last: @first + reach }
+    :last => Span { first: @last - reach, last: @last }
+  }
 }
 
 // Returns what's left after `count` addresses are taken off one end.

@@ -54,8 +54,10 @@ pub fn write<n>(
   spec mapped = after_giving_up(rooted, size_of_map(machine, limit))
   spec with_oldest = chooser.after_oldest_frames(mapped, machine, options.stack_bytes)
   spec expected = Listing(items, machine.cpu.words.width, with_oldest.plan.room)
+  spec with_entries = after_giving_up(with_oldest, expected.size)
+  spec with_items = chooser.after_items(with_entries, machine, items[..expected.count])
   claim if succeeds {
-    scratch == chooser.after_leads(after_giving_up(with_oldest, expected.size), machine)
+    scratch == chooser.after_leads(with_items, machine)
       and out[..result] == contents_of(machine, limit, items, expected.count, scratch).encoding()
   }
 
@@ -80,6 +82,7 @@ pub fn write<n>(
   listed = Listing(items, machine.cpu.words.width, scratch.plan.room)
   put_entries(items[..listed.count], machine.cpu.words.width, edit out, edit at)
   scratch.plan.give_up(listed.size)
+  scratch.save_items(machine, items[..listed.count])
   scratch.follow_leads(machine)
 
   put_ranges(machine.memory, scratch.plan.chosen(), edit out, edit at)

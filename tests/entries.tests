@@ -1,13 +1,7 @@
 // Which items a dump lists.
 
 import crashdump { Cpu, Entry, Item, ItemKind, Machine, Memory, Options, Scratch, Span, Words }
-import ./helpers { Crash, saved_spans, with_checksum }
-
-const three_items: List<Item> = [
-  Item { tag: 1, kind: :block, span: Span(0x2000_2000, 4096), limit: 4096 },
-  Item { tag: 2, kind: :log(4104), span: Span(0x2000_4000, 4096), limit: 4096 },
-  Item { tag: 3, kind: :task(0x2000_6800), span: Span(0x2000_6000, 4096), limit: 64 },
-]
+import ./helpers { Crash, saved_spans, three_items, with_checksum }
 
 fn entry_of(item: Item) -> Entry { Entry { tag: item.tag, kind: item.kind, span: item.span } }
 

@@ -88,3 +88,9 @@ pub fn Crash.store_bytes(edit self, address: u64, bytes: [u8]) {
   at = Int(address - ram_start)
   @ram[at..at + bytes.size].copy_from(bytes)
 }
+
+pub const three_items: List<Item> = [
+  Item { tag: 1, kind: :block, span: Span(0x2000_2000, 4096), limit: 4096 },
+  Item { tag: 2, kind: :log(4104), span: Span(0x2000_4000, 4096), limit: 4096 },
+  Item { tag: 3, kind: :task(0x2000_6800), span: Span(0x2000_6000, 4096), limit: 64 },
+]

@@ -243,6 +243,16 @@ proof fn same_zone_downward<n>(s: Scratch<n>, a: Machine, b: Machine, address: u
   }
 }
 
+// ## The items
+
+internal fn after_items<n>(scratch: Scratch<n>, machine: Machine, items: [Item]) -> Scratch<n> {
+  require machine.has_pointers()
+
+  var after = copy scratch
+  after.save_items(machine, items)
+  after
+}
+
 // ## The search
 
 internal fn after_leads<n>(scratch: Scratch<n>, machine: Machine) -> Scratch<n> {

@@ -1,0 +1,92 @@
+// What's saved of the items.
+
+import crashdump { Dump, Item, ItemContents, Missing, Span }
+import ./helpers { Crash, has, has_all, ram_start, saved_spans, three_items }
+
+fn contents_at(dump: Dump, index: Size) -> ItemContents { dump.contents(dump.items[index]) }
+
+fn block(start: u64, size: u16) -> Item {
+  Item { tag: 0, kind: :block, span: Span(start, size), limit: size }
+}
+
+fn with_log(count: u64, private: List<Span> = []) -> Dump {
+  log = Item { tag: 9, kind: :log(count), span: Span(0x2000_1000, 16), limit: 16 }
+  var crash = Crash { private, items: [log] }
+  crash.store_bytes(0x2000_1000, "QRSTEFGHIJKLMNOP")
+  crash.dump(1024)
+}
+
+test "a log is saved as far as it was written, and nothing beside it is" {
+  (count, text) = each((20, "EFGHIJKLMNOPQRST"), (3, "QRS"), (0, ""))
+  dump = with_log(u64(count))
+  expect contents_at(dump, 0) == ItemContents { bytes: text.bytes, missing: none }
+  expect dump.items.map(entry => entry.tag) == [9] and not dump.item_was_dropped
+  expect not has(dump, 0x2000_0fff) and not has(dump, 0x2000_1000 + u64(text.size))
+}
+
+test "a private byte ends a log's contents, but is stepped over by the writer" {
+  dump = with_log(20, [Span(0x2000_100e, 1)])
+  missing = Missing { address: 0x2000_100e, reason: :private }
+  expect contents_at(dump, 0) == ItemContents { bytes: "PQRST".bytes, missing }
+  expect dump.byte_at(0x2000_1004) == 'E'
+}
+
+test "items take turns, so that none starves" {
+  dump = Crash { items: three_items }.dump(1024)
+  (variables, log, task) = (contents_at(dump, 0), contents_at(dump, 1), contents_at(dump, 2))
+  expect task.bytes.size == 64 and log.bytes.size >= 256
+  expect 0 <= variables.bytes.size - log.bytes.size <= 16
+  expect log.missing is some(Missing { address: 0x2000_4e00..=0x2000_4fff, reason: :not_chosen })
+  expect saved_spans(dump) == [
+    Span(0x2000_2000, variables.bytes.size),
+    Span(0x2000_4000, 8),
+    Span(0x2000_5000 - u64(log.bytes.size - 8), log.bytes.size - 8),
+    Span(0x2000_6800, 64),
+    Span(0x2000_ff00, 256),
+  ]
+}
+
+fn with_task(pointer: u64) -> Dump {
+  task = Item { tag: 0, kind: :task(pointer), span: Span(0x2000_6000, 0x100), limit: 32 }
+  Crash { items: [task] }.dump(1024)
+}
+
+test "a task is saved from its pointer up" {
+  (pointer, size) = each((0x2000_60f0, 16), (0x2000_6100, 0))
+  expect contents_at(with_task(u64(pointer)), 0)
+    == ItemContents { bytes: List.filled(size, u8(7)), missing: none }
+}
+
+test "a task whose pointer is lost keeps its oldest frames" {
+  dump = with_task(0xdead_beef)
+  missing = Missing { address: 0x2000_60df, reason: :not_chosen }
+  expect contents_at(dump, 0) == ItemContents { bytes: List.filled(32, u8(7)), missing }
+  expect saved_spans(dump)[0] == Span(0x2000_60e0, 32) and dump.items[0].kind == :task(0xdead_beef)
+}
+
+test "corrupt items don't harm a sound one" {
+  items: List<Item> = [
+    Item { ..block(0xffff_fff0, 32), tag: 1 },
+    Item { tag: 2, kind: :block, span: Span(0, 1 << 32), limit: 65_535 },
+    Item { ..block(0x2000_2000, 16), tag: 3 },
+  ]
+
+  dump = Crash { items }.dump(1024)
+  expect dump.items.map(entry => entry.tag) == [2, 3] and dump.item_was_dropped
+  expect contents_at(dump, 0)
+    == ItemContents { bytes: [], missing: Missing { address: 0, reason: :unmapped } }
+  expect contents_at(dump, 1) == ItemContents { bytes: List.filled(16, u8(7)), missing: none }
+}
+
+test "addresses that are stepped over count toward the limit" {
+  long = Item { ..block(0x2000_2000, 256), limit: 40 }
+  crash = Crash { private: [Span(0x2000_2000, 20)], items: [block(0x2000_2018, 8), long] }
+  expect saved_spans(crash.dump(1024))[0] == Span(0x2000_2014, 20)
+}
+
+test "the largest limit is reached exactly" {
+  whole_ram = Item { tag: 0, kind: :block, span: Span(ram_start, 0x10000), limit: 65_535 }
+  dump =
+    Crash { pointer: 0x2001_0000, stack: Span(0x2001_0000, 1), items: [whole_ram] }.dump(70_000)
+  expect saved_spans(dump) == [Span(ram_start, 65_535)]
+}
