@@ -1,8 +1,9 @@
 // Decides which memory goes in a dump.
 //
 // The registers and the top of the stack are the roots, and so are the oldest frames if the stack
-// pointer is lost. From them it searches outward, by Dijkstra's algorithm. Each piece of memory
-// that's saved leads to the piece after it, the piece before it, and whatever its words point to.
+// pointer is lost. The device's items come next. From all those it searches outward, by Dijkstra's
+// algorithm. Each piece of memory that's saved leads to the piece after it, the piece before it,
+// and whatever its words point to.
 
 part proofs/chooser
 
@@ -15,6 +16,7 @@ import ./span { End, Span }
 
 const words_in_piece = 4
 const addresses_in_turn = 16
+const everywhere = Span { first: 0, last: u64.max_value() }
 
 // Every score is proved to stay below this, which leaves room to add a step's cost.
 const worst_score = 1 << 50
@@ -206,13 +208,27 @@ fn Scratch.cover<n>(edit self, machine: Machine, part: Span, from: End) -> Size 
   zone = machine.memory.zone_at(part.end(from))
   var covered = part.overlap(zone.span)
   if zone.kind == :open {
-    _ = @plan.add(covered, from, zone.span)
+    @save_for_item(machine, zone, covered, from)
 
     // That stops at a range that was already there, and there may be more to save beyond it.
     if @plan.range_at(part.end(from)) is some(saved) { covered = covered.overlap(saved) }
   }
 
   Int(covered.last - covered.first) + 1
+}
+
+// An item says where it ends, so what's next to it isn't wanted. The crashed stack is the
+// exception, since the search can't pass through saved bytes, and would stop at an item on its way
+// up the stack.
+fn Scratch.save_for_item<n>(edit self, machine: Machine, zone: Zone, wanted: Span, from: End) {
+  require machine.has_pointers(), can_save(zone, wanted)
+
+  claim if machine.memory.is_open(zone.span) { @plan.extends(old @plan, machine.memory) }
+  claim if (old self).has_only_roots() { @has_only_roots() }
+
+  piece = @plan.add(wanted, from, zone.span) else return
+  @note_pointers_in(machine, zone, piece.span, Step.pointer.cost)
+  @note_neighbors(piece, 0, within: machine.stack)
 }
 
 // Saves the best lead, again and again, until the budget or the leads run out.
@@ -262,7 +278,7 @@ fn Scratch.save<n>(
 
   piece = @plan.add(wanted, from, zone.span) else return
   @note_pointers_in(machine, zone, piece.span, target_score)
-  @note_neighbors(piece, score)
+  @note_neighbors(piece, score, within: everywhere)
 }
 
 fn can_save(zone: Zone, span: Span) -> Bool {
@@ -289,17 +305,19 @@ fn piece_at(address: u64, from: End, word: u64, zone: Span) -> Span {
 }
 
 // A range has just one unsaved neighbor at each end, so there's always room to be made for these.
-fn Scratch.note_neighbors<n>(edit self, piece: Piece, score: Size) {
+fn Scratch.note_neighbors<n>(edit self, piece: Piece, score: Size, within: Span) {
   require score <= worst_score
 
   claim @leads.worst <= max(old @leads.worst, score + Step.before.cost)
 
-  if not piece.joins_next and piece.span.last < u64.max_value() {
+  if not piece.joins_next
+      and piece.span.last < u64.max_value()
+      and within.has(piece.span.last + 1) {
     @leads.make_room(:after, @plan)
     @leads.push(Lead { address: piece.span.last + 1, score: score + Step.after.cost, step: :after })
   }
 
-  if not piece.joins_previous and piece.span.first > 0 {
+  if not piece.joins_previous and piece.span.first > 0 and within.has(piece.span.first - 1) {
     @leads.make_room(:before, @plan)
     @leads.push(Lead {
       address: piece.span.first - 1,

@@ -90,3 +90,45 @@ test "the largest limit is reached exactly" {
     Crash { pointer: 0x2001_0000, stack: Span(0x2001_0000, 1), items: [whole_ram] }.dump(70_000)
   expect saved_spans(dump) == [Span(ram_start, 65_535)]
 }
+
+test "an item's pointers are followed, unless they're private" {
+  var crash = Crash { items: [block(0x2000_2000, 4)] }
+  crash.store(0x2000_2000, 0x2000_3000)
+  expect has_all(crash.dump(1024), 0x2000_3000, 0x2000_300f)
+
+  crash.private = [Span(0x2000_2000, 4)]
+  dump = crash.dump(1024)
+  expect contents_at(dump, 0)
+    == ItemContents { bytes: [], missing: Missing { address: 0x2000_2000, reason: :private } }
+  expect not has(dump, 0x2000_3000)
+}
+
+test "listing the crashed task doesn't cut its stack short" {
+  task = Item { tag: 0, kind: :task(0x2000_f1f0), span: Span(0x2000_f000, 0x1000), limit: 64 }
+  dump = Crash { pointer: 0x2000_f000, items: [task] }.dump(1024)
+  expect has_all(dump, 0x2000_f000, 0x2000_f2ff) and contents_at(dump, 0).bytes.size >= 272
+}
+
+test "memory next to an item only scores if that memory is in the crashed stack" {
+  // The stack is empty and its pointer leads to a private byte, so only the item leads anywhere.
+  crash = Crash {
+    pointer: 0x2000_8100,
+    stack: Span(0x2000_8000, 0x100),
+    private: [Span(0x2000_8100, 1)],
+  }
+
+  start = each(u64(0x2000_7ffc), 0x2000_8000)
+  expect saved_spans(Crash { ..crash, items: [block(start, 4)] }.dump(1024))
+    == [Span { first: start, last: 0x2000_80ff }]
+  expect saved_spans(Crash { ..crash, items: [block(0x2000_7ffb, 4)] }.dump(1024))
+    == [Span(0x2000_7ffb, 4)]
+}
+
+test "only the crashed stack has a stale part" {
+  task = Item { tag: 0, kind: :task(0x2000_6080), span: Span(0x2000_6000, 0x100), limit: 16 }
+  var crash = Crash { items: [task, block(0x2000_607c, 4), block(0x2000_f000, 4)] }
+  crash.store(0x2000_607c, 0x2000_3000)
+  crash.store(0x2000_f000, 0x2000_4000)
+  dump = crash.dump(1024)
+  expect has(dump, 0x2000_3000) and has(dump, 0x2000_f000) and not has(dump, 0x2000_4000)
+}
