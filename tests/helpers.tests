@@ -3,9 +3,14 @@ import crc
 
 pub const cpu32 = Cpu { words: Words { width: :bits32 }, stack_pointer: 0 }
 
-pub fn written(machine: Machine, budget: Size, options: Options = Options {}) -> List<u8> {
+pub fn written(
+  machine: Machine,
+  budget: Size,
+  options: Options = Options {},
+  items: [Item] = [],
+) -> List<u8> {
   var out = List.filled(budget, u8(0xee)), scratch = Scratch<256>()
-  out.truncate(crashdump.write(machine, edit scratch, edit out, options))
+  out.truncate(crashdump.write(machine, edit scratch, edit out, options, items))
   out
 }
 

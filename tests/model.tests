@@ -2,21 +2,24 @@
 // lists every address in the order that it's worth saving. A dump has to hold the start of that
 // list.
 
-import ./helpers { dumped }
-import ./samples { Sample }
+import crashdump { Item }
+import ./samples { Sample, addresses_of, goes_downward }
 
 type Way = pointer | after | before
+type Source = root | item | search(Int)
 data Candidate { score: Int, way: Way, address: i128 }
 
 // Addresses are i128s, so that the model can step off either end of memory.
 type Model { sample: Sample, order: Set<i128> = Set(), candidates: List<Candidate> = [] }
 
-fn order_of_worth(sample: Sample) -> List<u64> {
+// Only the items that have entries take turns.
+fn order_of_worth(sample: Sample, listed: [Item]) -> List<u64> {
   var model = Model { sample }
   for value in sample.registers { model.add_pointer(i128(value), 0) }
   model.save_top()
   model.save_frames()
   model.save_oldest()
+  model.save_items(listed)
   while model.candidates.find_min_by(each => (each.score, Int(each.way))) is some(best) {
     model.visit(model.candidates.remove(best))
   }
@@ -64,7 +67,7 @@ fn Model.save_top(edit self) {
     at = if is_lost { limit } else { at + 1 }
   }
 
-  @save_roots(addresses, :after)
+  @save_all(addresses, :after, :root)
 }
 
 fn Model.save_frames(edit self) {
@@ -77,7 +80,7 @@ fn Model.save_frames(edit self) {
     }
 
     caller = @word_at(frame) else return
-    @save_roots(List.filled_by(Int(end - frame), i => frame + i128(i)), :after)
+    @save_all(List.filled_by(Int(end - frame), i => frame + i128(i)), :after, :root)
     (floor, frame) = (frame + 1, caller)
   }
 }
@@ -87,11 +90,21 @@ fn Model.save_oldest(edit self) {
   (first, last) = (i128(@sample.stack.first), i128(@sample.stack.last))
   if first <= pointer <= last + 1 { return }
   addresses = List.filled_by(@sample.options.stack_bytes, i => last - i128(i))
-  @save_roots(addresses.filter(address => address >= first), :before)
+  @save_all(addresses.filter(address => address >= first), :before, :root)
+}
+
+fn Model.save_items(edit self, items: [Item]) {
+  orders = items.map(item => addresses_of(item, item.limit))
+  for done in 0..(orders.map(order => order.size).max() else 0) by 16 {
+    for i, order in orders {
+      turn = order[min(done, order.size)..].first_items(16)
+      @save_all(turn, if goes_downward(items[i]) { :before } else { :after }, :item)
+    }
+  }
 }
 
 // The addresses go upward if the way is `after`, and downward if it's `before`.
-fn Model.save_roots(edit self, addresses: [i128], way: Way) {
+fn Model.save_all(edit self, addresses: [i128], way: Way, source: Source) {
   direction = if way == :before { i128(-1) } else { i128(1) }
   var at = 0
   while at < addresses.size {
@@ -103,7 +116,7 @@ fn Model.save_roots(edit self, addresses: [i128], way: Way) {
       }
 
       (start, end) = (addresses[at], addresses[at + size - 1])
-      @save(min(start, end), max(start, end), block, way, 0, 0)
+      @save(min(start, end), max(start, end), block, way, source)
     }
 
     at += size
@@ -122,10 +135,12 @@ fn Model.visit(edit self, candidate: Candidate) {
     while @is_free(last + 1, block) and (last + 1) / @word() < home + 4 { last += 1 }
   }
 
-  @save(first, last, block, candidate.way, candidate.score, candidate.score + 2)
+  @save(first, last, block, candidate.way, :search(candidate.score))
 }
 
-fn Model.save(edit self, from: i128, to: i128, block: Int, way: Way, score: Int, next_score: Int) {
+fn Model.save(edit self, from: i128, to: i128, block: Int, way: Way, source: Source) {
+  score = if source is :search(own) { own } else { 0 }
+  next_score = if source == :root { 0 } else { score + 2 }
   first = from - @small_gap(from, -1, block)
   last = to + @small_gap(to, 1, block)
   addresses = List.filled_by(Int(last - first) + 1, i => first + i128(i))
@@ -138,8 +153,13 @@ fn Model.save(edit self, from: i128, to: i128, block: Int, way: Way, score: Int,
     }
   }
 
-  @candidates.push(Candidate { score: score + 1, way: :after, address: last + 1 })
-  @candidates.push(Candidate { score: score + 3, way: :before, address: first - 1 })
+  for neighbor in [
+    Candidate { score: score + 1, way: :after, address: last + 1 },
+    Candidate { score: score + 3, way: :before, address: first - 1 },
+  ] {
+    is_in_stack = i128(@sample.stack.first) <= neighbor.address <= i128(@sample.stack.last)
+    if source != :item or is_in_stack { @candidates.push(neighbor) }
+  }
 }
 
 // How many bytes lie between this one and a saved one, if that's just one or two that are free.
@@ -158,21 +178,27 @@ fn Model.add_pointer(edit self, address: i128, score: Int) {
   }
 }
 
-fn expect_agreement(seed: Int) {
-  sample = Sample(seed)
-  order = order_of_worth(sample)
+fn expect_agreement(sample: Sample) {
+  var orders = Map<Int, List<u64>>()
   for spare in [0, 9, 30, 60, 110, 180, 260, 410, 660, 960, 9999] {
-    dump = sample.run(machine => dumped(machine, sample.least_budget() + spare, sample.options))
+    budget = sample.least_budget() + spare
+    bytes = sample.written(budget)
+    dump = crashdump.read(bytes)
+    listed = sample.sound_items()[..dump.items.size]
+    order = orders.get_or_insert_by(listed.size, () => order_of_worth(sample, listed))
     var saved = List<u64>()
     for range in dump.saved {
       for address in range.span.first..=range.span.last { saved.push(address) }
     }
 
     expect not dump.scratch_ran_out
-    expect saved == order.first_items(if spare == 9999 { order.size } else { saved.size }).sorted()
+    has_room = bytes.size < budget - 11
+    expect saved == order.first_items(if has_room { order.size } else { saved.size }).sorted()
   }
 }
 
 test "a dump holds the most useful bytes, whatever its budget" (seed: Int) {
-  expect_agreement(seed)
+  expect_agreement(Sample(seed))
 }
+
+test "so does a dump with items" (seed: Int) { expect_agreement(Sample.with_items(seed)) }

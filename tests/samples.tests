@@ -2,8 +2,11 @@
 // ends of the address space, private spans of a byte or two, and stacks, frames and pointers that
 // are unaligned or wild.
 
-import crashdump { ByteOrder, Cpu, Machine, Memory, Options, Reason, Region, Span, Width, Words }
+import crashdump {
+  ByteOrder, Cpu, Item, ItemKind, Machine, Memory, Options, Reason, Region, Span, Width, Words,
+}
 import random { Rng }
+import ./helpers { written }
 
 pub data Block { start: u64, bytes: List<u8>, is_in_image: Bool }
 
@@ -14,6 +17,7 @@ pub data Sample {
   blocks: List<Block>,
   private: List<Span>,
   options: Options,
+  items: List<Item> = [],
 }
 
 // Every block, private span and planted pointer is within this many bytes.
@@ -77,6 +81,36 @@ pub fn Sample.new(seed: Int) -> Sample {
   }
 }
 
+// The same machine, with items that overlap anything, and are sometimes corrupt.
+pub fn Sample.with_items(seed: Int) -> Sample {
+  var sample = Sample(seed), rng = random.new(~seed)
+  sample.items = List.filled_by(1 + rng.below(6), _ => random_item(sample, edit rng))
+  sample
+}
+
+fn random_item(sample: Sample, edit rng: Rng) -> Item {
+  (base, words) = (sample.blocks[0].start, sample.cpu.words)
+  first = wild(base, sample.stack, words, edit rng)
+  span = match rng.below(12) {
+    0 | 1 => sample.stack
+    2 => Span { first, last: [words.width.largest, u64.max_value()][rng.below(2)] }
+    else => Span { first, last: first.saturating_add(u64(rng.below([3, 40, 300][rng.below(3)]))) }
+  }
+
+  corrupt = [words.width.largest, words.width.largest +% 1, u64.max_value()][rng.below(3)]
+  kind: ItemKind = match rng.below(12) {
+    0..=2 => :block
+    3..=5 => :log(u64(rng.below([4, 60, 9999][rng.below(3)])))
+    6 => :log(corrupt)
+    7 | 8 => :task(span.first +% u64(rng.below(40)))
+    9 | 10 => :task(wild(base, span, words, edit rng))
+    else => :task(corrupt)
+  }
+
+  limit = [0, 16, 400, rng.below(40), rng.below(400)][rng.below(5)]
+  Item { tag: [u16(0), 9, 300, 65_535][rng.below(4)], kind, span, limit: u16(limit) }
+}
+
 // The address of a word that has a byte of the stack.
 fn inside(stack: Span, words: Words, edit rng: Rng) -> u64 {
   address = stack.first + u64(rng.below(Int(stack.last - stack.first) + 1))
@@ -133,6 +167,10 @@ pub fn Sample.run<R: Owned>(self, use: fn(Machine) -> R) -> R {
   })
 }
 
+pub fn Sample.written(self, budget: Size) -> List<u8> {
+  @run(machine => written(machine, budget, @options, @items))
+}
+
 // The rest answers questions about a sample without the package's help.
 
 // The budget that has room for the registers and nothing else.
@@ -161,4 +199,36 @@ pub fn Sample.reason_at(self, address: u64) -> Reason {
 // Every address that could be mapped, and both ends of the address space.
 pub fn Sample.addresses(self) -> List<u64> {
   List.filled_by(extent, i => @blocks[0].start + u64(i)) + [0, @cpu.words.width.largest]
+}
+
+// The items that are only dropped for lack of room.
+pub fn Sample.sound_items(self) -> List<Item> {
+  largest = @cpu.words.width.largest
+  @items.filter(item => {
+    is_too_wide = item.kind is :log(word) | :task(word) and word > largest
+    item.span.last <= largest and not is_too_wide
+  })
+}
+
+pub fn goes_downward(item: Item) -> Bool {
+  match item.kind {
+    :block => false
+    :log(_) => true
+    :task(pointer) => not i128(item.span.first) <= i128(pointer) <= i128(item.span.last) + 1
+  }
+}
+
+// The first `most` addresses in an item's order.
+pub fn addresses_of(item: Item, most: Size) -> List<i128> {
+  (first, last) = (i128(item.span.first), i128(item.span.last))
+  size = last - first + 1
+  listed = List.filled_by(most, i => i128(i))
+  match item.kind {
+    :block => listed.filter(i => i < size).map(i => first + i)
+    :log(count) => {
+      listed.filter(i => i < min(size, i128(count))).map(i => first + (i128(count) - 1 - i) % size)
+    }
+    :task(_) if goes_downward(item) => listed.map(i => last - i).filter(address => address >= first)
+    :task(pointer) => listed.map(i => i128(pointer) + i).filter(address => address <= last)
+  }
 }
