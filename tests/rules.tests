@@ -1,22 +1,23 @@
 // The rules in NOTES.md, on random machines.
 
-import crashdump { BudgetTooSmall, Missing, Scratch }
+import crashdump { BudgetTooSmall, Dump, Entry, Missing, Options, Scratch }
 import ./helpers { has, written }
-import ./samples { Block, Sample }
+import ./samples { Block, Sample, addresses_of, goes_downward }
 
 // How much of a budget is left after the registers. All of a sample's memory fits in the greatest.
 type Spare = Int where 0 <= it <= 2200
 
+fn with_and_without_items(seed: Int) -> Sample { each(Sample(seed), Sample.with_items(seed)) }
+
 // Runs `check` on the dumps from a Scratch that's large enough, and from one that's much too small.
 fn for_both_scratches(sample: Sample, budget: Size, check: fn([u8])) {
-  check(sample.run(machine => written(machine, budget, sample.options)))
-  var out = List.filled(budget, u8(0)), scratch = Scratch<2>()
-  size = sample.run(machine => crashdump.write(machine, edit scratch, edit out, sample.options))
-  check(out[..size])
+  check(sample.written(budget))
+  var scratch = Scratch<2>()
+  check(sample.written_with(edit scratch, budget))
 }
 
 test "each byte is the original or is missing for a true reason" (seed: Int, spare: Spare) {
-  sample = Sample(seed)
+  sample = with_and_without_items(seed)
   budget = sample.least_budget() + spare
   for_both_scratches(sample, budget, bytes => {
     dump = crashdump.read(bytes)
@@ -68,7 +69,7 @@ test "how memory is cut into regions changes no reason, and costs no room" (
 }
 
 test "what private memory holds makes no difference" (seed: Int, spare: Spare, change: u8) {
-  sample = Sample(seed)
+  sample = with_and_without_items(seed)
   budget = sample.least_budget() + spare
   var other = copy sample
   for edit block in other.blocks {
@@ -77,8 +78,7 @@ test "what private memory holds makes no difference" (seed: Int, spare: Spare, c
     }
   }
 
-  expect other.run(machine => written(machine, budget, sample.options))
-    == sample.run(machine => written(machine, budget, sample.options))
+  expect other.written(budget) == sample.written(budget)
 }
 
 test "wherever a lost stack pointer is, the oldest frames aren't passed over" (
@@ -146,17 +146,15 @@ test "with any Scratch, the budget is spent unless no range can grow" (seed: Int
 }
 
 fn expect_no_silent_loss<n>(sample: Sample, budget: Size, edit scratch: Scratch<n>) {
-  var out = List.filled(budget, u8(0))
-  size = sample.run(machine => crashdump.write(machine, edit scratch, edit out, sample.options))
-  if crashdump.read(out[..size]).scratch_ran_out { return }
-  expect out[..size] == sample.run(machine => written(machine, budget, sample.options))
+  bytes = sample.written_with(edit scratch, budget)
+  expect crashdump.read(bytes).scratch_ran_out or bytes == sample.written(budget)
 }
 
 test "a small Scratch gives the same dump as a large one, or says that it ran out" (
   seed: Int,
   spare: Spare,
 ) {
-  sample = Sample(seed)
+  sample = with_and_without_items(seed)
   budget = sample.least_budget() + spare
   var two = Scratch<2>(), eight = Scratch<8>()
   expect_no_silent_loss(sample, budget, edit two)
@@ -172,4 +170,73 @@ test "a Scratch keeps nothing from its last use" (earlier: Int, seed: Int, spare
   first.truncate(sample.run(machine => crashdump.write(machine, edit used, edit first)))
   second.truncate(sample.run(machine => crashdump.write(machine, edit fresh, edit second)))
   expect first == second
+}
+
+test "an item's contents are its own bytes, up to the first that's missing" (
+  seed: Int,
+  spare: Spare,
+) {
+  sample = Sample.with_items(seed)
+  for_both_scratches(sample, sample.least_budget() + spare, bytes => {
+    dump = crashdump.read(bytes)
+    for i, entry in dump.items {
+      item = sample.sound_items()[i]
+      contents = dump.contents(entry)
+      order = addresses_of(item, contents.bytes.size + 1).map(address => u64(address))
+      saved = order[..contents.bytes.size]
+      original = saved.filter_map(address => sample.byte_at(address))
+      expect contents.bytes == if goes_downward(item) { original.reversed() } else { original }
+      expect saved.all(address => has(dump, address))
+      expect contents.missing?.address == order.get(saved.size)
+      if contents.missing is some(missing) {
+        expect not has(dump, missing.address)
+        expect missing.reason == sample.reason_at(missing.address) or missing.reason == :unknown
+      }
+    }
+  })
+}
+
+test "sound items are listed in order, for as long as there's room" (seed: Int) {
+  var sample = Sample.with_items(seed)
+  sample.options = Options { stack_bytes: 0, frames: 0, map_bytes: 0 }
+  sound =
+    sample.sound_items().map(item => Entry { tag: item.tag, kind: item.kind, span: item.span })
+  largest_entry = if sample.cpu.words.width == :bits32 { 20 } else { 35 }
+  for spare in 0..=largest_entry * sound.size {
+    dump = crashdump.read(sample.written(sample.least_budget() + spare))
+    expect dump.items == sound[..dump.items.size] and dump.items.size >= spare / largest_entry
+    expect dump.item_was_dropped == (dump.items.size < sample.items.size)
+  }
+}
+
+// Whether two dumps give the same reason for an address, if both are missing it.
+fn agree_on(a: Dump, b: Dump, address: u64) -> Bool {
+  _ = a.byte_at(address) catch missing {
+    _ = b.byte_at(address) catch other { return missing == other }
+  }
+
+  true
+}
+
+test "items cost neither the top of the stack, the oldest frames nor the map" (
+  seed: Int,
+  spare: Spare,
+) {
+  sample = Sample.with_items(seed)
+  budget = sample.least_budget() + spare / 8
+  with_items = crashdump.read(sample.written(budget))
+  without = crashdump.read(Sample(seed).written(budget))
+
+  (stack, size) = (sample.stack, u64(sample.options.stack_bytes))
+  pointer = sample.registers[sample.cpu.stack_pointer]
+  is_lost = not stack.has(pointer) and pointer.checked_sub(1) != stack.last
+  top = max(stack.first, pointer.saturating_sub(u64(sample.cpu.red_zone)))
+  for address in sample.addresses() {
+    comes_first = if is_lost { stack.last -% address < size } else { address -% top < size }
+    if stack.has(address) and comes_first {
+      expect has(with_items, address) or not has(without, address)
+    }
+
+    expect agree_on(with_items, without, address)
+  }
 }

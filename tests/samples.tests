@@ -3,7 +3,8 @@
 // are unaligned or wild.
 
 import crashdump {
-  ByteOrder, Cpu, Item, ItemKind, Machine, Memory, Options, Reason, Region, Span, Width, Words,
+  ByteOrder, Cpu, Item, ItemKind, Machine, Memory, Options, Reason, Region, Scratch, Span, Width,
+  Words,
 }
 import random { Rng }
 import ./helpers { written }
@@ -169,6 +170,12 @@ pub fn Sample.run<R: Owned>(self, use: fn(Machine) -> R) -> R {
 
 pub fn Sample.written(self, budget: Size) -> List<u8> {
   @run(machine => written(machine, budget, @options, @items))
+}
+
+pub fn Sample.written_with<n>(self, edit scratch: Scratch<n>, budget: Size) -> List<u8> {
+  var out = List.filled(budget, u8(0))
+  out.truncate(@run(machine => crashdump.write(machine, edit scratch, edit out, @options, @items)))
+  out
 }
 
 // The rest answers questions about a sample without the package's help.
