@@ -208,27 +208,15 @@ fn Scratch.cover<n>(edit self, machine: Machine, part: Span, from: End) -> Size 
   zone = machine.memory.zone_at(part.end(from))
   var covered = part.overlap(zone.span)
   if zone.kind == :open {
-    @save_for_item(machine, zone, covered, from)
+    // An item says where it ends, so what's next to it isn't wanted. The crashed stack is the
+    // exception, since the search can't pass through saved bytes on its way up the stack.
+    @save(machine, zone, covered, from, 0, Step.pointer.cost, neighbors_in: machine.stack)
 
     // That stops at a range that was already there, and there may be more to save beyond it.
     if @plan.range_at(part.end(from)) is some(saved) { covered = covered.overlap(saved) }
   }
 
   Int(covered.last - covered.first) + 1
-}
-
-// An item says where it ends, so what's next to it isn't wanted. The crashed stack is the
-// exception, since the search can't pass through saved bytes, and would stop at an item on its way
-// up the stack.
-fn Scratch.save_for_item<n>(edit self, machine: Machine, zone: Zone, wanted: Span, from: End) {
-  require machine.has_pointers(), can_save(zone, wanted)
-
-  claim if machine.memory.is_open(zone.span) { @plan.extends(old @plan, machine.memory) }
-  claim if (old self).has_only_roots() { @has_only_roots() }
-
-  piece = @plan.add(wanted, from, zone.span) else return
-  @note_pointers_in(machine, zone, piece.span, Step.pointer.cost)
-  @note_neighbors(piece, 0, within: machine.stack)
 }
 
 // Saves the best lead, again and again, until the budget or the leads run out.
@@ -255,7 +243,7 @@ internal fn Scratch.follow_leads<n>(edit self, machine: Machine) {
 }
 
 // Saves what it can of `wanted`, and notes where that leads. `target_score` is the score of what
-// its words point to.
+// its words point to. The memory next to it is only a lead if it's in `neighbors_in`.
 fn Scratch.save<n>(
   edit self,
   machine: Machine,
@@ -264,6 +252,7 @@ fn Scratch.save<n>(
   from: End,
   score: Size,
   target_score: Size,
+  neighbors_in: Span = everywhere,
 ) {
   require machine.has_pointers(), can_save(zone, wanted), score <= worst_score
 
@@ -278,7 +267,7 @@ fn Scratch.save<n>(
 
   piece = @plan.add(wanted, from, zone.span) else return
   @note_pointers_in(machine, zone, piece.span, target_score)
-  @note_neighbors(piece, score, within: everywhere)
+  @note_neighbors(piece, score, neighbors_in)
 }
 
 fn can_save(zone: Zone, span: Span) -> Bool {

@@ -107,7 +107,7 @@ proof fn same_root<n>(s: Scratch<n>, a: Machine, b: Machine, address: u64, last:
   claim if zone.kind == :open and address <= last and left > 0 {
     after_save(s, a, zone, wanted, :first, 0, 0) == after_save(s, b, zone, wanted, :first, 0, 0)
   } by {
-    same_save(s, a, b, zone, wanted, :first, 0, 0)
+    same_save(s, a, b, zone, wanted, :first, 0, 0, everywhere)
   }
 }
 
@@ -239,7 +239,7 @@ proof fn same_zone_downward<n>(s: Scratch<n>, a: Machine, b: Machine, address: u
   claim if zone.kind == :open and lowest <= address {
     after_save(s, a, zone, wanted, :last, 0, 0) == after_save(s, b, zone, wanted, :last, 0, 0)
   } by {
-    same_save(s, a, b, zone, wanted, :last, 0, 0)
+    same_save(s, a, b, zone, wanted, :last, 0, 0, everywhere)
   }
 }
 
@@ -300,7 +300,7 @@ proof fn same_lead<n>(popped: (Scratch<n>, Lead?), a: Machine, b: Machine) {
     after_save(popped.0, a, zone, wanted, from, lead.score, target_score)
       == after_save(popped.0, b, zone, wanted, from, lead.score, target_score)
   } by {
-    same_save(popped.0, a, b, zone, wanted, from, lead.score, target_score)
+    same_save(popped.0, a, b, zone, wanted, from, lead.score, target_score, everywhere)
   }
 }
 
@@ -314,11 +314,12 @@ fn after_save<n>(
   from: End,
   score: Size,
   target_score: Size,
+  neighbors_in: Span = everywhere,
 ) -> Scratch<n> {
   require machine.has_pointers(), can_save(zone, wanted), score <= worst_score
 
   var after = copy scratch
-  after.save(machine, zone, wanted, from, score, target_score)
+  after.save(machine, zone, wanted, from, score, target_score, neighbors_in)
   after
 }
 
@@ -331,11 +332,12 @@ proof fn same_save<n>(
   from: End,
   score: Size,
   target_score: Size,
+  neighbors_in: Span,
 ) {
   require a.looks_like(b), a.has_pointers(), can_save(zone, wanted), score <= worst_score
 
-  claim after_save(s, a, zone, wanted, from, score, target_score)
-    == after_save(s, b, zone, wanted, from, score, target_score)
+  claim after_save(s, a, zone, wanted, from, score, target_score, neighbors_in)
+    == after_save(s, b, zone, wanted, from, score, target_score, neighbors_in)
 
   (added, found) = after_add(s, zone, wanted, from)
   if found is some(piece) { same_words(added, a, b, zone, piece.span, target_score) }
