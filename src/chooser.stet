@@ -186,20 +186,18 @@ fn Scratch.take_turn<n>(edit self, machine: Machine, item: Item, start: Size) {
   claim @plan.extends(old @plan, machine.memory)
   claim if (old self).has_only_roots() { @has_only_roots() }
 
-  from = item.entry().leading_end()
-  end = min(start + addresses_in_turn, Int(item.limit))
   var position = start
-  while position < end and not @plan.is_full {
-    decreases end - position
+  while not @plan.is_full {
+    decreases start + addresses_in_turn - position
 
-    run = item.entry().run_from(position) else return
-    position += @cover(machine, run.keep(end - position, from), from)
+    part = item.run_within(position, start + addresses_in_turn) else return
+    position += @cover(machine, part, item.entry().leading_end())
   }
 }
 
 // Saves or steps over some of an item's addresses, from one end of `part`, and returns how many.
 fn Scratch.cover<n>(edit self, machine: Machine, part: Span, from: End) -> Size {
-  require machine.has_pointers(), part.last - part.first < addresses_in_turn
+  require machine.has_pointers(), part.last - part.first < u16.max_value()
 
   claim 1 <= result <= part.size()
   claim @plan.extends(old @plan, machine.memory)

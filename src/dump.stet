@@ -5,8 +5,8 @@ part reader, proofs/dump
 import cursor { Cursor }
 import leb128
 import ./format {
-  Contents, Range, Stretch, are_ranges, checksum_size, header_size, is_map_from, map_bytes,
-  ranges_bytes, registers_bytes,
+  Contents, Range, Stretch, are_ranges, checksum_size, entries_bytes, entry_bytes, header_size,
+  is_map_from, map_bytes, ranges_bytes, registers_bytes,
 }
 import ./item { Entry, ItemKind }
 import ./span { Span }

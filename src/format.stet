@@ -110,7 +110,8 @@ internal spec fn Contents.body(self) -> List<u8> {
 // Whether the format can say this.
 internal spec fn Contents.is_well_formed(self) -> Bool {
   largest = @words.width.largest
-  max(max(@registers.size, @map.size), max(@entries.size, @ranges.size)) <= 1 << 48
+  max(@registers.size, max(@map.size, @ranges.size)) <= 1 << 48
+    and @entries.size <= 1 << 48
     and @words.can_hold(@registers)
     and is_map_from(0, @map, largest)
     and (every entry in @entries { entry.fits(@words.width) })
@@ -149,14 +150,21 @@ internal spec fn is_map_from(start: Int, map: [Stretch], largest: u64) -> Bool {
 }
 
 internal spec fn entries_bytes(entries: [Entry]) -> List<u8> {
-  if entries.size == 0 {
-    []
-  } else {
-    entries.flat_map(entry => entry_bytes(entry)) + [entries_end]
-  }
+  if entries.size == 0 { [] } else { ended_entries(entries) }
+}
+
+internal spec fn ended_entries(entries: [Entry]) -> List<u8> {
+  claim result == entries.flat_map(entry => entry_bytes(entry)) + [entries_end]
+
+  entry = entries.first() else return [entries_end]
+  entry_bytes(entry) + ended_entries(entries[1..])
 }
 
 internal spec fn entry_bytes(entry: Entry) -> List<u8> {
+  opaque
+
+  claim result.size >= 1
+
   [kind_code(entry.kind)]
     + leb128.encoding(entry.tag)
     + leb128.encoding(entry.span.first)

@@ -39,6 +39,15 @@ internal fn Item.reaches(self, position: Size, width: Width) -> Bool {
   position < @limit and @entry().fits(width) and @entry().run_from(position) is not none
 }
 
+// Returns the run that starts at a position, cut off at position `end` or at the item's limit.
+internal fn Item.run_within(self, position: Size, end: Int) -> Span? {
+  claim if result is some(run) { run.size() <= min(end, @limit) - position }
+
+  stop = min(end, Int(@limit))
+  if position >= stop { return none }
+  (try @entry().run_from(position)).keep(stop - position, @entry().leading_end())
+}
+
 // Returns the end of each run that comes first in the item's order.
 internal fn Entry.leading_end(self) -> End {
   match @kind {

@@ -1,7 +1,7 @@
 // Decides which items get entries in a dump, and writes those. Neither depends on what memory
 // holds.
 
-import ./format { entries_end_size }
+import ./format { entries_bytes, entries_end_size, entry_bytes }
 import ./item { Entry, Item }
 import ./varint { put_byte, put_varint, varint_size }
 import ./words { Width }
@@ -12,8 +12,20 @@ internal data Listing { count: Size, size: Size, has_dropped: Bool }
 
 // Takes the items in order, until one has no room.
 internal fn Listing.new(items: [Item], width: Width, room: Size) -> Listing {
+  require room <= 1 << 48
+
+  claim result.count <= items.size and result.size <= room
+
+  claim {
+    entries = entries_of(items[..result.count], width)
+    result.size == entries_bytes(entries).size and result.has_dropped == (entries.size < items.size)
+  }
+
   var size: Size = 0, has_dropped = false
   for index, item in items {
+    invariant size <= room and size == entries_bytes(entries_of(items[..index], width)).size
+    invariant has_dropped == (entries_of(items[..index], width).size < index)
+
     if item.entry().fits(width) {
       grown = max(size, entries_end_size) + entry_size(item.entry())
       if grown > room { return Listing { count: index, size, has_dropped: true } }
@@ -27,6 +39,8 @@ internal fn Listing.new(items: [Item], width: Width, room: Size) -> Listing {
 }
 
 fn entry_size(entry: Entry) -> Size {
+  claim result == entry_bytes(entry).size and result <= 41
+
   size = 1
     + varint_size(entry.tag)
     + varint_size(entry.span.first)
@@ -36,8 +50,18 @@ fn entry_size(entry: Entry) -> Size {
 
 // Writes an entry for each item that fits the machine's word, and their end if there are any.
 internal fn put_entries(items: [Item], width: Width, edit out: [u8], edit at: Size) {
+  proved require at + entries_bytes(entries_of(items, width)).size <= out.size
+  claim at == old at + entries_bytes(entries_of(items, width)).size
+  claim out[..at] == (old out)[..old at] + entries_bytes(entries_of(items, width))
+
   start = at
-  for item in items {
+  for i, item in items {
+    invariant at == start + bytes_of(items[..i], width).size
+    invariant (at > start) == (entries_of(items[..i], width).size > 0)
+    invariant out[..at] == (old out)[..start] + bytes_of(items[..i], width)
+
+    prove bytes_of(items, width)
+      == bytes_of(items[..i + 1], width) + bytes_of(items[i + 1..], width)
     if item.entry().fits(width) { put_entry(item.entry(), edit out, edit at) }
   }
 
@@ -45,6 +69,10 @@ internal fn put_entries(items: [Item], width: Width, edit out: [u8], edit at: Si
 }
 
 fn put_entry(entry: Entry, edit out: [u8], edit at: Size) {
+  proved require at + entry_bytes(entry).size <= out.size
+  claim at == old at + entry_bytes(entry).size
+  claim out[..at] == (old out)[..old at] + entry_bytes(entry)
+
   put_byte(edit out, edit at, format.kind_code(entry.kind))
   put_varint(edit out, edit at, entry.tag)
   put_varint(edit out, edit at, entry.span.first)
@@ -53,5 +81,14 @@ fn put_entry(entry: Entry, edit out: [u8], edit at: Size) {
 }
 
 internal spec fn entries_of(items: [Item], width: Width) -> List<Entry> {
+  opaque
+
+  claim result.size <= items.size
+  claim every entry in result { entry.fits(width) }
+
   items.filter(item => item.entry().fits(width)).map(item => item.entry())
+}
+
+spec fn bytes_of(items: [Item], width: Width) -> List<u8> {
+  entries_of(items, width).flat_map(entry => entry_bytes(entry))
 }

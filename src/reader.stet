@@ -29,6 +29,9 @@ pub fn read(input: [u8]) -> Dump fails Damaged {
     }
   }
 
+  claim never panics
+  claim terminates
+
   if not input.starts_with(format.magic) { fail :not_a_dump }
   end = input.size - checksum_size
   if end < header_size or format.checksum(input[..end]) != input.load_le32(end) {
@@ -60,10 +63,23 @@ fn read_body(flags: u8, body: [u8]) -> Dump {
   var input = cursor.new(body)
   registers = read_registers(edit input, words)
   map = read_map(edit input, words.width.largest)
+  prove every contents: Contents {
+    if is_written_as(contents, flags, body) {
+      ((flags & format.flag_has_entries) != 0) == (contents.entries.size > 0)
+        and input.rest == entries_bytes(contents.entries) + ranges_bytes(0, contents.ranges)
+    }
+  }
+
   items = if (flags & format.flag_has_entries) != 0 {
     read_entries(edit input, words.width)
   } else {
     []
+  }
+
+  prove every contents: Contents {
+    if is_written_as(contents, flags, body) {
+      items == contents.entries and input.rest == ranges_bytes(0, contents.ranges)
+    }
   }
 
   saved = read_ranges(edit input, words.width.largest)
@@ -155,13 +171,43 @@ internal table reason_for(code: u8) -> Reason? {
 }
 
 fn read_entries(edit input: Cursor, width: Width) -> List<Entry> {
+  claim every written: List<Entry> {
+    if starts_with_entries(old input.rest, written, width) {
+      succeeds and result == written and old input.rest == entries_bytes(written) + input.rest
+    }
+  }
+
   var entries = List<Entry>()
-  while read_entry(edit input, width) is some(entry) { entries.push(entry) }
-  entries
+  loop {
+    invariant every written: List<Entry> {
+      if starts_with_entries(old input.rest, written, width) {
+        entries.size <= written.size
+          and entries == written[..entries.size]
+          and input.rest
+            == format.ended_entries(written[entries.size..])
+              + (old input.rest)[entries_bytes(written).size..]
+      }
+    }
+
+    decreases input.remaining()
+
+    entries.push(read_entry(edit input, width) else return entries)
+  }
 }
 
 // Returns none at the end of the entries.
 fn read_entry(edit input: Cursor, width: Width) -> Entry? {
+  claim if succeeds { input.remaining() < old input.remaining() }
+  claim if (old input.rest).starts_with([format.entries_end]) {
+    succeeds and result is none and input.rest == (old input.rest)[1..]
+  }
+
+  claim every written: Entry {
+    if written.fits(width) and (old input.rest).starts_with(entry_bytes(written)) {
+      succeeds and result == written and old input.rest == entry_bytes(written) + input.rest
+    }
+  }
+
   code = input.u8()
   if code == format.entries_end { return none }
   tag = u16.of(input.varint()) else fail Damaged.malformed

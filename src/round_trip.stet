@@ -2,9 +2,11 @@
 
 import ./chooser { Scratch }
 import ./dump { Dump, Reason }
+import ./format { Contents, covers }
 import ./item { Item }
 import ./machine { Machine }
 import ./memory { Kind }
+import ./span { Span }
 import ./writer
 
 pub spec fn is_true_of(found: Dump, crashed: Machine) -> Bool {
@@ -64,11 +66,24 @@ pub proof fn reads_back<n>(
   bytes: [u8],
 ) {
   require writer.is_dump_of(bytes, crashed, items, count, scratch), bytes.size <= Size.max_items()
+  require items.size <= Size.max_items()
 
   claim is_true_of(dump.read(bytes), crashed) and has_choice(dump.read(bytes), scratch)
   claim every address: u64 { dump.read(bytes).has(address) == scratch.plan.has(address) }
 
   map_limit = writer.map_limit_of(bytes, crashed, items, count, scratch)
+  contents = writer.contents_of(crashed, map_limit, items, count, scratch)
   writer.contents_are_true(crashed, map_limit, items, count, scratch)
-  dump.reads_contents(bytes, writer.contents_of(crashed, map_limit, items, count, scratch))
+  dump.reads_contents(bytes, contents)
+  if dump.read(bytes) returns found { says_truth(found, contents, crashed, scratch.plan.chosen()) }
+}
+
+proof fn says_truth(found: Dump, contents: Contents, crashed: Machine, ranges: [Span]) {
+  require found.says(contents), writer.is_open(crashed.memory, ranges)
+  require contents.words == crashed.cpu.words, contents.registers == crashed.registers
+  require contents.ranges == writer.filled(crashed.memory, ranges)
+  require every stretch in contents.map { writer.is_true_in(crashed.memory, stretch) }
+
+  claim is_true_of(found, crashed) and found.saved.map(range => range.span) == ranges
+  claim every address: u64 { found.has(address) == covers(ranges, address) }
 }

@@ -253,6 +253,126 @@ internal fn after_items<n>(scratch: Scratch<n>, machine: Machine, items: [Item])
   after
 }
 
+internal proof fn same_items<n>(s: Scratch<n>, a: Machine, b: Machine, items: [Item]) {
+  require a.looks_like(b), a.has_pointers()
+
+  claim after_items(s, a, items) == after_items(s, b, items)
+
+  passes = min(
+    Scratch<n>.save_items.given(s, a, items).passes(),
+    Scratch<n>.save_items.given(s, b, items).passes(),
+  )
+  prove every i in 0..passes + 1 {
+    Scratch<n>.save_items.given(s, a, items).after(i).self
+      == Scratch<n>.save_items.given(s, b, items).after(i).self
+  } by {
+    if i > 0 {
+      same_round(
+        Scratch<n>.save_items.given(s, a, items).after(i - 1).self,
+        a,
+        b,
+        items,
+        (i - 1) * addresses_in_turn,
+      )
+    }
+  }
+}
+
+fn after_round<n>(scratch: Scratch<n>, machine: Machine, items: [Item], start: Size) -> Scratch<n> {
+  require machine.has_pointers()
+
+  var after = copy scratch
+  after.take_round(machine, items, start)
+  after
+}
+
+proof fn same_round<n>(s: Scratch<n>, a: Machine, b: Machine, items: [Item], start: Size) {
+  require a.looks_like(b), a.has_pointers()
+
+  claim after_round(s, a, items, start) == after_round(s, b, items, start)
+
+  passes = min(
+    Scratch<n>.take_round.given(s, a, items, start).passes(),
+    Scratch<n>.take_round.given(s, b, items, start).passes(),
+  )
+  prove every i in 0..passes + 1 {
+    Scratch<n>.take_round.given(s, a, items, start).after(i).self
+      == Scratch<n>.take_round.given(s, b, items, start).after(i).self
+  } by {
+    if i > 0 {
+      same_turn(
+        Scratch<n>.take_round.given(s, a, items, start).after(i - 1).self,
+        a,
+        b,
+        items[i - 1],
+        start,
+      )
+    }
+  }
+}
+
+fn after_turn<n>(scratch: Scratch<n>, machine: Machine, item: Item, start: Size) -> Scratch<n> {
+  require machine.has_pointers()
+
+  var after = copy scratch
+  after.take_turn(machine, item, start)
+  after
+}
+
+proof fn same_turn<n>(s: Scratch<n>, a: Machine, b: Machine, item: Item, start: Size) {
+  require a.looks_like(b), a.has_pointers()
+
+  claim after_turn(s, a, item, start) == after_turn(s, b, item, start)
+
+  passes = min(
+    Scratch<n>.take_turn.given(s, a, item, start).passes(),
+    Scratch<n>.take_turn.given(s, b, item, start).passes(),
+  )
+  prove every i in 0..passes + 1 {
+    Scratch<n>.take_turn.given(s, a, item, start).after(i).self
+        == Scratch<n>.take_turn.given(s, b, item, start).after(i).self
+      and Scratch<n>.take_turn.given(s, a, item, start).after(i).position
+        == Scratch<n>.take_turn.given(s, b, item, start).after(i).position
+  } by {
+    if i > 0 {
+      position = Scratch<n>.take_turn.given(s, a, item, start).after(i - 1).position
+      if item.run_within(position, start + addresses_in_turn) is some(part) {
+        same_cover(
+          Scratch<n>.take_turn.given(s, a, item, start).after(i - 1).self,
+          a,
+          b,
+          part,
+          item.entry().leading_end(),
+        )
+      }
+    }
+  }
+}
+
+fn after_cover<n>(
+  scratch: Scratch<n>,
+  machine: Machine,
+  part: Span,
+  from: End,
+) -> (Scratch<n>, Size) {
+  require machine.has_pointers(), part.last - part.first < u16.max_value()
+
+  var after = copy scratch
+  count = after.cover(machine, part, from)
+  (after, count)
+}
+
+proof fn same_cover<n>(s: Scratch<n>, a: Machine, b: Machine, part: Span, from: End) {
+  require a.looks_like(b), a.has_pointers(), part.last - part.first < u16.max_value()
+
+  claim after_cover(s, a, part, from) == after_cover(s, b, part, from)
+
+  zone = a.memory.zone_at(part.end(from))
+  if zone.kind == :open {
+    same_save(s, a, b, zone, part.overlap(zone.span), from, 0, Step.pointer.cost, a.stack)
+  }
+}
+
 // ## The search
 
 internal fn after_leads<n>(scratch: Scratch<n>, machine: Machine) -> Scratch<n> {

@@ -16,6 +16,12 @@ spec fn is_written_as(contents: Contents, flags: u8, body: [u8]) -> Bool {
   contents.is_well_formed() and flags == contents.flags() and body == contents.body()
 }
 
+spec fn starts_with_entries(bytes: [u8], entries: [Entry], width: Width) -> Bool {
+  entries.size > 0
+    and (every entry in entries { entry.fits(width) })
+    and bytes.starts_with(entries_bytes(entries))
+}
+
 spec fn are_same(saved: [Saved], ranges: [Range]) -> Bool {
   saved.size == ranges.size and every i in 0..saved.size {
     saved[i].span == ranges[i].span and saved[i].bytes == ranges[i].bytes

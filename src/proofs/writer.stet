@@ -47,7 +47,7 @@ internal spec fn contents_of<n>(
   count: Size,
   scratch: Scratch<n>,
 ) -> Contents {
-  entries = entries_of(items.first_items(count), machine.cpu.words.width)
+  entries = entries_of(items[..min(count, items.size)], machine.cpu.words.width)
   Contents {
     words: machine.cpu.words,
     scratch_ran_out: scratch.ran_out(),
@@ -76,7 +76,7 @@ spec fn map_of(machine: Machine, address: Int, limit: Int) -> List<Stretch> {
   [Stretch { span, code: map_code(zone.kind) }] + map_of(machine, span.last + 1, left)
 }
 
-spec fn filled(memory: Memory, spans: [Span]) -> List<Range> {
+internal spec fn filled(memory: Memory, spans: [Span]) -> List<Range> {
   spans.map(span => Range { span, bytes: memory.bytes_at(span.first, span.size()) })
 }
 
@@ -101,7 +101,8 @@ internal proof fn contents_are_true<n>(
 ) {
   require machine.is_valid(),
     is_open(machine.memory, scratch.plan.chosen()),
-    0 <= map_limit <= 1 << 48
+    0 <= map_limit <= 1 << 48,
+    items.size <= Size.max_items()
 
   spec contents = contents_of(machine, map_limit, items, count, scratch)
   claim contents.is_well_formed()
@@ -136,13 +137,15 @@ pub proof fn same_steps<n>(
   spec with_oldest = chooser.after_oldest_frames(mapped, a, options.stack_bytes)
   spec listed = Listing(items, a.cpu.words.width, with_oldest.plan.room)
   spec with_entries = after_giving_up(with_oldest, listed.size)
-  spec chosen = chooser.after_leads(with_entries, a)
+  spec with_items = chooser.after_items(with_entries, a, items[..listed.count])
+  spec chosen = chooser.after_leads(with_items, a)
   claim a.is_valid() == b.is_valid()
   claim if a.is_valid() and smallest_size(a) <= budget {
     rooted == with_roots(s, b, budget, options)
       and size_of_map(a, limit) == size_of_map(b, limit)
       and with_oldest == chooser.after_oldest_frames(mapped, b, options.stack_bytes)
-      and chosen == chooser.after_leads(with_entries, b)
+      and with_items == chooser.after_items(with_entries, b, items[..listed.count])
+      and chosen == chooser.after_leads(with_items, b)
       and if is_open(a.memory, chosen.plan.chosen()) {
         contents_of(a, limit, items, listed.count, chosen)
           == contents_of(b, limit, items, listed.count, chosen)
@@ -151,7 +154,8 @@ pub proof fn same_steps<n>(
     same_roots(s, a, b, budget, options)
     same_map(a, b, 0, limit)
     chooser.same_oldest_frames(mapped, a, b, options.stack_bytes)
-    chooser.same_leads(with_entries, a, b)
+    chooser.same_items(with_entries, a, b, items[..listed.count])
+    chooser.same_leads(with_items, a, b)
     same_contents(chosen, a, b, limit, items, listed.count)
   }
 
