@@ -112,9 +112,29 @@ pub fn Dump.word_at(self, address: u64) -> u64 fails Missing {
 // Returns the saved bytes of one of `items`, as far as they go unbroken in its order. A log's come
 // oldest first, and the others' in order of address.
 pub fn Dump.contents(self, entry: Entry) -> ItemContents {
+  // They're the item's own bytes, from the start of its order, with none skipped.
+  claim result.bytes.size <= entry.size() and every position in 0..result.bytes.size {
+    index = if entry.goes_downward() { result.bytes.size - 1 - position } else { position }
+    @holds(entry.address_at(position), result.bytes[index])
+  }
+
+  // They only stop short at an address that isn't saved, and that's the one that's named.
+  claim (result.missing is none) == (result.bytes.size == entry.size())
+  claim if result.missing is some(missing) and entry.span.last <= @words.width.largest {
+    missing.address == entry.address_at(result.bytes.size)
+      and not @has(missing.address)
+      and @gives(missing.address, missing.reason)
+  }
+
+  claim terminates
+
   from = entry.leading_end()
   var bytes = List<u8>(), missing: Missing? = none
   while entry.run_from(bytes.size) is some(run) {
+    invariant bytes.size <= entry.size() and missing is none
+    invariant every position, byte in bytes { @holds(entry.address_at(position), byte) }
+    decreases entry.size() - bytes.size
+
     byte = @byte_at(run.end(from)) catch first_missing {
       missing = first_missing
       break

@@ -50,6 +50,8 @@ internal fn Item.run_within(self, position: Size, end: Int) -> Span? {
 
 // Returns the end of each run that comes first in the item's order.
 internal fn Entry.leading_end(self) -> End {
+  claim (result == :last) == @goes_downward()
+
   match @kind {
     :block => :first
     :log(_) => :last
@@ -60,6 +62,11 @@ internal fn Entry.leading_end(self) -> End {
 // Returns the item's addresses from a position in its order, up to where it ends or a log wraps.
 // It's none if the item isn't that long.
 internal fn Entry.run_from(self, position: Size) -> Span? {
+  claim (result is none) == (position >= @size())
+  claim if result is some(run) {
+    @address_at(position) == if @goes_downward() { run.last } else { run.first }
+  }
+
   match @kind {
     :block => @span.skip(u64(position), :first)
     :log(count) => log_run(@span, count, u64(position))
@@ -83,4 +90,36 @@ fn log_run(ring: Span, count: u64, age: u64) -> Span? {
   offset = if number <= last_offset { number } else { number % (last_offset + 1) }
   older = min(offset, last_offset - age)
   Span { first: ring.first + (offset - older), last: ring.first + offset }
+}
+
+// ## An item's order, for proofs
+
+// How many addresses the item has.
+pub spec fn Entry.size(self) -> Int {
+  claim 0 <= result <= @span.size()
+
+  match @kind {
+    :log(count) => min(count, @span.size())
+    :task(pointer) if not @goes_downward() => @span.last + 1 - pointer
+    else => @span.size()
+  }
+}
+
+pub spec fn Entry.goes_downward(self) -> Bool {
+  match @kind {
+    :block => false
+    :log(_) => true
+    :task(pointer) => not @span.first <= pointer <= @span.last + 1
+  }
+}
+
+// The address at a position in the item's order.
+pub spec fn Entry.address_at(self, position: Int) -> Int {
+  claim if 0 <= position < @size() { @span.first <= result <= @span.last }
+
+  match @kind {
+    :block => @span.first + position
+    :log(count) => @span.first + (count - 1 - position) % @span.size()
+    :task(pointer) => if @goes_downward() { @span.last - position } else { pointer + position }
+  }
 }
