@@ -48,22 +48,27 @@ pub fn write<n>(
   // At least this much is left after the registers, since the format's own bytes are at most 18.
   spec room = old out.size - crashed.registers.size * crashed.cpu.words.width.bytes - 18
 
+  spec before_items = writer.before_items(old scratch, crashed, out.size, options)
+
   claim if crashed.is_valid() and room >= 0 { succeeds }
   claim if succeeds { result <= out.size } else { out == old out }
 
   // `read` accepts the dump. It has the machine's registers and the ranges that were chosen, each
   // byte is the machine's own and isn't private, and each reason that it gives is true. The top of
-  // the stack gets all the room that its header of at most 20 bytes leaves.
+  // the stack gets all the room that its header of at most 20 bytes leaves. Nothing that was chosen
+  // before the items is lost to them, and they're listed in order.
   claim if succeeds {
     found = read(out[..result])
     round_trip.is_true_of(found, crashed)
       and round_trip.has_choice(found, scratch)
       and round_trip.has_stack_top(found, crashed, min(options.stack_bytes, room - 20))
+      and round_trip.has_all_of(found, before_items)
+      and round_trip.lists(found, items)
   } by {
     round_trip.reads_back(
       crashed,
       items,
-      writer.listed_count(old scratch, crashed, out.size, options, items),
+      writer.listed_count(before_items, crashed, items),
       scratch,
       out[..result],
     )

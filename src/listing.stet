@@ -89,6 +89,15 @@ internal spec fn entries_of(items: [Item], width: Width) -> List<Entry> {
   items.filter(item => item.entry().fits(width)).map(item => item.entry())
 }
 
+internal proof fn entries_start_alike(items: [Item], count: Int, width: Width) {
+  require 0 <= count <= items.size
+
+  claim entries_of(items[..count], width).is_prefix_of(entries_of(items, width))
+
+  prove entries_of(items, width)
+    == entries_of(items[..count], width) + entries_of(items[count..], width)
+}
+
 spec fn bytes_of(items: [Item], width: Width) -> List<u8> {
   entries_of(items, width).flat_map(entry => entry_bytes(entry))
 }

@@ -4,6 +4,7 @@ import ./chooser { Scratch }
 import ./dump { Dump, Reason }
 import ./format { Contents, covers }
 import ./item { Item }
+import ./listing { entries_of }
 import ./machine { Machine }
 import ./memory { Kind }
 import ./span { Span }
@@ -58,6 +59,19 @@ pub spec fn has_stack_top(found: Dump, crashed: Machine, size: Int) -> Bool {
   }
 }
 
+pub spec fn has_all_of<n>(found: Dump, earlier: Scratch<n>) -> Bool {
+  every address: u64 {
+    if earlier.plan.has(address) { found.has(address) }
+  }
+}
+
+// Whether the dump lists the first of the items that fit the machine's word, each as it was given,
+// and says that one was dropped exactly when it has fewer than all.
+pub spec fn lists(found: Dump, items: [Item]) -> Bool {
+  found.items.is_prefix_of(entries_of(items, found.words.width))
+    and found.item_was_dropped == (found.items.size < items.size)
+}
+
 pub proof fn reads_back<n>(
   crashed: Machine,
   items: [Item],
@@ -69,11 +83,13 @@ pub proof fn reads_back<n>(
   require items.size <= Size.max_items()
 
   claim is_true_of(dump.read(bytes), crashed) and has_choice(dump.read(bytes), scratch)
+  claim lists(dump.read(bytes), items)
   claim every address: u64 { dump.read(bytes).has(address) == scratch.plan.has(address) }
 
   map_limit = writer.map_limit_of(bytes, crashed, items, count, scratch)
   contents = writer.contents_of(crashed, map_limit, items, count, scratch)
   writer.contents_are_true(crashed, map_limit, items, count, scratch)
+  listing.entries_start_alike(items, min(count, items.size), crashed.cpu.words.width)
   dump.reads_contents(bytes, contents)
   if dump.read(bytes) returns found { says_truth(found, contents, crashed, scratch.plan.chosen()) }
 }

@@ -61,6 +61,13 @@ pub fn write<n>(
       and out[..result] == contents_of(machine, limit, items, expected.count, scratch).encoding()
   }
 
+  // Items cost nothing that was chosen before them.
+  claim if succeeds {
+    every address: u64 {
+      if with_oldest.plan.has(address) { scratch.plan.has(address) }
+    }
+  }
+
   // The dump says what the machine held, in the ranges that were chosen.
   claim if succeeds {
     is_dump_of(out[..result], machine, items, expected.count, scratch)

@@ -175,20 +175,25 @@ fn with_roots<n>(
   after
 }
 
-// How many of the items have been looked at when the room for entries runs out.
-pub spec fn listed_count<n>(
+// The Scratch once all that comes before the items has been chosen. It isn't told what they are.
+pub spec fn before_items<n>(
   scratch: Scratch<n>,
   machine: Machine,
   budget: Size,
   options: Options,
-  items: [Item],
-) -> Size {
+) -> Scratch<n> {
   require machine.has_pointers(), smallest_size(machine) <= budget <= 1 << 48
 
   rooted = with_roots(scratch, machine, budget, options)
   mapped = after_giving_up(rooted, size_of_map(machine, min(options.map_bytes, rooted.plan.room)))
-  with_oldest = chooser.after_oldest_frames(mapped, machine, options.stack_bytes)
-  Listing(items, machine.cpu.words.width, with_oldest.plan.room).count
+  chooser.after_oldest_frames(mapped, machine, options.stack_bytes)
+}
+
+// How many of the items come before the first that has no room for its entry.
+pub spec fn listed_count<n>(before: Scratch<n>, machine: Machine, items: [Item]) -> Size {
+  require items.size <= Size.max_items(), before.plan.room <= 1 << 48
+
+  Listing(items, machine.cpu.words.width, before.plan.room).count
 }
 
 proof fn same_roots<n>(s: Scratch<n>, a: Machine, b: Machine, budget: Size, options: Options) {
