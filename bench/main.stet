@@ -1,6 +1,6 @@
 // Times the writer and the reader on a 64-bit machine with 256 MB of RAM.
 
-import crashdump { Cpu, Machine, Memory, Region, Scratch, Span, Words }
+import crashdump { Cpu, Item, Machine, Memory, Region, Scratch, Span, Words }
 import random
 import extra/timing
 
@@ -30,6 +30,13 @@ fn main() {
   dense = random_ram(1)
   one_secret = [Span(ram_start, 32)]
   many_secrets = List.filled_by(1000, i => Span(ram_start + u64(i) * 200_000, 32))
+  tasks = List.filled_by(16, i => {
+    span = Span(ram_start + u64(i + 1) * 0x1_0000, 0x1000)
+    Item { tag: u16(i), kind: :task(span.first + 0x800), span, limit: 256 }
+  })
+
+  // These are the slowest items, since they take every turn and never spend the budget.
+  unmapped = List.filled(100, Item { tag: 0, kind: :block, span: Span(0, 1 << 32), limit: 65_535 })
 
   // Each crash has its own stack pointer, so that the processor can't learn one by heart.
   crashes = timing.inputs(List.filled_by(64, i => stack.first + u64(i) * 1000 / 8 * 8))
@@ -52,18 +59,32 @@ fn main() {
       write(typical, many_secrets, top, edit scratch, edit out[..4096])
     })
 
+    for (name, items) in [("16 tasks", tasks), ("100 wild items", unmapped)] {
+      bench.time("write 4 KB, {name}", crashes, top => {
+        write(typical, one_secret, top, edit scratch, edit out[..4096], items)
+      })
+    }
+
     bench.time("read 4 KB, and list gaps", uploads, bytes => crashdump.read(bytes).left_out().size)
   })
 
   Console.print(report.text())
 }
 
-fn write(ram: [u8], private: [Span], top: u64, edit scratch: Scratch<256>, edit out: [u8]) -> Size {
+fn write(
+  ram: [u8],
+  private: [Span],
+  top: u64,
+  edit scratch: Scratch<256>,
+  edit out: [u8],
+  items: [Item] = [],
+) -> Size {
   regions = [Region { start: ram_start, bytes: ram }]
   registers = [top]
   crashdump.write(
     Machine { cpu, registers, stack, memory: Memory(regions, private) },
     edit scratch,
     edit out,
+    items: items,
   )
 }

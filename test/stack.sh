@@ -16,7 +16,7 @@ stet add "$package" local/crashdump
 for size in 1 64 4096 65536; do
   cat > handler.stet <<END
 import local/crashdump {
-  BadMachine, BadRegion, BudgetTooSmall, Cpu, Machine, Memory, Options, Region, Scratch, Span,
+  BadMachine, BadRegion, BudgetTooSmall, Cpu, Item, Machine, Memory, Options, Region, Scratch, Span,
 }
 
 pub type Lent { scratch: Scratch<$size> }
@@ -31,9 +31,10 @@ export fn on_crash(
   edit lent: Lent,
   edit out: [u8],
   options: Options,
+  items: [Item],
 ) -> Size fails BadMachine | BadRegion | BudgetTooSmall {
   machine = Machine { cpu, registers, stack, memory: Memory(regions, private) }
-  crashdump.write(machine, edit lent.scratch, edit out, options)
+  crashdump.write(machine, edit lent.scratch, edit out, options, items)
 }
 END
   stet release handler.stet --lib c --target x86_64-linux-gnu -o "out/$size"
