@@ -15,7 +15,6 @@ internal fn Listing.new(items: [Item], width: Width, room: Size) -> Listing {
   require room <= 1 << 48
 
   claim result.count <= items.size and result.size <= room
-
   claim {
     entries = entries_of(items[..result.count], width)
     result.size == entries_bytes(entries).size and result.has_dropped == (entries.size < items.size)
@@ -60,8 +59,8 @@ internal fn put_entries(items: [Item], width: Width, edit out: [u8], edit at: Si
     invariant (at > start) == (entries_of(items[..i], width).size > 0)
     invariant out[..at] == (old out)[..start] + bytes_of(items[..i], width)
 
-    prove bytes_of(items, width)
-      == bytes_of(items[..i + 1], width) + bytes_of(items[i + 1..], width)
+    // This shows that there's room. An importer's release can't find it without the lemma.
+    proof entries_split(items, i + 1, width)
     if item.entry().fits(width) { put_entry(item.entry(), edit out, edit at) }
   }
 
@@ -89,13 +88,13 @@ internal spec fn entries_of(items: [Item], width: Width) -> List<Entry> {
   items.filter(item => item.entry().fits(width)).map(item => item.entry())
 }
 
-internal proof fn entries_start_alike(items: [Item], count: Int, width: Width) {
+internal proof fn entries_split(items: [Item], count: Int, width: Width) {
   require 0 <= count <= items.size
 
-  claim entries_of(items[..count], width).is_prefix_of(entries_of(items, width))
-
-  prove entries_of(items, width)
-    == entries_of(items[..count], width) + entries_of(items[count..], width)
+  spec front = items[..count]
+  spec back = items[count..]
+  claim entries_of(items, width) == entries_of(front, width) + entries_of(back, width)
+  claim bytes_of(items, width) == bytes_of(front, width) + bytes_of(back, width)
 }
 
 spec fn bytes_of(items: [Item], width: Width) -> List<u8> {

@@ -89,7 +89,7 @@ pub proof fn reads_back<n>(
   map_limit = writer.map_limit_of(bytes, crashed, items, count, scratch)
   contents = writer.contents_of(crashed, map_limit, items, count, scratch)
   writer.contents_are_true(crashed, map_limit, items, count, scratch)
-  listing.entries_start_alike(items, min(count, items.size), crashed.cpu.words.width)
+  listing.entries_split(items, min(count, items.size), crashed.cpu.words.width)
   dump.reads_contents(bytes, contents)
   if dump.read(bytes) returns found { says_truth(found, contents, crashed, scratch.plan.chosen()) }
 }
