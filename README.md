@@ -1,5 +1,5 @@
 # crashdump
-A Stet package that chooses the most useful bytes of a crashed machine to fit a dump of a few kilobytes, by following pointers outward from the faulting stack. Its reader returns each saved byte, and lists everything that was left out. Machines can have 32-bit or 64-bit words, in either byte order.
+A Stet package that chooses the most useful bytes of a crashed machine to fit a dump of a few kilobytes, by following pointers outward from the faulting stack. A device can also ask for its log, its variables and its other tasks. The reader returns each saved byte, and lists everything that was left out. Machines can have 32-bit or 64-bit words, in either byte order.
 
 Add it to a project with `stet add DIR local/crashdump`, where DIR is this folder.
 
@@ -53,14 +53,18 @@ In this order, until the budget is spent:
 3. The link and return address of the top 16 frames (`Options.frames`), if the `Cpu` has a `frame_pointer`.
 4. Up to 256 bytes of a map that says why each address was left out (`Options.map_bytes`).
 5. If the stack pointer is lost, the oldest frames (see below).
-6. Other memory, in pieces of four words, lowest score first:
+6. An entry for each item, and then the items' bytes (see below).
+7. Other memory, in pieces of four words, lowest score first:
 
 | Memory | Score |
 |-|-|
 | What the registers and the words of steps 2, 3 and 5 point to | 0 |
+| What an item's words point to | 2 |
 | The piece after one that's saved, including the rest of the stack | That one's, plus 1 |
 | What a word in a saved piece points to | That one's, plus 2 |
 | The piece before one that's saved | That one's, plus 3 |
+
+Memory gains nothing by being next to an item's bytes, unless that memory is in the crashed stack. There it scores 1 after them and 3 before them, as it would next to the top of the stack.
 
 Private memory is never saved or followed, and nor is a region marked `is_in_image`, since the receiver already has it. Each range has a header, usually of 2 to 5 bytes. Ranges are merged if they touch, or if the gap between them is no larger than the smallest header. The format is described in src/format.stet.
 
@@ -71,6 +75,65 @@ It's lost if it's below the stack, or above the place where the stack is empty, 
 
 The limit of this rule is that those are the oldest frames, and not the ones that crashed. On a deeper stack, the newest are only saved if the search or the frame pointer leads to them. Steps 1 to 4 still come first, so a pointer into the heap spends `stack_bytes` there, and a budget or a Scratch that those steps fill has no room for step 5. A corrupt pointer that lands inside the stack is believed.
 
+### Items: logs, variables and other tasks
+```stet
+import local/crashdump { Cpu, Item, Machine, Memory, Region, Scratch, Span, Words }
+
+fn main() {
+  // "booted; link down" has been written to a ring buffer of 12 bytes.
+  var ram = List.filled(0x10000, u8(7))
+  ram[0x1000..0x100c].copy_from(" downd; link")
+  regions = [Region { start: 0x2000_0000, bytes: ram }]
+  machine = Machine {
+    cpu: Cpu { words: Words { width: :bits32 }, stack_pointer: 0 },
+    registers: [0x2000_ff00],
+    stack: Span(0x2000_f000, 0x1000),
+    memory: Memory(regions, []),
+  }
+
+  // On the device. A log has its count of bytes written, and a task has its saved stack pointer.
+  items = [
+    Item { tag: 1, kind: :log(17), span: Span(0x2000_1000, 12), limit: 256 },
+    Item { tag: 2, kind: :task(0x2000_6800), span: Span(0x2000_6000, 0x1000), limit: 64 },
+  ]
+
+  var scratch = Scratch<128>(), out = [u8(0); 1024]
+  size = crashdump.write(machine, edit scratch, edit out, items: items)
+
+  // At the receiver, which needs no symbol table.
+  dump = crashdump.read(out[..size])
+  if dump.item_was_dropped { Console.print("Some items aren't listed.") }
+  for entry in dump.items {
+    contents = dump.contents(entry)
+    match entry.kind {
+      :log(_) => Console.print("log: {contents.bytes.utf8_lossy()}")  // log: d; link down
+      :task(pointer) => Console.print("task at {pointer.hex(8)}: {contents.bytes.size} bytes")
+      :block => Console.print("block {entry.tag}: {contents.bytes.size} bytes")
+    }
+
+    if contents.missing is some(missing) {
+      Console.print("{missing}")  // memory at 20006840 is missing (not chosen)
+    }
+  }
+}
+```
+
+A tag is any number up to 65,535, and needn't be unique. Items may overlap anything. Each kind puts its addresses in order:
+
+| Kind | Its order |
+|-|-|
+| `:block` | From its first address upward |
+| `:log(count)` | From the newest byte to the oldest. Byte k of the `count` that were ever written is at offset k modulo the size. Addresses that were never written aren't part of it. |
+| `:task(pointer)` | From the pointer up to the stack's end, with no red zone. A pointer just past the end means that it's empty. With one anywhere else outside, it's the whole stack, from the highest address downward. |
+
+Each item gets an entry, in the list's order, until one doesn't fit. That one and the rest are dropped. An entry takes at most 20 bytes on a 32-bit machine, and 35 on a 64-bit one. An item whose span, count or pointer doesn't fit the machine's word is dropped too, and the others carry on. None can make `write` fail, but make the span with `Span.unless_empty` if its place or size could be corrupt.
+
+The items with entries then take turns, round after round. A turn covers the item's next 16 addresses, and stops at its `limit` or its end. Addresses that can't be saved, or already are, count toward both the turn and the limit.
+
+Items come before the search, so generous limits can leave it no room. Each also takes one of the Scratch's ranges, or more if it wraps or has private bytes in it. And the search doesn't pass through an item, so if a block is only part of a struct, a pointer to that part no longer leads to the rest.
+
+With no items, a dump is as it always was. A reader from before there were items refuses one with any as `malformed`, so update the receiver first.
+
 ## Reading
 `read` fails if the dump's checksum is wrong, as when its upload was cut short.
 
@@ -80,12 +143,17 @@ The limit of this rule is that those are the oldest frames, and not the ones tha
 | `byte_at(address)`, `word_at(address)`, `bytes_at(address, size)` | All that was asked for, or else fails with the first `Missing` address and its reason |
 | `saved` | The saved ranges, with their bytes |
 | `left_out()` | Every other address, as ranges that are `not_chosen`, `private`, `in_image`, `unmapped`, or `unknown` if the map ran out of room |
+| `items` | An `Entry` for each item that's listed, in order, with its `tag`, `kind` and `span`. The kind has a task's pointer, or a log's count. |
+| `item_was_dropped` | Whether any item isn't listed |
+| `contents(entry)` | The item's saved `bytes`, as far as they go unbroken in its order, which may be past its limit. A log's are oldest first, and the others' are in order of address. `missing` is the first address that's missing, with its reason, or none if the item is whole. |
 
 ## Speed
 On one x86-64 core, a 4 KB dump of a machine with 256 MB takes about 14 µs to write, and 3 µs to read. The time depends mostly on the budget and on the number of private spans, and 1,000 of those make it 0.4 ms. bench/main.stet measures these. The map can take a pass over the regions too, which is about 6 ms if those 256 MB are given as pages of 4 KB.
 
+Asking for 16 tasks adds about 5 µs. A turn takes time even if it saves nothing, and each round looks at the whole list. So an item with the largest limit that's all unmapped costs about 70 µs, or 7 ms with 1,000 private spans. Keep limits as small as they need to be.
+
 ## What's proved
-Of `write`, whatever the machine's memory holds:
+Of `write`, whatever the machine's memory holds and whatever the items are:
 - It never panics, always ends, and never uses the heap.
 - A dump is never larger than its budget. The room that the writer counts as spent is exactly the size of what it writes.
 - A machine whose description is valid is refused only if the budget is too small for its registers, and a refusal leaves the buffer as it was.
@@ -96,11 +164,14 @@ Of a dump that's written and then read:
 - Each saved byte is the one that the machine had at that address. None is private or in the image.
 - Each reason that's given for a missing address is true, or is `unknown`.
 - If the stack pointer is inside the stack or the stack is empty, the top `stack_bytes` of the stack are saved, counting from the far end of the red zone, as far as the budget goes after the registers and 38 bytes for headers. The proof stops at the first byte that can't be saved, and at the end of a region.
+- It has every byte that steps 2, 3 and 5 chose, and those steps and the map don't depend on the items.
+- The items that it lists are the first of those that fit the machine's word, each with the tag, kind and span that it was given. It says that one was dropped exactly when it lists fewer than were given.
 - If any one byte of it is changed, `read` refuses it.
 
 Of the reader, on any input:
-- It never panics, and `read` and `left_out` always end.
+- It never panics, and `read`, `left_out` and `contents` always end.
 - `byte_at`, `word_at` and `bytes_at` return what was saved. Within the machine's addresses, they succeed exactly when all that they ask for is saved, and otherwise `byte_at` and `bytes_at` name the first address that's missing. `left_out` lists exactly the addresses that aren't saved, in order.
+- `contents` returns the saved bytes of the item's own addresses, from the start of its order, with none skipped. It says that the item is whole exactly when it returns them all. Otherwise, for an item within the machine's addresses, it names the next address in that order, which isn't saved.
 
 Of `Span.unless_empty`, for any start and size:
 - It never panics or uses the heap. It gives none exactly when the size is 0, fails exactly when the size is negative or runs past the last 64-bit address, and otherwise gives just the addresses that were asked for.
@@ -111,8 +182,10 @@ Stet proves generic code one size at a time, so the claims about writing are pro
 
 ## What's only tested
 The proofs say nothing of which memory is chosen after the top of the stack, or of how much. So these are tested, by example and on random machines:
-- The order in which memory is chosen, against a plain model. That includes the frame records, the oldest frames when the stack pointer is lost, a stack that has overflowed or has private bytes in it, and that a pointer into private memory leads to nothing near its target.
-- That at most 11 bytes of the budget go unused while there's more to save. With a Scratch that has filled up, that means while any saved range could grow.
+- The order in which memory is chosen, against a plain model. That includes the frame records, the oldest frames when the stack pointer is lost, the items' turns and scores, a stack that has overflowed or has private bytes in it, and that a pointer into private memory leads to nothing near its target.
+- That at most 11 bytes of the budget go unused while there's more to save. With a Scratch that has filled up, that means while any saved range could grow, and is only tested without items.
+- Which items fit the machine's word, that those are only dropped for lack of room, and how much room an entry takes.
+- That a dump with no items is as it was before there were any, by dumps that were worked by hand.
 - That ranges are merged across small gaps.
 - That the map has a reason for every address if it has room, and that cutting memory into more regions doesn't make it longer.
 - That a small Scratch gives the same dump as a large one, or else sets `scratch_ran_out`.

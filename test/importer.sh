@@ -18,14 +18,28 @@ expect_release() {
   [ "$first" = "$1" ] || { echo "expected '$1', but it printed '$first'"; exit 1; }
 }
 
+# Prints the nth example in README.md.
+readme_example() {
+  awk -v n="$1" '/^```$/ { is_code = 0 } is_code; /^```stet$/ { is_code = ++seen == n }' \
+    "$package/README.md"
+}
+
 # proved.stet lists 128, and not the others.
 for size in 3 100 128 4096; do
   echo "README.md's example, with Scratch<$size>"
-  awk '/^```$/ { exit } is_code; /^```stet$/ { is_code = 1 }' "$package/README.md" |
-    sed "s/Scratch<128>/Scratch<$size>/" > src/main.stet
+  readme_example 1 | sed "s/Scratch<128>/Scratch<$size>/" > src/main.stet
   grep -q "Scratch<$size>" src/main.stet
   expect_release "200003ff held 7"
 done
+
+echo "README.md's example of items"
+readme_example 2 > src/main.stet
+expect_release "log: d; link down"
+diff - printed <<'END'
+log: d; link down
+task at 20006800: 64 bytes
+memory at 20006840 is missing (not chosen)
+END
 
 echo "The demo, which makes the calls that the example doesn't"
 sed 's|^import crashdump|import local/crashdump|' "$package/demo/main.stet" > src/main.stet
@@ -33,20 +47,20 @@ expect_release "The dump has 1024 bytes."
 
 echo "A program that proves, for its own size of Scratch, that writing ends without a panic"
 cat > src/main.stet <<'END'
-import local/crashdump { Cpu, Machine, Memory, Scratch, Span, Words }
+import local/crashdump { Cpu, Item, Machine, Memory, Scratch, Span, Words }
 
-fn on_crash(machine: Machine, edit scratch: Scratch<100>, edit out: [u8]) -> Size {
+fn on_crash(machine: Machine, items: [Item], edit scratch: Scratch<100>, edit out: [u8]) -> Size {
   claim never panics
   claim terminates
 
-  crashdump.write(machine, edit scratch, edit out)
+  crashdump.write(machine, edit scratch, edit out, items: items)
 }
 
 fn main() {
   cpu = Cpu { words: Words { width: :bits32 }, stack_pointer: 0 }
   machine = Machine { cpu, registers: [0], stack: Span(0, 1), memory: Memory([], []) }
   var scratch = Scratch<100>(), out = [u8(0); 13]
-  Console.print("{on_crash(machine, edit scratch, edit out)} bytes")
+  Console.print("{on_crash(machine, [], edit scratch, edit out)} bytes")
 }
 END
 expect_release "13 bytes"
