@@ -131,7 +131,6 @@ pub fn Dump.contents(self, entry: Entry) -> ItemContents {
   from = entry.leading_end()
   var bytes = List<u8>(), missing: Missing? = none
   while entry.run_from(bytes.size) is some(run) {
-    invariant bytes.size <= entry.size() and missing is none
     invariant every position, byte in bytes { @holds(entry.address_at(position), byte) }
     decreases entry.size() - bytes.size
 

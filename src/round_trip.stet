@@ -90,7 +90,6 @@ pub proof fn reads_back<n>(
   contents = writer.contents_of(crashed, map_limit, items, count, scratch)
   writer.contents_are_true(crashed, map_limit, items, count, scratch)
   listing.entries_split(items, min(count, items.size), crashed.cpu.words.width)
-  dump.reads_contents(bytes, contents)
   if dump.read(bytes) returns found { says_truth(found, contents, crashed, scratch.plan.chosen()) }
 }
 

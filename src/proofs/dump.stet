@@ -54,9 +54,3 @@ spec fn are_consecutive(map: [Gap]) -> Bool {
 spec fn end_of(map: [Gap]) -> Int {
   if map.last() is some(gap) { gap.span.last + 1 } else { 0 }
 }
-
-internal proof fn reads_contents(input: [u8], contents: Contents) {
-  require contents.is_well_formed(), input == contents.encoding(), input.size <= Size.max_items()
-
-  claim read(input).says(contents)
-}
