@@ -1,7 +1,7 @@
 # Notes
 
 ## Open questions about the spec
-1. Should the search go on through an item's bytes? Say that a register points to a struct, and a block is just its first word. The pointer then leads to memory that's already saved, which has always been a dead end, so listing the block loses the rest of the struct. The ticket makes an exception only for the crashed stack, so that's the only one here.
+None.
 
 ## Rules that must always hold
 1. A dump is never larger than its budget.
