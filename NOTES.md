@@ -1,11 +1,11 @@
 # Notes
 
 ## Open questions about the spec
-None.
+1. Is it right that an item is dropped if its count or pointer is kept in private memory? The ticket doesn't name that case. Its entry would show the word, and the bytes that were saved would give it away too, so rule 2 comes first, and a word with any private byte counts as one that can't be read. A device that wants such an item has to leave that word out of its private spans, or give the value.
 
 ## Rules that must always hold
 1. A dump is never larger than its budget.
-2. No private byte is in a dump, and no pointer is followed into or out of private memory. Whatever private memory holds, the dump is the same.
+2. No private byte is in a dump, and no pointer is followed into or out of private memory. No item's count or pointer is read from it. Whatever private memory holds, the dump is the same.
 3. The reader gives the byte that the machine had, or says that it's missing. It never makes one up, and refuses a dump that was damaged on the way.
 4. Every address is either saved or listed as left out, and a reason that's given is true.
 5. The registers and the top of the stack are saved first, then the oldest frames if the stack pointer is lost (below the stack, or above where it's empty), then the items, and then memory in order of how directly live pointers lead to it.
@@ -13,9 +13,11 @@ None.
 7. An item's contents are an unbroken run of its own bytes, as the machine had them. They're never joined across a missing byte.
 8. Items never cost a dump anything that comes before them, and none can make a write fail.
 9. With no items, a dump is byte for byte what it was before there were items, and such dumps still read.
+10. A count or pointer that's read from memory gives the same dump, byte for byte, as that value given directly. If any byte of the word is unmapped, private or past the last address, the item is dropped, the others carry on, and the dump says so. No address makes a write fail or panic.
+11. Code that gives counts and pointers as values, or that reads dumps, needs no change for items that give addresses. The format is the same for both.
 
 ## Other rules
-- Privacy goes by address. A key that the program had loaded into a register, or copied to the stack, is saved like any other value. So is one that's visible at a second address, unless that is marked too. An item's tag, span, count and pointer are saved as they were given, even if its bytes are private.
+- Privacy goes by address. A key that the program had loaded into a register, or copied to the stack, is saved like any other value. So is one that's visible at a second address, unless that is marked too. An item's tag, span, count and pointer are saved as they were given or read, even if its bytes are private.
 - The reader lists every missing address, but past the end of the dump's map, the reason is `unknown`.
 - A budget that's too small for the registers is refused, and the failure says how many bytes are needed. That depends only on how many registers there are and how wide they are, so it can be found before a device ships.
 - The red zone is saved first, from its far end. So with no more than `red_zone` bytes to spare, a dump has nothing at or above the stack pointer.
@@ -27,6 +29,7 @@ None.
 - The walk of frames ends at a link that's null, unaligned, unreadable, past the stack's end, or no higher than the last.
 - Choosing stops at the first piece or turn that doesn't fit, which is saved in part. An entry that doesn't fit only ends the entries, and leaves its room to the turns and the search.
 - An item gets an entry even if it's empty, its limit is 0, or none of its bytes can be saved.
+- An item's count or pointer can be read from address 0, or from the stale part of the crashed stack. A block has neither, so saying that it gives an address changes nothing.
 - A task whose stack ends at the machine's last address can't be given as empty. The address just past it doesn't fit a word, so that item is dropped, and a pointer that has wrapped to 0 is outside the stack.
 - For memory next to an item's bytes to score, it's that memory which has to be in the crashed stack, and not the item.
 - Ranges are merged across a gap only if the gap can be saved, and is in the same region as the piece that's being added.
