@@ -1,9 +1,11 @@
-// A stopped machine's memory. The regions are hidden in this module, and `zone_at` is the only way
-// to their bytes, so the rest of the writer can neither save nor follow what's private.
+// A stopped machine's memory. The regions are hidden in this module, and `zone_at` and `read_word`
+// are the only ways to their bytes, so the rest of the writer can neither save nor follow what's
+// private.
 
 part proofs/memory
 
 import ./span { Span }
+import ./words { Words }
 
 // Memory that's mapped at `start`. If the receiver already has it in the firmware image, as with
 // code and constants, set `is_in_image`, and no room is spent on it.
@@ -220,6 +222,23 @@ internal fn Memory.copy_to(self, edit out: [u8], start: u64) {
     out[done..done + bytes.size].copy_from(bytes)
     done += bytes.size
   }
+}
+
+// Returns the word at any address, unless a byte of it is private or unmapped. It may be in several
+// regions, and in the image.
+internal fn Memory.read_word(self, address: u64, words: Words) -> u64? {
+  last = try address.checked_add(u64(words.width.bytes - 1))
+  if @private.any(span => span.first <= last and address <= span.last) { return none }
+
+  var bytes = [u8(0); 8]
+  for i in 0..words.width.bytes { bytes[i] = try @mapped_byte(address + u64(i)) }
+  words.load(bytes)
+}
+
+// This takes no notice of what's private.
+fn Memory.mapped_byte(self, address: u64) -> u8? {
+  region = try @regions.get(@regions.partition_point(region => region.start <= address) - 1)
+  region.bytes.get(try Int.of(address - region.start))
 }
 
 pub spec fn Memory.kind_at(self, address: Int) -> Kind {
