@@ -63,7 +63,7 @@ pub fn write<n>(
       and round_trip.has_choice(found, scratch)
       and round_trip.has_stack_top(found, crashed, min(options.stack_bytes, room - 20))
       and round_trip.has_all_of(found, before_items)
-      and round_trip.lists(found, items)
+      and round_trip.lists(found, crashed, items)
   } by {
     round_trip.reads_back(
       crashed,

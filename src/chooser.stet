@@ -7,7 +7,7 @@
 
 part proofs/chooser
 
-import ./item { Item }
+import ./item { Entry, Item }
 import ./leads { Lead, Leads, Step }
 import ./machine { Machine }
 import ./memory { Zone }
@@ -160,10 +160,7 @@ internal fn Scratch.save_items<n>(edit self, machine: Machine, items: [Item]) {
   claim if (old self).has_only_roots() { @has_only_roots() }
 
   for start in 0..Int(u16.max_value()) by addresses_in_turn {
-    if @plan.is_full or not items.any(item => item.reaches(start, machine.cpu.words.width)) {
-      return
-    }
-
+    if @plan.is_full or not items.any(item => item.reaches(start, machine)) { return }
     @take_round(machine, items, start)
   }
 }
@@ -175,12 +172,14 @@ fn Scratch.take_round<n>(edit self, machine: Machine, items: [Item], start: Size
   claim if (old self).has_only_roots() { @has_only_roots() }
 
   for item in items {
-    if item.reaches(start, machine.cpu.words.width) { @take_turn(machine, item, start) }
+    if start < item.limit and item.entry(machine) is some(entry) {
+      @take_turn(machine, entry, start, u16(min(start + addresses_in_turn, Int(item.limit))))
+    }
   }
 }
 
-// `start` is a position in the item's order.
-fn Scratch.take_turn<n>(edit self, machine: Machine, item: Item, start: Size) {
+// `start` and `end` are positions in the item's order.
+fn Scratch.take_turn<n>(edit self, machine: Machine, entry: Entry, start: Size, end: u16) {
   require machine.has_pointers()
 
   claim @plan.extends(old @plan, machine.memory)
@@ -188,10 +187,10 @@ fn Scratch.take_turn<n>(edit self, machine: Machine, item: Item, start: Size) {
 
   var position = start
   while not @plan.is_full {
-    decreases start + addresses_in_turn - position
+    decreases end - position
 
-    part = item.run_within(position, start + addresses_in_turn) else return
-    position += @cover(machine, part, item.entry().leading_end())
+    part = entry.run_within(position, end) else return
+    position += @cover(machine, part, entry.leading_end())
   }
 }
 

@@ -26,7 +26,8 @@ pub type Dump {
   // The items that the device asked for, in its order.
   pub readonly items: List<Entry>,
 
-  // One that it asked for isn't listed, since it had no room or didn't fit the machine's word.
+  // One that it asked for isn't listed, since it had no room, didn't fit the machine's word, or had
+  // a count or a pointer that couldn't be read.
   pub readonly item_was_dropped: Bool,
 }
   claim are_apart(@saved) and are_consecutive(@map)

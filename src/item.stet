@@ -1,12 +1,22 @@
 // The memory that a device asks for by name, and the order of its addresses. The writer saves an
 // item in that order, and the reader follows it to the first address that's missing.
 
+import ./machine { Machine }
 import ./span { End, Span }
 import ./words { Width }
 
 // The tag is the device's own name for the item, and needn't be unique. The writer goes through at
 // most `limit` of the item's addresses.
-pub data Item { tag: u16, kind: ItemKind, span: Span, limit: u16 }
+pub data Item {
+  tag: u16,
+  kind: ItemKind,
+  span: Span,
+  limit: u16,
+
+  // The kind has the address of the word that holds its count or pointer, and not the value. This
+  // isn't a case of ItemKind, since receivers match on that, and would have to handle it.
+  is_indirect: Bool = false,
+}
 
 // A `block` goes from its first address upward.
 //
@@ -20,7 +30,19 @@ pub type ItemKind = block | log(u64) | task(u64)
 // What a dump says of an item.
 pub data Entry { tag: u16, kind: ItemKind, span: Span }
 
-internal fn Item.entry(self) -> Entry { Entry { tag: @tag, kind: @kind, span: @span } }
+// Returns none if the item is dropped however much room there is. There's nowhere to keep an entry
+// for each item, so each step of the writer asks for it again.
+internal fn Item.entry(self, machine: Machine) -> Entry? {
+  kind: ItemKind = match @kind {
+    :log(address) if @is_indirect => :log(try machine.memory.read_word(address, machine.cpu.words))
+    :task(address) if @is_indirect =>
+      :task(try machine.memory.read_word(address, machine.cpu.words))
+    else => @kind
+  }
+
+  entry = Entry { tag: @tag, kind, span: @span }
+  if entry.fits(machine.cpu.words.width) { entry } else { none }
+}
 
 // Returns a log's count or a task's pointer.
 internal fn ItemKind.word(self) -> u64? {
@@ -35,17 +57,16 @@ internal fn Entry.fits(self, width: Width) -> Bool {
 }
 
 // Whether the writer goes as far as this position in the item's order.
-internal fn Item.reaches(self, position: Size, width: Width) -> Bool {
-  position < @limit and @entry().fits(width) and @entry().run_from(position) is not none
+internal fn Item.reaches(self, position: Size, machine: Machine) -> Bool {
+  position < @limit and @entry(machine) is some(entry) and entry.run_from(position) is not none
 }
 
-// Returns the run that starts at a position, cut off at position `end` or at the item's limit.
-internal fn Item.run_within(self, position: Size, end: Int) -> Span? {
-  claim if result is some(run) { run.size() <= min(end, @limit) - position }
+// Returns the run that starts at a position, cut off at position `end`.
+internal fn Entry.run_within(self, position: Size, end: Size) -> Span? {
+  claim if result is some(run) { run.size() <= end - position }
 
-  stop = min(end, Int(@limit))
-  if position >= stop { return none }
-  (try @entry().run_from(position)).keep(stop - position, @entry().leading_end())
+  if position >= end { return none }
+  (try @run_from(position)).keep(end - position, @leading_end())
 }
 
 // Returns the end of each run that comes first in the item's order.

@@ -1,32 +1,32 @@
 // Decides which items get entries in a dump, and writes those. Neither depends on what memory
-// holds.
+// holds, apart from the counts and pointers that are read from it.
 
 import ./format { entries_bytes, entries_end_size, entry_bytes }
 import ./item { Entry, Item }
+import ./machine { Machine }
 import ./varint { put_byte, put_varint, varint_size }
-import ./words { Width }
 
-// Of the first `count` items, each one that fits the machine's word has an entry. `size` is how
-// many bytes those take.
+// Of the first `count` items, each one that can have an entry does. `size` is how many bytes those
+// take.
 internal data Listing { count: Size, size: Size, has_dropped: Bool }
 
 // Takes the items in order, until one has no room.
-internal fn Listing.new(items: [Item], width: Width, room: Size) -> Listing {
+internal fn Listing.new(items: [Item], machine: Machine, room: Size) -> Listing {
   require room <= 1 << 48
 
   claim result.count <= items.size and result.size <= room
   claim {
-    entries = entries_of(items[..result.count], width)
+    entries = entries_of(items[..result.count], machine)
     result.size == entries_bytes(entries).size and result.has_dropped == (entries.size < items.size)
   }
 
   var size: Size = 0, has_dropped = false
   for index, item in items {
-    invariant size <= room and size == entries_bytes(entries_of(items[..index], width)).size
-    invariant has_dropped == (entries_of(items[..index], width).size < index)
+    invariant size <= room and size == entries_bytes(entries_of(items[..index], machine)).size
+    invariant has_dropped == (entries_of(items[..index], machine).size < index)
 
-    if item.entry().fits(width) {
-      grown = max(size, entries_end_size) + entry_size(item.entry())
+    if item.entry(machine) is some(entry) {
+      grown = max(size, entries_end_size) + entry_size(entry)
       if grown > room { return Listing { count: index, size, has_dropped: true } }
       size = grown
     } else {
@@ -47,21 +47,21 @@ fn entry_size(entry: Entry) -> Size {
   if entry.kind.word() is some(word) { size + varint_size(word) } else { size }
 }
 
-// Writes an entry for each item that fits the machine's word, and their end if there are any.
-internal fn put_entries(items: [Item], width: Width, edit out: [u8], edit at: Size) {
-  proved require at + entries_bytes(entries_of(items, width)).size <= out.size
-  claim at == old at + entries_bytes(entries_of(items, width)).size
-  claim out[..at] == (old out)[..old at] + entries_bytes(entries_of(items, width))
+// Writes an entry for each item that can have one, and their end if there are any.
+internal fn put_entries(items: [Item], machine: Machine, edit out: [u8], edit at: Size) {
+  proved require at + entries_bytes(entries_of(items, machine)).size <= out.size
+  claim at == old at + entries_bytes(entries_of(items, machine)).size
+  claim out[..at] == (old out)[..old at] + entries_bytes(entries_of(items, machine))
 
   start = at
   for i, item in items {
-    invariant at == start + bytes_of(items[..i], width).size
-    invariant (at > start) == (entries_of(items[..i], width).size > 0)
-    invariant out[..at] == (old out)[..start] + bytes_of(items[..i], width)
+    invariant at == start + bytes_of(items[..i], machine).size
+    invariant (at > start) == (entries_of(items[..i], machine).size > 0)
+    invariant out[..at] == (old out)[..start] + bytes_of(items[..i], machine)
 
     // This shows that there's room. An importer's release can't find it without the lemma.
-    proof entries_split(items, i + 1, width)
-    if item.entry().fits(width) { put_entry(item.entry(), edit out, edit at) }
+    proof entries_split(items, i + 1, machine)
+    if item.entry(machine) is some(entry) { put_entry(entry, edit out, edit at) }
   }
 
   if at > start { put_byte(edit out, edit at, format.entries_end) }
@@ -79,24 +79,24 @@ fn put_entry(entry: Entry, edit out: [u8], edit at: Size) {
   if entry.kind.word() is some(word) { put_varint(edit out, edit at, word) }
 }
 
-internal spec fn entries_of(items: [Item], width: Width) -> List<Entry> {
+internal spec fn entries_of(items: [Item], machine: Machine) -> List<Entry> {
   opaque
 
   claim result.size <= items.size
-  claim every entry in result { entry.fits(width) }
+  claim every entry in result { entry.fits(machine.cpu.words.width) }
 
-  items.filter(item => item.entry().fits(width)).map(item => item.entry())
+  items.filter_map(item => item.entry(machine))
 }
 
-internal proof fn entries_split(items: [Item], count: Int, width: Width) {
+internal proof fn entries_split(items: [Item], count: Int, machine: Machine) {
   require 0 <= count <= items.size
 
   spec front = items[..count]
   spec back = items[count..]
-  claim entries_of(items, width) == entries_of(front, width) + entries_of(back, width)
-  claim bytes_of(items, width) == bytes_of(front, width) + bytes_of(back, width)
+  claim entries_of(items, machine) == entries_of(front, machine) + entries_of(back, machine)
+  claim bytes_of(items, machine) == bytes_of(front, machine) + bytes_of(back, machine)
 }
 
-spec fn bytes_of(items: [Item], width: Width) -> List<u8> {
-  entries_of(items, width).flat_map(entry => entry_bytes(entry))
+spec fn bytes_of(items: [Item], machine: Machine) -> List<u8> {
+  entries_of(items, machine).flat_map(entry => entry_bytes(entry))
 }

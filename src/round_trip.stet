@@ -65,10 +65,10 @@ pub spec fn has_all_of<n>(found: Dump, earlier: Scratch<n>) -> Bool {
   }
 }
 
-// Whether the dump lists the first of the items that fit the machine's word, each as it was given,
-// and says that one was dropped exactly when it has fewer than all.
-pub spec fn lists(found: Dump, items: [Item]) -> Bool {
-  found.items.is_prefix_of(entries_of(items, found.words.width))
+// Whether the dump lists the first of the items that can have entries, each as it was given or
+// read, and says that one was dropped exactly when it has fewer than all.
+pub spec fn lists(found: Dump, crashed: Machine, items: [Item]) -> Bool {
+  found.items.is_prefix_of(entries_of(items, crashed))
     and found.item_was_dropped == (found.items.size < items.size)
 }
 
@@ -83,13 +83,13 @@ pub proof fn reads_back<n>(
   require items.size <= Size.max_items()
 
   claim is_true_of(dump.read(bytes), crashed) and has_choice(dump.read(bytes), scratch)
-  claim lists(dump.read(bytes), items)
+  claim lists(dump.read(bytes), crashed, items)
   claim every address: u64 { dump.read(bytes).has(address) == scratch.plan.has(address) }
 
   map_limit = writer.map_limit_of(bytes, crashed, items, count, scratch)
   contents = writer.contents_of(crashed, map_limit, items, count, scratch)
   writer.contents_are_true(crashed, map_limit, items, count, scratch)
-  listing.entries_split(items, min(count, items.size), crashed.cpu.words.width)
+  listing.entries_split(items, min(count, items.size), crashed)
   if dump.read(bytes) returns found { says_truth(found, contents, crashed, scratch.plan.chosen()) }
 }
 

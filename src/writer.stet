@@ -53,7 +53,7 @@ pub fn write<n>(
   spec limit = min(options.map_bytes, rooted.plan.room)
   spec mapped = after_giving_up(rooted, size_of_map(machine, limit))
   spec with_oldest = chooser.after_oldest_frames(mapped, machine, options.stack_bytes)
-  spec expected = Listing(items, machine.cpu.words.width, with_oldest.plan.room)
+  spec expected = Listing(items, machine, with_oldest.plan.room)
   spec with_entries = after_giving_up(with_oldest, expected.size)
   spec with_items = chooser.after_items(with_entries, machine, items[..expected.count])
   claim if succeeds {
@@ -86,8 +86,8 @@ pub fn write<n>(
   scratch.plan.give_up(map_size)
   scratch.save_oldest_frames(machine, options.stack_bytes)
 
-  listed = Listing(items, machine.cpu.words.width, scratch.plan.room)
-  put_entries(items[..listed.count], machine.cpu.words.width, edit out, edit at)
+  listed = Listing(items, machine, scratch.plan.room)
+  put_entries(items[..listed.count], machine, edit out, edit at)
   scratch.plan.give_up(listed.size)
   scratch.save_items(machine, items[..listed.count])
   scratch.follow_leads(machine)

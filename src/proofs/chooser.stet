@@ -299,50 +299,57 @@ proof fn same_round<n>(s: Scratch<n>, a: Machine, b: Machine, items: [Item], sta
     Scratch<n>.take_round.given(s, a, items, start).after(i).self
       == Scratch<n>.take_round.given(s, b, items, start).after(i).self
   } by {
-    if i > 0 {
+    if i > 0 and items[i - 1].entry(a) is some(entry) {
       same_turn(
         Scratch<n>.take_round.given(s, a, items, start).after(i - 1).self,
         a,
         b,
-        items[i - 1],
+        entry,
         start,
+        u16(min(start + addresses_in_turn, items[i - 1].limit)),
       )
     }
   }
 }
 
-fn after_turn<n>(scratch: Scratch<n>, machine: Machine, item: Item, start: Size) -> Scratch<n> {
+fn after_turn<n>(
+  scratch: Scratch<n>,
+  machine: Machine,
+  entry: Entry,
+  start: Size,
+  end: u16,
+) -> Scratch<n> {
   require machine.has_pointers()
 
   var after = copy scratch
-  after.take_turn(machine, item, start)
+  after.take_turn(machine, entry, start, end)
   after
 }
 
-proof fn same_turn<n>(s: Scratch<n>, a: Machine, b: Machine, item: Item, start: Size) {
+proof fn same_turn<n>(s: Scratch<n>, a: Machine, b: Machine, entry: Entry, start: Size, end: u16) {
   require a.looks_like(b), a.has_pointers()
 
-  claim after_turn(s, a, item, start) == after_turn(s, b, item, start)
+  claim after_turn(s, a, entry, start, end) == after_turn(s, b, entry, start, end)
 
   passes = min(
-    Scratch<n>.take_turn.given(s, a, item, start).passes(),
-    Scratch<n>.take_turn.given(s, b, item, start).passes(),
+    Scratch<n>.take_turn.given(s, a, entry, start, end).passes(),
+    Scratch<n>.take_turn.given(s, b, entry, start, end).passes(),
   )
   prove every i in 0..passes + 1 {
-    Scratch<n>.take_turn.given(s, a, item, start).after(i).self
-        == Scratch<n>.take_turn.given(s, b, item, start).after(i).self
-      and Scratch<n>.take_turn.given(s, a, item, start).after(i).position
-        == Scratch<n>.take_turn.given(s, b, item, start).after(i).position
+    Scratch<n>.take_turn.given(s, a, entry, start, end).after(i).self
+        == Scratch<n>.take_turn.given(s, b, entry, start, end).after(i).self
+      and Scratch<n>.take_turn.given(s, a, entry, start, end).after(i).position
+        == Scratch<n>.take_turn.given(s, b, entry, start, end).after(i).position
   } by {
     if i > 0 {
-      position = Scratch<n>.take_turn.given(s, a, item, start).after(i - 1).position
-      if item.run_within(position, start + addresses_in_turn) is some(part) {
+      position = Scratch<n>.take_turn.given(s, a, entry, start, end).after(i - 1).position
+      if entry.run_within(position, end) is some(part) {
         same_cover(
-          Scratch<n>.take_turn.given(s, a, item, start).after(i - 1).self,
+          Scratch<n>.take_turn.given(s, a, entry, start, end).after(i - 1).self,
           a,
           b,
           part,
-          item.entry().leading_end(),
+          entry.leading_end(),
         )
       }
     }

@@ -47,7 +47,7 @@ internal spec fn contents_of<n>(
   count: Size,
   scratch: Scratch<n>,
 ) -> Contents {
-  entries = entries_of(items[..min(count, items.size)], machine.cpu.words.width)
+  entries = entries_of(items[..min(count, items.size)], machine)
   Contents {
     words: machine.cpu.words,
     scratch_ran_out: scratch.ran_out(),
@@ -135,7 +135,7 @@ pub proof fn same_steps<n>(
   spec limit = min(options.map_bytes, rooted.plan.room)
   spec mapped = after_giving_up(rooted, size_of_map(a, limit))
   spec with_oldest = chooser.after_oldest_frames(mapped, a, options.stack_bytes)
-  spec listed = Listing(items, a.cpu.words.width, with_oldest.plan.room)
+  spec listed = Listing(items, a, with_oldest.plan.room)
   spec with_entries = after_giving_up(with_oldest, listed.size)
   spec with_items = chooser.after_items(with_entries, a, items[..listed.count])
   spec chosen = chooser.after_leads(with_items, a)
@@ -193,7 +193,7 @@ pub spec fn before_items<n>(
 pub spec fn listed_count<n>(before: Scratch<n>, machine: Machine, items: [Item]) -> Size {
   require items.size <= Size.max_items(), before.plan.room <= 1 << 48
 
-  Listing(items, machine.cpu.words.width, before.plan.room).count
+  Listing(items, machine, before.plan.room).count
 }
 
 proof fn same_roots<n>(s: Scratch<n>, a: Machine, b: Machine, budget: Size, options: Options) {

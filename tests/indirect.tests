@@ -1,0 +1,129 @@
+// Items that say where their count or pointer is kept.
+
+import crashdump {
+  Cpu, Dump, Item, ItemContents, Machine, Memory, Missing, Region, Scratch, Span, Words,
+}
+import ./helpers { Crash, cpu32, has, ram_start, saved_spans }
+
+fn log(count: u64) -> Item {
+  Item { tag: 0, kind: :log(count), span: Span(0x2000_1000, 16), limit: 16 }
+}
+
+fn task(pointer: u64) -> Item {
+  Item { tag: 0, kind: :task(pointer), span: Span(0x2000_6000, 0x100), limit: 32 }
+}
+
+fn log_at(address: u64) -> Item { Item { ..log(address), is_indirect: true } }
+fn task_at(address: u64) -> Item { Item { ..task(address), is_indirect: true } }
+
+// The word at 0x20000800 holds 20.
+fn crash_with(items: List<Item>) -> Crash {
+  var crash = Crash { items }
+  crash.store_bytes(0x2000_1000, "QRSTEFGHIJKLMNOP")
+  crash.store(0x2000_0800, 20)
+  crash
+}
+
+// Writes a dump of the same crash, on a machine with other regions or another Cpu.
+fn written_on(crash: Crash, regions: [Region], cpu: Cpu = cpu32) -> List<u8> {
+  registers = [crash.pointer]
+  machine = Machine { cpu, registers, stack: crash.stack, memory: Memory(regions, crash.private) }
+  var scratch = Scratch<128>(), out = [u8(0); 1024]
+  copy out[..crashdump.write(machine, edit scratch, edit out, items: crash.items)]
+}
+
+fn all_contents(dump: Dump) -> List<ItemContents> { dump.items.map(entry => dump.contents(entry)) }
+fn whole(bytes: [u8]) -> ItemContents { ItemContents { bytes, missing: none } }
+
+test "a log's count is read each time that a dump is written, and its word isn't saved" {
+  var crash = crash_with([log_at(0x2000_0800)])
+  dump = crash.dump(1024)
+  expect all_contents(dump) == [whole("EFGHIJKLMNOPQRST")] and dump.items[0].kind == :log(20)
+  expect not has(dump, 0x2000_0800)
+  expect crash.written(1024) == crash_with([log(20)]).written(1024)
+
+  crash.store(0x2000_0800, 3)
+  expect all_contents(crash.dump(1024)) == [whole("QRS")]
+}
+
+test "a task's pointer is read, and may turn out to be lost" {
+  var crash = crash_with([task_at(0x2000_0900)])
+  crash.store(0x2000_0900, 0x2000_60f0)
+  expect all_contents(crash.dump(1024)) == [whole(List.filled(16, u8(7)))]
+
+  crash.store(0x2000_0900, 0x2000_3000)
+  dump = crash.dump(1024)
+  expect all_contents(dump)[0].bytes.size == 32 and dump.items[0].kind == :task(0x2000_3000)
+  expect saved_spans(dump)[0] == Span(0x2000_60e0, 32) and not has(dump, 0x2000_3000)
+}
+
+test "an item whose word can't be read is dropped, and the others carry on" {
+  dump = crash_with([
+    Item { ..log_at(0x3000_0000), tag: 1 },
+    Item { ..task_at(0x2000_fffe), tag: 2 },
+    Item { ..log_at(0xffff_ffff_ffff_fffe), tag: 3 },
+    Item { ..log_at(0x2000_0800), tag: 4 },
+    Item { ..log(3), tag: 5 },
+  ]).dump(1024)
+
+  expect dump.items.map(entry => entry.tag) == [4, 5] and dump.item_was_dropped
+  expect all_contents(dump) == [whole("EFGHIJKLMNOPQRST"), whole("QRS")]
+}
+
+test "a word needn't be aligned, and can run across two regions" {
+  var crash = crash_with([log_at(0x2000_0801)])
+  crash.store_bytes(0x2000_0801, [0x14, 0, 0, 0])
+  regions = [
+    Region { start: ram_start, bytes: crash.ram[..0x802] },
+    Region { start: 0x2000_0802, bytes: crash.ram[0x802..] },
+  ]
+
+  expect written_on(crash, regions) == crash_with([log_at(0x2000_0800)]).written(1024)
+}
+
+test "a word can be in the image" {
+  crash = crash_with([log_at(0x0800_0000)])
+  image: [u8] = [3, 0, 0, 0]
+  regions = [
+    Region { start: 0x0800_0000, bytes: image, is_in_image: true },
+    Region { start: ram_start, bytes: crash.ram },
+  ]
+
+  dump = crashdump.read(written_on(crash, regions))
+  expect all_contents(dump) == [whole("QRS")] and not dump.item_was_dropped
+  expect dump.byte_at(0x0800_0000) fails Missing { address: 0x0800_0000, reason: :in_image }
+}
+
+test "a word has the machine's width and byte order" {
+  var crash = crash_with([log_at(0x2000_0800)])
+  crash.store_bytes(0x2000_0800, [0, 0, 0, 1, 0, 0, 0, 2])
+  cpu = Cpu { words: Words { width: :bits64, order: :big }, stack_pointer: 0 }
+  dump = crashdump.read(written_on(crash, [Region { start: ram_start, bytes: crash.ram }], cpu))
+  expect dump.items[0].kind == :log(4_294_967_298)
+  expect all_contents(dump) == [whole("STEFGHIJKLMNOPQR")]
+}
+
+test "an item whose word has a private byte is dropped, and nothing of it is saved" {
+  var crash = crash_with([each(log_at(0x2000_0800), task_at(0x2000_0800))])
+  crash.private = [Span(0x2000_0800 + u64(each(0..4)), 1)]
+  dump = crash.dump(1024)
+  expect dump.items.is_empty() and dump.item_was_dropped
+  expect dump.saved == Crash { ..crash, items: [] }.dump(1024).saved
+}
+
+test "an address that's too wide for the machine isn't cut down" {
+  dump = crash_with([log_at(0x1_2000_0800)]).dump(1024)
+  expect dump.items.is_empty() and dump.item_was_dropped
+}
+
+test "a word can be in the stale part of the crashed stack" {
+  var crash = crash_with([log_at(0x2000_f000)])
+  crash.store(0x2000_f000, 3)
+  expect all_contents(crash.dump(1024)) == [whole("QRS")]
+}
+
+test "a block has no word to read" {
+  block = Item { tag: 0, kind: :block, span: Span(0x2000_1000, 16), limit: 16 }
+  expect crash_with([Item { ..block, is_indirect: true }]).written(1024)
+    == crash_with([block]).written(1024)
+}
