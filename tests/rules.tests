@@ -1,6 +1,6 @@
 // The rules in NOTES.md, on random machines.
 
-import crashdump { BudgetTooSmall, Dump, Entry, Missing, Options, Scratch }
+import crashdump { BudgetTooSmall, Dump, Entry, Item, Missing, Options, Scratch, Span }
 import ./helpers { has, written }
 import ./samples { Block, Sample, addresses_of, goes_downward }
 
@@ -209,6 +209,24 @@ test "sound items are listed in order, for as long as there's room" (seed: Int) 
   }
 }
 
+test "a word that's read gives the same dump as its value, or else as an item that's too wide" (
+  seed: Int,
+  spare: Spare,
+) {
+  sample = Sample.with_items(seed)
+  too_wide = Item { tag: 0, kind: :log(1 << 32), span: Span(0, 1), limit: 1 }
+
+  // Nothing is too wide for a 64-bit machine, so there an item that can't be read stays as it is.
+  is_narrow = sample.cpu.words.width == :bits32
+  items =
+    sample.items.map(item => sample.made_direct(item) else if is_narrow { too_wide } else { item })
+  direct = Sample { ..sample, items }
+  budget = sample.least_budget() + each(spare, spare / 16)
+  var small = Scratch<2>()
+  expect sample.written(budget) == direct.written(budget)
+  expect sample.written_with(edit small, budget) == direct.written_with(edit small, budget)
+}
+
 // Whether two dumps give the same reason for an address, if both are missing it.
 fn agree_on(a: Dump, b: Dump, address: u64) -> Bool {
   _ = a.byte_at(address) catch missing {
@@ -225,7 +243,7 @@ test "items cost neither the top of the stack, the oldest frames nor the map" (
   sample = Sample.with_items(seed)
   budget = sample.least_budget() + spare / 8
   with_items = crashdump.read(sample.written(budget))
-  without = crashdump.read(Sample(seed).written(budget))
+  without = crashdump.read(Sample { ..sample, items: [] }.written(budget))
 
   (stack, size) = (sample.stack, u64(sample.options.stack_bytes))
   pointer = sample.registers[sample.cpu.stack_pointer]

@@ -82,11 +82,44 @@ pub fn Sample.new(seed: Int) -> Sample {
   }
 }
 
-// The same machine, with items that overlap anything, and are sometimes corrupt.
+// The same machine, with items that overlap anything, and are sometimes corrupt. Up to three more
+// have their count or pointer stored in its memory.
 pub fn Sample.with_items(seed: Int) -> Sample {
   var sample = Sample(seed), rng = random.new(~seed)
   sample.items = List.filled_by(1 + rng.below(6), _ => random_item(sample, edit rng))
+  for _ in 0..rng.below(4) {
+    address = wild(sample.blocks[0].start, sample.stack, sample.cpu.words, edit rng)
+      ^ if rng.below(12) == 0 { 1 << 32 } else { 0 }
+    item = sample.made_indirect(random_item(sample, edit rng), address)
+    sample.items.insert(rng.below(sample.items.size + 1), item)
+  }
+
   sample
+}
+
+// Stores as much of an item's word as is mapped, and returns an item that gives its address.
+fn Sample.made_indirect(edit self, item: Item, address: u64) -> Item {
+  if item.kind is :log(word) | :task(word) {
+    var bytes = copy word.le_bytes()[..@cpu.words.width.bytes]
+    if @cpu.words.order == :big { bytes.reverse() }
+    for i, byte in bytes {
+      at = address +% u64(i)
+      edit block = @blocks[@block_at(at) else continue]
+      block.bytes[Int(at - block.start)] = byte
+    }
+  }
+
+  Item { ..with_word(item, address), is_indirect: true }
+}
+
+fn with_word(item: Item, word: u64) -> Item {
+  kind: ItemKind = match item.kind {
+    :block => :block
+    :log(_) => :log(word)
+    :task(_) => :task(word)
+  }
+
+  Item { ..item, kind }
 }
 
 fn random_item(sample: Sample, edit rng: Rng) -> Item {
@@ -208,10 +241,26 @@ pub fn Sample.addresses(self) -> List<u64> {
   List.filled_by(extent, i => @blocks[0].start + u64(i)) + [0, @cpu.words.width.largest]
 }
 
-// The items that are only dropped for lack of room.
+// The item with its count or pointer as a value, or none if that can't be read.
+pub fn Sample.made_direct(self, item: Item) -> Item? {
+  if not item.is_indirect { return item }
+  direct = Item { ..item, is_indirect: false }
+  :log(address) | :task(address) = item.kind else return direct
+  size = @cpu.words.width.bytes
+  var word = u64(0)
+  for i in 0..size {
+    at = try address.checked_add(u64(if @cpu.words.order == :big { i } else { size - 1 - i }))
+    if @reason_at(at) == :private { return none }
+    word = word * 256 + u64(try @byte_at(at))
+  }
+
+  with_word(direct, word)
+}
+
+// The items that are only dropped for lack of room, each with its count or pointer as a value.
 pub fn Sample.sound_items(self) -> List<Item> {
   largest = @cpu.words.width.largest
-  @items.filter(item => {
+  @items.filter_map(item => @made_direct(item)).filter(item => {
     is_too_wide = item.kind is :log(word) | :task(word) and word > largest
     item.span.last <= largest and not is_too_wide
   })
