@@ -2,6 +2,7 @@
 // item in that order, and the reader follows it to the first address that's missing.
 
 import ./machine { Machine }
+import ./memory
 import ./span { End, Span }
 import ./words { Width }
 
@@ -111,6 +112,16 @@ fn log_run(ring: Span, count: u64, age: u64) -> Span? {
   offset = if number <= last_offset { number } else { number % (last_offset + 1) }
   older = min(offset, last_offset - age)
   Span { first: ring.first + (offset - older), last: ring.first + offset }
+}
+
+internal proof fn entry_is_same(item: Item, a: Machine, b: Machine) {
+  require a.looks_like(b)
+
+  claim item.entry(a) == item.entry(b)
+
+  if item.kind.word() is some(address) {
+    memory.reads_are_same(a.memory, b.memory, address, a.cpu.words)
+  }
 }
 
 // ## An item's order, for proofs

@@ -2,7 +2,7 @@
 // holds, apart from the counts and pointers that are read from it.
 
 import ./format { entries_bytes, entries_end_size, entry_bytes }
-import ./item { Entry, Item }
+import ./item { Entry, Item, entry_is_same }
 import ./machine { Machine }
 import ./varint { put_byte, put_varint, varint_size }
 
@@ -19,6 +19,9 @@ internal fn Listing.new(items: [Item], machine: Machine, room: Size) -> Listing 
     entries = entries_of(items[..result.count], machine)
     result.size == entries_bytes(entries).size and result.has_dropped == (entries.size < items.size)
   }
+
+  claim result.count == items.size
+    or entries_bytes(entries_of(items[..result.count + 1], machine)).size > room
 
   var size: Size = 0, has_dropped = false
   for index, item in items {
@@ -99,4 +102,33 @@ internal proof fn entries_split(items: [Item], count: Int, machine: Machine) {
 
 spec fn bytes_of(items: [Item], machine: Machine) -> List<u8> {
   entries_of(items, machine).flat_map(entry => entry_bytes(entry))
+}
+
+// ## Private memory
+
+internal proof fn same_entries(items: [Item], a: Machine, b: Machine) {
+  require a.looks_like(b)
+
+  claim entries_of(items, a) == entries_of(items, b)
+
+  prove every each in items { each.entry(a) == each.entry(b) } by { entry_is_same(each, a, b) }
+}
+
+internal proof fn same_listing(items: [Item], a: Machine, b: Machine, room: Size) {
+  require a.looks_like(b), room <= 1 << 48, items.size <= Size.max_items()
+
+  claim Listing(items, a, room) == Listing(items, b, room)
+
+  (x, y) = (Listing(items, a, room).count, Listing(items, b, room).count)
+  same_entries(items[..x], a, b)
+  same_entries(items[..y], a, b)
+  if x < y {
+    same_entries(items[..x + 1], a, b)
+    entries_split(items[..y], x + 1, b)
+  }
+
+  if y < x {
+    same_entries(items[..y + 1], a, b)
+    entries_split(items[..x], y + 1, a)
+  }
 }

@@ -227,16 +227,34 @@ internal fn Memory.copy_to(self, edit out: [u8], start: u64) {
 // Returns the word at any address, unless a byte of it is private or unmapped. It may be in several
 // regions, and in the image.
 internal fn Memory.read_word(self, address: u64, words: Words) -> u64? {
+  spec size = words.width.bytes
+
+  claim (result is not none) == every at in Int(address)..address + size { @is_readable(at) }
+  claim if result is some(word) { word == words.value_of(@bytes_at(address, size)) }
+
   last = try address.checked_add(u64(words.width.bytes - 1))
-  if @private.any(span => span.first <= last and address <= span.last) { return none }
+  if @private.first_where(span => span.first <= last and address <= span.last) is some(secret) {
+    prove not @is_readable(max(address, secret.first))
+    return none
+  }
 
   var bytes = [u8(0); 8]
-  for i in 0..words.width.bytes { bytes[i] = try @mapped_byte(address + u64(i)) }
+  for i in 0..words.width.bytes {
+    invariant every at in Int(address)..address + i { @is_readable(at) }
+    invariant every done in 0..i { bytes[done] == @byte_at(address + done) }
+
+    bytes[i] = try @mapped_byte(address + u64(i))
+  }
+
+  prove bytes[..size] == @bytes_at(address, size)
   words.load(bytes)
 }
 
 // This takes no notice of what's private.
 fn Memory.mapped_byte(self, address: u64) -> u8? {
+  claim (result is not none) == any region in @regions { region.has(address) }
+  claim if result is some(byte) { @holds(address, byte) }
+
   region = try @regions.get(@regions.partition_point(region => region.start <= address) - 1)
   region.bytes.get(try Int.of(address - region.start))
 }
@@ -253,6 +271,10 @@ internal spec fn Memory.is_open(self, span: Span) -> Bool {
   every address: u64 {
     if span.has(address) { @kind_at(address) == :open }
   }
+}
+
+internal spec fn Memory.is_readable(self, address: Int) -> Bool {
+  @kind_at(address) is :open | :in_image
 }
 
 internal spec fn Memory.lies_within(self, last: u64) -> Bool {
@@ -279,7 +301,7 @@ internal spec fn Memory.byte_at(self, address: Int) -> u8 {
     if @holds(address, byte) { result == byte }
   }
 
-  claim @kind_at(address) != :open or @holds(address, result)
+  claim not @is_readable(address) or @holds(address, result)
 
   region = @regions.first_where(region => region.has(address)) else return 0
   region.bytes[address - region.start]

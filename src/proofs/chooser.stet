@@ -258,6 +258,8 @@ internal proof fn same_items<n>(s: Scratch<n>, a: Machine, b: Machine, items: [I
 
   claim after_items(s, a, items) == after_items(s, b, items)
 
+  prove every each in items { each.entry(a) == each.entry(b) } by { entry_is_same(each, a, b) }
+
   passes = min(
     Scratch<n>.save_items.given(s, a, items).passes(),
     Scratch<n>.save_items.given(s, b, items).passes(),
@@ -290,6 +292,8 @@ proof fn same_round<n>(s: Scratch<n>, a: Machine, b: Machine, items: [Item], sta
   require a.looks_like(b), a.has_pointers()
 
   claim after_round(s, a, items, start) == after_round(s, b, items, start)
+
+  prove every each in items { each.entry(a) == each.entry(b) } by { entry_is_same(each, a, b) }
 
   passes = min(
     Scratch<n>.take_round.given(s, a, items, start).passes(),

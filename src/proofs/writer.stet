@@ -144,6 +144,7 @@ pub proof fn same_steps<n>(
     rooted == with_roots(s, b, budget, options)
       and size_of_map(a, limit) == size_of_map(b, limit)
       and with_oldest == chooser.after_oldest_frames(mapped, b, options.stack_bytes)
+      and listed == Listing(items, b, with_oldest.plan.room)
       and with_items == chooser.after_items(with_entries, b, items[..listed.count])
       and chosen == chooser.after_leads(with_items, b)
       and if is_open(a.memory, chosen.plan.chosen()) {
@@ -154,6 +155,7 @@ pub proof fn same_steps<n>(
     same_roots(s, a, b, budget, options)
     same_map(a, b, 0, limit)
     chooser.same_oldest_frames(mapped, a, b, options.stack_bytes)
+    listing.same_listing(items, a, b, with_oldest.plan.room)
     chooser.same_items(with_entries, a, b, items[..listed.count])
     chooser.same_leads(with_items, a, b)
     same_contents(chosen, a, b, limit, items, listed.count)
@@ -248,4 +250,5 @@ proof fn same_contents<n>(
   }
 
   same_map(a, b, 0, map_limit)
+  listing.same_entries(items[..min(count, items.size)], a, b)
 }
