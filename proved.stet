@@ -8,6 +8,7 @@ must not panic
 
 import crc
 import ./crashdump { Dump, Item, Machine, Memory, Options, Reason, Region, Scratch, Span }
+import ./src/item
 import ./src/round_trip
 import ./src/writer
 
@@ -98,7 +99,30 @@ fn private_bytes_make_no_difference<n>(
 
   first = written(a, scratch, buffer, options, items)
   second = written(b, scratch, buffer, options, items)
-  proof writer.same_steps(scratch, a, b, buffer.size, options, items)
+  proof item.private_bytes_change_no_item(items, a, b)
+  proof writer.same_steps(scratch, a, b, buffer.size, options, items, items)
+  first == second
+}
+
+// Any of the counts and pointers can be given by address or by value, and the dump is the same.
+fn addresses_make_no_difference<n>(
+  crashed: Machine,
+  scratch: Scratch<n>,
+  buffer: [u8],
+  options: Options,
+  items: [Item],
+  values: [Item],
+) -> Bool {
+  proved require items.size == values.size and every i in 0..items.size {
+    items[i] == values[i] or items[i].stands_for(values[i], crashed)
+  }
+
+  claim result
+
+  first = written(crashed, scratch, buffer, options, items)
+  second = written(crashed, scratch, buffer, options, values)
+  proof item.values_change_no_item(items, values, crashed)
+  proof writer.same_steps(scratch, crashed, crashed, buffer.size, options, items, values)
   first == second
 }
 
@@ -139,4 +163,5 @@ pub fn choose_sizes(crashed: Machine) {
 fn use_laws<n>(scratch: Scratch<n>, crashed: Machine) {
   _ = address_is_reported_truly(crashed, [], [], scratch, [], Options {}, [], 0)
   _ = private_bytes_make_no_difference(crashed, crashed, scratch, [], Options {}, [])
+  _ = addresses_make_no_difference(crashed, scratch, [], Options {}, [], [])
 }

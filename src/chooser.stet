@@ -7,7 +7,7 @@
 
 part proofs/chooser
 
-import ./item { Entry, Item, entry_is_same }
+import ./item { Entry, Item, are_alike }
 import ./leads { Lead, Leads, Step }
 import ./machine { Machine }
 import ./memory { Zone }

@@ -34,6 +34,13 @@ pub data Entry { tag: u16, kind: ItemKind, span: Span }
 // Returns none if the item is dropped however much room there is. There's nowhere to keep an entry
 // for each item, so each step of the writer asks for it again.
 internal fn Item.entry(self, machine: Machine) -> Entry? {
+  // It's never listed with a value that couldn't be read.
+  claim if @is_indirect and @kind.word() is some(address) and result is not none {
+    every at in Int(address)..address + machine.cpu.words.width.bytes {
+      machine.memory.is_readable(at)
+    }
+  }
+
   kind: ItemKind = match @kind {
     :log(address) if @is_indirect => :log(try machine.memory.read_word(address, machine.cpu.words))
     :task(address) if @is_indirect =>
@@ -114,16 +121,6 @@ fn log_run(ring: Span, count: u64, age: u64) -> Span? {
   Span { first: ring.first + (offset - older), last: ring.first + offset }
 }
 
-internal proof fn entry_is_same(item: Item, a: Machine, b: Machine) {
-  require a.looks_like(b)
-
-  claim item.entry(a) == item.entry(b)
-
-  if item.kind.word() is some(address) {
-    memory.reads_are_same(a.memory, b.memory, address, a.cpu.words)
-  }
-}
-
 // ## An item's order, for proofs
 
 // How many addresses the item has.
@@ -153,5 +150,57 @@ pub spec fn Entry.address_at(self, position: Int) -> Int {
     :block => @span.first + position
     :log(count) => @span.first + (count - 1 - position) % @span.size()
     :task(pointer) => if @goes_downward() { @span.last - position } else { pointer + position }
+  }
+}
+
+// ## Items that give the same dump
+
+// Whether two lists of items have the same entries and limits, each on its own machine.
+pub spec fn are_alike(xs: [Item], a: Machine, ys: [Item], b: Machine) -> Bool {
+  xs.size == ys.size and every i in 0..xs.size {
+    xs[i].entry(a) == ys[i].entry(b) and xs[i].limit == ys[i].limit
+  }
+}
+
+pub proof fn private_bytes_change_no_item(items: [Item], a: Machine, b: Machine) {
+  require a.looks_like(b)
+
+  claim are_alike(items, a, items, b)
+
+  prove every i in 0..items.size { items[i].entry(a) == items[i].entry(b) } by {
+    memory.reads_are_same(a.memory, b.memory, items[i].kind.word() else 0, a.cpu.words)
+  }
+}
+
+// Whether `value` is this item with the value in place of the address, and the machine has that
+// value there, in bytes that aren't private.
+pub spec fn Item.stands_for(self, value: Item, machine: Machine) -> Bool {
+  is_stored = match (@kind, value.kind) {
+    (:log(address), :log(word)) | (:task(address), :task(word)) => {
+      machine.memory.shows(address, word, machine.cpu.words)
+    }
+    else => false
+  }
+
+  is_stored and @is_indirect and value == Item { ..self, kind: value.kind, is_indirect: false }
+}
+
+pub proof fn values_change_no_item(items: [Item], values: [Item], machine: Machine) {
+  require items.size == values.size
+  require every i in 0..items.size {
+    items[i] == values[i] or items[i].stands_for(values[i], machine)
+  }
+
+  claim are_alike(items, machine, values, machine)
+
+  prove every i in 0..items.size { items[i].entry(machine) == values[i].entry(machine) } by {
+    if items[i] != values[i] {
+      memory.reads_what_it_shows(
+        machine.memory,
+        items[i].kind.word() else 0,
+        values[i].kind.word() else 0,
+        machine.cpu.words,
+      )
+    }
   }
 }

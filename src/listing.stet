@@ -2,7 +2,7 @@
 // holds, apart from the counts and pointers that are read from it.
 
 import ./format { entries_bytes, entries_end_size, entry_bytes }
-import ./item { Entry, Item, entry_is_same }
+import ./item { Entry, Item, are_alike }
 import ./machine { Machine }
 import ./varint { put_byte, put_varint, varint_size }
 
@@ -104,31 +104,31 @@ spec fn bytes_of(items: [Item], machine: Machine) -> List<u8> {
   entries_of(items, machine).flat_map(entry => entry_bytes(entry))
 }
 
-// ## Private memory
+// ## Items that are alike
 
-internal proof fn same_entries(items: [Item], a: Machine, b: Machine) {
-  require a.looks_like(b)
+internal proof fn same_entries(xs: [Item], a: Machine, ys: [Item], b: Machine, count: Int) {
+  require are_alike(xs, a, ys, b), 0 <= count <= xs.size
 
-  claim entries_of(items, a) == entries_of(items, b)
+  claim entries_of(xs[..count], a) == entries_of(ys[..count], b)
 
-  prove every each in items { each.entry(a) == each.entry(b) } by { entry_is_same(each, a, b) }
+  if count > 0 { same_entries(xs, a, ys, b, count - 1) }
 }
 
-internal proof fn same_listing(items: [Item], a: Machine, b: Machine, room: Size) {
-  require a.looks_like(b), room <= 1 << 48, items.size <= Size.max_items()
+internal proof fn same_listing(xs: [Item], a: Machine, ys: [Item], b: Machine, room: Size) {
+  require are_alike(xs, a, ys, b), room <= 1 << 48, xs.size <= Size.max_items()
 
-  claim Listing(items, a, room) == Listing(items, b, room)
+  claim Listing(xs, a, room) == Listing(ys, b, room)
 
-  (x, y) = (Listing(items, a, room).count, Listing(items, b, room).count)
-  same_entries(items[..x], a, b)
-  same_entries(items[..y], a, b)
+  // Neither stops before the other, since the next entry would then have had room.
+  (x, y) = (Listing(xs, a, room).count, Listing(ys, b, room).count)
+  same_entries(xs, a, ys, b, x)
   if x < y {
-    same_entries(items[..x + 1], a, b)
-    entries_split(items[..y], x + 1, b)
+    same_entries(xs, a, ys, b, x + 1)
+    entries_split(ys[..y], x + 1, b)
   }
 
   if y < x {
-    same_entries(items[..y + 1], a, b)
-    entries_split(items[..x], y + 1, a)
+    same_entries(xs, a, ys, b, y + 1)
+    entries_split(xs[..x], y + 1, a)
   }
 }

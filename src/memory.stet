@@ -293,6 +293,25 @@ pub spec fn Memory.holds(self, address: Int, byte: u8) -> Bool {
   }
 }
 
+// Whether the machine has this word at this address, and none of its bytes is private.
+internal spec fn Memory.shows(self, address: u64, word: u64, words: Words) -> Bool {
+  word <= words.width.largest and every i, byte in words.bytes_of(word) {
+    @holds(address + i, byte) and not @is_private(address + i)
+  }
+}
+
+internal proof fn reads_what_it_shows(memory: Memory, address: u64, word: u64, words: Words) {
+  require memory.shows(address, word, words)
+
+  claim memory.read_word(address, words) == word
+
+  prove every at in Int(address)..address + words.width.bytes { memory.is_readable(at) } by {
+    prove memory.holds(at, words.bytes_of(word)[at - address])
+  }
+
+  prove memory.bytes_at(address, words.width.bytes) == words.bytes_of(word)
+}
+
 // What the machine has at an address, which means nothing if that's unmapped.
 internal spec fn Memory.byte_at(self, address: Int) -> u8 {
   opaque

@@ -6,7 +6,7 @@ import ./format {
   Contents, Range, Stretch, are_apart, checksum_size, covers, header_size, map_end_size,
   ranges_size,
 }
-import ./item { Item }
+import ./item { Item, are_alike }
 import ./listing { Listing, entries_of, put_entries }
 import ./machine { BadMachine, Machine }
 import ./memory { Kind, Memory }

@@ -1,5 +1,6 @@
-// Each step of the choice does the same on two machines that differ only in private bytes. Where it
-// has a loop, the two runs are compared after each pass.
+// Each step of the choice does the same on two machines that differ only in private bytes, and with
+// two lists of items that are alike. Where it has a loop, the two runs are compared after each
+// pass.
 //
 // A claim can't make a call that edits its argument, so each step has a function that takes it on a
 // copy. Nothing but these proofs calls those.
@@ -253,27 +254,26 @@ internal fn after_items<n>(scratch: Scratch<n>, machine: Machine, items: [Item])
   after
 }
 
-internal proof fn same_items<n>(s: Scratch<n>, a: Machine, b: Machine, items: [Item]) {
-  require a.looks_like(b), a.has_pointers()
+internal proof fn same_items<n>(s: Scratch<n>, a: Machine, b: Machine, xs: [Item], ys: [Item]) {
+  require a.looks_like(b), a.has_pointers(), are_alike(xs, a, ys, b)
 
-  claim after_items(s, a, items) == after_items(s, b, items)
-
-  prove every each in items { each.entry(a) == each.entry(b) } by { entry_is_same(each, a, b) }
+  claim after_items(s, a, xs) == after_items(s, b, ys)
 
   passes = min(
-    Scratch<n>.save_items.given(s, a, items).passes(),
-    Scratch<n>.save_items.given(s, b, items).passes(),
+    Scratch<n>.save_items.given(s, a, xs).passes(),
+    Scratch<n>.save_items.given(s, b, ys).passes(),
   )
   prove every i in 0..passes + 1 {
-    Scratch<n>.save_items.given(s, a, items).after(i).self
-      == Scratch<n>.save_items.given(s, b, items).after(i).self
+    Scratch<n>.save_items.given(s, a, xs).after(i).self
+      == Scratch<n>.save_items.given(s, b, ys).after(i).self
   } by {
     if i > 0 {
       same_round(
-        Scratch<n>.save_items.given(s, a, items).after(i - 1).self,
+        Scratch<n>.save_items.given(s, a, xs).after(i - 1).self,
         a,
         b,
-        items,
+        xs,
+        ys,
         (i - 1) * addresses_in_turn,
       )
     }
@@ -288,29 +288,27 @@ fn after_round<n>(scratch: Scratch<n>, machine: Machine, items: [Item], start: S
   after
 }
 
-proof fn same_round<n>(s: Scratch<n>, a: Machine, b: Machine, items: [Item], start: Size) {
-  require a.looks_like(b), a.has_pointers()
+proof fn same_round<n>(s: Scratch<n>, a: Machine, b: Machine, xs: [Item], ys: [Item], start: Size) {
+  require a.looks_like(b), a.has_pointers(), are_alike(xs, a, ys, b)
 
-  claim after_round(s, a, items, start) == after_round(s, b, items, start)
-
-  prove every each in items { each.entry(a) == each.entry(b) } by { entry_is_same(each, a, b) }
+  claim after_round(s, a, xs, start) == after_round(s, b, ys, start)
 
   passes = min(
-    Scratch<n>.take_round.given(s, a, items, start).passes(),
-    Scratch<n>.take_round.given(s, b, items, start).passes(),
+    Scratch<n>.take_round.given(s, a, xs, start).passes(),
+    Scratch<n>.take_round.given(s, b, ys, start).passes(),
   )
   prove every i in 0..passes + 1 {
-    Scratch<n>.take_round.given(s, a, items, start).after(i).self
-      == Scratch<n>.take_round.given(s, b, items, start).after(i).self
+    Scratch<n>.take_round.given(s, a, xs, start).after(i).self
+      == Scratch<n>.take_round.given(s, b, ys, start).after(i).self
   } by {
-    if i > 0 and items[i - 1].entry(a) is some(entry) {
+    if i > 0 and xs[i - 1].entry(a) is some(entry) {
       same_turn(
-        Scratch<n>.take_round.given(s, a, items, start).after(i - 1).self,
+        Scratch<n>.take_round.given(s, a, xs, start).after(i - 1).self,
         a,
         b,
         entry,
         start,
-        u16(min(start + addresses_in_turn, items[i - 1].limit)),
+        u16(min(start + addresses_in_turn, xs[i - 1].limit)),
       )
     }
   }

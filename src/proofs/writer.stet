@@ -118,47 +118,49 @@ spec fn has_top<n>(scratch: Scratch<n>, machine: Machine, room: Int, options: Op
   scratch.plan.has_all(live.first, chooser.sure_size(machine, live, options.stack_bytes, room))
 }
 
-// ## Private memory
+// ## Two calls that give the same dump
 
-// Two calls of `write` take the same steps, if their machines differ only in private bytes.
+// Two calls of `write` take the same steps, if their machines differ only in private bytes, and
+// their items are alike.
 pub proof fn same_steps<n>(
   s: Scratch<n>,
   a: Machine,
   b: Machine,
   budget: Size,
   options: Options,
-  items: [Item],
+  xs: [Item],
+  ys: [Item],
 ) {
-  require a.looks_like(b), budget <= 1 << 48
+  require a.looks_like(b), are_alike(xs, a, ys, b), budget <= 1 << 48
 
   spec rooted = with_roots(s, a, budget, options)
   spec limit = min(options.map_bytes, rooted.plan.room)
   spec mapped = after_giving_up(rooted, size_of_map(a, limit))
   spec with_oldest = chooser.after_oldest_frames(mapped, a, options.stack_bytes)
-  spec listed = Listing(items, a, with_oldest.plan.room)
+  spec listed = Listing(xs, a, with_oldest.plan.room)
   spec with_entries = after_giving_up(with_oldest, listed.size)
-  spec with_items = chooser.after_items(with_entries, a, items[..listed.count])
+  spec with_items = chooser.after_items(with_entries, a, xs[..listed.count])
   spec chosen = chooser.after_leads(with_items, a)
   claim a.is_valid() == b.is_valid()
   claim if a.is_valid() and smallest_size(a) <= budget {
     rooted == with_roots(s, b, budget, options)
       and size_of_map(a, limit) == size_of_map(b, limit)
       and with_oldest == chooser.after_oldest_frames(mapped, b, options.stack_bytes)
-      and listed == Listing(items, b, with_oldest.plan.room)
-      and with_items == chooser.after_items(with_entries, b, items[..listed.count])
+      and listed == Listing(ys, b, with_oldest.plan.room)
+      and with_items == chooser.after_items(with_entries, b, ys[..listed.count])
       and chosen == chooser.after_leads(with_items, b)
       and if is_open(a.memory, chosen.plan.chosen()) {
-        contents_of(a, limit, items, listed.count, chosen)
-          == contents_of(b, limit, items, listed.count, chosen)
+        contents_of(a, limit, xs, listed.count, chosen)
+          == contents_of(b, limit, ys, listed.count, chosen)
       }
   } by {
     same_roots(s, a, b, budget, options)
     same_map(a, b, 0, limit)
     chooser.same_oldest_frames(mapped, a, b, options.stack_bytes)
-    listing.same_listing(items, a, b, with_oldest.plan.room)
-    chooser.same_items(with_entries, a, b, items[..listed.count])
+    listing.same_listing(xs, a, ys, b, with_oldest.plan.room)
+    chooser.same_items(with_entries, a, b, xs[..listed.count], ys[..listed.count])
     chooser.same_leads(with_items, a, b)
-    same_contents(chosen, a, b, limit, items, listed.count)
+    same_contents(chosen, a, b, limit, xs, ys, listed.count)
   }
 
   memory.extents_are_same(a.memory, b.memory, a.cpu.words.width.largest)
@@ -240,15 +242,16 @@ proof fn same_contents<n>(
   a: Machine,
   b: Machine,
   map_limit: Int,
-  items: [Item],
+  xs: [Item],
+  ys: [Item],
   count: Size,
 ) {
-  require a.looks_like(b)
+  require a.looks_like(b), are_alike(xs, a, ys, b)
 
   claim if is_open(a.memory, s.plan.chosen()) {
-    contents_of(a, map_limit, items, count, s) == contents_of(b, map_limit, items, count, s)
+    contents_of(a, map_limit, xs, count, s) == contents_of(b, map_limit, ys, count, s)
   }
 
   same_map(a, b, 0, map_limit)
-  listing.same_entries(items[..min(count, items.size)], a, b)
+  listing.same_entries(xs, a, ys, b, min(count, xs.size))
 }
