@@ -26,7 +26,7 @@ fn random_ram(spacing: Int) -> List<u8> {
 }
 
 fn main() {
-  typical = random_ram(8)
+  var typical = random_ram(8)
   dense = random_ram(1)
   one_secret = [Span(ram_start, 32)]
   many_secrets = List.filled_by(1000, i => Span(ram_start + u64(i) * 200_000, 32))
@@ -34,6 +34,13 @@ fn main() {
     span = Span(ram_start + u64(i + 1) * 0x1_0000, 0x1000)
     Item { tag: u16(i), kind: :task(span.first + 0x800), span, limit: 256 }
   })
+
+  // The same tasks, whose pointers are kept just below their stacks.
+  for task in tasks {
+    typical.store_le64(Int(task.span.first - ram_start) - 8, task.span.first + 0x800)
+  }
+
+  indirect = tasks.map(task => Item { ..task, kind: :task(task.span.first - 8), is_indirect: true })
 
   // These are the slowest items, since they take every turn and never spend the budget.
   unmapped = List.filled(100, Item { tag: 0, kind: :block, span: Span(0, 1 << 32), limit: 65_535 })
@@ -59,7 +66,11 @@ fn main() {
       write(typical, many_secrets, top, edit scratch, edit out[..4096])
     })
 
-    for (name, items) in [("16 tasks", tasks), ("100 wild items", unmapped)] {
+    for (name, items) in [
+      ("16 tasks", tasks),
+      ("16 tasks by address", indirect),
+      ("100 wild items", unmapped),
+    ] {
       bench.time("write 4 KB, {name}", crashes, top => {
         write(typical, one_secret, top, edit scratch, edit out[..4096], items)
       })
