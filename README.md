@@ -134,6 +134,52 @@ Items come before the search, so generous limits can leave it no room. Each also
 
 With no items, a dump is as it always was. A reader from before there were items refuses one with any as `malformed`, so update the receiver first.
 
+### Making the list once, at boot
+Counts and pointers change all the time, and fetching one in the crash handler can be a second crash. With `is_indirect`, an item's kind has the address of the word that holds it, and `write` reads that word. A list may mix both forms.
+
+```stet
+import local/crashdump { Cpu, Item, Machine, Memory, Region, Scratch, Span, Words }
+
+const ring = Span(0x2000_1000, 12)
+const task_stack = Span(0x2000_6000, 0x1000)
+
+// The log's count is kept at 0x20000800, and the task's saved pointer at 0x20000900.
+const items: List<Item> = [
+  Item { tag: 1, kind: :log(0x2000_0800), is_indirect: true, span: ring, limit: 256 },
+  Item { tag: 2, kind: :task(0x2000_0900), is_indirect: true, span: task_stack, limit: 64 },
+]
+
+fn main() {
+  // What those words hold by the time of the crash.
+  var ram = List.filled(0x10000, u8(7))
+  ram.store_le32(0x800, 17)
+  ram.store_le32(0x900, 0x2000_6800)
+  regions = [Region { start: 0x2000_0000, bytes: ram }]
+  machine = Machine {
+    cpu: Cpu { words: Words { width: :bits32 }, stack_pointer: 0 },
+    registers: [0x2000_ff00],
+    stack: Span(0x2000_f000, 0x1000),
+    memory: Memory(regions, []),
+  }
+
+  var scratch = Scratch<128>(), out = [u8(0); 1024]
+  size = crashdump.write(machine, edit scratch, edit out, items: items)
+
+  // The receiver gets the values, and not their addresses.
+  for entry in crashdump.read(out[..size]).items {
+    match entry.kind {
+      :log(count) => Console.print("{count} bytes were logged")  // 17 bytes were logged
+      :task(pointer) => Console.print("task at {pointer.hex(8)}")  // task at 20006800
+      :block => {}
+    }
+  }
+}
+```
+
+The word has the machine's width and byte order, so a 64-bit machine's count has to take 8 bytes. It needn't be aligned, and may be in the image or run across regions that touch. The dump is the one that its value would give, so the word itself isn't saved on that account.
+
+If any byte of the word is unmapped, private or past the last address, the item is dropped, the others carry on, and the dump says `item_was_dropped`. A private word can't be used, since the item's entry would show it.
+
 ## Reading
 `read` fails if the dump's checksum is wrong, as when its upload was cut short.
 
@@ -152,12 +198,15 @@ On one x86-64 core, a 4 KB dump of a machine with 256 MB takes about 14 µs to w
 
 Asking for 16 tasks adds about 5 µs. A turn takes time even if it saves nothing, and each round looks at the whole list. So an item with the largest limit that's all unmapped costs about 70 µs, or 7 ms with 1,000 private spans. Keep limits as small as they need to be.
 
+A word that's given by address is read again in each round, up to its item's limit, since there's nowhere to keep it. That adds about 9 µs to those 16 tasks. With the largest limit it can add 0.3 ms an item, or 5 ms with 1,000 private spans, even if the word can't be read.
+
 ## What's proved
 Of `write`, whatever the machine's memory holds and whatever the items are:
 - It never panics, always ends, and never uses the heap.
 - A dump is never larger than its budget. The room that the writer counts as spent is exactly the size of what it writes.
 - A machine whose description is valid is refused only if the budget is too small for its registers, and a refusal leaves the buffer as it was.
 - Two machines that differ only in what their private bytes hold give the same dump, byte for byte, from the same Scratch and buffer. That says nothing of how long each takes.
+- A count or pointer that's given by address gives the same dump, byte for byte, as the value that the machine has there, if none of its bytes is private. That holds for any mix of the two forms.
 
 Of a dump that's written and then read:
 - `read` accepts it, and gives back the registers, and exactly the ranges that the writer chose.
@@ -165,7 +214,7 @@ Of a dump that's written and then read:
 - Each reason that's given for a missing address is true, or is `unknown`.
 - If the stack pointer is inside the stack or the stack is empty, the top `stack_bytes` of the stack are saved, counting from the far end of the red zone, as far as the budget goes after the registers and 38 bytes for headers. The proof stops at the first byte that can't be saved, and at the end of a region.
 - It has every byte that steps 2, 3 and 5 chose, and those steps and the map don't depend on the items.
-- The items that it lists are the first of those that fit the machine's word, each with the tag, kind and span that it was given. It says that one was dropped exactly when it lists fewer than were given.
+- The items that it lists are the first of those that fit the machine's word and whose count or pointer was given or could be read. Each has the tag, kind and span that it was given, with the value in place of any address. None has a count or pointer that was read from private or unmapped memory. It says that one was dropped exactly when it lists fewer than were given.
 - If any one byte of it is changed, `read` refuses it.
 
 Of the reader, on any input:
@@ -184,7 +233,7 @@ Stet proves generic code one size at a time, so the claims about writing are pro
 The proofs say nothing of which memory is chosen after the top of the stack, or of how much. So these are tested, by example and on random machines:
 - The order in which memory is chosen, against a plain model. That includes the frame records, the oldest frames when the stack pointer is lost, the items' turns and scores, a stack that has overflowed or has private bytes in it, and that a pointer into private memory leads to nothing near its target.
 - That at most 11 bytes of the budget go unused while there's more to save. With a Scratch that has filled up, that means while any saved range could grow, and is only tested without items.
-- Which items fit the machine's word, that those are only dropped for lack of room, and how much room an entry takes.
+- Which items fit the machine's word, that those are only dropped for lack of room or for a word that can't be read, and how much room an entry takes.
 - That a dump with no items is as it was before there were any, by dumps that were worked by hand.
 - That ranges are merged across small gaps.
 - That the map has a reason for every address if it has room, and that cutting memory into more regions doesn't make it longer.

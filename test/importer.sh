@@ -41,6 +41,14 @@ task at 20006800: 64 bytes
 memory at 20006840 is missing (not chosen)
 END
 
+echo "README.md's example of a list that's made at boot"
+readme_example 3 > src/main.stet
+expect_release "17 bytes were logged"
+diff - printed <<'END'
+17 bytes were logged
+task at 20006800
+END
+
 echo "The demo, which makes the calls that the example doesn't"
 sed 's|^import crashdump|import local/crashdump|' "$package/demo/main.stet" > src/main.stet
 expect_release "The dump has 1024 bytes."
