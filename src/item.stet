@@ -34,22 +34,28 @@ pub data Entry { tag: u16, kind: ItemKind, span: Span }
 // Returns none if the item is dropped however much room there is. There's nowhere to keep an entry
 // for each item, so each step of the writer asks for it again.
 internal fn Item.entry(self, machine: Machine) -> Entry? {
-  // It's never listed with a value that couldn't be read.
+  // An item that has no word to read is listed just as it was given, if it fits.
+  spec given = Entry { tag: @tag, kind: @kind, span: @span }
+  claim if not @is_indirect or @kind == :block {
+    if given.fits(machine.cpu.words.width) { result == given } else { result is none }
+  }
+
+  // Any other is never listed with a value that couldn't be read.
   claim if @is_indirect and @kind.word() is some(address) and result is not none {
     every at in Int(address)..address + machine.cpu.words.width.bytes {
       machine.memory.is_readable(at)
     }
   }
 
+  words = machine.cpu.words
   kind: ItemKind = match @kind {
-    :log(address) if @is_indirect => :log(try machine.memory.read_word(address, machine.cpu.words))
-    :task(address) if @is_indirect =>
-      :task(try machine.memory.read_word(address, machine.cpu.words))
+    :log(address) if @is_indirect => :log(try machine.memory.read_word(address, words))
+    :task(address) if @is_indirect => :task(try machine.memory.read_word(address, words))
     else => @kind
   }
 
   entry = Entry { tag: @tag, kind, span: @span }
-  if entry.fits(machine.cpu.words.width) { entry } else { none }
+  if entry.fits(words.width) { entry } else { none }
 }
 
 // Returns a log's count or a task's pointer.
