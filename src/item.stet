@@ -2,7 +2,6 @@
 // item in that order, and the reader follows it to the first address that's missing.
 
 import ./machine { Machine }
-import ./memory
 import ./span { End, Span }
 import ./words { Width }
 
@@ -172,10 +171,6 @@ pub proof fn private_bytes_change_no_item(items: [Item], a: Machine, b: Machine)
   require a.looks_like(b)
 
   claim are_alike(items, a, items, b)
-
-  prove every i in 0..items.size { items[i].entry(a) == items[i].entry(b) } by {
-    memory.reads_are_same(a.memory, b.memory, items[i].kind.word() else 0, a.cpu.words)
-  }
 }
 
 // Whether `value` is this item with the value in place of the address, and the machine has that
@@ -198,15 +193,4 @@ pub proof fn values_change_no_item(items: [Item], values: [Item], machine: Machi
   }
 
   claim are_alike(items, machine, values, machine)
-
-  prove every i in 0..items.size { items[i].entry(machine) == values[i].entry(machine) } by {
-    if items[i] != values[i] {
-      memory.reads_what_it_shows(
-        machine.memory,
-        items[i].kind.word() else 0,
-        values[i].kind.word() else 0,
-        machine.cpu.words,
-      )
-    }
-  }
 }

@@ -25,9 +25,6 @@ internal fn Listing.new(items: [Item], machine: Machine, room: Size) -> Listing 
 
   var size: Size = 0, has_dropped = false
   for index, item in items {
-    invariant size <= room and size == entries_bytes(entries_of(items[..index], machine)).size
-    invariant has_dropped == (entries_of(items[..index], machine).size < index)
-
     if item.entry(machine) is some(entry) {
       grown = max(size, entries_end_size) + entry_size(entry)
       if grown > room { return Listing { count: index, size, has_dropped: true } }

@@ -246,7 +246,6 @@ internal fn Memory.read_word(self, address: u64, words: Words) -> u64? {
     bytes[i] = try @mapped_byte(address + u64(i))
   }
 
-  prove bytes[..size] == @bytes_at(address, size)
   words.load(bytes)
 }
 
@@ -298,18 +297,6 @@ internal spec fn Memory.shows(self, address: u64, word: u64, words: Words) -> Bo
   word <= words.width.largest and every i, byte in words.bytes_of(word) {
     @holds(address + i, byte) and not @is_private(address + i)
   }
-}
-
-internal proof fn reads_what_it_shows(memory: Memory, address: u64, word: u64, words: Words) {
-  require memory.shows(address, word, words)
-
-  claim memory.read_word(address, words) == word
-
-  prove every at in Int(address)..address + words.width.bytes { memory.is_readable(at) } by {
-    prove memory.holds(at, words.bytes_of(word)[at - address])
-  }
-
-  prove memory.bytes_at(address, words.width.bytes) == words.bytes_of(word)
 }
 
 // What the machine has at an address, which means nothing if that's unmapped.

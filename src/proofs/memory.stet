@@ -17,7 +17,7 @@ internal proof fn zones_are_same(a: Memory, b: Memory, address: u64) {
   layouts_are_same(a, b, y.span.last + 1)
   prove a.private == b.private
   prove every i in 0..x.bytes.size { x.bytes[i] == y.bytes[i] } by {
-    bytes_are_same(a, b, u64(x.span.first + i))
+    open_bytes_are_same(a, b, u64(x.span.first + i))
   }
 }
 
@@ -44,29 +44,10 @@ internal proof fn guesses_are_same(a: Memory, b: Memory, address: u64) {
   claim a.may_be_open(address) == b.may_be_open(address)
 }
 
-internal proof fn bytes_are_same(a: Memory, b: Memory, address: u64) {
-  require a.looks_like(b), a.is_readable(address)
+internal proof fn open_bytes_are_same(a: Memory, b: Memory, address: u64) {
+  require a.looks_like(b), a.kind_at(address) == :open
 
   claim a.byte_at(address) == b.byte_at(address)
-}
-
-internal proof fn reads_are_same(a: Memory, b: Memory, address: u64, words: Words) {
-  require a.looks_like(b)
-
-  spec size = words.width.bytes
-  claim a.read_word(address, words) == b.read_word(address, words)
-
-  prove every at in Int(address)..address + size { a.is_readable(at) == b.is_readable(at) } by {
-    layouts_are_same(a, b, at)
-  }
-
-  if a.read_word(address, words) is not none {
-    prove every i in 0..size { a.byte_at(address + i) == b.byte_at(address + i) } by {
-      bytes_are_same(a, b, u64(address + i))
-    }
-
-    prove a.bytes_at(address, size) == b.bytes_at(address, size)
-  }
 }
 
 internal proof fn extents_are_same(a: Memory, b: Memory, last: u64) {
