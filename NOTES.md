@@ -17,7 +17,7 @@
 11. Code that gives counts and pointers as values, or that reads dumps, needs no change for items that give addresses. The format is the same for both.
 
 ## Other rules
-- Privacy goes by address. A key that the program had loaded into a register, or copied to the stack, is saved like any other value. So is one that's visible at a second address, unless that is marked too. An item's tag, span, count and pointer are saved as they were given or read, even if its bytes are private.
+- Privacy goes by address. A key that the program had loaded into a register, or copied to the stack, is saved like any other value. So is one that's visible at a second address, unless that is marked too. An item's tag, span, count and pointer are saved as they were given or read, even if the bytes in that span are private.
 - The reader lists every missing address, but past the end of the dump's map, the reason is `unknown`.
 - A budget that's too small for the registers is refused, and the failure says how many bytes are needed. That depends only on how many registers there are and how wide they are, so it can be found before a device ships.
 - The red zone is saved first, from its far end. So with no more than `red_zone` bytes to spare, a dump has nothing at or above the stack pointer.
