@@ -201,36 +201,40 @@ Asking for 16 tasks adds about 5 µs. A turn takes time even if it saves nothing
 A word that's given by address is read again in each round, up to its item's limit, since there's nowhere to keep it. That adds about 9 µs to those 16 tasks. With the largest limit it can add 0.3 ms an item, or 5 ms with 1,000 private spans, even if the word can't be read.
 
 ## What's proved
-Of `write`, whatever the machine's memory holds and whatever the items are:
-- It never panics, always ends, and never uses the heap.
-- A dump is never larger than its budget. The room that the writer counts as spent is exactly the size of what it writes.
-- A machine whose description is valid is refused only if the budget is too small for its registers, and a refusal leaves the buffer as it was.
-- Two machines that differ only in what their private bytes hold give the same dump, byte for byte, from the same Scratch and buffer. That says nothing of how long each takes.
-- A count or pointer that's given by address gives the same dump, byte for byte, as the value that the machine has there, if none of its bytes is private. That holds for any mix of the two forms.
+The rules about writing are proved for a `Scratch` of 1, 64, 128 and 256, whatever the machine's memory holds and whatever the items are.
+
+Of `write`:
+- It never panics, always ends, and in a native build never uses the heap.
+- A dump is never larger than its budget.
+- A machine whose description fits its `Cpu` is refused only if the budget is too small for its registers. A refusal leaves the buffer as it was.
+- Changing what private bytes hold doesn't change the dump. That says nothing of how long writing takes, or of the buffer past the dump's end. Privacy goes by address, so a copy of a secret in a register, or anywhere that isn't marked, is saved like any other value.
+- Giving a count or pointer by address gives the same dump, byte for byte, as giving the value that's there, if none of its bytes is private. That holds for any mix of the two forms.
 
 Of a dump that's written and then read:
-- `read` accepts it, and gives back the registers, and exactly the ranges that the writer chose.
+- `read` accepts it, and gives back the registers and all the memory that was saved.
 - Each saved byte is the one that the machine had at that address. None is private or in the image.
 - Each reason that's given for a missing address is true, or is `unknown`.
-- If the stack pointer is inside the stack or the stack is empty, the top `stack_bytes` of the stack are saved, counting from the far end of the red zone, as far as the budget goes after the registers and 38 bytes for headers. The proof stops at the first byte that can't be saved, and at the end of a region.
-- It has every byte that steps 2, 3 and 5 chose, and those steps and the map don't depend on the items.
-- The items that it lists are the first of those that fit the machine's word and whose count or pointer was given or could be read. Each has the tag, kind and span that it was given, with the value in place of any address. None has a count or pointer that was read from private or unmapped memory. It says that one was dropped exactly when it lists fewer than were given.
+- The top `stack_bytes` of the stack are saved, starting with the red zone, unless the stack pointer is lost. That's proved for as many as fit after the registers and 38 bytes of headers, up to the first byte that can't be saved or the end of a region.
+- Items cost it nothing that comes before them: the top of the stack, the frame records, the map and the oldest frames.
+- Items are listed in order, each with the tag, kind and span that it was given, and with the value in place of any address. One is only skipped if it doesn't fit the machine's word, or its count or pointer can't be read. The list may stop early, and the dump says that an item was dropped exactly when it lists fewer than were given.
+- No item's count or pointer comes from private or unmapped memory.
 - If any one byte of it is changed, `read` refuses it.
 
 Of the reader, on any input:
 - It never panics, and `read`, `left_out` and `contents` always end.
-- `byte_at`, `word_at` and `bytes_at` return what was saved. Within the machine's addresses, they succeed exactly when all that they ask for is saved, and otherwise `byte_at` and `bytes_at` name the first address that's missing. `left_out` lists exactly the addresses that aren't saved, in order.
-- `contents` returns the saved bytes of the item's own addresses, from the start of its order, with none skipped. It says that the item is whole exactly when it returns them all. Otherwise, for an item within the machine's addresses, it names the next address in that order, which isn't saved.
+- `byte_at`, `word_at` and `bytes_at` return what was saved. Within the machine's addresses, they succeed exactly when all that they ask for is saved, and otherwise `byte_at` and `bytes_at` name the first address that's missing.
+- `left_out` lists exactly the addresses that aren't saved, in order.
+- `contents` returns an item's own saved bytes, from the start of its order, with none skipped. It says that the item is whole exactly when it returns them all. Otherwise, for an item that the dump lists, it names the next address, which isn't saved. The order trusts the entry's count or pointer, so a log whose count is corrupt or has wrapped can be short or out of order, and still be called whole.
 
 Of `Span.unless_empty`, for any start and size:
-- It never panics or uses the heap. It gives none exactly when the size is 0, fails exactly when the size is negative or runs past the last 64-bit address, and otherwise gives just the addresses that were asked for.
+- It never panics, and in a native build never uses the heap. It gives none exactly when the size is 0, fails exactly when the size is negative or runs past the last 64-bit address, and otherwise gives just the addresses that were asked for.
 
 The claims are on `write` in crashdump.stet, and in proved.stet, which states the rules that take several calls. `stet prove --list-claims` lists them, and `stet prove proved.stet -v` shows every size that each is proved for. They rely on the claims of Stet's `cursor`, `leb128` and `crc`.
 
-Stet proves generic code one size at a time, so the claims about writing are proved for a `Scratch` of 1, 64, 128 and 256. For another size, add it to `choose_sizes` in proved.stet. A program that imports the package can be released with any size, and needs no proofs of its own. It can also prove the first rule for its own size, by putting `claim never panics` and `claim terminates` on a function that calls `write`. `must not panic` won't do there, since it doesn't use a package's claims.
+Stet proves generic code one size at a time. To prove the rules for another size of Scratch, add it to `choose_sizes` in proved.stet. A program that imports the package can be released with any size, and needs no proofs of its own. It can also prove the first rule for its own size, by putting `claim never panics`, `claim terminates` and `claim never allocates` on a function that calls `write`. `must not panic` won't do there, since it doesn't use a package's claims.
 
 ## What's only tested
-The proofs say nothing of which memory is chosen after the top of the stack, or of how much. So these are tested, by example and on random machines:
+The top of the stack is the only memory that's proved to be saved. The proofs would still hold if a dump had no frame records, oldest frames or items' bytes, and followed no pointer. So these are tested, by example and on random machines:
 - The order in which memory is chosen, against a plain model. That includes the frame records, the oldest frames when the stack pointer is lost, the items' turns and scores, a stack that has overflowed or has private bytes in it, and that a pointer into private memory leads to nothing near its target.
 - That at most 11 bytes of the budget go unused while there's more to save. With a Scratch that has filled up, that means while any saved range could grow, and is only tested without items.
 - Which items fit the machine's word, that those are only dropped for lack of room or for a word that can't be read, and how much room an entry takes.
