@@ -41,3 +41,40 @@ Each of these follows the rules as they're written, but could hurt a user. The m
 - About 27,000 dumps padded to a block's size with 0x00, 0xff or 0x1a. None had a good checksum, as worked out in Python.
 - Times. 16 MB that's all pointers took 82 ms for a dump of 1 MB. A stack under 20,000 private spans took 0.5 s. With the largest limit, 256 unmapped items and 1,000 private spans took 2 s, and 65,535 unreadable items took 4 s. That agrees with README.md.
 - The demo, and the release of an importer that claims, for a Scratch of 37, that writing ends without a panic or the heap.
+
+## 2027-01-07, at 2696df3
+One small bug, in which bytes are chosen. No byte was wrong or private. The code hasn't changed since the review above, so its bug and its questions are still open.
+
+The machine is the ticket's, unless a case says otherwise.
+
+### Bug: a pointer's target is cut short where two regions touch
+The registers are 0x2000ff00 and 0x20001ffc. The stack's 64 live words hold 0x20004000, 0x20004100 and so on. The RAM is given as two regions, and the second starts at 0x20002000. Pages of 4 KB give the same result.
+
+- **The right answer** has the 16 bytes from 0x20001ffc on, as it does when the RAM is one region. README.md says that memory is saved "in pieces of four words, lowest score first", and that what a register points to scores 0. NOTES.md ends nearby memory only at a byte that can't be saved, and these can be.
+- **The dump** has just 4 of them, and 0x20002000 is missing as not chosen. Yet 37 targets of the stack's words get all 16, and `scratch_ran_out` is false.
+
+It takes a target in a region's last three words, and a budget that's spent before score 1. The model in tests/ cuts a piece there too, so if that's meant, NOTES.md needs the rule.
+
+### For the owner to decide
+Each of these follows the rules as they're written, but could hurt a user.
+
+1. **A secret on the stack can lose every frame above it.** The stack pointer is 0x2000f800, there's no frame pointer, the 16 bytes at 0x2000fa40 are private, and the budget is 4,096. None of the 1,456 live bytes above the secret is saved, while 3,479 below the pointer are. With no secret, the whole live stack is saved. If the stack is the only region and is full, with the secret at 0x2000f240, the dump takes 616 of its 4,096 bytes and leaves out 3,504 live ones. A secret within the top `stack_bytes` is stepped over.
+2. **A C device can lose its dump before `write` is reached.** With the export in test/stack.sh, the call aborts if the buffer or the Scratch lies in one of the regions, even if the buffer is marked private. A device that lists all of its own RAM would do that. It also aborts on an item whose `last` is below its `first`, or whose kind is 0xa5, as a list that's made at boot could be after a wild store. A Scratch that was overwritten with 0xa5 after it was made gives a segmentation fault. Those follow Stet's rules for C, but README.md says that no item can make `write` fail, and advises making the list and the Scratch early.
+3. **One value that's too wide loses the whole dump.** A comment on `Machine` says to pass other facts as registers. A cycle count passed that way works up to 2^32 - 1, and from then on `write` refuses the machine. So it does if a corrupt control block gives the stack as 0xfffff800 to 0x1000007ff.
+4. **Padding can't safely be stripped.** A dump doesn't hold its own length, and `read` needs the exact bytes. Of 5,000 dumps, 20 ended in 0xff and 17 in 0x00. Trimming erased flash's 0xff from those 20 got each one refused, so a device has to send the length, which README.md doesn't say.
+5. **Tagged pointers lead nowhere.** On a 64-bit machine with RAM at 0x7f0000000000, a register that holds 0x7f0000002000 gets 578 bytes there saved. With 0xb4 in its top byte, as AArch64 allows, it gets none.
+6. **Only one layout of frame record is walked.** With five frames of 1 KB, all five return addresses are saved. With each record just below its frame pointer, as on RISC-V, only two are. README.md doesn't give the layout, though a comment on `Cpu` does.
+7. **The map can crowd out every item.** With 512 bytes of live stack, 60 private spans and a budget of 768, a log of 16 bytes is dropped, and nothing but the top of the stack is saved. With `map_bytes` 0, the log is whole.
+
+### Also noticed
+- README.md says to add a size to `choose_sizes` to prove it. For each of 32, 37, 100, 512 and 1,000, `stet prove` is then inconclusive, at src/proofs/chooser.stet:506. `--thorough` proved the three that I tried it on.
+- An importer with `must only panic explicitly` can't release README.md's first or third example, since `out[..size]` isn't proved to be in range.
+
+### What was tried
+- 6,000 random machines without items against 40bf1e3, and 6,000 with items that give values against f2a3bcd. Every dump was the same, byte for byte.
+- 4,000 random machines with a Scratch of 3 to 4,096, against README.md's rules and not the project's model. Where room was left and the Scratch hadn't run out, every item's turns were saved, every live pointer was followed, and the dump was the one that a Scratch of 4,096 gives.
+- 150,000 forged dumps with good checksums, against a strict reader in Python. Both accepted the same 29,165, with the same registers and ranges, and nothing panicked. A dump that held another was refused when it was cut at any byte, or joined to either.
+- JavaScript and Wasm builds, which agreed with the native one on 3,000 machines and all the forged dumps.
+- A C caller in a signal handler, where writing took 3,416 bytes of stack. Freestanding and AArch64 libraries release, though I ran neither.
+- Importers with a Scratch of 1 to 200,000, the three claims that README.md offers them at six sizes, a receiver with `must not panic`, and `stet prove deps`.
+- Times, with budgets of 1 MB and more. The worst was 4 s, for 4,095 items inside the crashed stack with a Scratch of 4,096. Outside the stack they took 30 ms, and 127 inside it with a Scratch of 128 took 16 ms.
