@@ -59,9 +59,10 @@ pub fn has(dump: Dump, address: u64) -> Bool { dump.saved.any(range => range.spa
 
 pub const ram_start: u64 = 0x2000_0000
 
-// A 32-bit machine with 64 KB of RAM, whose one register is the stack pointer.
+// A 32-bit machine with 64 KB of RAM, whose first register is the stack pointer.
 pub data Crash {
   pointer: u64 = 0x2000_ff00,
+  other_registers: List<u64> = [],
   stack: Span = Span(0x2000_f000, 0x1000),
   private: List<Span> = [],
   items: List<Item> = [],
@@ -74,7 +75,7 @@ pub fn Crash.store(edit self, address: u64, word: u32) {
 
 pub fn Crash.written(self, budget: Size, options: Options = Options {}) -> List<u8> {
   regions = [Region { start: ram_start, bytes: @ram }]
-  registers = [@pointer]
+  registers = [@pointer] + @other_registers
   machine = Machine { cpu: cpu32, registers, stack: @stack, memory: Memory(regions, @private) }
   var scratch = Scratch<128>(), out = List.filled(budget, u8(0))
   out.truncate(crashdump.write(machine, edit scratch, edit out, options, @items))
