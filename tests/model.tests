@@ -10,11 +10,16 @@ type Source = root | item | search(Int)
 data Candidate { score: Int, way: Way, address: i128 }
 
 // Addresses are i128s, so that the model can step off either end of memory.
-type Model { sample: Sample, order: Set<i128> = Set(), candidates: List<Candidate> = [] }
+type Model {
+  sample: Sample,
+  live: List<i128>,
+  order: Set<i128> = Set(),
+  candidates: List<Candidate> = [],
+}
 
 // Only the items that have entries take turns.
 fn order_of_worth(sample: Sample, listed: [Item]) -> List<u64> {
-  var model = Model { sample }
+  var model = Model { sample, live: sample.live_addresses().map(address => i128(address)) }
   for value in sample.registers { model.add_pointer(i128(value), 0) }
   model.save_top()
   model.save_frames()
@@ -154,12 +159,18 @@ fn Model.save(edit self, from: i128, to: i128, block: Int, way: Way, source: Sou
   }
 
   for neighbor in [
-    Candidate { score: score + 1, way: :after, address: last + 1 },
-    Candidate { score: score + 3, way: :before, address: first - 1 },
+    Candidate { score: score + 1, way: :after, address: @next_to(last, 1) },
+    Candidate { score: score + 3, way: :before, address: @next_to(first, -1) },
   ] {
     is_in_stack = i128(@sample.stack.first) <= neighbor.address <= i128(@sample.stack.last)
     if source != :item or is_in_stack { @candidates.push(neighbor) }
   }
+}
+
+// The bytes of the live stack that can be saved are next to each other, whatever lies between them.
+fn Model.next_to(self, address: i128, direction: Int) -> i128 {
+  if @live.find(address) is some(at) and @live.get(at + direction) is some(next) { return next }
+  address + i128(direction)
 }
 
 // How many bytes lie between this one and a saved one, if that's just one or two that are free.

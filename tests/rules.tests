@@ -111,6 +111,13 @@ test "wherever a lost stack pointer is, the oldest frames aren't passed over" (
   expect others <= options.stack_bytes + options.frames * (2 * width.bytes + 4) + 2
 }
 
+test "given room, a dump that has any of the live stack has all that can be saved" (seed: Int) {
+  sample = with_and_without_items(seed)
+  dump = crashdump.read(sample.written(9999))
+  live = sample.live_addresses()
+  expect live.all(address => has(dump, address)) or not live.any(address => has(dump, address))
+}
+
 test "every budget is kept, to the byte" (seed: Int) {
   sample = Sample(seed)
   sample.run(machine => {

@@ -241,6 +241,15 @@ pub fn Sample.addresses(self) -> List<u64> {
   List.filled_by(extent, i => @blocks[0].start + u64(i)) + [0, @cpu.words.width.largest]
 }
 
+// The addresses that can be saved, and are in the stack but not stale, in order.
+pub fn Sample.live_addresses(self) -> List<u64> {
+  pointer = i128(@registers[@cpu.stack_pointer])
+  lowest = if pointer > i128(@stack.last) + 1 { 0 } else { pointer - i128(@cpu.red_zone) }
+  @addresses()[..extent].filter(address => {
+    @stack.has(address) and i128(address) >= lowest and @reason_at(address) == :not_chosen
+  })
+}
+
 // The item with its count or pointer as a value, or none if that can't be read.
 pub fn Sample.made_direct(self, item: Item) -> Item? {
   if not item.is_indirect { return item }
