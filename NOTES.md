@@ -5,14 +5,14 @@
 
 ## Rules that must always hold
 1. A dump is never larger than its budget.
-2. No private byte is in a dump, and no pointer is followed into or out of private memory. No item's count or pointer is read from it. Whatever private memory holds, the dump is the same.
+2. No private byte is in a dump, and no pointer is followed into or out of private memory. No item's count or pointer is read from it. Whatever private memory holds, the dump is the same, even where the search steps over it.
 3. The reader gives the byte that the machine had, or says that it's missing. It never makes one up, and refuses a dump that was damaged on the way.
 4. Every address is either saved or listed as left out, and a reason that's given is true.
 5. The registers and the top of the stack are saved first, then the oldest frames if the stack pointer is lost (below the stack, or above where it's empty), then the items, and then memory in order of how directly live pointers lead to it.
 6. Writing a dump takes no memory but the fixed scratch space and a little stack (at most 8 KB on x86-64, whatever the Scratch's size), and finishes without a panic however corrupt the machine's memory or the items are.
 7. An item's contents are an unbroken run of its own bytes, as the machine had them. They're never joined across a missing byte.
 8. Items never cost a dump anything that comes before them, and none can make a write fail.
-9. With no items, a dump is byte for byte what it was before there were items, and such dumps still read.
+9. With no items, a dump has the format that it had before there were items, and old dumps still read. It's the same byte for byte, unless the search steps over bytes in the live stack.
 10. A count or pointer that's read from memory gives the same dump, byte for byte, as that value given directly. If any byte of the word is unmapped, private or past the last address, the item is dropped, the others carry on, and the dump says so. No address makes a write fail or panic.
 11. Code that gives counts and pointers as values, or that reads dumps, needs no change for items that give addresses. The format is the same for both.
 
@@ -23,7 +23,8 @@
 - The red zone is saved first, from its far end. So with no more than `red_zone` bytes to spare, a dump has nothing at or above the stack pointer.
 - Any aligned word whose value is an address that may be saved counts as a pointer, apart from 0. Tag bits aren't stripped.
 - A word is only followed if none of its bytes is private. A pointer to private memory is saved as a value, but nothing near its target is saved on its account.
-- Nearby memory ends at the first byte that can't be saved. Only the top of the stack, the oldest frames and the items step over such bytes. They don't count toward `stack_bytes` in the top, but do in the oldest frames.
+- The top of the stack, the oldest frames and the items step over any bytes that can't be saved. They don't count toward `stack_bytes` in the top, but do in the oldest frames.
+- The search only steps over such bytes in the live stack. Memory that the stack has overflowed into isn't live, and all of a stack whose pointer is lost is.
 - The crashed stack below the stack pointer and its red zone is stale. It can be saved, but its words aren't followed, even if they're an item's. No other task's stack has a stale part.
 - If the stack pointer is below the stack, however far, the top of the stack is saved from where it points. If that memory can't be saved, the top is saved from the stack's lowest address. If the stack pointer is just past the stack's last byte, the stack is empty, apart from its red zone. Any higher, and the stack has no top, and the pointer is followed like any other register.
 - The walk of frames ends at a link that's null, unaligned, unreadable, past the stack's end, or no higher than the last.

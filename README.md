@@ -64,6 +64,8 @@ In this order, until the budget is spent:
 | What a word in a saved piece points to | That one's, plus 2 |
 | The piece before one that's saved | That one's, plus 3 |
 
+A piece ends at a byte that can't be saved, and so does nearby memory, except in the live stack, which is the part of the crashed stack that isn't below its pointer and red zone. Where a run of such bytes has live stack on both sides, those sides count as next to each other, upward and downward. So a secret in one frame doesn't cost the frames beyond it.
+
 Memory gains nothing by being next to an item's bytes, unless that memory is in the crashed stack. There it scores 1 after them and 3 before them, as it would next to the top of the stack.
 
 Private memory is never saved or followed, and nor is a region marked `is_in_image`, since the receiver already has it. Each range has a header, usually of 2 to 5 bytes. Ranges are merged if they touch, or if the gap between them is no larger than the smallest header. The format is described in src/format.stet.
@@ -132,7 +134,7 @@ The items with entries then take turns, round after round. A turn covers the ite
 
 Items come before the search, so generous limits can leave it no room. Each also takes one of the Scratch's ranges, or more if it wraps or has private bytes in it. And the search doesn't pass through an item, so if a block is only part of a struct, a pointer to that part no longer leads to the rest.
 
-With no items, a dump is as it always was. A reader from before there were items refuses one with any as `malformed`, so update the receiver first.
+With no items, a dump has the format that it always had. A reader from before there were items refuses one with any as `malformed`, so update the receiver first.
 
 ### Making the list once, at boot
 Counts and pointers change all the time, and fetching one in the crash handler can be a second crash. With `is_indirect`, an item's kind has the address of the word that holds it, and `write` reads that word. A list may mix both forms.
@@ -236,9 +238,10 @@ Stet proves generic code one size at a time. To prove the rules for another size
 ## What's only tested
 The top of the stack is the only memory that's proved to be saved. The proofs would still hold if a dump had no frame records, oldest frames or items' bytes, and followed no pointer. So these are tested, by example and on random machines:
 - The order in which memory is chosen, against a plain model. That includes the frame records, the oldest frames when the stack pointer is lost, the items' turns and scores, a stack that has overflowed or has private bytes in it, and that a pointer into private memory leads to nothing near its target.
+- That a dump with room to spare has all of the live stack that can be saved, if it has any.
 - That at most 11 bytes of the budget go unused while there's more to save. With a Scratch that has filled up, that means while any saved range could grow, and is only tested without items.
 - Which items fit the machine's word, that those are only dropped for lack of room or for a word that can't be read, and how much room an entry takes.
-- That a dump with no items is as it was before there were any, by dumps that were worked by hand.
+- That a dump with no items has the format that it had before there were any, by dumps that were worked by hand.
 - That ranges are merged across small gaps.
 - That the map has a reason for every address if it has room, and that cutting memory into more regions doesn't make it longer.
 - That a small Scratch gives the same dump as a large one, or else sets `scratch_ran_out`.

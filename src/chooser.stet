@@ -230,13 +230,23 @@ internal fn Scratch.follow_leads<n>(edit self, machine: Machine) {
     decreases (@plan.budget() - @plan.held(), @leads.count())
 
     lead = @leads.pop() else return
-    zone = machine.memory.zone_at(lead.address)
-    if zone.kind != :open { continue }
-
-    from: End = if lead.step == :before { :last } else { :first }
-    wanted = piece_at(lead.address, from, u64(machine.cpu.words.width.bytes), zone.span)
-    @save(machine, zone, wanted, from, lead.score, target_score: lead.score + Step.pointer.cost)
+    @follow(machine, lead)
   }
+}
+
+fn Scratch.follow<n>(edit self, machine: Machine, lead: Lead) {
+  require machine.has_pointers(), lead.score <= worst_score
+
+  from: End = if lead.step == :before { :last } else { :first }
+  var start = lead.address, zone = machine.memory.zone_at(start)
+  if zone.kind != :open {
+    // This is the byte next to a piece, since a pointer to such memory never becomes a lead.
+    start = machine.step_over(start, from) else return
+    zone = machine.memory.zone_at(start)
+  }
+
+  wanted = piece_at(start, from, u64(machine.cpu.words.width.bytes), zone.span)
+  @save(machine, zone, wanted, from, lead.score, target_score: lead.score + Step.pointer.cost)
 }
 
 // Saves what it can of `wanted`, and notes where that leads. `target_score` is the score of what

@@ -1,5 +1,5 @@
 import ./memory { Memory }
-import ./span { Span }
+import ./span { End, Span }
 import ./words { Words }
 
 // What's the same for every crash of one kind of processor.
@@ -76,6 +76,23 @@ internal fn Machine.stale_stack(self) -> Span? {
 
   top = try @stack_top()
   if top > @stack.first { Span { first: @stack.first, last: top - 1 } } else { none }
+}
+
+// A run of bytes that can't be saved has `address` at one end. Returns the address beyond its other
+// end, if the bytes on both sides of it are in the stack and aren't stale.
+internal fn Machine.step_over(self, address: u64, from: End) -> u64? {
+  require @has_pointers()
+
+  (first, last) = (max(@stack.first, @stack_top() else 0), @stack.last)
+  if from == :first and first < address <= last {
+    run = @memory.run_in(Span { first: address, last }, from)
+    if run.last < last { return run.last + 1 }
+  } else if from == :last and first <= address < last {
+    run = @memory.run_in(Span { first, last: address }, from)
+    if run.first > first { return run.first - 1 }
+  }
+
+  none
 }
 
 // Returns the stack's last `size` addresses, if its pointer is lost: below the stack, or above

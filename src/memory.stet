@@ -4,7 +4,7 @@
 
 part proofs/memory
 
-import ./span { Span }
+import ./span { End, Span }
 import ./words { Words }
 
 // Memory that's mapped at `start`. If the receiver already has it in the firmware image, as with
@@ -151,6 +151,20 @@ internal fn Memory.zone_at(self, address: u64) -> Zone {
   if region.is_in_image { return Zone { span, kind: :in_image } }
   bytes = region.bytes[Int(span.first - region.start)..Int(span.last - region.start) + 1]
   Zone { span, kind: :open, bytes }
+}
+
+// Returns the addresses at one end of `part` that are all open, or else that all aren't, however
+// many zones they're in.
+internal fn Memory.run_in(self, part: Span, from: End) -> Span {
+  zone = @zone_at(part.end(from))
+  var run = part.overlap(zone.span)
+  while run != part {
+    next = @zone_at(if from == :first { run.last + 1 } else { run.first - 1 })
+    if (next.kind == :open) != (zone.kind == :open) { break }
+    run = run.join(part.overlap(next.span))
+  }
+
+  run
 }
 
 // Returns where the zone around an address would end, if regions of one kind that touch were one.

@@ -46,6 +46,11 @@ internal fn Span.overlap(self, other: Span) -> Span {
   Span { first: max(@first, other.first), last: min(@last, other.last) }
 }
 
+// Returns the smallest span that has both.
+internal fn Span.join(self, other: Span) -> Span {
+  Span { first: min(@first, other.first), last: max(@last, other.last) }
+}
+
 internal fn Span.end(self, end: End) -> u64 {
   if end == :first { @first } else { @last }
 }

@@ -27,3 +27,13 @@ test "nearby memory ends at a secret that's outside the stack, or has stale stac
   expect saved_spans(Crash { other_registers: [0x2000_2000], private }.dump(1024))
     == [Span { first: 0x2000_1d47, last: 0x2000_200f }, Span(0x2000_ff00, 256)]
 }
+
+test "a pointer to a secret on the stack leads nowhere, not even beyond it" {
+  dump = Crash {
+    pointer: 0x2000_f000,
+    other_registers: [0x2000_fa48],
+    private: [Span(0x2000_fa40, 16)],
+  }.dump(1024)
+
+  expect saved_spans(dump).all(span => span.last < 0x2000_fa00)
+}
