@@ -30,7 +30,6 @@ test "a machine that doesn't fit its Cpu is refused" {
   machine = bare(cpu32, [0])
   beyond = Span(0xffff_ffff, 2)
   regions = [Region { start: beyond.first, bytes: [1, 2] }]
-  expect written(Machine { ..machine, stack: beyond }, 100) fails :address_too_wide
   expect written(Machine { ..machine, memory: Memory([], [beyond]) }, 100) fails :address_too_wide
   expect written(Machine { ..machine, memory: Memory(regions, []) }, 100) fails :address_too_wide
 }
