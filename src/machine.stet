@@ -132,13 +132,10 @@ internal fn Machine.word_at(self, address: u64) -> u64? {
   @cpu.words.load(bytes)
 }
 
-// Whether the description fits the Cpu.
+// Whether the description fits the Cpu. Any stack does.
 pub spec fn Machine.is_valid(self) -> Bool {
   largest = @cpu.words.width.largest
-  @has_pointers()
-    and @cpu.words.can_hold(@registers)
-    and @stack.last <= largest
-    and @memory.lies_within(largest)
+  @has_pointers() and @cpu.words.can_hold(@registers) and @memory.lies_within(largest)
 }
 
 // Whether the machine has the registers that its Cpu names.

@@ -64,12 +64,14 @@ fn Model.top(self) -> i128? {
 fn Model.save_top(edit self) {
   top = @top() else return
   limit = i128(@sample.stack.first)
+  mapped = @sample.extent()
+  last = i128(min(@sample.stack.last, mapped.last))
   var addresses = List<i128>(), at = top
-  while addresses.size < @sample.options.stack_bytes and at <= i128(@sample.stack.last) {
+  while addresses.size < @sample.options.stack_bytes and at <= last {
     reason = @sample.reason_at(u64(at))
     if reason == :not_chosen { addresses.push(at) }
     is_lost = at < limit and reason != :not_chosen and (at == top or reason != :private)
-    at = if is_lost { limit } else { at + 1 }
+    at = if is_lost { limit } else { max(at + 1, i128(mapped.first)) }
   }
 
   @save_all(addresses, :after, :root)
@@ -213,3 +215,7 @@ test "a dump holds the most useful bytes, whatever its budget" (seed: Int) {
 }
 
 test "so does a dump with items" (seed: Int) { expect_agreement(Sample.with_items(seed)) }
+
+test "so does a dump of a machine whose stack's span is corrupt" (seed: Int, corruption: Int) {
+  expect_agreement(Sample.with_items(seed).with_corrupt_stack(corruption))
+}

@@ -97,6 +97,19 @@ pub fn Sample.with_items(seed: Int) -> Sample {
   sample
 }
 
+// The same machine, with either end of its stack anywhere, even past the machine's last address.
+pub fn Sample.with_corrupt_stack(self, seed: Int) -> Sample {
+  var rng = random.new(seed)
+  largest = @cpu.words.width.largest
+  ends = [@stack.first, @stack.last].map(end => {
+    [end, end, 0, largest, largest +% 1, largest +% 50, end ^ (1 << 32), u64.max_value()][rng.below(
+      8
+    )]
+  })
+
+  Sample { ..self, stack: Span { first: min(ends[0], ends[1]), last: max(ends[0], ends[1]) } }
+}
+
 // Stores as much of an item's word as is mapped, and returns an item that gives its address.
 fn Sample.made_indirect(edit self, item: Item, address: u64) -> Item {
   if item.kind is :log(word) | :task(word) {
@@ -235,6 +248,9 @@ pub fn Sample.reason_at(self, address: u64) -> Reason {
   index = @block_at(address) else return :unmapped
   if @blocks[index].is_in_image { :in_image } else { :not_chosen }
 }
+
+// Nothing outside this is mapped.
+pub fn Sample.extent(self) -> Span { Span(@blocks[0].start, extent) }
 
 // Every address that could be mapped, and both ends of the address space.
 pub fn Sample.addresses(self) -> List<u64> {
