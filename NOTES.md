@@ -9,7 +9,7 @@
 3. The reader gives the byte that the machine had, or says that it's missing. It never makes one up, and refuses a dump that was damaged on the way.
 4. Every address is either saved or listed as left out, and a reason that's given is true.
 5. The registers and the top of the stack are saved first, then the oldest frames if the stack pointer is lost (below the stack, or above where it's empty), then the items, and then memory in order of how directly live pointers lead to it.
-6. Writing a dump takes no memory but the fixed scratch space and a little stack (at most 8 KB on x86-64, whatever the Scratch's size), and finishes without a panic however corrupt the machine's memory or the items are.
+6. Writing a dump takes no memory but the fixed scratch space and a little stack (at most 8 KB on x86-64, whatever the Scratch's size), and finishes without a panic however corrupt the machine's memory, its stack's span or the items are. No stack span makes a write fail.
 7. An item's contents are an unbroken run of its own bytes, as the machine had them. They're never joined across a missing byte.
 8. Items never cost a dump anything that comes before them, and none can make a write fail.
 9. With no items, a dump has the format that it had before there were items, and old dumps still read. It's the same byte for byte, unless the search steps over bytes in the live stack.
@@ -36,6 +36,6 @@
 - Ranges are merged across a gap only if the gap can be saved, and is in the same region as the piece that's being added.
 - A dump's map shows where private memory is, though not what it holds. Regions of one kind that touch share an entry in it, but each private span has its own.
 - Regions have to be in order of address, and apart. Private spans can be in any order, and can overlap. A span has at least one byte.
-- A register, a region, a private span or a stack that doesn't fit the machine's word is refused, and not cut down. An item that doesn't is dropped.
+- A stack that goes past the machine's last address isn't cut down. So if its pointer is lost, its oldest frames are at addresses that are unmapped.
 - `read` takes exactly the bytes that were written, so padding has to be removed first.
 - `read` refuses a dump of version 1 as `not_a_dump`.

@@ -43,6 +43,10 @@ fn main() {
 
 `Span.unless_empty(start, size)` never panics, so use it for a size that's only known at the crash. Size 0 gives none. It fails with `BadSpan` if the span would run past the last 64-bit address, or the size is negative, so a corrupt size can't pass for "no secret". Don't then write a dump with that secret unmarked.
 
+No stack span makes `write` fail, so it can come from a control block that may be corrupt. Its addresses past the machine's last one count as unmapped. Make it in a way that can't panic, such as `Span { first: low, last: if high < low { u64.max_value() } else { high } }`.
+
+A register, a region or a private span that doesn't fit the machine's word is refused with `BadMachine`, and then there's no dump. Other facts can be saved as more registers, but one that's wider than a word, such as a cycle count, needs two: `count & 0xffff_ffff` and `count >> 32`.
+
 demo/main.stet is a longer example, which recovers a backtrace and a message from a dump of 1 KB. Build and run it with `stet build demo/main.stet -o tmp/demo && tmp/demo`.
 
 ## What's saved
@@ -208,7 +212,7 @@ The rules about writing are proved for a `Scratch` of 1, 64, 128 and 256, whatev
 Of `write`:
 - It never panics, always ends, and in a native build never uses the heap.
 - A dump is never larger than its budget.
-- A machine whose description fits its `Cpu` is refused only if the budget is too small for its registers. A refusal leaves the buffer as it was.
+- A machine whose description fits its `Cpu` is refused only if the budget is too small for its registers. Its stack can have any span. A refusal leaves the buffer as it was.
 - Changing what private bytes hold doesn't change the dump. That says nothing of how long writing takes, or of the buffer past the dump's end. Privacy goes by address, so a copy of a secret in a register, or anywhere that isn't marked, is saved like any other value.
 - Giving a count or pointer by address gives the same dump, byte for byte, as giving the value that's there, if none of its bytes is private. That holds for any mix of the two forms.
 
@@ -237,7 +241,7 @@ Stet proves generic code one size at a time. To prove the rules for another size
 
 ## What's only tested
 The top of the stack is the only memory that's proved to be saved. The proofs would still hold if a dump had no frame records, oldest frames or items' bytes, and followed no pointer. So these are tested, by example and on random machines:
-- The order in which memory is chosen, against a plain model. That includes the frame records, the oldest frames when the stack pointer is lost, the items' turns and scores, a stack that has overflowed or has private bytes in it, and that a pointer into private memory leads to nothing near its target.
+- The order in which memory is chosen, against a plain model. That includes the frame records, the oldest frames when the stack pointer is lost, the items' turns and scores, a stack that has overflowed, has private bytes in it or has a corrupt span, and that a pointer into private memory leads to nothing near its target.
 - That a dump with room to spare has all of the live stack that can be saved, if it has any.
 - That at most 11 bytes of the budget go unused while there's more to save. With a Scratch that has filled up, that means while any saved range could grow, and is only tested without items.
 - Which items fit the machine's word, that those are only dropped for lack of room or for a word that can't be read, and how much room an entry takes.

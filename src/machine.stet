@@ -16,7 +16,8 @@ pub data Cpu {
 }
 
 // A stopped machine. To save other facts, such as the fault's cause or address, pass them as more
-// registers. `stack` is all of the faulting stack, used or not, and it grows downward.
+// registers, and one that's wider than a word as two. `stack` is all of the faulting stack, used or
+// not, and it grows downward. It may be corrupt, and even go past the last address.
 pub data Machine { cpu: Cpu, registers: [u64], stack: Span, memory: Memory }
 
 // The machine's description doesn't fit its Cpu.
@@ -27,7 +28,7 @@ BadMachine is Shown {
     match self {
       :no_such_register(index) => "the Cpu names register {index}, which the machine doesn't have"
       :register_too_wide(index) => "register {index} doesn't fit in a word"
-      :address_too_wide => "a region, a private span or the stack goes past the last address"
+      :address_too_wide => "a region or a private span goes past the last address"
     }
   }
 }
@@ -47,7 +48,7 @@ internal fn Machine.check(self) fails BadMachine {
 
   // A private span that's out of range was probably meant for some real address, which it would
   // leave unprotected.
-  if @stack.last > largest or not @memory.ends_by(largest) { fail :address_too_wide }
+  if not @memory.ends_by(largest) { fail :address_too_wide }
 }
 
 // Returns the address where the stack's stale part ends and its live part starts. That's below
