@@ -1,0 +1,35 @@
+// A device with 64 KB of RAM, which crashes. test/handler.sh gives it a handler and a receiver.
+
+#include "crash.c"
+#include "receiver.h"
+#include <assert.h>
+#include <string.h>
+
+static _Alignas(8) uint8_t ram[0x10000];
+static handler_Item *const items = (handler_Item *)(ram + 0x2000);
+static const handler_Span real_stack = {0x2000f000, 0x2000ffff};
+
+// The handler's own memory is in the RAM, and starts with whatever was left there.
+static Workspace *boot(size_t offset) {
+  Workspace *work = (Workspace *)(ram + offset);
+  memset(ram, 7, sizeof ram);
+  memcpy(ram + 0x1000, "QRSTEFGHIJKLMNOP", 16);
+  memset(work, 0xa5, sizeof *work);
+  memset(items, 0xa5, sizeof *items);
+  on_boot(work, items);
+  return work;
+}
+
+static void expect_dump(Workspace *work, handler_Span stack, size_t count) {
+  size_t size = on_crash(ram, work, 0x2000ff00, stack, items, count);
+  receiver_ReportOrDamaged report = receiver_report((receiver_Bytes){work->dump, size});
+  assert(report.kind == receiver_ReportOrDamaged_ok && report.ok.stack_pointer == 0x2000ff00);
+  assert(report.ok.has_dropped == ((size_t)report.ok.listed < count));
+  assert(report.ok.first_item.size == 16);
+  assert(memcmp(report.ok.first_item.data, "EFGHIJKLMNOPQRST", 16) == 0);
+  receiver_drop_Report(&report.ok);
+}
+
+int main(void) {
+  expect_dump(boot(0x4000), real_stack, 1);
+}
