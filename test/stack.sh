@@ -1,6 +1,6 @@
 #!/bin/sh
-# Checks that writing a dump takes only a little stack, whatever the size of its Scratch. No claim
-# can say that, but the release of a C library works out what its frames take.
+# Checks that making a Scratch and writing a dump take only a little stack, whatever its size. No
+# claim can say that, but the release of a C library works out what its frames take.
 set -eu
 
 limit=8192
@@ -21,6 +21,8 @@ import local/crashdump {
 
 pub type Lent { scratch: Scratch<$size> }
 
+export fn Lent.new() -> Lent { Lent { scratch: Scratch() } }
+
 // C can't pass a Machine, so it passes the parts.
 export fn on_crash(
   cpu: Cpu,
@@ -39,6 +41,6 @@ export fn on_crash(
 END
   stet release handler.stet --lib c --target x86_64-linux-gnu -o "out/$size"
   used=$(sed -n 's/^#define handler_stet_own_stack //p' "out/$size/handler.h")
-  echo "With Scratch<$size>, writing takes $used bytes of stack, and the limit is $limit."
+  echo "With Scratch<$size>, the handler takes $used bytes of stack, and the limit is $limit."
   [ "$used" -le "$limit" ]
 done
