@@ -4,6 +4,8 @@
 1. Is it right that an item is dropped if its count or pointer is kept in private memory? The ticket doesn't name that case. Its entry would show the word, and the bytes that were saved would give it away too, so rule 2 comes first, and a word with any private byte counts as one that can't be read. A device that wants such an item has to leave that word out of its private spans, or give the value.
 
 ## Rules that must always hold
+These hold once a call has reached the package, with arguments that are valid Stet values. A handler in another language can abort or crash before that, unless it keeps to the limits in README.md.
+
 1. A dump is never larger than its budget.
 2. No private byte is in a dump, and no pointer is followed into or out of private memory. No item's count or pointer is read from it. Whatever private memory holds, the dump is the same, even where the search steps over it.
 3. The reader gives the byte that the machine had, or says that it's missing. It never makes one up, and refuses a dump that was damaged on the way.
@@ -11,10 +13,10 @@
 5. The registers and the top of the stack are saved first, then the oldest frames if the stack pointer is lost (below the stack, or above where it's empty), then the items, and then memory in order of how directly live pointers lead to it.
 6. Writing a dump takes no memory but the fixed scratch space and a little stack (at most 8 KB on x86-64, whatever the Scratch's size), and finishes without a panic however corrupt the machine's memory, its stack's span or the items are. No stack span makes a write fail.
 7. An item's contents are an unbroken run of its own bytes, as the machine had them. They're never joined across a missing byte.
-8. Items never cost a dump anything that comes before them, and none can make a write fail.
+8. Items never cost a dump anything that comes before them, and none that reaches the package can make a write fail.
 9. With no items, a dump has the format that it had before there were items, and old dumps still read. It's the same byte for byte, unless the search steps over bytes in the live stack.
 10. A count or pointer that's read from memory gives the same dump, byte for byte, as that value given directly. If any byte of the word is unmapped, private or past the last address, the item is dropped, the others carry on, and the dump says so. No address makes a write fail or panic.
-11. Code that gives counts and pointers as values, or that reads dumps, needs no change for items that give addresses. The format is the same for both.
+11. Code that reads dumps needs no change for items that give addresses, since the format is the same for both. Nor does Stet code that builds items with values. A handler in another language has to set every field of an item, including `is_indirect`.
 
 ## Other rules
 - Privacy goes by address. A key that the program had loaded into a register, or copied to the stack, is saved like any other value. So is one that's visible at a second address, unless that is marked too. An item's tag, span, count and pointer are saved as they were given or read, even if the bytes in that span are private.

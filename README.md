@@ -43,7 +43,7 @@ fn main() {
 
 `Span.unless_empty(start, size)` never panics, so use it for a size that's only known at the crash. Size 0 gives none. It fails with `BadSpan` if the span would run past the last 64-bit address, or the size is negative, so a corrupt size can't pass for "no secret". Don't then write a dump with that secret unmarked.
 
-No stack span makes `write` fail, so it can come from a control block that may be corrupt. Its addresses past the machine's last one count as unmapped. Make it in a way that can't panic, such as `Span { first: low, last: if high < low { u64.max_value() } else { high } }`.
+In Stet, no stack span makes `write` fail, so it can come from a control block that may be corrupt. Its addresses past the machine's last one count as unmapped. Make it in a way that can't panic, such as `Span { first: low, last: if high < low { u64.max_value() } else { high } }`.
 
 A register, a region or a private span that doesn't fit the machine's word is refused with `BadMachine`, and then there's no dump. Other facts can be saved as more registers, but one that's wider than a word, such as a cycle count, needs two: `count & 0xffff_ffff` and `count >> 32`.
 
@@ -132,7 +132,7 @@ A tag is any number up to 65,535, and needn't be unique. Items may overlap anyth
 | `:log(count)` | From the newest byte to the oldest. Byte k of the `count` that were ever written is at offset k modulo the size. Addresses that were never written aren't part of it. |
 | `:task(pointer)` | From the pointer up to the stack's end, with no red zone. A pointer just past the end means that it's empty. With one anywhere else outside, it's the whole stack, from the highest address downward. |
 
-Each item gets an entry, in the list's order, until one doesn't fit. That one and the rest are dropped. An entry takes at most 20 bytes on a 32-bit machine, and 35 on a 64-bit one. An item whose span, count or pointer doesn't fit the machine's word is dropped too, and the others carry on. None can make `write` fail, but make the span with `Span.unless_empty` if its place or size could be corrupt.
+Each item gets an entry, in the list's order, until one doesn't fit. That one and the rest are dropped. An entry takes at most 20 bytes on a 32-bit machine, and 35 on a 64-bit one. An item whose span, count or pointer doesn't fit the machine's word is dropped too, and the others carry on. In Stet, none can make `write` fail, but make the span with `Span.unless_empty` if its place or size could be corrupt. From another language, a corrupt item can abort the call (see "A handler in another language").
 
 The items with entries then take turns, round after round. A turn covers the item's next 16 addresses, and stops at its `limit` or its end. Addresses that can't be saved, or already are, count toward both the turn and the limit.
 
@@ -141,7 +141,7 @@ Items come before the search, so generous limits can leave it no room. Each also
 With no items, a dump has the format that it always had. A reader from before there were items refuses one with any as `malformed`, so update the receiver first.
 
 ### Making the list once, at boot
-Counts and pointers change all the time, and fetching one in the crash handler can be a second crash. With `is_indirect`, an item's kind has the address of the word that holds it, and `write` reads that word. A list may mix both forms.
+Counts and pointers change all the time, and fetching one in the crash handler can be a second crash. With `is_indirect`, an item's kind has the address of the word that holds it, and `write` reads that word. A list may mix both forms. Make it a constant if you can, since a wild store can reach one in RAM.
 
 ```stet
 import local/crashdump { Cpu, Item, Machine, Memory, Region, Scratch, Span, Words }
@@ -186,6 +186,100 @@ The word has the machine's width and byte order, so a 64-bit machine's count has
 
 If any byte of the word is unmapped, private or past the last address, the item is dropped, the others carry on, and the dump says `item_was_dropped`. A private word can't be used, since the item's entry would show it.
 
+## A handler in another language
+What this page promises of `write` starts once the call has reached it, with arguments that are valid Stet values. Stet tests most of what C passes before that, and aborts if it's bad, so there's no dump. These are the limits:
+
+| Limit | Otherwise | To stay within it |
+|-|-|-|
+| Neither the buffer nor the Scratch lies in a listed region, or overlaps another argument | It aborts, even if they're marked private | List the RAM on each side of them as two regions. The dump calls their addresses `unmapped`. |
+| The Scratch is as the library left it | It isn't tested, so anything can happen, such as a segmentation fault | Make it in the handler, just before the call. Its memory can hold anything until then. |
+| Every field of an item is set | It aborts, or takes what was there, and may drop the item | Assign a whole struct, which zeroes the fields that aren't named. |
+| An item's kind is one of the three, its `first` is no more than its `last`, and `is_indirect` is 0 or 1 | It aborts, or may misread the item | Test a list that's kept in RAM, and replace each bad item with one that's sure to be dropped. |
+| The stack's `first` is no more than its `last` | It aborts | Test it, and give a bad one the highest `last`. |
+| The same holds of each private span, and the `Cpu` and the options are in range | It aborts | Make them `const`. C has no defaults, so set each option. |
+| The regions' pointers and sizes are true, and their bytes don't change during the call | It isn't tested | Work them out from constants, and run the handler on a stack that's outside them. |
+
+Put this in handler.stet, and build it with `stet release handler.stet --lib c -o out`.
+
+```stet
+import local/crashdump {
+  BadMachine, BadRegion, BudgetTooSmall, Cpu, Item, Machine, Memory, Options, Region, Scratch, Span,
+}
+
+pub type Lent { scratch: Scratch<128> }
+
+export fn Lent.new() -> Lent { Lent { scratch: Scratch() } }
+
+// C can't pass a Machine, so it passes the parts.
+export fn on_crash(
+  cpu: Cpu,
+  registers: [u64],
+  stack: Span,
+  regions: [Region],
+  private: [Span],
+  edit lent: Lent,
+  edit out: [u8],
+  options: Options,
+  items: [Item],
+) -> Size fails BadMachine | BadRegion | BudgetTooSmall {
+  machine = Machine { cpu, registers, stack, memory: Memory(regions, private) }
+  crashdump.write(machine, edit lent.scratch, edit out, options, items)
+}
+```
+
+This handler stays within those limits, even if its workspace and its items are in the RAM that it saves.
+
+```c
+#include "handler.h"
+#include <string.h>
+
+typedef struct { handler_Lent lent; uint8_t dump[1024]; } Workspace;
+
+static const uint64_t ram_start = 0x20000000, ram_size = 0x10000;
+static const handler_Cpu cpu = {.words = {handler_Width_bits32, handler_ByteOrder_little}};
+static const handler_Options options = {.stack_bytes = 512, .frames = 16, .map_bytes = 256};
+static const handler_Span secrets[] = {{0x20000400, 0x2000040f}};
+
+// Its count can't be read, so the dump will say that an item was dropped.
+static const handler_Item dropped = {
+    .kind = {.kind = handler_ItemKind_log, .log = UINT64_MAX}, .is_indirect = true};
+
+void on_boot(handler_Item *items) {
+  items[0] = (handler_Item){.tag = 1, .kind = {.kind = handler_ItemKind_log, .log = 20},
+                            .span = {0x20001000, 0x2000100f}, .limit = 16};
+}
+
+static bool is_valid(const handler_Item *item) {
+  uint8_t is_indirect;  // C takes any bool to be 0 or 1, so this looks at its byte.
+  memcpy(&is_indirect, &item->is_indirect, 1);
+  return item->kind.kind <= handler_ItemKind_task && item->span.first <= item->span.last &&
+         is_indirect <= 1;
+}
+
+// `work` is somewhere in `ram`. Returns the size of work->dump, or 0 if there's none.
+size_t on_crash(const uint8_t *ram, Workspace *work, uint64_t stack_pointer, handler_Span stack,
+                handler_Item *items, size_t count) {
+  size_t below = (const uint8_t *)work - ram, above = below + sizeof *work;
+  handler_Region regions[] = {
+      {.start = ram_start, .bytes = {ram, below}},
+      {.start = ram_start + above, .bytes = {ram + above, ram_size - above}},
+  };
+
+  if (stack.last < stack.first) stack.last = UINT64_MAX;
+  for (size_t i = 0; i < count; i++) {
+    if (!is_valid(&items[i])) items[i] = dropped;
+  }
+
+  handler_Lent_new(&work->lent);
+  handler_IntOrBadMachineOrBadRegionOrBudgetTooSmall size = handler_on_crash(
+      &cpu, (handler_U64Slice){&stack_pointer, 1}, &stack, (handler_RegionSlice){regions, 2},
+      (handler_SpanSlice){secrets, 1}, &work->lent,
+      (handler_MutableBytes){work->dump, sizeof work->dump}, &options,
+      (handler_ItemSlice){items, count});
+  return size.kind == handler_IntOrBadMachineOrBadRegionOrBudgetTooSmall_ok ? size.ok : 0;
+}
+```
+
 ## Reading
 `read` fails if the dump's checksum is wrong, as when its upload was cut short.
 
@@ -207,7 +301,7 @@ Asking for 16 tasks adds about 5 µs. A turn takes time even if it saves nothing
 A word that's given by address is read again in each round, up to its item's limit, since there's nowhere to keep it. That adds about 9 µs to those 16 tasks. With the largest limit it can add 0.3 ms an item, or 5 ms with 1,000 private spans, even if the word can't be read.
 
 ## What's proved
-The rules about writing are proved for a `Scratch` of 1, 64, 128 and 256, whatever the machine's memory holds and whatever the items are.
+The rules about writing are proved for a `Scratch` of 1, 64, 128 and 256, whatever the machine's memory holds and whatever the items are. The proofs take each argument to be a valid Stet value, so a handler in another language has to see to that.
 
 Of `write`:
 - It never panics, always ends, and in a native build never uses the heap.
@@ -252,8 +346,9 @@ The top of the stack is the only memory that's proved to be saved. The proofs wo
 - That a Scratch keeps nothing from its last use.
 - That the bytes are laid out as the comment in src/format.stet says, by dumps that were worked by hand. The proofs show that the writer and the reader agree.
 - That a new program which adds the package can be released, at several sizes of Scratch (test/importer.sh).
+- That the handler in C above gets a dump, after wild stores to its workspace, its items and its stack's span (test/handler.sh).
 - That a dump which is cut short or padded is refused, even if what's added is a transport's own CRC-32. The checksum is a CRC-32, so it can miss damage to several bytes, once in about four billion times, and it doesn't stop a forgery.
 
-That writing takes at most 8 KB of stack on x86-64 isn't proved either. test/stack.sh checks the figure that `stet release --lib c` gives for a Scratch of 1, 64, 4,096 and 65,536, which is about 5.7 KB. Making a Scratch can take more, such as 64 KB for one of 4,096, so make it before the crash.
+That making a Scratch and writing take at most 8 KB of stack on x86-64 isn't proved either. test/stack.sh checks the figure that `stet release --lib c` gives for a Scratch of 1, 64, 4,096 and 65,536, which is about 5.7 KB.
 
 `Span(start, size)` and `Scratch<n>()` check their arguments at run time, and panic if a span is empty or runs past the last address, or if n is 0.

@@ -37,7 +37,8 @@ pub type ItemKind = item.ItemKind
 pub type BudgetTooSmall = writer.BudgetTooSmall
 
 // Writes a dump at the start of `out`, whose size is the budget, and returns how many bytes it
-// took. The items may be corrupt, since none can make it fail.
+// took. No item or stack span can make it fail. A handler in another language can still abort on
+// its way here, and README.md says how to avoid that.
 pub fn write<n>(
   crashed: Machine,
   edit scratch: Scratch<n>,

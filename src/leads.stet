@@ -42,7 +42,8 @@ internal fn Leads.new<n>() -> Leads<n> {
 
   claim result.worst == 0
 
-  Leads { queues: [Queue<n> {}; 3] }
+  // `[Queue<n> {}; 3]` would make one on the stack first, and a crash handler has little.
+  Leads { queues: [Queue<n> {}, Queue<n> {}, Queue<n> {}] }
 }
 
 internal fn Leads.clear<n>(edit self) {

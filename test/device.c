@@ -17,7 +17,7 @@ static Workspace *boot(size_t offset) {
   memcpy(ram + 0x1000, "QRSTEFGHIJKLMNOP", 16);
   memset(work, 0xa5, sizeof *work);
   memset(items, 0xa5, sizeof *items);
-  on_boot(work, items);
+  on_boot(items);
   return work;
 }
 

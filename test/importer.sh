@@ -4,6 +4,7 @@
 set -eu
 
 package=$PWD
+. test/readme_example.sh
 work=$(mktemp -d)
 trap 'rm -rf "$work"' EXIT
 stet new "$work/app" tool empty
@@ -18,22 +19,16 @@ expect_release() {
   [ "$first" = "$1" ] || { echo "expected '$1', but it printed '$first'"; exit 1; }
 }
 
-# Prints the nth example in README.md.
-readme_example() {
-  awk -v n="$1" '/^```$/ { is_code = 0 } is_code; /^```stet$/ { is_code = ++seen == n }' \
-    "$package/README.md"
-}
-
 # proved.stet lists 128, and not the others.
 for size in 3 100 128 4096; do
   echo "README.md's example, with Scratch<$size>"
-  readme_example 1 | sed "s/Scratch<128>/Scratch<$size>/" > src/main.stet
+  readme_example stet 1 | sed "s/Scratch<128>/Scratch<$size>/" > src/main.stet
   grep -q "Scratch<$size>" src/main.stet
   expect_release "200003ff held 7"
 done
 
 echo "README.md's example of items"
-readme_example 2 > src/main.stet
+readme_example stet 2 > src/main.stet
 expect_release "log: d; link down"
 diff - printed <<'END'
 log: d; link down
@@ -42,7 +37,7 @@ memory at 20006840 is missing (not chosen)
 END
 
 echo "README.md's example of a list that's made at boot"
-readme_example 3 > src/main.stet
+readme_example stet 3 > src/main.stet
 expect_release "17 bytes were logged"
 diff - printed <<'END'
 17 bytes were logged
