@@ -74,10 +74,20 @@ pub fn Crash.store(edit self, address: u64, word: u32) {
 }
 
 pub fn Crash.written(self, budget: Size, options: Options = Options {}) -> List<u8> {
+  var scratch = Scratch<128>()
+  @written_with(edit scratch, budget, options)
+}
+
+pub fn Crash.written_with<n>(
+  self,
+  edit scratch: Scratch<n>,
+  budget: Size,
+  options: Options = Options {},
+) -> List<u8> {
   regions = [Region { start: ram_start, bytes: @ram }]
   registers = [@pointer] + @other_registers
   machine = Machine { cpu: cpu32, registers, stack: @stack, memory: Memory(regions, @private) }
-  var scratch = Scratch<128>(), out = List.filled(budget, u8(0))
+  var out = List.filled(budget, u8(0))
   out.truncate(crashdump.write(machine, edit scratch, edit out, options, @items))
   out
 }
