@@ -76,6 +76,8 @@ Private memory is never saved or followed, and nor is a region marked `is_in_ima
 
 A `Scratch<n>` takes about 72 n bytes, and holds n ranges and n waiting pointers. If it fills up, the best ones are kept, the rest of the budget goes to what they lead to, and the dump says `scratch_ran_out`.
 
+A pointer whose target is saved while it waits, as in a pool of linked nodes, gives up its place. Finding those takes a pass over all that are waiting, so a full Scratch does that at most once for each n / 4 words that are saved. No pointer is turned away so long as at most three quarters of n are waiting for memory that isn't saved yet. Past that, one can be turned away while others wait for what was saved in the last n / 4 words. A pointer to a part of an item that's yet to have its turn does keep its place, so a large pool whose links reach far ahead can still need a larger Scratch.
+
 ### If the stack pointer is lost
 It's lost if it's below the stack, or above the place where the stack is empty, which is just past its last byte. Nothing tells an overflow from a corrupt pointer, so the distance makes no difference. Step 5 then saves the stack's last `stack_bytes` addresses, or all of a smaller stack. It goes from the highest downward, so a short budget keeps the highest. Bytes that can't be saved are stepped over, and count toward those addresses.
 
@@ -343,6 +345,7 @@ The top of the stack is the only memory that's proved to be saved. The proofs wo
 - That ranges are merged across small gaps.
 - That the map has a reason for every address if it has room, and that cutting memory into more regions doesn't make it longer.
 - That a small Scratch gives the same dump as a large one, or else sets `scratch_ran_out`.
+- That pointers to memory that has since been saved don't crowd out others, within the limit above.
 - That a Scratch keeps nothing from its last use.
 - That the bytes are laid out as the comment in src/format.stet says, by dumps that were worked by hand. The proofs show that the writer and the reader agree.
 - That a new program which adds the package can be released, at several sizes of Scratch (test/importer.sh).

@@ -42,6 +42,9 @@ fn main() {
 
   indirect = tasks.map(task => Item { ..task, kind: :task(task.span.first - 8), is_indirect: true })
 
+  // In memory that's all pointers, this keeps the Scratch full of ones that haven't been saved.
+  array = [Item { tag: 0, kind: :block, span: Span(ram_start + 0x1000, 4096), limit: 4096 }]
+
   // These are the slowest items, since they take every turn and never spend the budget.
   unmapped = List.filled(100, Item { tag: 0, kind: :block, span: Span(0, 1 << 32), limit: 65_535 })
 
@@ -60,6 +63,10 @@ fn main() {
 
     bench.time("write 4 KB, all pointers", crashes, top => {
       write(dense, one_secret, top, edit scratch, edit out[..4096])
+    })
+
+    bench.time("write 4 KB, an item that's all pointers", crashes, top => {
+      write(dense, one_secret, top, edit scratch, edit out[..4096], array)
     })
 
     bench.time("write 4 KB, 1000 secrets", crashes, top => {

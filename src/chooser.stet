@@ -273,6 +273,7 @@ fn Scratch.save<n>(
   }
 
   piece = @plan.add(wanted, from, zone.span) else return
+  @leads.count_saved(Int(piece.span.last - piece.span.first) / machine.cpu.words.width.bytes + 1)
   @note_pointers_in(machine, zone, piece.span, target_score)
   @note_neighbors(piece, score, neighbors_in)
 }
@@ -357,6 +358,7 @@ fn Scratch.note_pointer<n>(edit self, machine: Machine, value: u64, score: Size)
 
   if not machine.memory.may_be_open(value) or @leads.is_repeat(value) { return }
   if @plan.range_at(value) is none and machine.memory.zone_at(value).kind == :open {
+    @leads.make_room(:pointer, @plan)
     @leads.push(Lead { address: value, score, step: :pointer })
   }
 }

@@ -29,6 +29,9 @@ internal type Leads<n> {
   // A hash table of recent pointers, which keeps the copies of one from filling its queue.
   seen: [u64; n] = [0; n],
 
+  // How many more words have to be saved before it's worth looking through the pointers again.
+  words_until_sweep: Size = 0,
+
   // A lead has been turned away.
   internal readonly has_overflowed: Bool = false,
 
@@ -51,6 +54,7 @@ internal fn Leads.clear<n>(edit self) {
 
   for edit queue in @queues { queue.count = 0 }
   @seen.fill(0)
+  @words_until_sweep = 0
   @has_overflowed = false
   @worst = 0
 }
@@ -86,12 +90,25 @@ internal fn Leads.push<n>(edit self, lead: Lead) {
   queue.count += 1
 }
 
+internal fn Leads.count_saved<n>(edit self, words: Size) {
+  @words_until_sweep = max(@words_until_sweep - words, 0)
+}
+
 // If this kind's queue is full, drops the leads in it that have been saved while they waited.
+//
+// The pointers' queue can stay full, and then sweeping it for each new one would be slow. So it's
+// swept at most once in n / 4 words. That's always soon enough if the last sweep left a quarter of
+// it free, since a word has at most one pointer.
 internal fn Leads.make_room<n>(edit self, step: Step, plan: Plan<n>) {
   claim @worst == old @worst
 
   edit queue = @queues[Int(step)]
   if queue.count < n { return }
+  if step == :pointer {
+    if @words_until_sweep > 0 { return }
+    @words_until_sweep = n / 4
+  }
+
   var kept: Size = 0
   for i in 0..n {
     entry = queue.entries[(queue.head + i) % n]
