@@ -67,6 +67,7 @@ pub data Crash {
   private: List<Span> = [],
   items: List<Item> = [],
   ram: List<u8> = List.filled(0x10000, u8(7)),
+  cuts: List<u64> = [],  // Where one region of the RAM ends and the next starts, in order.
 }
 
 pub fn Crash.store(edit self, address: u64, word: u32) {
@@ -84,7 +85,15 @@ pub fn Crash.written_with<n>(
   budget: Size,
   options: Options = Options {},
 ) -> List<u8> {
-  regions = [Region { start: ram_start, bytes: @ram }]
+  edges = [0] + @cuts.map(cut => Int(cut - ram_start)) + [@ram.size]
+  var regions = List<Region>()
+  for i in 1..edges.size {
+    regions.push(Region {
+      start: ram_start + u64(edges[i - 1]),
+      bytes: @ram[edges[i - 1]..edges[i]],
+    })
+  }
+
   registers = [@pointer] + @other_registers
   machine = Machine { cpu: cpu32, registers, stack: @stack, memory: Memory(regions, @private) }
   var out = List.filled(budget, u8(0))
