@@ -40,8 +40,12 @@ fn Model.open_block(self, address: i128) -> Int? {
   if @sample.reason_at(real) == :not_chosen { @sample.block_at(real) } else { none }
 }
 
-fn Model.is_free(self, address: i128, block: Int) -> Bool {
-  @open_block(address) == block and not @order.has(address)
+fn Model.is_free(self, address: i128) -> Bool {
+  @open_block(address) is not none and not @order.has(address)
+}
+
+fn Model.is_free_in_block_of(self, address: i128, other: i128) -> Bool {
+  @is_free(address) and @open_block(address) == @open_block(other)
 }
 
 fn Model.word_at(self, address: i128) -> i128? {
@@ -116,40 +120,39 @@ fn Model.save_all(edit self, addresses: [i128], way: Way, source: Source) {
   var at = 0
   while at < addresses.size {
     var size = 1
-    if @open_block(addresses[at]) is some(block) and not @order.has(addresses[at]) {
+    if @is_free(addresses[at]) {
       while addresses.get(at + size) == addresses[at] + direction * i128(size)
-          and @is_free(addresses[at + size], block) {
+          and @is_free_in_block_of(addresses[at + size], addresses[at]) {
         size += 1
       }
 
       (start, end) = (addresses[at], addresses[at + size - 1])
-      @save(min(start, end), max(start, end), block, way, source)
+      @save(min(start, end), max(start, end), way, source)
     }
 
     at += size
   }
 }
 
-// Saves up to four words, from a candidate's address outward.
+// Saves up to four words, from a candidate's address outward, whichever blocks they're in.
 fn Model.visit(edit self, candidate: Candidate) {
-  block = @open_block(candidate.address) else return
-  if @order.has(candidate.address) { return }
+  if not @is_free(candidate.address) { return }
   home = candidate.address / @word()
   var first = candidate.address, last = candidate.address
   if candidate.way == :before {
-    while @is_free(first - 1, block) and (first - 1) / @word() > home - 4 { first -= 1 }
+    while @is_free(first - 1) and (first - 1) / @word() > home - 4 { first -= 1 }
   } else {
-    while @is_free(last + 1, block) and (last + 1) / @word() < home + 4 { last += 1 }
+    while @is_free(last + 1) and (last + 1) / @word() < home + 4 { last += 1 }
   }
 
-  @save(first, last, block, candidate.way, :search(candidate.score))
+  @save(first, last, candidate.way, :search(candidate.score))
 }
 
-fn Model.save(edit self, from: i128, to: i128, block: Int, way: Way, source: Source) {
+fn Model.save(edit self, from: i128, to: i128, way: Way, source: Source) {
   score = if source is :search(own) { own } else { 0 }
   next_score = if source == :root { 0 } else { score + 2 }
-  first = from - @small_gap(from, -1, block)
-  last = to + @small_gap(to, 1, block)
+  first = from - @small_gap(from, -1)
+  last = to + @small_gap(to, 1)
   addresses = List.filled_by(Int(last - first) + 1, i => first + i128(i))
   @order.extend(if way == :before { addresses.reversed() } else { addresses })
 
@@ -176,9 +179,9 @@ fn Model.next_to(self, address: i128, direction: Int) -> i128 {
 }
 
 // How many bytes lie between this one and a saved one, if that's just one or two that are free.
-fn Model.small_gap(self, address: i128, direction: i128, block: Int) -> i128 {
+fn Model.small_gap(self, address: i128, direction: i128) -> i128 {
   for size in [i128(1), 2] {
-    if not @is_free(address + direction * size, block) { break }
+    if not @is_free_in_block_of(address + direction * size, address) { break }
     if @order.has(address + direction * (size + 1)) { return size }
   }
 

@@ -1,7 +1,8 @@
 // A piece of the search goes on across regions that touch.
 
 import crashdump { Span }
-import ./helpers { Crash, has, has_all }
+import random
+import ./helpers { Crash, has, has_all, ram_start }
 
 // The stack has more targets than there's room for, so nothing with a worse score is saved.
 fn crowded() -> Crash {
@@ -21,4 +22,25 @@ test "a pointer's target isn't cut short where two regions touch" {
 test "it still ends at a private byte in the second region" {
   dump = Crash { ..crowded(), private: [Span(0x2000_2004, 1)] }.dump(1024)
   expect has_all(dump, 0x2000_1ffc, 0x2000_2003) and not has(dump, 0x2000_2005)
+}
+
+type Budget = Int where 300 <= it <= 2000
+
+// Pointers and secrets are whole words, so there's no small gap, which is only filled in one
+// region.
+test "however the RAM is cut into regions, the search gives the same dump" (
+  seed: Int,
+  budget: Budget,
+) {
+  var rng = random.new(seed), crash = Crash {}
+  words = List.filled_by(1024, i => ram_start + 0xf000 + u64(4 * i))
+  for _ in 0..200 {
+    crash.store(words[rng.below(1024)], u32(words[rng.below(1024)]))
+  }
+
+  crash.private = List.filled_by(rng.below(4), _ => Span(words[rng.below(1024)], 4))
+
+  // Some regions are empty, and many are shorter than a piece.
+  cuts = List.filled_by(rng.below(1000), _ => words[0] + u64(rng.below(4096))).sorted()
+  expect Crash { ..crash, cuts }.written(budget) == crash.written(budget)
 }
