@@ -14,7 +14,7 @@ These hold once a call has reached the package, with arguments that are valid St
 6. Writing a dump takes no memory but the fixed scratch space and a little stack (at most 8 KB on x86-64, whatever the Scratch's size), and finishes without a panic however corrupt the machine's memory, its stack's span or the items are. No stack span makes a write fail.
 7. An item's contents are an unbroken run of its own bytes, as the machine had them. They're never joined across a missing byte.
 8. Items never cost a dump anything that comes before them, and none that reaches the package can make a write fail.
-9. With no items, a dump has the format that it had before there were items, and old dumps still read. It's the same byte for byte, unless the search steps over bytes in the live stack, or a pointer takes the place of one whose target has been saved.
+9. With no items, a dump has the format that it had before there were items, and old dumps still read. It's the same byte for byte, unless the search steps over bytes in the live stack, a piece goes on into another region, or a pointer takes the place of one whose target has been saved.
 10. A count or pointer that's read from memory gives the same dump, byte for byte, as that value given directly. If any byte of the word is unmapped, private or past the last address, the item is dropped, the others carry on, and the dump says so. No address makes a write fail or panic.
 11. Code that reads dumps needs no change for items that give addresses, since the format is the same for both. Nor does Stet code that builds items with values. A handler in another language has to set every field of an item, including `is_indirect`.
 
@@ -35,7 +35,7 @@ These hold once a call has reached the package, with arguments that are valid St
 - An item's count or pointer can be read from address 0, or from the stale part of the crashed stack. A block has neither, so saying that it gives an address changes nothing.
 - A task whose stack ends at the machine's last address can't be given as empty. The address just past it doesn't fit a word, so that item is dropped, and a pointer that has wrapped to 0 is outside the stack.
 - For memory next to an item's bytes to score, it's that memory which has to be in the crashed stack, and not the item.
-- Ranges are merged across a gap only if the gap can be saved, and is in the same region as the piece that's being added.
+- Ranges are merged across a gap only if the gap can be saved, and is in the same region as that end of the piece that's being added.
 - A dump's map shows where private memory is, though not what it holds. Regions of one kind that touch share an entry in it, but each private span has its own.
 - Regions have to be in order of address, and apart. Private spans can be in any order, and can overlap. A span has at least one byte.
 - A stack that goes past the machine's last address isn't cut down. So if its pointer is lost, its oldest frames are at addresses that are unmapped.

@@ -68,7 +68,7 @@ In this order, until the budget is spent:
 | What a word in a saved piece points to | That one's, plus 2 |
 | The piece before one that's saved | That one's, plus 3 |
 
-A piece ends at a byte that can't be saved, and so does nearby memory, except in the live stack, which is the part of the crashed stack that isn't below its pointer and red zone. Where a run of such bytes has live stack on both sides, those sides count as next to each other, upward and downward. So a secret in one frame doesn't cost the frames beyond it.
+A piece goes on across regions that touch, and ends at a byte that can't be saved. Nearby memory ends there too, except in the live stack, which is the part of the crashed stack that isn't below its pointer and red zone. Where a run of such bytes has live stack on both sides, those sides count as next to each other, upward and downward. So a secret in one frame doesn't cost the frames beyond it.
 
 Memory gains nothing by being next to an item's bytes, unless that memory is in the crashed stack. There it scores 1 after them and 3 before them, as it would next to the top of the stack.
 
@@ -342,6 +342,7 @@ The top of the stack is the only memory that's proved to be saved. The proofs wo
 - That at most 11 bytes of the budget go unused while there's more to save. With a Scratch that has filled up, that means while any saved range could grow, and is only tested without items.
 - Which items fit the machine's word, that those are only dropped for lack of room or for a word that can't be read, and how much room an entry takes.
 - That a dump with no items has the format that it had before there were any, by dumps that were worked by hand.
+- That the search gives the same dump however the RAM is cut into regions that touch, if no small gap has to be merged.
 - That ranges are merged across small gaps.
 - That the map has a reason for every address if it has room, and that cutting memory into more regions doesn't make it longer.
 - That a small Scratch gives the same dump as a large one, or else sets `scratch_ran_out`.

@@ -100,7 +100,15 @@ fn Scratch.save_roots<n>(edit self, machine: Machine, part: Span, size: Size) {
       last = min(last, saved.last)
     } else if zone.kind == :open {
       last = address + min(last - address, u64(left - 1))
-      @save(machine, zone, Span { first: address, last }, :first, score: 0, target_score: 0)
+      @save(
+        machine,
+        zone,
+        zone.span,
+        Span { first: address, last },
+        :first,
+        score: 0,
+        target_score: 0,
+      )
 
       // That stops at a range that was already there, and there may be more to save beyond it.
       if @plan.range_at(address) is some(saved) { last = min(last, saved.last) }
@@ -140,7 +148,15 @@ fn Scratch.save_downward<n>(edit self, machine: Machine, part: Span) {
     zone = machine.memory.zone_at(address)
     var first = max(zone.span.first, part.first)
     if zone.kind == :open {
-      @save(machine, zone, Span { first, last: address }, :last, score: 0, target_score: 0)
+      @save(
+        machine,
+        zone,
+        zone.span,
+        Span { first, last: address },
+        :last,
+        score: 0,
+        target_score: 0,
+      )
 
       // That stops at a range that was already there, and there may be more to save below it.
       if @plan.range_at(address) is some(saved) { first = max(first, saved.first) }
@@ -207,7 +223,16 @@ fn Scratch.cover<n>(edit self, machine: Machine, part: Span, from: End) -> Size 
   if zone.kind == :open {
     // An item says where it ends, so what's next to it isn't wanted. The crashed stack is the
     // exception, since the search can't pass through saved bytes on its way up the stack.
-    @save(machine, zone, covered, from, 0, Step.pointer.cost, neighbors_in: machine.stack)
+    @save(
+      machine,
+      zone,
+      zone.span,
+      covered,
+      from,
+      0,
+      Step.pointer.cost,
+      neighbors_in: machine.stack,
+    )
 
     // That stops at a range that was already there, and there may be more to save beyond it.
     if @plan.range_at(part.end(from)) is some(saved) { covered = covered.overlap(saved) }
@@ -241,30 +266,44 @@ fn Scratch.follow<n>(edit self, machine: Machine, lead: Lead) {
   var start = lead.address, zone = machine.memory.zone_at(start)
   if zone.kind != :open {
     // This is the byte next to a piece, since a pointer to such memory never becomes a lead.
-    start = machine.step_over(start, from) else return
+    start = machine.step_over(zone, from) else return
     zone = machine.memory.zone_at(start)
   }
 
-  wanted = piece_at(start, from, u64(machine.cpu.words.width.bytes), zone.span)
-  @save(machine, zone, wanted, from, lead.score, target_score: lead.score + Step.pointer.cost)
+  piece = piece_at(start, from, u64(machine.cpu.words.width.bytes))
+  open = machine.memory.run_toward(zone, if from == :first { piece.last } else { piece.first })
+  @save(
+    machine,
+    zone,
+    open,
+    piece.overlap(open),
+    from,
+    lead.score,
+    target_score: lead.score + Step.pointer.cost,
+  )
 }
 
-// Saves what it can of `wanted`, and notes where that leads. `target_score` is the score of what
-// its words point to. The memory next to it is only a lead if it's in `neighbors_in`.
+// Saves what it can of `wanted`, and notes where that leads. It starts in `zone`, and `allowed` is
+// all the zones that it's in. `target_score` is the score of what its words point to. The memory
+// next to it is only a lead if it's in `neighbors_in`.
 fn Scratch.save<n>(
   edit self,
   machine: Machine,
   zone: Zone,
+  allowed: Span,
   wanted: Span,
   from: End,
   score: Size,
   target_score: Size,
   neighbors_in: Span = everywhere,
 ) {
-  require machine.has_pointers(), can_save(zone, wanted), score <= worst_score
+  require machine.has_pointers(),
+    zone.kind == :open,
+    can_save(allowed, wanted),
+    score <= worst_score
 
   claim @plan.budget() == (old @plan).budget()
-  claim if machine.memory.is_open(zone.span) { @plan.extends(old @plan, machine.memory) }
+  claim if machine.memory.is_open(allowed) { @plan.extends(old @plan, machine.memory) }
   claim @plan.held() > (old @plan).held()
     or (@plan.held() == (old @plan).held() and identical(@leads, old @leads))
   claim @leads.worst <= max(old @leads.worst, max(score + Step.before.cost, target_score))
@@ -272,31 +311,31 @@ fn Scratch.save<n>(
     @plan.has_all(wanted.first, min(wanted.size(), old @plan.room - largest_header))
   }
 
-  piece = @plan.add(wanted, from, zone.span) else return
+  piece = @plan.add(wanted, from, allowed) else return
   @leads.count_saved(Int(piece.span.last - piece.span.first) / machine.cpu.words.width.bytes + 1)
   @note_pointers_in(machine, zone, piece.span, target_score)
   @note_neighbors(piece, score, neighbors_in)
 }
 
-fn can_save(zone: Zone, span: Span) -> Bool {
-  zone.kind == :open and zone.span.has(span.first) and zone.span.has(span.last)
+fn can_save(allowed: Span, wanted: Span) -> Bool {
+  allowed.has(wanted.first) and allowed.has(wanted.last) and wanted.last - wanted.first < 1 << 48
 }
 
-// Returns the piece that has `address` at one end, and a word's edge or the zone's at the other.
-fn piece_at(address: u64, from: End, word: u64, zone: Span) -> Span {
-  require word is 4 | 8, zone.has(address)
+// Returns the piece that has `address` at one end, and a word's edge at the other.
+fn piece_at(address: u64, from: End, word: u64) -> Span {
+  require word is 4 | 8
 
-  claim zone.has(result.first) and zone.has(result.last) and result.size() <= words_in_piece * word
+  claim result.end(from) == address and result.size() <= words_in_piece * word
 
   offset = address & (word - 1)
   match from {
-    :first => {
-      reach = words_in_piece * word - 1 - offset
-      Span { first: address, last: address + min(reach, zone.last - address) }
+    :first => Span {
+      first: address,
+      last: address.saturating_add(words_in_piece * word - 1 - offset),
     }
-    :last => {
-      reach = (words_in_piece - 1) * word + offset
-      Span { first: address - min(reach, address - zone.first), last: address }
+    :last => Span {
+      first: address.saturating_sub((words_in_piece - 1) * word + offset),
+      last: address,
     }
   }
 }
@@ -324,10 +363,10 @@ fn Scratch.note_neighbors<n>(edit self, piece: Piece, score: Size, within: Span)
   }
 }
 
-// Looks at each aligned word that starts in `span`, which is part of `zone`. A byte is only saved
-// once, so no word is looked at twice, and a cycle of pointers comes to an end.
+// Looks at each aligned word that starts in `span`. A byte is only saved once, so no word is looked
+// at twice, and a cycle of pointers comes to an end.
 fn Scratch.note_pointers_in<n>(edit self, machine: Machine, zone: Zone, span: Span, score: Size) {
-  require machine.has_pointers(), can_save(zone, span)
+  require machine.has_pointers(), zone.kind == :open, span.last - span.first < 1 << 49
 
   claim @leads.worst <= max(old @leads.worst, score)
 
@@ -335,15 +374,16 @@ fn Scratch.note_pointers_in<n>(edit self, machine: Machine, zone: Zone, span: Sp
   size = words.width.bytes
   stale = machine.stale_stack()
   padding = Int((0 -% span.first) & u64(size - 1))
-  start = Int(span.first - zone.span.first) + padding
-  for offset in start..=Int(span.last - zone.span.first) by size {
+  for offset in padding..=Int(span.last - span.first) by size {
     // Each word is aligned, so none runs past the last address.
-    invariant (zone.span.first + offset) % size == 0
+    invariant (span.first + offset) % size == 0
 
-    address = zone.span.first + u64(offset)
+    address = span.first + u64(offset)
     if stale is some(unused) and unused.has(address) { continue }
-    value = if offset + size <= zone.bytes.size {
-      words.load(zone.bytes[offset..])
+
+    // Nearly every word is in `zone`, and that saves looking for it.
+    value = if zone.span.has(address) and zone.span.last - address >= u64(size - 1) {
+      words.load(zone.bytes[Int(address - zone.span.first)..])
     } else {
       machine.word_at(address) else continue
     }

@@ -1,4 +1,4 @@
-import ./memory { Memory }
+import ./memory { Memory, Zone }
 import ./span { End, Span }
 import ./words { Words }
 
@@ -79,21 +79,16 @@ internal fn Machine.stale_stack(self) -> Span? {
   if top > @stack.first { Span { first: @stack.first, last: top - 1 } } else { none }
 }
 
-// A run of bytes that can't be saved has `address` at one end. Returns the address beyond its other
-// end, if the bytes on both sides of it are in the stack and aren't stale.
-internal fn Machine.step_over(self, address: u64, from: End) -> u64? {
+// The search has come to one end of a zone that can't be saved. Returns the next address that can
+// be, if the bytes on both sides of the run are in the stack and aren't stale.
+internal fn Machine.step_over(self, zone: Zone, from: End) -> u64? {
   require @has_pointers()
 
   (first, last) = (max(@stack.first, @stack_top() else 0), @stack.last)
-  if from == :first and first < address <= last {
-    run = @memory.run_in(Span { first: address, last }, from)
-    if run.last < last { return run.last + 1 }
-  } else if from == :last and first <= address < last {
-    run = @memory.run_in(Span { first, last: address }, from)
-    if run.first > first { return run.first - 1 }
-  }
-
-  none
+  if zone.span.first <= first or last <= zone.span.last { return none }
+  run = @memory.run_toward(zone, if from == :first { last } else { first })
+  if run.first <= first or last <= run.last { return none }
+  if from == :first { run.last + 1 } else { run.first - 1 }
 }
 
 // Returns the stack's last `size` addresses, if its pointer is lost: below the stack, or above

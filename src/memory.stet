@@ -4,7 +4,7 @@
 
 part proofs/memory
 
-import ./span { End, Span }
+import ./span { Span }
 import ./words { Words }
 
 // Memory that's mapped at `start`. If the receiver already has it in the firmware image, as with
@@ -153,15 +153,14 @@ internal fn Memory.zone_at(self, address: u64) -> Zone {
   Zone { span, kind: :open, bytes }
 }
 
-// Returns the addresses at one end of `part` that are all open, or else that all aren't, however
-// many zones they're in.
-internal fn Memory.run_in(self, part: Span, from: End) -> Span {
-  zone = @zone_at(part.end(from))
-  var run = part.overlap(zone.span)
-  while run != part {
-    next = @zone_at(if from == :first { run.last + 1 } else { run.first - 1 })
+// Joins a zone to those beyond it, until they reach `goal`. It stops at one that's open if this one
+// isn't, or the reverse.
+internal fn Memory.run_toward(self, zone: Zone, goal: u64) -> Span {
+  var run = zone.span
+  while not run.has(goal) {
+    next = @zone_at(if goal > run.last { run.last + 1 } else { run.first - 1 })
     if (next.kind == :open) != (zone.kind == :open) { break }
-    run = run.join(part.overlap(next.span))
+    run = run.join(next.span)
   }
 
   run

@@ -106,9 +106,10 @@ proof fn same_root<n>(s: Scratch<n>, a: Machine, b: Machine, address: u64, last:
 
   claim zone == b.memory.zone_at(address)
   claim if zone.kind == :open and address <= last and left > 0 {
-    after_save(s, a, zone, wanted, :first, 0, 0) == after_save(s, b, zone, wanted, :first, 0, 0)
+    after_save(s, a, zone, zone.span, wanted, :first, 0, 0)
+      == after_save(s, b, zone, zone.span, wanted, :first, 0, 0)
   } by {
-    same_save(s, a, b, zone, wanted, :first, 0, 0, everywhere)
+    same_save(s, a, b, zone, zone.span, wanted, :first, 0, 0, everywhere)
   }
 }
 
@@ -238,9 +239,10 @@ proof fn same_zone_downward<n>(s: Scratch<n>, a: Machine, b: Machine, address: u
   spec wanted = Span { first: max(zone.span.first, lowest), last: address }
   claim zone == b.memory.zone_at(address)
   claim if zone.kind == :open and lowest <= address {
-    after_save(s, a, zone, wanted, :last, 0, 0) == after_save(s, b, zone, wanted, :last, 0, 0)
+    after_save(s, a, zone, zone.span, wanted, :last, 0, 0)
+      == after_save(s, b, zone, zone.span, wanted, :last, 0, 0)
   } by {
-    same_save(s, a, b, zone, wanted, :last, 0, 0, everywhere)
+    same_save(s, a, b, zone, zone.span, wanted, :last, 0, 0, everywhere)
   }
 }
 
@@ -378,7 +380,18 @@ proof fn same_cover<n>(s: Scratch<n>, a: Machine, b: Machine, part: Span, from: 
 
   zone = a.memory.zone_at(part.end(from))
   if zone.kind == :open {
-    same_save(s, a, b, zone, part.overlap(zone.span), from, 0, Step.pointer.cost, a.stack)
+    same_save(
+      s,
+      a,
+      b,
+      zone,
+      zone.span,
+      part.overlap(zone.span),
+      from,
+      0,
+      Step.pointer.cost,
+      a.stack,
+    )
   }
 }
 
@@ -420,17 +433,17 @@ fn after_pop<n>(scratch: Scratch<n>) -> (Scratch<n>, Lead?) {
 proof fn same_lead<n>(popped: (Scratch<n>, Lead?), a: Machine, b: Machine) {
   require a.looks_like(b), a.has_pointers()
 
-  spec lead = popped.1 else Lead { address: 0, score: 0, step: :pointer }
-  spec zone = a.memory.zone_at(lead.address)
-  spec from = if lead.step == :before { End.last } else { End.first }
-  spec wanted = piece_at(lead.address, from, u64(a.cpu.words.width.bytes), zone.span)
-  spec target_score = lead.score + Step.pointer.cost
-  claim if zone.kind == :open and lead.score <= worst_score {
-    after_save(popped.0, a, zone, wanted, from, lead.score, target_score)
-      == after_save(popped.0, b, zone, wanted, from, lead.score, target_score)
-  } by {
-    same_save(popped.0, a, b, zone, wanted, from, lead.score, target_score, everywhere)
+  claim if popped.1 is some(lead) and lead.score <= worst_score {
+    after_follow(popped.0, a, lead) == after_follow(popped.0, b, lead)
   }
+}
+
+fn after_follow<n>(scratch: Scratch<n>, machine: Machine, lead: Lead) -> Scratch<n> {
+  require machine.has_pointers(), lead.score <= worst_score
+
+  var after = copy scratch
+  after.follow(machine, lead)
+  after
 }
 
 // ## One piece
@@ -439,16 +452,20 @@ fn after_save<n>(
   scratch: Scratch<n>,
   machine: Machine,
   zone: Zone,
+  allowed: Span,
   wanted: Span,
   from: End,
   score: Size,
   target_score: Size,
   neighbors_in: Span = everywhere,
 ) -> Scratch<n> {
-  require machine.has_pointers(), can_save(zone, wanted), score <= worst_score
+  require machine.has_pointers(),
+    zone.kind == :open,
+    can_save(allowed, wanted),
+    score <= worst_score
 
   var after = copy scratch
-  after.save(machine, zone, wanted, from, score, target_score, neighbors_in)
+  after.save(machine, zone, allowed, wanted, from, score, target_score, neighbors_in)
   after
 }
 
@@ -457,26 +474,36 @@ proof fn same_save<n>(
   a: Machine,
   b: Machine,
   zone: Zone,
+  allowed: Span,
   wanted: Span,
   from: End,
   score: Size,
   target_score: Size,
   neighbors_in: Span,
 ) {
-  require a.looks_like(b), a.has_pointers(), can_save(zone, wanted), score <= worst_score
+  require a.looks_like(b),
+    a.has_pointers(),
+    zone.kind == :open,
+    can_save(allowed, wanted),
+    score <= worst_score
 
-  claim after_save(s, a, zone, wanted, from, score, target_score, neighbors_in)
-    == after_save(s, b, zone, wanted, from, score, target_score, neighbors_in)
+  claim after_save(s, a, zone, allowed, wanted, from, score, target_score, neighbors_in)
+    == after_save(s, b, zone, allowed, wanted, from, score, target_score, neighbors_in)
 
-  (added, found) = after_add(s, zone, wanted, from)
+  (added, found) = after_add(s, allowed, wanted, from)
   if found is some(piece) { same_words(added, a, b, zone, piece.span, target_score) }
 }
 
-fn after_add<n>(scratch: Scratch<n>, zone: Zone, wanted: Span, from: End) -> (Scratch<n>, Piece?) {
-  require can_save(zone, wanted)
+fn after_add<n>(
+  scratch: Scratch<n>,
+  allowed: Span,
+  wanted: Span,
+  from: End,
+) -> (Scratch<n>, Piece?) {
+  require can_save(allowed, wanted)
 
   var after = copy scratch
-  piece = after.plan.add(wanted, from, zone.span)
+  piece = after.plan.add(wanted, from, allowed)
   (after, piece)
 }
 
@@ -487,7 +514,7 @@ fn after_words<n>(
   span: Span,
   score: Size,
 ) -> Scratch<n> {
-  require machine.has_pointers(), can_save(zone, span)
+  require machine.has_pointers(), zone.kind == :open, span.last - span.first < 1 << 49
 
   var after = copy scratch
   after.note_pointers_in(machine, zone, span, score)
@@ -495,7 +522,7 @@ fn after_words<n>(
 }
 
 proof fn same_words<n>(s: Scratch<n>, a: Machine, b: Machine, zone: Zone, span: Span, score: Size) {
-  require a.looks_like(b), a.has_pointers(), can_save(zone, span)
+  require a.looks_like(b), a.has_pointers(), zone.kind == :open, span.last - span.first < 1 << 49
 
   claim after_words(s, a, zone, span, score) == after_words(s, b, zone, span, score)
 
