@@ -255,32 +255,26 @@ internal fn Scratch.follow_leads<n>(edit self, machine: Machine) {
     decreases (@plan.budget() - @plan.held(), @leads.count())
 
     lead = @leads.pop() else return
-    @follow(machine, lead)
+    from: End = if lead.step == :before { :last } else { :first }
+    var start = lead.address, zone = machine.memory.zone_at(start)
+    if zone.kind != :open {
+      // This is the byte next to a piece, since a pointer to such memory never becomes a lead.
+      start = machine.step_over(zone, from) else continue
+      zone = machine.memory.zone_at(start)
+    }
+
+    piece = piece_at(start, from, u64(machine.cpu.words.width.bytes))
+    open = machine.memory.run_toward(zone, if from == :first { piece.last } else { piece.first })
+    @save(
+      machine,
+      zone,
+      open,
+      piece.overlap(open),
+      from,
+      lead.score,
+      lead.score + Step.pointer.cost,
+    )
   }
-}
-
-fn Scratch.follow<n>(edit self, machine: Machine, lead: Lead) {
-  require machine.has_pointers(), lead.score <= worst_score
-
-  from: End = if lead.step == :before { :last } else { :first }
-  var start = lead.address, zone = machine.memory.zone_at(start)
-  if zone.kind != :open {
-    // This is the byte next to a piece, since a pointer to such memory never becomes a lead.
-    start = machine.step_over(zone, from) else return
-    zone = machine.memory.zone_at(start)
-  }
-
-  piece = piece_at(start, from, u64(machine.cpu.words.width.bytes))
-  open = machine.memory.run_toward(zone, if from == :first { piece.last } else { piece.first })
-  @save(
-    machine,
-    zone,
-    open,
-    piece.overlap(open),
-    from,
-    lead.score,
-    target_score: lead.score + Step.pointer.cost,
-  )
 }
 
 // Saves what it can of `wanted`, and notes where that leads. It starts in `zone`, and `allowed` is
@@ -312,7 +306,6 @@ fn Scratch.save<n>(
   }
 
   piece = @plan.add(wanted, from, allowed) else return
-  @leads.count_saved(Int(piece.span.last - piece.span.first) / machine.cpu.words.width.bytes + 1)
   @note_pointers_in(machine, zone, piece.span, target_score)
   @note_neighbors(piece, score, neighbors_in)
 }
@@ -372,6 +365,8 @@ fn Scratch.note_pointers_in<n>(edit self, machine: Machine, zone: Zone, span: Sp
 
   words = machine.cpu.words
   size = words.width.bytes
+  @leads.count_saved(Int(span.last - span.first) / size + 1)
+
   stale = machine.stale_stack()
   padding = Int((0 -% span.first) & u64(size - 1))
   for offset in padding..=Int(span.last - span.first) by size {

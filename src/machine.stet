@@ -82,7 +82,9 @@ internal fn Machine.stale_stack(self) -> Span? {
 // The search has come to one end of a zone that can't be saved. Returns the next address that can
 // be, if the bytes on both sides of the run are in the stack and aren't stale.
 internal fn Machine.step_over(self, zone: Zone, from: End) -> u64? {
-  require @has_pointers()
+  require @has_pointers(), zone.kind != :open
+
+  claim if result is some(address) { @memory.kind_at(address) == :open }
 
   (first, last) = (max(@stack.first, @stack_top() else 0), @stack.last)
   if zone.span.first <= first or last <= zone.span.last { return none }
@@ -152,4 +154,15 @@ internal proof fn words_are_same(a: Machine, b: Machine, address: u64) {
 
   about a.looks_like(b), a.word_at(address)
   claim a.word_at(address) == b.word_at(address)
+}
+
+internal proof fn steps_are_same(a: Machine, b: Machine, address: u64, from: End) {
+  require a.looks_like(b), a.has_pointers()
+
+  spec zone = a.memory.zone_at(address)
+  claim if zone.kind != :open { a.step_over(zone, from) == b.step_over(zone, from) }
+
+  prove zone == b.memory.zone_at(address)
+  memory.runs_are_same(a.memory, b.memory, address, a.stack.last)
+  memory.runs_are_same(a.memory, b.memory, address, max(a.stack.first, a.stack_top() else 0))
 }

@@ -156,8 +156,20 @@ internal fn Memory.zone_at(self, address: u64) -> Zone {
 // Joins a zone to those beyond it, until they reach `goal`. It stops at one that's open if this one
 // isn't, or the reverse.
 internal fn Memory.run_toward(self, zone: Zone, goal: u64) -> Span {
+  spec is_open = zone.kind == :open
+  claim result.has(zone.span.first) and result.has(zone.span.last)
+  claim if is_open and @is_open(zone.span) { @is_open(result) }
+  claim if not result.has(goal) {
+    (@kind_at(if goal > result.last { result.last + 1 } else { result.first - 1 }) == :open)
+      != is_open
+  }
+
   var run = zone.span
   while not run.has(goal) {
+    invariant run.has(zone.span.first) and run.has(zone.span.last)
+    invariant if is_open and @is_open(zone.span) { @is_open(run) }
+    decreases max(0, max(goal - run.last, run.first - goal))
+
     next = @zone_at(if goal > run.last { run.last + 1 } else { run.first - 1 })
     if (next.kind == :open) != (zone.kind == :open) { break }
     run = run.join(next.span)

@@ -433,17 +433,28 @@ fn after_pop<n>(scratch: Scratch<n>) -> (Scratch<n>, Lead?) {
 proof fn same_lead<n>(popped: (Scratch<n>, Lead?), a: Machine, b: Machine) {
   require a.looks_like(b), a.has_pointers()
 
-  claim if popped.1 is some(lead) and lead.score <= worst_score {
-    after_follow(popped.0, a, lead) == after_follow(popped.0, b, lead)
+  spec lead = popped.1 else Lead { address: 0, score: 0, step: :pointer }
+  spec from = if lead.step == :before { End.last } else { End.first }
+  spec met = a.memory.zone_at(lead.address)
+  spec start = if met.kind == :open { lead.address } else { a.step_over(met, from) else 0 }
+  spec zone = a.memory.zone_at(start)
+  spec piece = piece_at(start, from, u64(a.cpu.words.width.bytes))
+  spec goal = if from == :first { piece.last } else { piece.first }
+  spec open = a.memory.run_toward(zone, goal)
+  spec wanted = piece.overlap(open)
+  spec target_score = lead.score + Step.pointer.cost
+  claim met == b.memory.zone_at(lead.address) and zone == b.memory.zone_at(start)
+  claim if met.kind != :open { a.step_over(met, from) == b.step_over(met, from) }
+  claim open == b.memory.run_toward(zone, goal)
+  claim if zone.kind == :open and lead.score <= worst_score {
+    after_save(popped.0, a, zone, open, wanted, from, lead.score, target_score)
+      == after_save(popped.0, b, zone, open, wanted, from, lead.score, target_score)
+  } by {
+    same_save(popped.0, a, b, zone, open, wanted, from, lead.score, target_score, everywhere)
   }
-}
 
-fn after_follow<n>(scratch: Scratch<n>, machine: Machine, lead: Lead) -> Scratch<n> {
-  require machine.has_pointers(), lead.score <= worst_score
-
-  var after = copy scratch
-  after.follow(machine, lead)
-  after
+  machine.steps_are_same(a, b, lead.address, from)
+  memory.runs_are_same(a.memory, b.memory, start, goal)
 }
 
 // ## One piece

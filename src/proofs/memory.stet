@@ -21,6 +21,23 @@ internal proof fn zones_are_same(a: Memory, b: Memory, address: u64) {
   }
 }
 
+internal proof fn runs_are_same(a: Memory, b: Memory, address: u64, goal: u64) {
+  require a.looks_like(b)
+
+  spec zone = a.zone_at(address)
+  claim a.run_toward(zone, goal) == b.run_toward(zone, goal)
+
+  prove zone == b.zone_at(address)
+  passes = min(
+    Memory.run_toward.given(a, zone, goal).passes(),
+    Memory.run_toward.given(b, zone, goal).passes(),
+  )
+  prove every i in 0..passes + 1 {
+    Memory.run_toward.given(a, zone, goal).after(i).run
+      == Memory.run_toward.given(b, zone, goal).after(i).run
+  }
+}
+
 internal proof fn stretches_are_same(a: Memory, b: Memory, address: u64) {
   require a.looks_like(b)
 
