@@ -162,7 +162,9 @@ internal proof fn steps_are_same(a: Machine, b: Machine, address: u64, from: End
   spec zone = a.memory.zone_at(address)
   claim if zone.kind != :open { a.step_over(zone, from) == b.step_over(zone, from) }
 
-  prove zone == b.memory.zone_at(address)
+  // The run is the same upward,
   memory.runs_are_same(a.memory, b.memory, address, a.stack.last)
+
+  // and downward.
   memory.runs_are_same(a.memory, b.memory, address, max(a.stack.first, a.stack_top() else 0))
 }

@@ -166,8 +166,6 @@ internal fn Memory.run_toward(self, zone: Zone, goal: u64) -> Span {
 
   var run = zone.span
   while not run.has(goal) {
-    invariant run.has(zone.span.first) and run.has(zone.span.last)
-    invariant if is_open and @is_open(zone.span) { @is_open(run) }
     decreases max(0, max(goal - run.last, run.first - goal))
 
     next = @zone_at(if goal > run.last { run.last + 1 } else { run.first - 1 })

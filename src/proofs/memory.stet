@@ -27,7 +27,6 @@ internal proof fn runs_are_same(a: Memory, b: Memory, address: u64, goal: u64) {
   spec zone = a.zone_at(address)
   claim a.run_toward(zone, goal) == b.run_toward(zone, goal)
 
-  prove zone == b.zone_at(address)
   passes = min(
     Memory.run_toward.given(a, zone, goal).passes(),
     Memory.run_toward.given(b, zone, goal).passes(),
