@@ -76,7 +76,7 @@ Private memory is never saved or followed, and nor is a region marked `is_in_ima
 
 A `Scratch<n>` takes about 72 n bytes, and holds n ranges and n waiting pointers. If it fills up, the best ones are kept, the rest of the budget goes to what they lead to, and the dump says `scratch_ran_out`.
 
-A pointer whose target is saved while it waits, as in a pool of linked nodes, gives up its place. Finding those takes a pass over all that are waiting, so a full Scratch does that at most once for each n / 4 words that are saved. No pointer is turned away so long as at most three quarters of n are waiting for memory that isn't saved yet. Past that, one can be turned away while others wait for what was saved in the last n / 4 words. A pointer to a part of an item that's yet to have its turn does keep its place, so a large pool whose links reach far ahead can still need a larger Scratch.
+A pointer whose target is saved while it waits, as in a pool of linked nodes, gives up its place. Finding those takes a pass over all that are waiting, so a full Scratch does that at most once for each n / 4 words that are saved, or each n if the last pass freed next to nothing. No pointer is turned away so long as at most three quarters of n are waiting for memory that isn't saved yet. Past that, one can be turned away while others wait for what was saved in the last n words. A pointer to a part of an item that's yet to have its turn does keep its place, so a large pool whose links reach far ahead can still need a larger Scratch.
 
 ### If the stack pointer is lost
 It's lost if it's below the stack, or above the place where the stack is empty, which is just past its last byte. Nothing tells an overflow from a corrupt pointer, so the distance makes no difference. Step 5 then saves the stack's last `stack_bytes` addresses, or all of a smaller stack. It goes from the highest downward, so a short budget keeps the highest. Bytes that can't be saved are stepped over, and count toward those addresses.

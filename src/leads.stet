@@ -98,17 +98,13 @@ internal fn Leads.count_saved<n>(edit self, words: Size) {
 //
 // The pointers' queue can stay full, and then sweeping it for each new one would be slow. So it's
 // swept at most once in n / 4 words. That's always soon enough if the last sweep left a quarter of
-// it free, since a word has at most one pointer.
+// it free, since a word has at most one pointer. After one that freed next to nothing, it waits
+// longer.
 internal fn Leads.make_room<n>(edit self, step: Step, plan: Plan<n>) {
   claim @worst == old @worst
 
   edit queue = @queues[Int(step)]
-  if queue.count < n { return }
-  if step == :pointer {
-    if @words_until_sweep > 0 { return }
-    @words_until_sweep = n / 4
-  }
-
+  if queue.count < n or (step == :pointer and @words_until_sweep > 0) { return }
   var kept: Size = 0
   for i in 0..n {
     entry = queue.entries[(queue.head + i) % n]
@@ -119,6 +115,9 @@ internal fn Leads.make_room<n>(edit self, step: Step, plan: Plan<n>) {
   }
 
   queue.count = kept
+  if step == :pointer {
+    @words_until_sweep = if n - kept > n / 16 { n / 4 } else { n }
+  }
 }
 
 internal fn Leads.pop<n>(edit self) -> Lead? {
