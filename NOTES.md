@@ -1,7 +1,7 @@
 # Notes
 
 ## Open questions about the spec
-1. Is it right that an item is dropped if its count or pointer is kept in private memory? The ticket doesn't name that case. Its entry would show the word, and the bytes that were saved would give it away too, so rule 2 comes first, and a word with any private byte counts as one that can't be read. A device that wants such an item has to leave that word out of its private spans, or give the value.
+None.
 
 ## Rules that must always hold
 These hold once a call has reached the package, with arguments that are valid Stet values. A handler in another language can abort or crash before that, unless it keeps to the limits in README.md.
