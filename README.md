@@ -68,7 +68,7 @@ In this order, until the budget is spent:
 | What a word in a saved piece points to | That one's, plus 2 |
 | The piece before one that's saved | That one's, plus 3 |
 
-A piece goes on across regions that touch, and ends at a byte that can't be saved. Nearby memory ends there too, except in the live stack, which is the part of the crashed stack that isn't below its pointer and red zone. Where a run of such bytes has live stack on both sides, those sides count as next to each other, upward and downward. So a secret in one frame doesn't cost the frames beyond it.
+A piece goes on across regions that touch, and ends at a byte that can't be saved. Nearby memory ends there too, except in the live stack, which is the part of the crashed stack that isn't below its pointer and red zone, or all of it if the pointer is lost. Where a run of such bytes has live stack on both sides, those sides count as next to each other, upward and downward. So a secret in one frame doesn't cost the frames beyond it.
 
 Memory gains nothing by being next to an item's bytes, unless that memory is in the crashed stack. There it scores 1 after them and 3 before them, as it would next to the top of the stack.
 
@@ -297,6 +297,8 @@ size_t on_crash(const uint8_t *ram, Workspace *work, uint64_t stack_pointer, han
 
 ## Speed
 On one x86-64 core, a 4 KB dump of a machine with 256 MB takes about 14 µs to write, and 3 µs to read. The time depends mostly on the budget and on the number of private spans, and 1,000 of those make it 0.4 ms. bench/main.stet measures these. The map can take a pass over the regions too, which is about 6 ms if those 256 MB are given as pages of 4 KB.
+
+Memory that's nearly all pointers keeps the Scratch full, and looking for those that have been saved then adds up to about 30%. Stepping over a run in the live stack takes a search for each private span or region in it, which is about 1 ms for 1,000 private spans that touch.
 
 Asking for 16 tasks adds about 5 µs. A turn takes time even if it saves nothing, and each round looks at the whole list. So an item with the largest limit that's all unmapped costs about 70 µs, or 7 ms with 1,000 private spans. Keep limits as small as they need to be.
 

@@ -3,7 +3,8 @@
 // The registers and the top of the stack are the roots, and so are the oldest frames if the stack
 // pointer is lost. The device's items come next. From all those it searches outward, by Dijkstra's
 // algorithm. Each piece of memory that's saved leads to the piece after it, the piece before it,
-// and whatever its words point to.
+// and whatever its words point to. In the live stack, those pieces may be on the far side of bytes
+// that can't be saved.
 
 part proofs/chooser
 
