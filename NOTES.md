@@ -25,7 +25,7 @@ These hold once a call has reached the package, with arguments that are valid St
 - The red zone is saved first, from its far end. So with no more than `red_zone` bytes to spare, a dump has nothing at or above the stack pointer.
 - Any aligned word whose value is an address that may be saved counts as a pointer, apart from 0. Tag bits aren't stripped.
 - A word is only followed if none of its bytes is private. A pointer to private memory is saved as a value, but nothing near its target is saved on its account.
-- The top of the stack, the oldest frames and the items step over any bytes that can't be saved. They don't count toward `stack_bytes` in the top, but do in the oldest frames.
+- The top of the stack, the oldest frames and the items step over bytes that can't be saved. They don't count toward `stack_bytes` in the top, but do in the oldest frames. Below the stack, the top and a frame record only step over private bytes, and at any other they skip to the stack's lowest address.
 - The search only steps over such bytes in the live stack. Memory that the stack has overflowed into isn't live, and all of a stack whose pointer is lost is.
 - The crashed stack below the stack pointer and its red zone is stale. It can be saved, but its words aren't followed, even if they're an item's. No other task's stack has a stale part.
 - If the stack pointer is below the stack, however far, the top of the stack is saved from where it points. If that memory can't be saved, the top is saved from the stack's lowest address. If the stack pointer is just past the stack's last byte, the stack is empty, apart from its red zone. Any higher, and the stack has no top, and the pointer is followed like any other register.

@@ -67,15 +67,18 @@ fn Model.top(self) -> i128? {
 
 fn Model.save_top(edit self) {
   top = @top() else return
+  last = i128(min(@sample.stack.last, @sample.extent().last))
+  @save_upward(top, last, @sample.options.stack_bytes)
+}
+
+fn Model.save_upward(edit self, first: i128, last: i128, most: Size) {
   limit = i128(@sample.stack.first)
-  mapped = @sample.extent()
-  last = i128(min(@sample.stack.last, mapped.last))
-  var addresses = List<i128>(), at = top
-  while addresses.size < @sample.options.stack_bytes and at <= last {
+  var addresses = List<i128>(), at = first
+  while addresses.size < most and at <= last {
     reason = @sample.reason_at(u64(at))
     if reason == :not_chosen { addresses.push(at) }
-    is_lost = at < limit and reason != :not_chosen and (at == top or reason != :private)
-    at = if is_lost { limit } else { max(at + 1, i128(mapped.first)) }
+    is_lost = at < limit and reason != :not_chosen and (at == first or reason != :private)
+    at = if is_lost { limit } else { max(at + 1, i128(@sample.extent().first)) }
   }
 
   @save_all(addresses, :after, :root)
@@ -91,7 +94,7 @@ fn Model.save_frames(edit self) {
     }
 
     caller = @word_at(frame) else return
-    @save_all(List.filled_by(Int(end - frame), i => frame + i128(i)), :after, :root)
+    @save_upward(frame, min(end - 1, i128(@sample.extent().last)), Int(end - frame))
     (floor, frame) = (frame + 1, caller)
   }
 }
@@ -221,4 +224,8 @@ test "so does a dump with items" (seed: Int) { expect_agreement(Sample.with_item
 
 test "so does a dump of a machine whose stack's span is corrupt" (seed: Int, corruption: Int) {
   expect_agreement(Sample.with_items(seed).with_corrupt_stack(corruption))
+}
+
+test "it agrees on a frame record that's below the stack, and has an unmapped byte in it" {
+  expect_agreement(Sample.with_items(-1).with_corrupt_stack(107_933_159_669_808))
 }
