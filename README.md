@@ -344,7 +344,7 @@ The top of the stack is the only memory that's proved to be saved. The proofs wo
 - That at most 11 bytes of the budget go unused while there's more to save. With a Scratch that has filled up, that means while any saved range could grow, and is only tested without items.
 - Which items fit the machine's word, that those are only dropped for lack of room or for a word that can't be read, and how much room an entry takes.
 - That a dump with no items has the format that it had before there were any, by dumps that were worked by hand.
-- That the search gives the same dump however the RAM is cut into regions that touch, if no small gap has to be merged.
+- That a piece of the search goes on across regions that touch, as it would in one region.
 - That ranges are merged across small gaps.
 - That the map has a reason for every address if it has room, and that cutting memory into more regions doesn't make it longer.
 - That a small Scratch gives the same dump as a large one, or else sets `scratch_ran_out`.
