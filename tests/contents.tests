@@ -1,7 +1,7 @@
 // Reading an item. Each of these has a limit of 0, and is saved for being at the top of the stack.
 
 import crashdump { Item, ItemContents, ItemKind, Missing, Options, Span }
-import ./helpers { Crash }
+import ./helpers { Crash, whole }
 
 const start: u64 = 0x2000_ff00
 
@@ -12,8 +12,6 @@ fn contents_of(kind: ItemKind, private: List<Span> = []) -> ItemContents {
   dump = crash.dump(200, Options { stack_bytes: 8 })
   dump.contents(dump.items[0])
 }
-
-fn whole(bytes: [u8]) -> ItemContents { ItemContents { bytes, missing: none } }
 
 test "a log reads oldest first, and the others in order of address" {
   expect contents_of(:block) == whole("abcdefgh")

@@ -1,7 +1,7 @@
 // Which items a dump lists.
 
 import crashdump { Cpu, Entry, Item, ItemKind, Machine, Memory, Options, Scratch, Span, Words }
-import ./helpers { Crash, saved_spans, three_items, with_checksum }
+import ./helpers { Crash, saved_spans, three_items, with_checksum, written_with }
 
 fn entry_of(item: Item) -> Entry { Entry { tag: item.tag, kind: item.kind, span: item.span } }
 
@@ -74,7 +74,7 @@ test "an item that doesn't fit the machine's word is dropped, and the others car
 test "those items fit a 64-bit machine" {
   cpu = Cpu { words: Words { width: :bits64 }, stack_pointer: 0 }
   machine = Machine { cpu, registers: [0], stack: Span(0, 1), memory: Memory([], []) }
-  var scratch = Scratch<1>(), out = [u8(0); 100]
-  dump = crashdump.read(out[..crashdump.write(machine, edit scratch, edit out, items: too_wide)])
+  var scratch = Scratch<1>()
+  dump = crashdump.read(written_with(machine, edit scratch, 100, items: too_wide))
   expect dump.items == too_wide.map(entry_of) and not dump.item_was_dropped
 }

@@ -1,17 +1,33 @@
-import crashdump { Cpu, Dump, Item, Machine, Memory, Options, Region, Scratch, Span, Words }
+import crashdump {
+  Cpu, Dump, Item, ItemContents, Machine, Memory, Options, Region, Scratch, Span, Words,
+}
 import crc
 
 pub const cpu32 = Cpu { words: Words { width: :bits32 }, stack_pointer: 0 }
 
+// The tests' one call of `write`. The buffer starts full of `filler`, which should never show.
+pub fn written_with<n>(
+  machine: Machine,
+  edit scratch: Scratch<n>,
+  budget: Size,
+  options: Options = Options {},
+  items: [Item] = [],
+  filler: u8 = 0xee,
+) -> List<u8> {
+  var out = List.filled(budget, filler)
+  out.truncate(crashdump.write(machine, edit scratch, edit out, options, items))
+  out
+}
+
+// The same, with a new Scratch of 256.
 pub fn written(
   machine: Machine,
   budget: Size,
   options: Options = Options {},
   items: [Item] = [],
 ) -> List<u8> {
-  var out = List.filled(budget, u8(0xee)), scratch = Scratch<256>()
-  out.truncate(crashdump.write(machine, edit scratch, edit out, options, items))
-  out
+  var scratch = Scratch<256>()
+  written_with(machine, edit scratch, budget, options, items)
 }
 
 pub fn with_checksum(bytes: [u8]) -> List<u8> {
@@ -21,6 +37,8 @@ pub fn with_checksum(bytes: [u8]) -> List<u8> {
 pub fn dumped(machine: Machine, budget: Size, options: Options = Options {}) -> Dump {
   crashdump.read(written(machine, budget, options))
 }
+
+pub fn whole(bytes: [u8]) -> ItemContents { ItemContents { bytes, missing: none } }
 
 pub fn saved_spans(dump: Dump) -> List<Span> { dump.saved.map(range => range.span) }
 
@@ -51,16 +69,23 @@ pub fn Board.dump(self, budget: Size) -> Dump {
 }
 
 pub fn Board.dump_with<n>(self, edit scratch: Scratch<n>, budget: Size) -> Dump {
-  var out = List.filled(budget, u8(0))
-  crashdump.read(out[..@run(machine => crashdump.write(machine, edit scratch, edit out))])
+  crashdump.read(@run(machine => written_with(machine, edit scratch, budget)))
 }
 
 pub fn has(dump: Dump, address: u64) -> Bool { dump.saved.any(range => range.span.has(address)) }
+
+// A region that owns its bytes.
+pub data Block { start: u64, bytes: List<u8>, is_in_image: Bool = false }
+
+pub fn Block.region(self) -> Region {
+  Region { start: @start, bytes: @bytes, is_in_image: @is_in_image }
+}
 
 pub const ram_start: u64 = 0x2000_0000
 
 // A 32-bit machine with 64 KB of RAM, whose first register is the stack pointer.
 pub data Crash {
+  cpu: Cpu = cpu32,
   pointer: u64 = 0x2000_ff00,
   other_registers: List<u64> = [],
   stack: Span = Span(0x2000_f000, 0x1000),
@@ -68,6 +93,7 @@ pub data Crash {
   items: List<Item> = [],
   ram: List<u8> = List.filled(0x10000, u8(7)),
   cuts: List<u64> = [],  // Where one region of the RAM ends and the next starts, in order.
+  other_blocks: List<Block> = [],
 }
 
 pub fn Crash.store(edit self, address: u64, word: u32) {
@@ -94,11 +120,12 @@ pub fn Crash.written_with<n>(
     })
   }
 
+  for block in @other_blocks { regions.push(block.region()) }
+  regions.sort_by(region => region.start)
+
   registers = [@pointer] + @other_registers
-  machine = Machine { cpu: cpu32, registers, stack: @stack, memory: Memory(regions, @private) }
-  var out = List.filled(budget, u8(0))
-  out.truncate(crashdump.write(machine, edit scratch, edit out, options, @items))
-  out
+  machine = Machine { cpu: @cpu, registers, stack: @stack, memory: Memory(regions, @private) }
+  written_with(machine, edit scratch, budget, options, @items)
 }
 
 pub fn Crash.dump(self, budget: Size, options: Options = Options {}) -> Dump {

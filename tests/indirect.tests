@@ -1,9 +1,7 @@
 // Items that say where their count or pointer is kept.
 
-import crashdump {
-  Cpu, Dump, Item, ItemContents, Machine, Memory, Missing, Region, Scratch, Span, Words,
-}
-import ./helpers { Crash, cpu32, has, ram_start, saved_spans }
+import crashdump { Cpu, Dump, Item, ItemContents, Missing, Span, Words }
+import ./helpers { Block, Crash, has, saved_spans, whole }
 
 fn log(count: u64) -> Item {
   Item { tag: 0, kind: :log(count), span: Span(0x2000_1000, 16), limit: 16 }
@@ -24,16 +22,7 @@ fn crash_with(items: List<Item>) -> Crash {
   crash
 }
 
-// Writes a dump of the same crash, on a machine with other regions or another Cpu.
-fn written_on(crash: Crash, regions: [Region], cpu: Cpu = cpu32) -> List<u8> {
-  registers = [crash.pointer]
-  machine = Machine { cpu, registers, stack: crash.stack, memory: Memory(regions, crash.private) }
-  var scratch = Scratch<128>(), out = [u8(0); 1024]
-  copy out[..crashdump.write(machine, edit scratch, edit out, items: crash.items)]
-}
-
 fn all_contents(dump: Dump) -> List<ItemContents> { dump.items.map(entry => dump.contents(entry)) }
-fn whole(bytes: [u8]) -> ItemContents { ItemContents { bytes, missing: none } }
 
 test "a log's count is read each time that a dump is written, and its word isn't saved" {
   var crash = crash_with([log_at(0x2000_0800)])
@@ -73,23 +62,14 @@ test "an item whose word can't be read is dropped, and the others carry on" {
 test "a word needn't be aligned, and can run across two regions" {
   var crash = crash_with([log_at(0x2000_0801)])
   crash.store_bytes(0x2000_0801, [0x14, 0, 0, 0])
-  regions = [
-    Region { start: ram_start, bytes: crash.ram[..0x802] },
-    Region { start: 0x2000_0802, bytes: crash.ram[0x802..] },
-  ]
-
-  expect written_on(crash, regions) == crash_with([log_at(0x2000_0800)]).written(1024)
+  crash.cuts = [0x2000_0802]
+  expect crash.written(1024) == crash_with([log_at(0x2000_0800)]).written(1024)
 }
 
 test "a word can be in the image" {
-  crash = crash_with([log_at(0x0800_0000)])
-  image: [u8] = [3, 0, 0, 0]
-  regions = [
-    Region { start: 0x0800_0000, bytes: image, is_in_image: true },
-    Region { start: ram_start, bytes: crash.ram },
-  ]
-
-  dump = crashdump.read(written_on(crash, regions))
+  var crash = crash_with([log_at(0x0800_0000)])
+  crash.other_blocks = [Block { start: 0x0800_0000, bytes: [3, 0, 0, 0], is_in_image: true }]
+  dump = crash.dump(1024)
   expect all_contents(dump) == [whole("QRS")] and not dump.item_was_dropped
   expect dump.byte_at(0x0800_0000) fails Missing { address: 0x0800_0000, reason: :in_image }
 }
@@ -97,8 +77,8 @@ test "a word can be in the image" {
 test "a word has the machine's width and byte order" {
   var crash = crash_with([log_at(0x2000_0800)])
   crash.store_bytes(0x2000_0800, [0, 0, 0, 1, 0, 0, 0, 2])
-  cpu = Cpu { words: Words { width: :bits64, order: :big }, stack_pointer: 0 }
-  dump = crashdump.read(written_on(crash, [Region { start: ram_start, bytes: crash.ram }], cpu))
+  crash.cpu = Cpu { words: Words { width: :bits64, order: :big }, stack_pointer: 0 }
+  dump = crash.dump(1024)
   expect dump.items[0].kind == :log(4_294_967_298)
   expect all_contents(dump) == [whole("STEFGHIJKLMNOPQR")]
 }

@@ -1,7 +1,7 @@
 // What's saved of the items.
 
 import crashdump { Dump, Item, ItemContents, Missing, Span }
-import ./helpers { Crash, has, has_all, ram_start, saved_spans, three_items }
+import ./helpers { Crash, has, has_all, ram_start, saved_spans, three_items, whole }
 
 fn contents_at(dump: Dump, index: Size) -> ItemContents { dump.contents(dump.items[index]) }
 
@@ -19,7 +19,7 @@ fn with_log(count: u64, private: List<Span> = []) -> Dump {
 test "a log is saved as far as it was written, and nothing beside it is" {
   (count, text) = each((20, "EFGHIJKLMNOPQRST"), (3, "QRS"), (0, ""))
   dump = with_log(u64(count))
-  expect contents_at(dump, 0) == ItemContents { bytes: text.bytes, missing: none }
+  expect contents_at(dump, 0) == whole(text)
   expect dump.items.map(entry => entry.tag) == [9] and not dump.item_was_dropped
   expect not has(dump, 0x2000_0fff) and not has(dump, 0x2000_1000 + u64(text.size))
 }
@@ -53,8 +53,7 @@ fn with_task(pointer: u64) -> Dump {
 
 test "a task is saved from its pointer up" {
   (pointer, size) = each((0x2000_60f0, 16), (0x2000_6100, 0))
-  expect contents_at(with_task(u64(pointer)), 0)
-    == ItemContents { bytes: List.filled(size, u8(7)), missing: none }
+  expect contents_at(with_task(u64(pointer)), 0) == whole(List.filled(size, u8(7)))
 }
 
 test "a task whose pointer is lost keeps its oldest frames" {
@@ -75,7 +74,7 @@ test "corrupt items don't harm a sound one" {
   expect dump.items.map(entry => entry.tag) == [2, 3] and dump.item_was_dropped
   expect contents_at(dump, 0)
     == ItemContents { bytes: [], missing: Missing { address: 0, reason: :unmapped } }
-  expect contents_at(dump, 1) == ItemContents { bytes: List.filled(16, u8(7)), missing: none }
+  expect contents_at(dump, 1) == whole(List.filled(16, u8(7)))
 }
 
 test "addresses that are stepped over count toward the limit" {

@@ -1,6 +1,6 @@
 import crashdump { Machine, Memory, Region, Scratch, Span }
 import random
-import ./helpers { Board, cpu32, dumped, has, saved_spans, top, written }
+import ./helpers { Board, cpu32, dumped, has, saved_spans, top, written, written_with }
 
 // Lists the addresses in the order that a growing budget takes them in.
 fn order_saved(board: Board, addresses: [u64]) -> List<u64> {
@@ -95,18 +95,17 @@ test "copies of one pointer don't crowd out the others" {
   for slot in 0..100 { board.store(top + u64(4 * slot), 0x14000) }
   board.store(top + 400, 0x12000)
 
-  var scratch = Scratch<4>(), out = [u8(0); 1000]
-  dump =
-    crashdump.read(out[..board.run(machine => crashdump.write(machine, edit scratch, edit out))])
+  var scratch = Scratch<4>()
+  dump = board.dump_with(edit scratch, 1000)
   expect has(dump, 0x12000) and not dump.scratch_ran_out
 }
 
 test "a small scratch keeps the best pointers, fills the budget, and says that it ran out" {
   board = Board { registers: [top, 0x15000, 0x14000, 0x13000, 0x12000, 0x11000] }
-  var scratch = Scratch<3>(), out = [u8(0); 1000]
-  size = board.run(machine => crashdump.write(machine, edit scratch, edit out))
-  dump = crashdump.read(out[..size])
-  expect size == 1000 and dump.scratch_ran_out
+  var scratch = Scratch<3>()
+  bytes = board.run(machine => written_with(machine, edit scratch, 1000))
+  dump = crashdump.read(bytes)
+  expect bytes.size == 1000 and dump.scratch_ran_out
   expect has(dump, top) and has(dump, 0x15000) and has(dump, 0x14000) and dump.saved.size == 3
 }
 

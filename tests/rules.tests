@@ -1,8 +1,8 @@
 // The rules in NOTES.md, on random machines.
 
 import crashdump { BudgetTooSmall, Dump, Entry, Item, Missing, Options, Scratch, Span }
-import ./helpers { has, written }
-import ./samples { Block, Sample, addresses_of, goes_downward }
+import ./helpers { Block, has, written, written_with }
+import ./samples { Sample, addresses_of, goes_downward }
 
 // How much of a budget is left after the registers. All of a sample's memory fits in the greatest.
 type Spare = Int where 0 <= it <= 2200
@@ -132,11 +132,10 @@ test "every budget is kept, to the byte" (seed: Int) {
 }
 
 fn expect_no_waste<n>(sample: Sample, budget: Size, edit scratch: Scratch<n>) {
-  var out = List.filled(budget, u8(0))
-  size = sample.run(machine => crashdump.write(machine, edit scratch, edit out, sample.options))
-  if size >= budget - 11 { return }
+  bytes = sample.written_with(edit scratch, budget)
+  if bytes.size >= budget - 11 { return }
 
-  for range in crashdump.read(out[..size]).saved {
+  for range in crashdump.read(bytes).saved {
     for neighbor in [range.span.first.checked_sub(1), range.span.last.checked_add(1)] {
       if neighbor is some(address) { expect sample.reason_at(address) != :not_chosen }
     }
@@ -172,11 +171,9 @@ test "a Scratch keeps nothing from its last use" (earlier: Int, seed: Int, spare
   (other, sample) = (Sample(earlier), Sample(seed))
   budget = max(other.least_budget(), sample.least_budget()) + spare
   var used = Scratch<8>(), fresh = Scratch<8>()
-  var first = List.filled(budget, u8(0)), second = List.filled(budget, u8(0xff))
-  _ = other.run(machine => crashdump.write(machine, edit used, edit first))
-  first.truncate(sample.run(machine => crashdump.write(machine, edit used, edit first)))
-  second.truncate(sample.run(machine => crashdump.write(machine, edit fresh, edit second)))
-  expect first == second
+  _ = other.run(machine => written_with(machine, edit used, budget))
+  expect sample.run(machine => written_with(machine, edit used, budget, filler: 0))
+    == sample.run(machine => written_with(machine, edit fresh, budget, filler: 0xff))
 }
 
 test "an item's contents are its own bytes, up to the first that's missing" (

@@ -7,9 +7,7 @@ import crashdump {
   Words,
 }
 import random { Rng }
-import ./helpers { written }
-
-pub data Block { start: u64, bytes: List<u8>, is_in_image: Bool }
+import ./helpers { Block, written, written_with }
 
 pub data Sample {
   cpu: Cpu,
@@ -202,10 +200,7 @@ fn cut_into_blocks(image: [u8], base: u64, edit rng: Rng) -> List<Block> {
 
 pub fn Sample.run<R: Owned>(self, use: fn(Machine) -> R) -> R {
   var regions = List<Region>()
-  for block in @blocks {
-    regions.push(Region { start: block.start, bytes: block.bytes, is_in_image: block.is_in_image })
-  }
-
+  for block in @blocks { regions.push(block.region()) }
   use(Machine {
     cpu: @cpu,
     registers: @registers,
@@ -219,9 +214,7 @@ pub fn Sample.written(self, budget: Size) -> List<u8> {
 }
 
 pub fn Sample.written_with<n>(self, edit scratch: Scratch<n>, budget: Size) -> List<u8> {
-  var out = List.filled(budget, u8(0))
-  out.truncate(@run(machine => crashdump.write(machine, edit scratch, edit out, @options, @items)))
-  out
+  @run(machine => written_with(machine, edit scratch, budget, @options, @items))
 }
 
 // The rest answers questions about a sample without the package's help.
