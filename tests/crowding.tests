@@ -6,7 +6,7 @@ import ./helpers { Crash, has_all }
 
 const pool = Span(0x2000_2000, 3072)
 const whole_pool = Item { tag: 0, kind: :block, span: pool, limit: 3072 }
-const outside: u32 = 0x2000_8000
+const outside: u64 = 0x2000_8000
 
 fn expect_no_crowding(crash: Crash, budget: Size) {
   var large = Scratch<4096>()
@@ -18,7 +18,7 @@ fn expect_no_crowding(crash: Crash, budget: Size) {
 
 test "a pool of linked nodes doesn't hide what the last one points to" {
   var crash = Crash { items: [whole_pool] }
-  for node in pool.first..pool.last by 16 { crash.store(node, u32(node + 16)) }
+  for node in pool.first..pool.last by 16 { crash.store(node, node + 16) }
   crash.store(pool.last - 15, outside)
   expect_no_crowding(crash, 4096)
 }
@@ -37,14 +37,14 @@ test "however a pool is linked and listed, three quarters of the Scratch is left
   // Each link is to a word that's saved in the next turn, or already has been.
   spacing = [4, 8, 16, 24][rng.below(4)]
   for at in pool.first + 16..pool.last - 16 by spacing {
-    crash.store(at, u32([at - 16, at + 16][rng.below(2)]))
+    crash.store(at, [at - 16, at + 16][rng.below(2)])
   }
 
   // The others are in the top of the stack or in the pool.
   for i in 0..others {
     holder =
       [crash.pointer + u64(4 * rng.below(64)), pool.first + u64(4 * rng.below(768))][rng.below(2)]
-    crash.store(holder, outside + u32(64 * (i + 1)))
+    crash.store(holder, outside + u64(64 * (i + 1)))
   }
 
   crash.store([pool.first, pool.last - 3][rng.below(2)], outside)
@@ -60,7 +60,7 @@ test "a Scratch that was full of pointers into a pool has room again once that's
   for i in 0..roots {
     node = pool.first + u64(12 * i)
     if i < 100 {
-      crash.store(crash.pointer + u64(4 * i), u32(node))
+      crash.store(crash.pointer + u64(4 * i), node)
     } else {
       crash.other_registers.push(node)
     }

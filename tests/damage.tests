@@ -1,6 +1,6 @@
 import crashdump { Entry, Span }
 import crc
-import ./helpers { Board, with_checksum, written }
+import ./helpers { Crash, with_checksum, written }
 import ./samples { Sample }
 
 fn real_dump() -> List<u8> {
@@ -19,7 +19,7 @@ test "a dump that's cut short or padded is refused" {
 test "a dump that still has its transport's CRC-32 on the end is refused" {
   // For a few of these, the dump's own checksum looks like one more range.
   for value in 0..2000 {
-    bytes = Board { registers: [0x1f000, u64(value)] }.run(machine => written(machine, 60))
+    bytes = Crash { pointer: 0x2000_f000, other_registers: [u64(value)] }.written(60)
     expect crashdump.read(concat([bytes, crc.crc32(0, bytes).le_bytes()])) fails _
   }
 }

@@ -5,6 +5,8 @@ import crc
 
 pub const cpu32 = Cpu { words: Words { width: :bits32 }, stack_pointer: 0 }
 
+// ## Writing and reading
+
 // The tests' one call of `write`. The buffer starts full of `filler`, which should never show.
 pub fn written_with<n>(
   machine: Machine,
@@ -30,49 +32,29 @@ pub fn written(
   written_with(machine, edit scratch, budget, options, items)
 }
 
-pub fn with_checksum(bytes: [u8]) -> List<u8> {
-  concat([bytes, crc.crc32(u32(bytes.size), bytes).le_bytes()])
-}
-
 pub fn dumped(machine: Machine, budget: Size, options: Options = Options {}) -> Dump {
   crashdump.read(written(machine, budget, options))
 }
 
-pub fn whole(bytes: [u8]) -> ItemContents { ItemContents { bytes, missing: none } }
+// Puts just 16 bytes of the stack first, and has no map, so that small budgets show the search.
+pub const short_top = Options { stack_bytes: 16, map_bytes: 0 }
+
+pub fn with_checksum(bytes: [u8]) -> List<u8> {
+  concat([bytes, crc.crc32(u32(bytes.size), bytes).le_bytes()])
+}
+
+// ## Looking at a dump
 
 pub fn saved_spans(dump: Dump) -> List<Span> { dump.saved.map(range => range.span) }
-
-// A 32-bit machine with 64 KB of RAM at 0x10000, which ends with a stack of 4 KB. Register 0 is the
-// stack pointer.
-pub data Board {
-  cpu: Cpu = cpu32,
-  registers: List<u64> = [top],
-  private: List<Span> = [],
-  ram: List<u8> = List.filled(0x10000, u8(0)),
-}
-
-pub const top: u64 = 0x1f800
-
-pub fn Board.store(edit self, address: u64, word: u64) {
-  @ram.store_le32(Int(address) - 0x10000, u32(word))
-}
-
-pub fn Board.run<R: Owned>(self, use: fn(Machine) -> R) -> R {
-  regions = [Region { start: 0x10000, bytes: @ram }]
-  memory = Memory(regions, @private)
-  use(Machine { cpu: @cpu, registers: @registers, stack: Span(0x1f000, 0x1000), memory })
-}
-
-// Puts just 16 bytes of the stack first, and has no map, so that small budgets show the search.
-pub fn Board.dump(self, budget: Size) -> Dump {
-  @run(machine => dumped(machine, budget, Options { stack_bytes: 16, map_bytes: 0 }))
-}
-
-pub fn Board.dump_with<n>(self, edit scratch: Scratch<n>, budget: Size) -> Dump {
-  crashdump.read(@run(machine => written_with(machine, edit scratch, budget)))
-}
-
 pub fn has(dump: Dump, address: u64) -> Bool { dump.saved.any(range => range.span.has(address)) }
+
+pub fn has_all(dump: Dump, first: u64, last: u64) -> Bool {
+  dump.saved.any(range => range.span.has(first) and range.span.has(last))
+}
+
+pub fn whole(bytes: [u8]) -> ItemContents { ItemContents { bytes, missing: none } }
+
+// ## The machine in most examples
 
 // A region that owns its bytes.
 pub data Block { start: u64, bytes: List<u8>, is_in_image: Bool = false }
@@ -83,7 +65,11 @@ pub fn Block.region(self) -> Region {
 
 pub const ram_start: u64 = 0x2000_0000
 
-// A 32-bit machine with 64 KB of RAM, whose first register is the stack pointer.
+// A stack pointer that has more live stack above it than a dump puts first.
+pub const top: u64 = 0x2000_f800
+
+// A 32-bit machine with 64 KB of RAM, which ends with a stack of 4 KB. Its first register is the
+// stack pointer.
 pub data Crash {
   cpu: Cpu = cpu32,
   pointer: u64 = 0x2000_ff00,
@@ -96,10 +82,16 @@ pub data Crash {
   other_blocks: List<Block> = [],
 }
 
-pub fn Crash.store(edit self, address: u64, word: u32) {
-  @ram.store_le32(Int(address - ram_start), word)
+pub fn Crash.store(edit self, address: u64, word: u64) {
+  @ram.store_le32(Int(address - ram_start), u32(word))
 }
 
+pub fn Crash.store_bytes(edit self, address: u64, bytes: [u8]) {
+  at = Int(address - ram_start)
+  @ram[at..at + bytes.size].copy_from(bytes)
+}
+
+// It's written with a new Scratch of 128, unless the test passes its own.
 pub fn Crash.written(self, budget: Size, options: Options = Options {}) -> List<u8> {
   var scratch = Scratch<128>()
   @written_with(edit scratch, budget, options)
@@ -132,13 +124,13 @@ pub fn Crash.dump(self, budget: Size, options: Options = Options {}) -> Dump {
   crashdump.read(@written(budget, options))
 }
 
-pub fn has_all(dump: Dump, first: u64, last: u64) -> Bool {
-  dump.saved.any(range => range.span.has(first) and range.span.has(last))
-}
-
-pub fn Crash.store_bytes(edit self, address: u64, bytes: [u8]) {
-  at = Int(address - ram_start)
-  @ram[at..at + bytes.size].copy_from(bytes)
+pub fn Crash.dump_with<n>(
+  self,
+  edit scratch: Scratch<n>,
+  budget: Size,
+  options: Options = Options {},
+) -> Dump {
+  crashdump.read(@written_with(edit scratch, budget, options))
 }
 
 pub const three_items: List<Item> = [

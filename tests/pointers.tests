@@ -1,12 +1,12 @@
 import crashdump { Machine, Memory, Region, Scratch, Span }
 import random
-import ./helpers { Board, cpu32, dumped, has, saved_spans, top, written, written_with }
+import ./helpers { Crash, cpu32, dumped, has, ram_start, saved_spans, short_top, top }
 
 // Lists the addresses in the order that a growing budget takes them in.
-fn order_saved(board: Board, addresses: [u64]) -> List<u64> {
+fn order_saved(crash: Crash, addresses: [u64]) -> List<u64> {
   var order = List<u64>()
   for budget in 24..1000 by 4 {
-    dump = board.dump(budget)
+    dump = crash.dump(budget, short_top)
     for address in addresses {
       if has(dump, address) { order.push_unique(address) }
     }
@@ -18,64 +18,70 @@ fn order_saved(board: Board, addresses: [u64]) -> List<u64> {
 }
 
 test "the stack's top, a register's target, the stack's, and then what those point to" {
-  var board = Board { registers: [top, 0x14000] }
-  board.store(top + 4, 0x13000)
-  board.store(0x13000, 0x12000)
-  board.store(0x12008, 0x11000)
-  expect order_saved(board, [0x11000, 0x12000, 0x13000, 0x14000, top + 15])
-    == [top + 15, 0x14000, 0x13000, 0x12000, 0x11000]
+  var crash = Crash { pointer: top, other_registers: [0x2000_4000] }
+  crash.store(top + 4, 0x2000_3000)
+  crash.store(0x2000_3000, 0x2000_2000)
+  crash.store(0x2000_2008, 0x2000_1000)
+  expect order_saved(crash, [0x2000_1000, 0x2000_2000, 0x2000_3000, 0x2000_4000, top + 15])
+    == [top + 15, 0x2000_4000, 0x2000_3000, 0x2000_2000, 0x2000_1000]
 }
 
 test "nearby memory is worth less the further it is, and less before a target than after" {
-  var board = Board { registers: [top, 0x14000] }
-  board.store(0x14000, 0x12000)
-  expect order_saved(board, [0x12000, 0x13fff, 0x14010, 0x14020, 0x14040])
-    == [0x14010, 0x12000, 0x14020, 0x13fff, 0x14040]
+  var crash = Crash { pointer: top, other_registers: [0x2000_4000] }
+  crash.store(0x2000_4000, 0x2000_2000)
+  expect order_saved(crash, [0x2000_2000, 0x2000_3fff, 0x2000_4010, 0x2000_4020, 0x2000_4040])
+    == [0x2000_4010, 0x2000_2000, 0x2000_4020, 0x2000_3fff, 0x2000_4040]
 }
 
 test "a pointer into private memory leads nowhere, not even next to it" {
-  board = Board { registers: [top, 0x14000], private: [Span(0x14000, 1)] }
-  expect board.dump(1000).saved.all(range => range.span.first > 0x1f000)
+  crash = Crash { pointer: top, other_registers: [0x2000_4000], private: [Span(0x2000_4000, 1)] }
+  expect crash.dump(1000, short_top).saved.all(range => range.span.first > 0x2000_f000)
 }
 
 test "a pointer that's even partly private isn't followed" {
-  var board = Board { registers: [top, 0x14000] }
-  board.store(0x14004, 0x12000)
-  expect has(board.dump(1000), 0x12000)
+  var crash = Crash { pointer: top, other_registers: [0x2000_4000] }
+  crash.store(0x2000_4004, 0x2000_2000)
+  expect has(crash.dump(1000, short_top), 0x2000_2000)
 
-  board.private = [Span(each(u64(0x14004), 0x14007), 1)]
-  expect not has(board.dump(1000), 0x12000)
+  crash.private = [Span(each(u64(0x2000_4004), 0x2000_4007), 1)]
+  expect not has(crash.dump(1000, short_top), 0x2000_2000)
 }
 
 test "nearby memory ends at a private byte" {
-  board = Board { registers: [top, 0x14000], private: [Span(0x13ffd, 1), Span(0x14005, 1)] }
-  expect saved_spans(board.dump(1000))[0] == Span { first: 0x13ffe, last: 0x14004 }
+  crash = Crash {
+    pointer: top,
+    other_registers: [0x2000_4000],
+    private: [Span(0x2000_3ffd, 1), Span(0x2000_4005, 1)],
+  }
+
+  expect saved_spans(crash.dump(1000, short_top))[0]
+    == Span { first: 0x2000_3ffe, last: 0x2000_4004 }
 }
 
 test "a pointer left by a call that has returned isn't followed" {
-  var board = Board {}
-  board.store(top - 4, 0x12000)
-  dump = board.dump(1000)
-  expect has(dump, top - 4) and not has(dump, 0x12000)
+  var crash = Crash { pointer: top }
+  crash.store(top - 4, 0x2000_2000)
+  dump = crash.dump(1000, short_top)
+  expect has(dump, top - 4) and not has(dump, 0x2000_2000)
 }
 
 test "all of an empty stack is stale" {
-  var board = Board { registers: [0x20000, 0x1fff0] }
-  board.store(0x1fff0, 0x12000)
-  dump = board.dump(1000)
-  expect has(dump, 0x1fff0) and not has(dump, 0x12000)
+  var crash = Crash { pointer: 0x2001_0000, other_registers: [0x2000_fff0] }
+  crash.store(0x2000_fff0, 0x2000_2000)
+  dump = crash.dump(1000, short_top)
+  expect has(dump, 0x2000_fff0) and not has(dump, 0x2000_2000)
 }
 
 test "a cycle comes to an end, and a large budget gets all that can be reached" {
-  var board = Board { registers: [top, 0x14000] }
-  board.store(0x14000, 0x12000)
-  board.store(0x12000, 0x14000)
-  expect saved_spans(board.dump(100_000)) == [Span(0x10000, 0x10000)]
+  var crash = Crash { pointer: top, other_registers: [0x2000_4000] }
+  crash.store(0x2000_4000, 0x2000_2000)
+  crash.store(0x2000_2000, 0x2000_4000)
+  expect saved_spans(crash.dump(100_000, short_top)) == [Span(ram_start, 0x10000)]
 }
 
 test "two strings that nearly touch share a header" {
-  board = Board { registers: [top, 0x14000, 0x14012] }
-  expect saved_spans(board.dump(80))[0] == Span(0x14000, 32)
+  crash = Crash { pointer: top, other_registers: [0x2000_4000, 0x2000_4012] }
+  expect saved_spans(crash.dump(82, short_top))[0] == Span(0x2000_4000, 32)
 }
 
 test "null isn't a pointer, even if there's memory at 0" {
@@ -91,54 +97,73 @@ test "null isn't a pointer, even if there's memory at 0" {
 }
 
 test "copies of one pointer don't crowd out the others" {
-  var board = Board {}
-  for slot in 0..100 { board.store(top + u64(4 * slot), 0x14000) }
-  board.store(top + 400, 0x12000)
+  var crash = Crash { pointer: top }
+  for slot in 0..100 { crash.store(top + u64(4 * slot), 0x2000_4000) }
+  crash.store(top + 400, 0x2000_2000)
 
   var scratch = Scratch<4>()
-  dump = board.dump_with(edit scratch, 1000)
-  expect has(dump, 0x12000) and not dump.scratch_ran_out
+  dump = crash.dump_with(edit scratch, 1000)
+  expect has(dump, 0x2000_2000) and not dump.scratch_ran_out
 }
 
 test "a small scratch keeps the best pointers, fills the budget, and says that it ran out" {
-  board = Board { registers: [top, 0x15000, 0x14000, 0x13000, 0x12000, 0x11000] }
+  crash = Crash {
+    pointer: top,
+    other_registers: [0x2000_5000, 0x2000_4000, 0x2000_3000, 0x2000_2000, 0x2000_1000],
+  }
+
   var scratch = Scratch<3>()
-  bytes = board.run(machine => written_with(machine, edit scratch, 1000))
+  bytes = crash.written_with(edit scratch, 1000)
   dump = crashdump.read(bytes)
   expect bytes.size == 1000 and dump.scratch_ran_out
-  expect has(dump, top) and has(dump, 0x15000) and has(dump, 0x14000) and dump.saved.size == 3
+  expect has(dump, top)
+    and has(dump, 0x2000_5000)
+    and has(dump, 0x2000_4000)
+    and dump.saved.size == 3
 }
 
 test "a piece that there's no range for doesn't end the search, however large it is" {
   var scratch = Scratch<1>()
-  dump = Board { private: [Span(top + 8, 4)] }.dump_with(edit scratch, 400)
+  dump = Crash { pointer: top, private: [Span(top + 8, 4)] }.dump_with(edit scratch, 400)
   expect has(dump, top + 7) and has(dump, top - 300)
 }
 
 test "an array whose items are all pointed to is saved past its end" {
   // That's 64 pointers with the stack pointer, and they make 3 ranges.
-  var board = Board {}, scratch = Scratch<64>()
-  for item in 0..63 { board.store(top + u64(4 * item), 0x14000 + u64(16 * item)) }
-  board.private = [Span(top + 252, 1)]
-  dump = board.dump_with(edit scratch, 4096)
-  expect has(dump, 0x14000 + 16 * 63) and not dump.scratch_ran_out
+  var crash = Crash { pointer: top }, scratch = Scratch<64>()
+  for item in 0..63 {
+    crash.store(top + u64(4 * item), 0x2000_4000 + u64(16 * item))
+  }
+
+  crash.private = [Span(top + 252, 1)]
+  dump = crash.dump_with(edit scratch, 4096)
+  expect has(dump, 0x2000_4000 + 16 * 63) and not dump.scratch_ran_out
 }
 
 test "a pointer that was turned away is followed if it's found again when there's room" {
-  var board = Board { registers: [top, 0x14000, 0x14001, 0x14002, 0x12000] }, scratch = Scratch<4>()
-  board.store(0x14000, 0x12000)
-  expect has(board.dump_with(edit scratch, 1000), 0x12000)
+  var crash = Crash {
+    pointer: top,
+    other_registers: [0x2000_4000, 0x2000_4001, 0x2000_4002, 0x2000_2000],
+  }
+
+  var scratch = Scratch<4>()
+  crash.store(0x2000_4000, 0x2000_2000)
+  expect has(crash.dump_with(edit scratch, 1000), 0x2000_2000)
 }
 
 test "memory that's nothing but pointers fills the budget with the right bytes" {
-  var board = Board { private: [Span(0x15000, 100)] }, rng = random.new(each(1, 2))
-  for at in 0x10000..0x20000 by 4 { board.store(u64(at), u64(0x10000 + rng.below(0x10000))) }
+  var crash = Crash { pointer: top, private: [Span(0x2000_5000, 100)] }
+  var rng = random.new(each(1, 2))
+  for at in ram_start..ram_start + 0x10000 by 4 {
+    crash.store(at, ram_start + u64(rng.below(0x10000)))
+  }
 
   budget = each(4096, 60_000)
-  bytes = board.run(machine => written(machine, budget))
+  var scratch = Scratch<256>()
+  bytes = crash.written_with(edit scratch, budget)
   expect budget - 11 <= bytes.size <= budget
   for range in crashdump.read(bytes).saved {
-    expect range.bytes == board.ram[Int(range.span.first) - 0x10000..][..range.bytes.size]
-    expect range.span.last < 0x15000 or range.span.first >= 0x15000 + 100
+    expect range.bytes == crash.ram[Int(range.span.first - ram_start)..][..range.bytes.size]
+    expect range.span.last < 0x2000_5000 or range.span.first >= 0x2000_5000 + 100
   }
 }

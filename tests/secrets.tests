@@ -1,21 +1,25 @@
 // A crash handler marks a session key as private, whatever its size.
 
 import crashdump { BadSpan, Missing, Span }
-import ./helpers { Board, has, top }
+import ./helpers { Crash, has, short_top, top }
 
-const key: u64 = 0x14000
+const key: u64 = 0x2000_4000
 
 fn private_for(key_size: u64) -> List<Span> {
   if Span.unless_empty(key, key_size) is some(span) { [span] } else { [] }
 }
 
 test "a key of size 0 hides nothing, and doesn't lose the dump" {
-  dump = Board { registers: [top, key], private: private_for(0) }.dump(200)
+  dump =
+    Crash { pointer: top, other_registers: [key], private: private_for(0) }.dump(200, short_top)
   expect has(dump, top) and has(dump, key)
 }
 
 test "any other key is left out" {
-  dump = Board { registers: [top, key, key + 16], private: private_for(16) }.dump(200)
+  dump = Crash { pointer: top, other_registers: [key, key + 16], private: private_for(16) }.dump(
+    200,
+    short_top,
+  )
   expect dump.byte_at(key + 15) fails Missing { .. }
   expect not has(dump, key) and has(dump, key + 16)
 }

@@ -8,7 +8,7 @@ import ./helpers { Crash, has, has_all, ram_start }
 fn crowded() -> Crash {
   var crash = Crash { other_registers: [0x2000_1ffc], cuts: [0x2000_2000] }
   for i in 0..64 {
-    crash.store(crash.pointer + u64(4 * i), u32(0x2000_4000 + 0x100 * i))
+    crash.store(crash.pointer + u64(4 * i), u64(0x2000_4000 + 0x100 * i))
   }
 
   crash
@@ -34,9 +34,7 @@ test "however the RAM is cut into regions, the search gives the same dump" (
 ) {
   var rng = random.new(seed), crash = Crash {}
   words = List.filled_by(1024, i => ram_start + 0xf000 + u64(4 * i))
-  for _ in 0..200 {
-    crash.store(words[rng.below(1024)], u32(words[rng.below(1024)]))
-  }
+  for _ in 0..200 { crash.store(words[rng.below(1024)], words[rng.below(1024)]) }
 
   crash.private = List.filled_by(rng.below(4), _ => Span(words[rng.below(1024)], 4))
 
