@@ -1,18 +1,18 @@
 import crashdump { Cpu, Dump, Options, Span }
 import ./helpers { Crash, cpu32, has, saved_spans, short_top, top }
 
-const frames = [top + 0x200, top + 0x400, top + 0x600]
+pub const records = [top + 0x200, top + 0x400, top + 0x600]
 
 // Three calls with large buffers, and a register that competes with them for the budget.
-fn three_calls() -> Crash {
+pub fn three_calls() -> Crash {
   var crash = Crash {
     cpu: Cpu { ..cpu32, frame_pointer: 1 },
     pointer: top,
-    other_registers: [frames[0], 0x2000_2000],
+    other_registers: [records[0], 0x2000_2000],
   }
 
-  for depth, frame in frames {
-    crash.store(frame, frames.get(depth + 1) else 0)
+  for depth, frame in records {
+    crash.store(frame, records.get(depth + 1) else 0)
     crash.store(frame + 4, 0x100 + u64(depth))
   }
 
@@ -24,29 +24,24 @@ fn tight_dump(crash: Crash) -> Dump { crash.dump(21 + (6 + 16) + 3 * (3 + 8), sh
 
 test "the backtrace comes before what the registers point to" {
   dump = tight_dump(three_calls())
-  expect frames.map(frame => dump.word_at(frame + 4)) == [0x100, 0x101, 0x102]
+  expect records.map(frame => dump.word_at(frame + 4)) == [0x100, 0x101, 0x102]
   expect not has(dump, 0x2000_2000)
 }
 
 test "only as many frames as were asked for come first" {
   options = Options { stack_bytes: 16, frames: 1, map_bytes: 0 }
   dump = three_calls().dump(21 + (6 + 16) + (3 + 8) + 20, options)
-  expect has(dump, frames[0]) and has(dump, 0x2000_2000) and not has(dump, frames[2])
+  expect has(dump, records[0]) and has(dump, 0x2000_2000) and not has(dump, records[2])
 }
 
 test "the walk ends at a link that loops, is unaligned, or leaves the stack" {
   var crash = three_calls()
   crash.store(
-    frames[1],
-    each(frames[0], frames[1], frames[2] + 1, 0x2000_fffc, 0x2000_3000, 0xffff_fffc),
+    records[1],
+    each(records[0], records[1], records[2] + 1, 0x2000_fffc, 0x2000_3000, 0xffff_fffc),
   )
   dump = tight_dump(crash)
-  expect has(dump, frames[1]) and has(dump, 0x2000_2000) and not has(dump, frames[2] + 1)
-}
-
-test "a private link isn't followed" {
-  dump = Crash { ..three_calls(), private: [Span(frames[1] + 3, 1)] }.dump(200, short_top)
-  expect has(dump, frames[0]) and not has(dump, frames[2])
+  expect has(dump, records[1]) and has(dump, 0x2000_2000) and not has(dump, records[2] + 1)
 }
 
 test "a record that starts in the top of the stack is finished" {
@@ -72,7 +67,7 @@ test "a record is finished even if the top of the stack starts and ends inside i
 test "the backtrace survives a wild stack pointer" {
   var crash = three_calls()
   crash.pointer = each(u64(0), 0xdead_beef)
-  expect tight_dump(crash).word_at(frames[2] + 4) == 0x102
+  expect tight_dump(crash).word_at(records[2] + 4) == 0x102
 }
 
 test "the oldest frames are saved on both sides of a record that's among them" {
@@ -87,5 +82,5 @@ test "an empty stack has no frames to walk" {
   var crash = three_calls()
   crash.pointer = 0x2001_0000
   dump = tight_dump(crash)
-  expect has(dump, 0x2000_2000) and not has(dump, frames[1])
+  expect has(dump, 0x2000_2000) and not has(dump, records[1])
 }

@@ -52,6 +52,8 @@ pub fn has_all(dump: Dump, first: u64, last: u64) -> Bool {
   dump.saved.any(range => range.span.has(first) and range.span.has(last))
 }
 
+pub fn contents_at(dump: Dump, index: Size) -> ItemContents { dump.contents(dump.items[index]) }
+
 pub fn whole(bytes: [u8]) -> ItemContents { ItemContents { bytes, missing: none } }
 
 // ## The machine in most examples
@@ -131,6 +133,31 @@ pub fn Crash.dump_with<n>(
   options: Options = Options {},
 ) -> Dump {
   crashdump.read(@written_with(edit scratch, budget, options))
+}
+
+// ## Items
+
+pub fn block(start: u64, size: u16) -> Item {
+  Item { tag: 0, kind: :block, span: Span(start, size), limit: size }
+}
+
+pub fn log(count: u64) -> Item {
+  Item { tag: 0, kind: :log(count), span: Span(0x2000_1000, 16), limit: 16 }
+}
+
+pub fn task(pointer: u64) -> Item {
+  Item { tag: 0, kind: :task(pointer), span: Span(0x2000_6000, 0x100), limit: 32 }
+}
+
+pub fn log_at(address: u64) -> Item { Item { ..log(address), is_indirect: true } }
+pub fn task_at(address: u64) -> Item { Item { ..task(address), is_indirect: true } }
+
+// The letters from A to T have been written to the log, and the word at 0x20000800 holds 20.
+pub fn crash_with(items: List<Item>) -> Crash {
+  var crash = Crash { items }
+  crash.store_bytes(0x2000_1000, "QRSTEFGHIJKLMNOP")
+  crash.store(0x2000_0800, 20)
+  crash
 }
 
 pub const three_items: List<Item> = [

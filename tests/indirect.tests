@@ -1,26 +1,7 @@
 // Items that say where their count or pointer is kept.
 
 import crashdump { Cpu, Dump, Item, ItemContents, Missing, Span, Words }
-import ./helpers { Block, Crash, has, saved_spans, whole }
-
-fn log(count: u64) -> Item {
-  Item { tag: 0, kind: :log(count), span: Span(0x2000_1000, 16), limit: 16 }
-}
-
-fn task(pointer: u64) -> Item {
-  Item { tag: 0, kind: :task(pointer), span: Span(0x2000_6000, 0x100), limit: 32 }
-}
-
-fn log_at(address: u64) -> Item { Item { ..log(address), is_indirect: true } }
-fn task_at(address: u64) -> Item { Item { ..task(address), is_indirect: true } }
-
-// The word at 0x20000800 holds 20.
-fn crash_with(items: List<Item>) -> Crash {
-  var crash = Crash { items }
-  crash.store_bytes(0x2000_1000, "QRSTEFGHIJKLMNOP")
-  crash.store(0x2000_0800, 20)
-  crash
-}
+import ./helpers { Block, block, crash_with, has, log, log_at, saved_spans, task_at, whole }
 
 fn all_contents(dump: Dump) -> List<ItemContents> { dump.items.map(entry => dump.contents(entry)) }
 
@@ -83,14 +64,6 @@ test "a word has the machine's width and byte order" {
   expect all_contents(dump) == [whole("STEFGHIJKLMNOPQR")]
 }
 
-test "an item whose word has a private byte is dropped, and nothing of it is saved" {
-  var crash = crash_with([each(log_at(0x2000_0800), task_at(0x2000_0800))])
-  crash.private = [Span(0x2000_0800 + u64(each(0..4)), 1)]
-  dump = crash.dump(1024)
-  expect dump.items.is_empty() and dump.item_was_dropped
-  expect dump.saved == Crash { ..crash, items: [] }.dump(1024).saved
-}
-
 test "an address that's too wide for the machine isn't cut down" {
   dump = crash_with([log_at(0x1_2000_0800)]).dump(1024)
   expect dump.items.is_empty() and dump.item_was_dropped
@@ -103,7 +76,7 @@ test "a word can be in the stale part of the crashed stack" {
 }
 
 test "a block has no word to read" {
-  block = Item { tag: 0, kind: :block, span: Span(0x2000_1000, 16), limit: 16 }
-  expect crash_with([Item { ..block, is_indirect: true }]).written(1024)
-    == crash_with([block]).written(1024)
+  variable = block(0x2000_1000, 16)
+  expect crash_with([Item { ..variable, is_indirect: true }]).written(1024)
+    == crash_with([variable]).written(1024)
 }

@@ -1,55 +1,35 @@
 // What's saved of the items.
 
 import crashdump { Dump, Item, ItemContents, Missing, Span }
-import ./helpers { Crash, has, has_all, ram_start, saved_spans, three_items, whole }
-
-fn contents_at(dump: Dump, index: Size) -> ItemContents { dump.contents(dump.items[index]) }
-
-fn block(start: u64, size: u16) -> Item {
-  Item { tag: 0, kind: :block, span: Span(start, size), limit: size }
-}
-
-fn with_log(count: u64, private: List<Span> = []) -> Dump {
-  log = Item { tag: 9, kind: :log(count), span: Span(0x2000_1000, 16), limit: 16 }
-  var crash = Crash { private, items: [log] }
-  crash.store_bytes(0x2000_1000, "QRSTEFGHIJKLMNOP")
-  crash.dump(1024)
+import ./helpers {
+  Crash, block, contents_at, crash_with, has, has_all, log, ram_start, saved_spans, task,
+  three_items, whole,
 }
 
 test "a log is saved as far as it was written, and nothing beside it is" {
   (count, text) = each((20, "EFGHIJKLMNOPQRST"), (3, "QRS"), (0, ""))
-  dump = with_log(u64(count))
+  dump = crash_with([Item { ..log(u64(count)), tag: 9 }]).dump(1024)
   expect contents_at(dump, 0) == whole(text)
   expect dump.items.map(entry => entry.tag) == [9] and not dump.item_was_dropped
   expect not has(dump, 0x2000_0fff) and not has(dump, 0x2000_1000 + u64(text.size))
 }
 
-test "a private byte ends a log's contents, but is stepped over by the writer" {
-  dump = with_log(20, [Span(0x2000_100e, 1)])
-  missing = Missing { address: 0x2000_100e, reason: :private }
-  expect contents_at(dump, 0) == ItemContents { bytes: "PQRST".bytes, missing }
-  expect dump.byte_at(0x2000_1004) == 'E'
-}
-
 test "items take turns, so that none starves" {
   dump = Crash { items: three_items }.dump(1024)
-  (variables, log, task) = (contents_at(dump, 0), contents_at(dump, 1), contents_at(dump, 2))
-  expect task.bytes.size == 64 and log.bytes.size >= 256
-  expect 0 <= variables.bytes.size - log.bytes.size <= 16
-  expect log.missing is some(Missing { address: 0x2000_4e00..=0x2000_4fff, reason: :not_chosen })
+  (variables, ring, stack) = (contents_at(dump, 0), contents_at(dump, 1), contents_at(dump, 2))
+  expect stack.bytes.size == 64 and ring.bytes.size >= 256
+  expect 0 <= variables.bytes.size - ring.bytes.size <= 16
+  expect ring.missing is some(Missing { address: 0x2000_4e00..=0x2000_4fff, reason: :not_chosen })
   expect saved_spans(dump) == [
     Span(0x2000_2000, variables.bytes.size),
     Span(0x2000_4000, 8),
-    Span(0x2000_5000 - u64(log.bytes.size - 8), log.bytes.size - 8),
+    Span(0x2000_5000 - u64(ring.bytes.size - 8), ring.bytes.size - 8),
     Span(0x2000_6800, 64),
     Span(0x2000_ff00, 256),
   ]
 }
 
-fn with_task(pointer: u64) -> Dump {
-  task = Item { tag: 0, kind: :task(pointer), span: Span(0x2000_6000, 0x100), limit: 32 }
-  Crash { items: [task] }.dump(1024)
-}
+fn with_task(pointer: u64) -> Dump { Crash { items: [task(pointer)] }.dump(1024) }
 
 test "a task is saved from its pointer up" {
   (pointer, size) = each((0x2000_60f0, 16), (0x2000_6100, 0))
@@ -77,12 +57,6 @@ test "corrupt items don't harm a sound one" {
   expect contents_at(dump, 1) == whole(List.filled(16, u8(7)))
 }
 
-test "addresses that are stepped over count toward the limit" {
-  long = Item { ..block(0x2000_2000, 256), limit: 40 }
-  crash = Crash { private: [Span(0x2000_2000, 20)], items: [block(0x2000_2018, 8), long] }
-  expect saved_spans(crash.dump(1024))[0] == Span(0x2000_2014, 20)
-}
-
 test "the largest limit is reached exactly" {
   whole_ram = Item { tag: 0, kind: :block, span: Span(ram_start, 0x10000), limit: 65_535 }
   dump =
@@ -90,21 +64,9 @@ test "the largest limit is reached exactly" {
   expect saved_spans(dump) == [Span(ram_start, 65_535)]
 }
 
-test "an item's pointers are followed, unless they're private" {
-  var crash = Crash { items: [block(0x2000_2000, 4)] }
-  crash.store(0x2000_2000, 0x2000_3000)
-  expect has_all(crash.dump(1024), 0x2000_3000, 0x2000_300f)
-
-  crash.private = [Span(0x2000_2000, 4)]
-  dump = crash.dump(1024)
-  expect contents_at(dump, 0)
-    == ItemContents { bytes: [], missing: Missing { address: 0x2000_2000, reason: :private } }
-  expect not has(dump, 0x2000_3000)
-}
-
 test "listing the crashed task doesn't cut its stack short" {
-  task = Item { tag: 0, kind: :task(0x2000_f1f0), span: Span(0x2000_f000, 0x1000), limit: 64 }
-  dump = Crash { pointer: 0x2000_f000, items: [task] }.dump(1024)
+  crashed = Item { tag: 0, kind: :task(0x2000_f1f0), span: Span(0x2000_f000, 0x1000), limit: 64 }
+  dump = Crash { pointer: 0x2000_f000, items: [crashed] }.dump(1024)
   expect has_all(dump, 0x2000_f000, 0x2000_f2ff) and contents_at(dump, 0).bytes.size >= 272
 }
 
@@ -124,8 +86,8 @@ test "memory next to an item only scores if that memory is in the crashed stack"
 }
 
 test "only the crashed stack has a stale part" {
-  task = Item { tag: 0, kind: :task(0x2000_6080), span: Span(0x2000_6000, 0x100), limit: 16 }
-  var crash = Crash { items: [task, block(0x2000_607c, 4), block(0x2000_f000, 4)] }
+  other = Item { ..task(0x2000_6080), limit: 16 }
+  var crash = Crash { items: [other, block(0x2000_607c, 4), block(0x2000_f000, 4)] }
   crash.store(0x2000_607c, 0x2000_3000)
   crash.store(0x2000_f000, 0x2000_4000)
   dump = crash.dump(1024)

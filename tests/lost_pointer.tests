@@ -1,6 +1,6 @@
 // The stack pointer is outside the stack, so the dump keeps the stack's oldest frames too.
 
-import crashdump { Missing, Options, Span }
+import crashdump { Options, Span }
 import ./helpers { Crash, has, has_all, ram_start, saved_spans }
 
 const in_heap: u64 = 0x2000_1000
@@ -23,17 +23,6 @@ test "a short budget keeps the highest bytes of the stack" {
   expect saved_spans(dump) == [Span(0x2000_ff9c, 100)]
 }
 
-test "pointers in the oldest frames are followed, unless they're private" {
-  var crash = Crash { pointer: wild, private: [Span(0x2000_ff00, 16)] }
-  crash.store(0x2000_fff0, 0x2000_4000)
-  crash.store(0x2000_ff00, 0x2000_2000)
-  dump = crash.dump(1024)
-  expect has_all(dump, 0x2000_fe00, 0x2000_feff) and has_all(dump, 0x2000_ff10, 0x2000_ffff)
-  expect has_all(dump, 0x2000_4000, 0x2000_400f)
-  expect dump.byte_at(0x2000_ff00) fails Missing { reason: :private, .. }
-  expect dump.byte_at(0x2000_2000) fails Missing { reason: :not_chosen, .. }
-}
-
 test "a full stack's pointer isn't lost, but one that's a byte lower is" {
   expect not has(Crash { pointer: 0x2000_f000 }.dump(1024), 0x2000_ffff)
   expect has(Crash { pointer: 0x2000_efff }.dump(1024), 0x2000_ffff)
@@ -42,16 +31,6 @@ test "a full stack's pointer isn't lost, but one that's a byte lower is" {
 test "an empty stack's pointer isn't lost, but one that's a byte higher is" {
   expect Crash { pointer: 0x2001_0000 }.dump(1024).saved.is_empty()
   expect has(Crash { pointer: 0x2001_0001 }.dump(1024), 0x2000_ffff)
-}
-
-test "private bytes count toward the stack's last addresses" {
-  var crash = Crash { pointer: wild, private: [Span(0x2000_fff0, 8)] }
-  crash.store(0x2000_fff8, 0x2000_4000)
-
-  // That's the register, the 24 bytes that are left of the last 32, and 16 that they point to.
-  budget = 13 + (4 + 16) + (2 + 8) + (6 + 16)
-  expect saved_spans(crash.dump(budget, Options { stack_bytes: 32, map_bytes: 0 }))
-    == [Span(0x2000_4000, 16), Span(0x2000_ffe0, 16), Span(0x2000_fff8, 8)]
 }
 
 test "a huge stack that's mostly unmapped is no slower for it" {

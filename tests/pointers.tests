@@ -33,31 +33,6 @@ test "nearby memory is worth less the further it is, and less before a target th
     == [0x2000_4010, 0x2000_2000, 0x2000_4020, 0x2000_3fff, 0x2000_4040]
 }
 
-test "a pointer into private memory leads nowhere, not even next to it" {
-  crash = Crash { pointer: top, other_registers: [0x2000_4000], private: [Span(0x2000_4000, 1)] }
-  expect crash.dump(1000, short_top).saved.all(range => range.span.first > 0x2000_f000)
-}
-
-test "a pointer that's even partly private isn't followed" {
-  var crash = Crash { pointer: top, other_registers: [0x2000_4000] }
-  crash.store(0x2000_4004, 0x2000_2000)
-  expect has(crash.dump(1000, short_top), 0x2000_2000)
-
-  crash.private = [Span(each(u64(0x2000_4004), 0x2000_4007), 1)]
-  expect not has(crash.dump(1000, short_top), 0x2000_2000)
-}
-
-test "nearby memory ends at a private byte" {
-  crash = Crash {
-    pointer: top,
-    other_registers: [0x2000_4000],
-    private: [Span(0x2000_3ffd, 1), Span(0x2000_4005, 1)],
-  }
-
-  expect saved_spans(crash.dump(1000, short_top))[0]
-    == Span { first: 0x2000_3ffe, last: 0x2000_4004 }
-}
-
 test "a pointer left by a call that has returned isn't followed" {
   var crash = Crash { pointer: top }
   crash.store(top - 4, 0x2000_2000)

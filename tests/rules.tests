@@ -1,6 +1,6 @@
 // The rules in NOTES.md, on random machines.
 
-import crashdump { BudgetTooSmall, Dump, Entry, Item, Missing, Options, Scratch, Span }
+import crashdump { BudgetTooSmall, Dump, Entry, Item, Options, Scratch, Span }
 import ./helpers { Block, has, written, written_with }
 import ./samples { Sample, addresses_of, goes_downward }
 

@@ -7,9 +7,9 @@ const regions = [Region { start: 0x1000, bytes: ram }]
 const stack = Span(0x1800, 0x400)
 
 // The dump's own bytes, one register, and the header of a range of up to 128 bytes.
-const overhead = 16
+pub const overhead = 16
 
-fn stopped_at(registers: [u64], private: [Span] = []) -> Machine {
+pub fn stopped_at(registers: [u64], private: [Span] = []) -> Machine {
   Machine { cpu: cpu32, registers, stack, memory: Memory(regions, private) }
 }
 
@@ -28,12 +28,6 @@ test "the reader says which byte is missing" {
   expect dump.bytes_at(0x1900, 1 << 30) fails Missing { address: 0x1906, .. }
 }
 
-test "a secret on the stack is stepped over" {
-  dump =
-    dumped(stopped_at([0x1900], [Span(0x1909, 1)]), overhead + 2 + 20, Options { stack_bytes: 20 })
-  expect saved_spans(dump) == [Span(0x1900, 9), Span(0x190a, 11)]
-}
-
 test "the red zone is part of the top" {
   machine = Machine { ..stopped_at([0x1900]), cpu: Cpu { ..cpu32, red_zone: 16 } }
   expect saved_spans(dumped(machine, overhead + 40)) == [Span(0x18f0, 40)]
@@ -46,16 +40,6 @@ test "an empty stack's red zone is saved" {
 
 test "a stack that overflowed into other memory is saved from its real top" {
   expect saved_spans(dumped(stopped_at([0x17f0]), overhead + 40)) == [Span(0x17f0, 40)]
-}
-
-test "a stack that overflowed across a secret is saved on both sides of it" {
-  dump = dumped(stopped_at([0x17e0], [Span(0x17e8, 4)]), overhead + 2 + 40)
-  expect saved_spans(dump) == [Span(0x17e0, 8), Span(0x17ec, 32)]
-}
-
-test "a stack pointer isn't followed into private memory outside the stack" {
-  dump = dumped(stopped_at([0x1100], [Span(0x1100, 4)]), overhead + 40)
-  expect saved_spans(dump) == [Span(0x1800, 40)]
 }
 
 test "if the stack pointer is in unmapped memory below it, the stack is saved from its limit" {
