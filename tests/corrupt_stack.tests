@@ -19,3 +19,8 @@ test "a register or a private span that doesn't fit is still refused" {
   expect Crash { stack, other_registers: [1 << 32] }.written(1024) fails :register_too_wide(1)
   expect Crash { stack, private: [Span(0xffff_f800, 0x1000)] }.written(1024) fails :address_too_wide
 }
+
+test "a stack that goes past the last address isn't cut down, so its oldest frames are unmapped" {
+  crash = Crash { pointer: 0x10, stack: Span { first: 0x2000_f000, last: 0x1_2000_ffff } }
+  expect saved_spans(crash.dump(1024)) == [Span { first: 0x2000_ef90, last: 0x2000_f36b }]
+}

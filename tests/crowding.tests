@@ -2,7 +2,7 @@
 
 import crashdump { Item, ItemKind, Scratch, Span }
 import random
-import ./helpers { Crash, has_all }
+import ./helpers { Crash, has_all, saved_spans }
 
 const pool = Span(0x2000_2000, 3072)
 const whole_pool = Item { tag: 0, kind: :block, span: pool, limit: 3072 }
@@ -68,4 +68,22 @@ test "a Scratch that was full of pointers into a pool has room again once that's
 
   crash.store(pool.last - 3, outside)
   expect has_all(crash.dump(6144), outside, outside + 15)
+}
+
+test "a Scratch that was crowded in one dump makes room as soon as it can in the next" {
+  var scratch = Scratch<128>()
+  crowded = Crash { other_registers: List.filled_by(200, i => 0x2000_4000 + u64(0x40 * i)) }
+  first = crowded.dump_with(edit scratch, 814)
+  expect first.saved.is_empty() and first.scratch_ran_out
+
+  // The registers fill the Scratch with pointers to the top of the stack, which is saved next.
+  var crash = Crash { other_registers: List.filled_by(127, i => 0x2000_ff01 + u64(i)) }
+  crash.store(0x2000_ff00, 0x2000_3000)
+  bytes = crash.written_with(edit scratch, 1024)
+  second = crashdump.read(bytes)
+  expect bytes == crash.written(1024) and not second.scratch_ran_out
+  expect saved_spans(second) == [
+    Span { first: 0x2000_2fe0, last: 0x2000_3099 },
+    Span { first: 0x2000_fee0, last: 0x2000_ffff },
+  ]
 }

@@ -1,7 +1,9 @@
 // Which items a dump lists.
 
 import crashdump { Cpu, Entry, Item, ItemKind, Machine, Memory, Options, Scratch, Span, Words }
-import ./helpers { Crash, saved_spans, three_items, with_checksum, written_with }
+import ./helpers {
+  Crash, contents_at, crash_with, log, saved_spans, three_items, whole, with_checksum, written_with,
+}
 
 fn entry_of(item: Item) -> Entry { Entry { tag: item.tag, kind: item.kind, span: item.span } }
 
@@ -42,6 +44,19 @@ test "items take nothing from the register or the top of the stack, and their lo
   expect smallest.registers == [0x2000_ff00] and smallest.saved.is_empty()
   expect saved_spans(small) == [Span { first: 0x2000_ff00, last: 0x2000_ffb3 }]
   for dump in [smallest, small] { expect dump.items.is_empty() and dump.item_was_dropped }
+}
+
+test "the map can leave no room for an item" {
+  var crash = crash_with([log(20)])
+  crash.pointer = 0x2000_fe00
+  crash.private = List.filled_by(60, i => Span(0x2000_8000 + u64(0x100 * i), 16))
+  dump = crash.dump(768)
+  expect dump.items.is_empty() and dump.item_was_dropped
+  expect saved_spans(dump) == [Span { first: 0x2000_fdff, last: 0x2000_ffff }]
+
+  without_map = crash.dump(768, Options { map_bytes: 0 })
+  expect without_map.items == [entry_of(log(20))] and not without_map.item_was_dropped
+  expect contents_at(without_map, 0) == whole("EFGHIJKLMNOPQRST")
 }
 
 test "the largest entry of a 32-bit machine takes 20 bytes, with the overhead" {

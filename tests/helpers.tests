@@ -80,7 +80,8 @@ pub data Crash {
   private: List<Span> = [],
   items: List<Item> = [],
   ram: List<u8> = List.filled(0x10000, u8(7)),
-  cuts: List<u64> = [],  // Where one region of the RAM ends and the next starts, in order.
+  cuts: List<u64> = [],    // Where one region of the RAM ends and the next starts.
+  holes: List<Span> = [],  // Parts of the RAM that are left out of its regions.
   other_blocks: List<Block> = [],
 }
 
@@ -105,13 +106,13 @@ pub fn Crash.written_with<n>(
   budget: Size,
   options: Options = Options {},
 ) -> List<u8> {
-  edges = [0] + @cuts.map(cut => Int(cut - ram_start)) + [@ram.size]
+  cuts = @cuts + @holes.flat_map(hole => [hole.first, hole.last + 1])
+  edges = [0] + cuts.sorted().map(cut => Int(cut - ram_start)) + [@ram.size]
   var regions = List<Region>()
   for i in 1..edges.size {
-    regions.push(Region {
-      start: ram_start + u64(edges[i - 1]),
-      bytes: @ram[edges[i - 1]..edges[i]],
-    })
+    start = ram_start + u64(edges[i - 1])
+    if @holes.any(hole => hole.has(start)) { continue }
+    regions.push(Region { start, bytes: @ram[edges[i - 1]..edges[i]] })
   }
 
   for block in @other_blocks { regions.push(block.region()) }

@@ -55,6 +55,14 @@ test "a word can be in the image" {
   expect dump.byte_at(0x0800_0000) fails Missing { address: 0x0800_0000, reason: :in_image }
 }
 
+test "a word can be at address 0" {
+  var crash = crash_with([log_at(0)])
+  crash.other_blocks = [Block { start: 0, bytes: [20, 0, 0, 0] }]
+  dump = crash.dump(1024)
+  expect all_contents(dump) == [whole("EFGHIJKLMNOPQRST")] and dump.items[0].kind == :log(20)
+  expect dump.byte_at(0) fails Missing { address: 0, reason: :not_chosen }
+}
+
 test "a word has the machine's width and byte order" {
   var crash = crash_with([log_at(0x2000_0800)])
   crash.store_bytes(0x2000_0800, [0, 0, 0, 1, 0, 0, 0, 2])

@@ -2,7 +2,7 @@
 
 import crashdump { Dump, Item, ItemContents, Missing, Span }
 import ./helpers {
-  Crash, block, contents_at, crash_with, has, has_all, log, ram_start, saved_spans, task,
+  Block, Crash, block, contents_at, crash_with, has, has_all, log, ram_start, saved_spans, task,
   three_items, whole,
 }
 
@@ -41,6 +41,20 @@ test "a task whose pointer is lost keeps its oldest frames" {
   missing = Missing { address: 0x2000_60df, reason: :not_chosen }
   expect contents_at(dump, 0) == ItemContents { bytes: List.filled(32, u8(7)), missing }
   expect saved_spans(dump)[0] == Span(0x2000_60e0, 32) and dump.items[0].kind == :task(0xdead_beef)
+}
+
+test "a task whose stack ends at the last address can't be given as empty" {
+  stack = Block { start: 0xffff_ff00, bytes: List.filled(256, u8(7)) }
+  wrapped = Item { tag: 0, kind: :task(0), span: Span(stack.start, 256), limit: 32 }
+  dump = Crash { other_blocks: [stack], items: [wrapped] }.dump(1024)
+  missing = Missing { address: 0xffff_ffdf, reason: :not_chosen }
+  expect dump.items.size == 1 and not dump.item_was_dropped
+  expect contents_at(dump, 0) == ItemContents { bytes: List.filled(32, u8(7)), missing }
+  expect saved_spans(dump).last() == Span(0xffff_ffe0, 32)
+
+  too_wide = Item { ..wrapped, kind: :task(1 << 32) }
+  dropped = Crash { other_blocks: [stack], items: [too_wide] }.dump(1024)
+  expect dropped.items.is_empty() and dropped.item_was_dropped
 }
 
 test "corrupt items don't harm a sound one" {

@@ -38,3 +38,10 @@ test "a huge stack that's mostly unmapped is no slower for it" {
   expect saved_spans(crash.dump(100_000, Options { stack_bytes: 1 << 56 }))
     == [Span(ram_start, 0x10000)]
 }
+
+test "a stack pointer in unmapped memory below the stack keeps both of the stack's ends" {
+  expect saved_spans(Crash { pointer: 0x10 }.dump(1024)) == [
+    Span { first: 0x2000_f000, last: 0x2000_f1ff },
+    Span { first: 0x2000_fe28, last: 0x2000_ffff },
+  ]
+}

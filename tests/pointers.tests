@@ -1,4 +1,4 @@
-import crashdump { Machine, Memory, Region, Scratch, Span }
+import crashdump { Cpu, Machine, Memory, Region, Scratch, Span, Words }
 import random
 import ./helpers { Crash, cpu32, dumped, has, ram_start, saved_spans, short_top, top }
 
@@ -69,6 +69,16 @@ test "null isn't a pointer, even if there's memory at 0" {
   }
 
   expect dumped(machine, 100).saved.is_empty()
+}
+
+test "tag bits aren't stripped from a pointer" {
+  cpu = Cpu { words: Words { width: :bits64 }, stack_pointer: 0 }
+  expect saved_spans(Crash { cpu, other_registers: [0x2000_2000] }.dump(1024)) == [
+    Span { first: 0x2000_1f80, last: 0x2000_21c5 },
+    Span { first: 0x2000_fe80, last: 0x2000_ffff },
+  ]
+  expect saved_spans(Crash { cpu, other_registers: [0xb400_0000_2000_2000] }.dump(1024))
+    == [Span { first: 0x2000_fc35, last: 0x2000_ffff }]
 }
 
 test "copies of one pointer don't crowd out the others" {
