@@ -9,7 +9,7 @@
 part proofs/chooser
 
 import ./item { Entry, Item, are_alike }
-import ./leads { Lead, Leads, Step }
+import ./leads { Lead, Leads, Origin, Score, Step, worst_score }
 import ./machine { Machine }
 import ./memory { Zone }
 import ./plan { Piece, Plan, largest_header }
@@ -18,9 +18,6 @@ import ./span { End, Span }
 const words_in_piece = 4
 const addresses_in_turn = 16
 const everywhere = Span { first: 0, last: u64.max_value() }
-
-// Every score is proved to stay below this, which leaves room to add a step's cost.
-const worst_score = 1 << 50
 
 // All the working memory that writing a dump needs. It holds up to n separate ranges and n
 // waiting pointers, takes about 72 n bytes, and can be used again.
@@ -96,32 +93,20 @@ fn Scratch.save_roots<n>(edit self, machine: Machine, part: Span, size: Size) {
     decreases part.last - address
 
     zone = machine.memory.zone_at(address)
-    var last = min(zone.span.last, part.last)
+    var passed = Span { first: address, last: min(zone.span.last, part.last) }
     if @plan.range_at(address) is some(saved) {
-      last = min(last, saved.last)
+      passed = passed.overlap(saved)
     } else if zone.kind == :open {
-      last = address + min(last - address, u64(left - 1))
-      @save(
-        machine,
-        zone,
-        zone.span,
-        Span { first: address, last },
-        :first,
-        score: 0,
-        target_score: 0,
-      )
-
-      // That stops at a range that was already there, and there may be more to save beyond it.
-      if @plan.range_at(address) is some(saved) { last = min(last, saved.last) }
-      left -= Int(last - address) + 1
+      passed = @cover(machine, zone, passed.keep(left, :first), :first, :root)
+      left -= Int(passed.last - passed.first) + 1
     } else if address < machine.stack.first and (address == part.first or zone.kind != :private) {
       // The stack has overflowed into a guard, or its pointer is wild. Either way, what lies
       // between here and the stack isn't frames.
-      last = min(machine.stack.first - 1, part.last)
+      passed.last = min(machine.stack.first - 1, part.last)
     }
 
-    if last == part.last { return }
-    address = last + 1
+    if passed.last == part.last { return }
+    address = passed.last + 1
   }
 }
 
@@ -147,24 +132,9 @@ fn Scratch.save_downward<n>(edit self, machine: Machine, part: Span) {
     decreases address
 
     zone = machine.memory.zone_at(address)
-    var first = max(zone.span.first, part.first)
-    if zone.kind == :open {
-      @save(
-        machine,
-        zone,
-        zone.span,
-        Span { first, last: address },
-        :last,
-        score: 0,
-        target_score: 0,
-      )
-
-      // That stops at a range that was already there, and there may be more to save below it.
-      if @plan.range_at(address) is some(saved) { first = max(first, saved.first) }
-    }
-
-    if first == part.first { return }
-    address = first - 1
+    passed = @cover(machine, zone, Span { first: part.first, last: address }, :last, :root)
+    if passed.first == part.first { return }
+    address = passed.first - 1
   }
 }
 
@@ -202,47 +172,19 @@ fn Scratch.take_turn<n>(edit self, machine: Machine, entry: Entry, start: Size, 
   claim @plan.extends(old @plan, machine.memory)
   claim if (old self).has_only_roots() { @has_only_roots() }
 
+  from = entry.leading_end()
   var position = start
   while not @plan.is_full {
     decreases end - position
 
     part = entry.run_within(position, end) else return
-    position += @cover(machine, part, entry.leading_end())
+    passed = @cover(machine, machine.memory.zone_at(part.end(from)), part, from, :item)
+    position += Int(passed.last - passed.first) + 1
   }
 }
 
-// Saves or steps over some of an item's addresses, from one end of `part`, and returns how many.
-fn Scratch.cover<n>(edit self, machine: Machine, part: Span, from: End) -> Size {
-  require machine.has_pointers(), part.last - part.first < u16.max_value()
-
-  claim 1 <= result <= part.size()
-  claim @plan.extends(old @plan, machine.memory)
-  claim if (old self).has_only_roots() { @has_only_roots() }
-
-  zone = machine.memory.zone_at(part.end(from))
-  var covered = part.overlap(zone.span)
-  if zone.kind == :open {
-    // An item says where it ends, so what's next to it isn't wanted. The crashed stack is the
-    // exception, since the search can't pass through saved bytes on its way up the stack.
-    @save(
-      machine,
-      zone,
-      zone.span,
-      covered,
-      from,
-      0,
-      Step.pointer.cost,
-      neighbors_in: machine.stack,
-    )
-
-    // That stops at a range that was already there, and there may be more to save beyond it.
-    if @plan.range_at(part.end(from)) is some(saved) { covered = covered.overlap(saved) }
-  }
-
-  Int(covered.last - covered.first) + 1
-}
-
-// Saves the best lead, again and again, until the budget or the leads run out.
+// Saves the best lead, again and again, until the budget or the leads run out. The loop's body
+// can't be a helper of its own, since the proof of privacy then can't name the loop's passes.
 internal fn Scratch.follow_leads<n>(edit self, machine: Machine) {
   require machine.has_pointers(), @has_only_roots()
 
@@ -256,63 +198,22 @@ internal fn Scratch.follow_leads<n>(edit self, machine: Machine) {
     decreases (@plan.budget() - @plan.held(), @leads.count())
 
     lead = @leads.pop() else return
-    from: End = if lead.step == :before { :last } else { :first }
-    var start = lead.address, zone = machine.memory.zone_at(start)
-    if zone.kind != :open {
-      // This is the byte next to a piece, since a pointer to such memory never becomes a lead.
-      start = machine.step_over(zone, from) else continue
-      zone = machine.memory.zone_at(start)
-    }
-
+    from = lead.step.from
+    (start, zone) = first_open(machine, lead.address, from) else continue
     piece = piece_at(start, from, u64(machine.cpu.words.width.bytes))
-    open = machine.memory.run_toward(zone, if from == :first { piece.last } else { piece.first })
-    @save(
-      machine,
-      zone,
-      open,
-      piece.overlap(open),
-      from,
-      lead.score,
-      lead.score + Step.pointer.cost,
-    )
+    @save(machine, zone, piece, from, :search(lead.score))
   }
 }
 
-// Saves what it can of `wanted`, and notes where that leads. It starts in `zone`, and `allowed` is
-// all the zones that it's in. `target_score` is the score of what its words point to. The memory
-// next to it is only a lead if it's in `neighbors_in`.
-fn Scratch.save<n>(
-  edit self,
-  machine: Machine,
-  zone: Zone,
-  allowed: Span,
-  wanted: Span,
-  from: End,
-  score: Size,
-  target_score: Size,
-  neighbors_in: Span = everywhere,
-) {
-  require machine.has_pointers(),
-    zone.kind == :open,
-    can_save(allowed, wanted),
-    score <= worst_score
+// Returns the address where a lead's piece starts, and its zone. That's the lead's own, unless it's
+// a byte next to a piece that can't be saved. A pointer to such a byte never becomes a lead.
+fn first_open(machine: Machine, address: u64, from: End) -> (u64, Zone)? {
+  require machine.has_pointers()
 
-  claim @plan.budget() == (old @plan).budget()
-  claim if machine.memory.is_open(allowed) { @plan.extends(old @plan, machine.memory) }
-  claim @plan.held() > (old @plan).held()
-    or (@plan.held() == (old @plan).held() and identical(@leads, old @leads))
-  claim @leads.worst <= max(old @leads.worst, max(score + Step.before.cost, target_score))
-  claim if (old @plan).is_fresh() and from == :first {
-    @plan.has_all(wanted.first, min(wanted.size(), old @plan.room - largest_header))
-  }
-
-  piece = @plan.add(wanted, from, allowed) else return
-  @note_pointers_in(machine, zone, piece.span, target_score)
-  @note_neighbors(piece, score, neighbors_in)
-}
-
-fn can_save(allowed: Span, wanted: Span) -> Bool {
-  allowed.has(wanted.first) and allowed.has(wanted.last) and wanted.last - wanted.first < 1 << 48
+  zone = machine.memory.zone_at(address)
+  if zone.kind == :open { return (address, zone) }
+  beyond = try machine.step_over(zone, from)
+  (beyond, machine.memory.zone_at(beyond))
 }
 
 // Returns the piece that has `address` at one end, and a word's edge at the other.
@@ -334,10 +235,71 @@ fn piece_at(address: u64, from: End, word: u64) -> Span {
   }
 }
 
-// A range has just one unsaved neighbor at each end, so there's always room to be made for these.
-fn Scratch.note_neighbors<n>(edit self, piece: Piece, score: Size, within: Span) {
-  require score <= worst_score
+// ## Saving one piece
+// Finding a zone takes a search, so each of these is given the one that its caller found at the
+// `from` end.
 
+// One step along `part`. It saves as much as lies in the zone, if that's open, and returns the
+// addresses that it has got past. The next step starts beyond those.
+fn Scratch.cover<n>(
+  edit self,
+  machine: Machine,
+  zone: Zone,
+  part: Span,
+  from: End,
+  origin: Origin,
+) -> Span {
+  require machine.has_pointers(), zone.span.has(part.end(from))
+
+  spec is_its_zone = zone == machine.memory.zone_at(part.end(from))
+  claim result.end(from) == part.end(from) and result.size() <= part.size()
+  claim if is_its_zone { @plan.extends(old @plan, machine.memory) }
+  claim @leads.worst <= max(old @leads.worst, origin.score() + Step.before.cost)
+  claim if is_its_zone and (old @plan).is_fresh() and from == :first {
+    @plan.has_all(part.first, sure_size(machine, part, part.size(), old @plan.room))
+  }
+
+  within = part.overlap(zone.span)
+  if zone.kind != :open { return within }
+  @save(machine, zone, within, from, origin)
+
+  // That stops at a range that was already there, and there may be more to save beyond it.
+  if @plan.range_at(part.end(from)) is some(saved) { within.overlap(saved) } else { within }
+}
+
+// Saves `wanted` as one piece, and notes where that leads. It goes on across regions that touch,
+// and stops at a byte that can't be saved or already is.
+fn Scratch.save<n>(
+  edit self,
+  machine: Machine,
+  zone: Zone,
+  wanted: Span,
+  from: End,
+  origin: Origin,
+) {
+  require machine.has_pointers(), wanted.last - wanted.first < 1 << 48
+  require zone.kind == :open, zone.span.has(wanted.end(from))
+
+  spec is_its_zone = zone == machine.memory.zone_at(wanted.end(from))
+  claim if is_its_zone { @plan.extends(old @plan, machine.memory) }
+  claim @plan.held() > (old @plan).held()
+    or (@plan.held() == (old @plan).held() and identical(@leads, old @leads))
+  claim @leads.worst <= max(old @leads.worst, origin.score() + Step.before.cost)
+  claim if is_its_zone and (old @plan).is_fresh() and from == :first {
+    @plan.has_all(wanted.first, sure_size(machine, wanted, wanted.size(), old @plan.room))
+  }
+
+  open = machine.memory.run_toward(zone, wanted.other_end(from))
+  piece = @plan.add(wanted.overlap(open), from, open) else return
+  @note_pointers_in(machine, zone, piece.span, origin.target_score())
+
+  // An item says where it ends, so what's next to it isn't wanted. The crashed stack is the
+  // exception, since the search can't pass through saved bytes on its way up the stack.
+  @note_neighbors(piece, origin.score(), if origin == :item { machine.stack } else { everywhere })
+}
+
+// A range has just one unsaved neighbor at each end, so there's always room to be made for these.
+fn Scratch.note_neighbors<n>(edit self, piece: Piece, score: Score, within: Span) {
   claim @leads.worst <= max(old @leads.worst, score + Step.before.cost)
 
   if not piece.joins_next
@@ -403,7 +365,7 @@ fn Scratch.note_pointer<n>(edit self, machine: Machine, value: u64, score: Size)
 internal fn Scratch.has_only_roots<n>(self) -> Bool { @leads.worst <= Step.before.cost }
 
 // How many bytes at the start of `part` are sure to be saved, if nothing comes before them.
-internal spec fn sure_size(machine: Machine, part: Span, size: Size, room: Int) -> Int {
+internal spec fn sure_size(machine: Machine, part: Span, size: Int, room: Int) -> Int {
   zone = machine.memory.zone_at(part.first)
   if zone.kind != :open { return 0 }
   min(min(zone.span.last, part.last) - part.first + 1, min(size, room - largest_header))

@@ -5,13 +5,32 @@
 // for each kind therefore does the work of a heap, and a full one turns away its worst lead.
 
 import ./plan { Plan }
+import ./span { End }
 
-// How one piece of memory leads to another. Of leads with the same score, the earlier kind is
-// first.
-internal table Step | cost: Size {
-  pointer           | 2
-  after             | 1
-  before            | 3  // Pointers mostly point to the start of things, so what's before is worth less.
+// How one piece of memory leads to another, and which end of the new piece the lead is at. Of leads
+// with the same score, the earlier kind is first. Pointers mostly point to the start of things, so
+// what's before a piece is worth least.
+internal table Step | cost: Size | from: End {
+  pointer           | 2          | :first
+  after             | 1          | :first
+  before            | 3          | :last
+}
+
+// Why a piece is being saved, which decides what its leads are worth. A piece that the search has
+// come to has the score of its own lead.
+internal type Origin = root | item | search(Score)
+
+// Every score is proved to stay below this, which leaves room to add a step's cost.
+internal const worst_score = 1 << 50
+internal type Score = Size where it <= worst_score
+
+internal fn Origin.score(self) -> Score {
+  if self is :search(score) { score } else { 0 }
+}
+
+// The score of what the piece's words point to. A root's targets are as good as a register's.
+internal fn Origin.target_score(self) -> Size {
+  if self == :root { 0 } else { @score() + Step.pointer.cost }
 }
 
 // A lower score is better.

@@ -81,7 +81,7 @@ internal fn Memory.may_be_open(self, address: u64) -> Bool {
 }
 
 // Returns the zone around an address. It never reaches from one region into the next.
-internal fn Memory.zone_at(self, address: u64) -> Zone {
+internal inline fn Memory.zone_at(self, address: u64) -> Zone {
   claim result.span.has(address)
   claim every at: u64 {
     if result.span.has(at) { @kind_at(at) == result.kind }
@@ -155,7 +155,7 @@ internal fn Memory.zone_at(self, address: u64) -> Zone {
 
 // Joins a zone to those beyond it, until they reach `goal`. It stops at one that's open if this one
 // isn't, or the reverse.
-internal fn Memory.run_toward(self, zone: Zone, goal: u64) -> Span {
+internal inline fn Memory.run_toward(self, zone: Zone, goal: u64) -> Span {
   spec is_open = zone.kind == :open
   claim result.has(zone.span.first) and result.has(zone.span.last)
   claim if is_open and @is_open(zone.span) { @is_open(result) }

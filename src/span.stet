@@ -55,6 +55,10 @@ internal fn Span.end(self, end: End) -> u64 {
   if end == :first { @first } else { @last }
 }
 
+internal fn Span.other_end(self, end: End) -> u64 {
+  if end == :first { @last } else { @first }
+}
+
 // Returns the `count` addresses at one end, or all of them if there are fewer.
 internal fn Span.keep(self, count: Size, from: End) -> Span {
   require count >= 1

@@ -74,42 +74,33 @@ proof fn same_roots<n>(s: Scratch<n>, a: Machine, b: Machine, part: Span, size: 
         == Scratch<n>.save_roots.given(s, b, part, size).after(i).left
   } by {
     if i > 0 {
-      same_root(
+      address = Scratch<n>.save_roots.given(s, a, part, size).after(i - 1).address
+      left = Scratch<n>.save_roots.given(s, a, part, size).after(i - 1).left
+      rest = Span { first: address, last: min(a.memory.zone_at(address).span.last, part.last) }
+      same_cover(
         Scratch<n>.save_roots.given(s, a, part, size).after(i - 1).self,
         a,
         b,
-        Scratch<n>.save_roots.given(s, a, part, size).after(i - 1).address,
-        part.last,
-        Scratch<n>.save_roots.given(s, a, part, size).after(i - 1).left,
+        rest.keep(left, :first),
+        :first,
+        :root,
       )
     }
   }
 
-  same_root(
-    Scratch<n>.save_roots.given(s, a, part, size).after(passes).self,
-    a,
-    b,
-    Scratch<n>.save_roots.given(s, a, part, size).after(passes).address,
-    part.last,
-    Scratch<n>.save_roots.given(s, a, part, size).after(passes).left,
-  )
-}
-
-proof fn same_root<n>(s: Scratch<n>, a: Machine, b: Machine, address: u64, last: u64, left: Size) {
-  require a.looks_like(b), a.has_pointers()
-
-  spec zone = a.memory.zone_at(address)
-  spec wanted = Span {
-    first: address,
-    last: address + min(min(zone.span.last, last) - address, u64(left - 1)),
-  }
-
-  claim zone == b.memory.zone_at(address)
-  claim if zone.kind == :open and address <= last and left > 0 {
-    after_save(s, a, zone, zone.span, wanted, :first, 0, 0)
-      == after_save(s, b, zone, zone.span, wanted, :first, 0, 0)
-  } by {
-    same_save(s, a, b, zone, zone.span, wanted, :first, 0, 0, everywhere)
+  // The pass that leaves the loop is the same too.
+  address = Scratch<n>.save_roots.given(s, a, part, size).after(passes).address
+  left = Scratch<n>.save_roots.given(s, a, part, size).after(passes).left
+  if left > 0 {
+    rest = Span { first: address, last: min(a.memory.zone_at(address).span.last, part.last) }
+    same_cover(
+      Scratch<n>.save_roots.given(s, a, part, size).after(passes).self,
+      a,
+      b,
+      rest.keep(left, :first),
+      :first,
+      :root,
+    )
   }
 }
 
@@ -213,37 +204,35 @@ proof fn same_downward<n>(s: Scratch<n>, a: Machine, b: Machine, part: Span) {
         == Scratch<n>.save_downward.given(s, b, part).after(i).address
   } by {
     if i > 0 {
-      same_zone_downward(
+      rest = Span {
+        first: part.first,
+        last: Scratch<n>.save_downward.given(s, a, part).after(i - 1).address,
+      }
+
+      same_cover(
         Scratch<n>.save_downward.given(s, a, part).after(i - 1).self,
         a,
         b,
-        Scratch<n>.save_downward.given(s, a, part).after(i - 1).address,
-        part.first,
+        rest,
+        :last,
+        :root,
       )
     }
   }
 
-  same_zone_downward(
+  rest = Span {
+    first: part.first,
+    last: Scratch<n>.save_downward.given(s, a, part).after(passes).address,
+  }
+
+  same_cover(
     Scratch<n>.save_downward.given(s, a, part).after(passes).self,
     a,
     b,
-    Scratch<n>.save_downward.given(s, a, part).after(passes).address,
-    part.first,
+    rest,
+    :last,
+    :root,
   )
-}
-
-proof fn same_zone_downward<n>(s: Scratch<n>, a: Machine, b: Machine, address: u64, lowest: u64) {
-  require a.looks_like(b), a.has_pointers()
-
-  spec zone = a.memory.zone_at(address)
-  spec wanted = Span { first: max(zone.span.first, lowest), last: address }
-  claim zone == b.memory.zone_at(address)
-  claim if zone.kind == :open and lowest <= address {
-    after_save(s, a, zone, zone.span, wanted, :last, 0, 0)
-      == after_save(s, b, zone, zone.span, wanted, :last, 0, 0)
-  } by {
-    same_save(s, a, b, zone, zone.span, wanted, :last, 0, 0, everywhere)
-  }
 }
 
 // ## The items
@@ -354,44 +343,10 @@ proof fn same_turn<n>(s: Scratch<n>, a: Machine, b: Machine, entry: Entry, start
           b,
           part,
           entry.leading_end(),
+          :item,
         )
       }
     }
-  }
-}
-
-fn after_cover<n>(
-  scratch: Scratch<n>,
-  machine: Machine,
-  part: Span,
-  from: End,
-) -> (Scratch<n>, Size) {
-  require machine.has_pointers(), part.last - part.first < u16.max_value()
-
-  var after = copy scratch
-  count = after.cover(machine, part, from)
-  (after, count)
-}
-
-proof fn same_cover<n>(s: Scratch<n>, a: Machine, b: Machine, part: Span, from: End) {
-  require a.looks_like(b), a.has_pointers(), part.last - part.first < u16.max_value()
-
-  claim after_cover(s, a, part, from) == after_cover(s, b, part, from)
-
-  zone = a.memory.zone_at(part.end(from))
-  if zone.kind == :open {
-    same_save(
-      s,
-      a,
-      b,
-      zone,
-      zone.span,
-      part.overlap(zone.span),
-      from,
-      0,
-      Step.pointer.cost,
-      a.stack,
-    )
   }
 }
 
@@ -434,49 +389,66 @@ proof fn same_lead<n>(popped: (Scratch<n>, Lead?), a: Machine, b: Machine) {
   require a.looks_like(b), a.has_pointers()
 
   spec lead = popped.1 else Lead { address: 0, score: 0, step: :pointer }
-  spec from = if lead.step == :before { End.last } else { End.first }
-  spec met = a.memory.zone_at(lead.address)
-  spec start = if met.kind == :open { lead.address } else { a.step_over(met, from) else 0 }
-  spec zone = a.memory.zone_at(start)
-  spec piece = piece_at(start, from, u64(a.cpu.words.width.bytes))
-  spec goal = if from == :first { piece.last } else { piece.first }
-  spec open = a.memory.run_toward(zone, goal)
-  spec wanted = piece.overlap(open)
-  spec target_score = lead.score + Step.pointer.cost
-  claim met == b.memory.zone_at(lead.address) and zone == b.memory.zone_at(start)
-  claim if met.kind != :open { a.step_over(met, from) == b.step_over(met, from) }
-  claim open == b.memory.run_toward(zone, goal)
-  claim if zone.kind == :open and lead.score <= worst_score {
-    after_save(popped.0, a, zone, open, wanted, from, lead.score, target_score)
-      == after_save(popped.0, b, zone, open, wanted, from, lead.score, target_score)
-  } by {
-    same_save(popped.0, a, b, zone, open, wanted, from, lead.score, target_score, everywhere)
+  spec from = lead.step.from
+  spec found = first_open(a, lead.address, from)
+  claim found == first_open(b, lead.address, from)
+  claim if found is some((start, _)) and lead.score <= worst_score {
+    piece = piece_at(start, from, u64(a.cpu.words.width.bytes))
+    after_save(popped.0, a, piece, from, :search(lead.score))
+      == after_save(popped.0, b, piece, from, :search(lead.score))
   }
 
   machine.steps_are_same(a, b, lead.address, from)
-  memory.runs_are_same(a.memory, b.memory, start, goal)
+  if found is some((start, _)) and lead.score <= worst_score {
+    piece = piece_at(start, from, u64(a.cpu.words.width.bytes))
+    same_save(popped.0, a, b, piece, from, :search(lead.score))
+  }
 }
 
 // ## One piece
 
+fn after_cover<n>(
+  scratch: Scratch<n>,
+  machine: Machine,
+  part: Span,
+  from: End,
+  origin: Origin,
+) -> (Scratch<n>, Span) {
+  require machine.has_pointers()
+
+  var after = copy scratch
+  passed = after.cover(machine, machine.memory.zone_at(part.end(from)), part, from, origin)
+  (after, passed)
+}
+
+proof fn same_cover<n>(
+  s: Scratch<n>,
+  a: Machine,
+  b: Machine,
+  part: Span,
+  from: End,
+  origin: Origin,
+) {
+  require a.looks_like(b), a.has_pointers()
+
+  claim after_cover(s, a, part, from, origin) == after_cover(s, b, part, from, origin)
+
+  zone = a.memory.zone_at(part.end(from))
+  if zone.kind == :open { same_save(s, a, b, part.overlap(zone.span), from, origin) }
+}
+
 fn after_save<n>(
   scratch: Scratch<n>,
   machine: Machine,
-  zone: Zone,
-  allowed: Span,
   wanted: Span,
   from: End,
-  score: Size,
-  target_score: Size,
-  neighbors_in: Span = everywhere,
+  origin: Origin,
 ) -> Scratch<n> {
-  require machine.has_pointers(),
-    zone.kind == :open,
-    can_save(allowed, wanted),
-    score <= worst_score
+  require machine.has_pointers(), wanted.last - wanted.first < 1 << 48
+  require machine.memory.zone_at(wanted.end(from)).kind == :open
 
   var after = copy scratch
-  after.save(machine, zone, allowed, wanted, from, score, target_score, neighbors_in)
+  after.save(machine, machine.memory.zone_at(wanted.end(from)), wanted, from, origin)
   after
 }
 
@@ -484,34 +456,31 @@ proof fn same_save<n>(
   s: Scratch<n>,
   a: Machine,
   b: Machine,
-  zone: Zone,
-  allowed: Span,
   wanted: Span,
   from: End,
-  score: Size,
-  target_score: Size,
-  neighbors_in: Span,
+  origin: Origin,
 ) {
-  require a.looks_like(b),
-    a.has_pointers(),
-    zone.kind == :open,
-    can_save(allowed, wanted),
-    score <= worst_score
+  require a.looks_like(b), a.has_pointers(), wanted.last - wanted.first < 1 << 48
+  require a.memory.zone_at(wanted.end(from)).kind == :open
 
-  claim after_save(s, a, zone, allowed, wanted, from, score, target_score, neighbors_in)
-    == after_save(s, b, zone, allowed, wanted, from, score, target_score, neighbors_in)
+  claim after_save(s, a, wanted, from, origin) == after_save(s, b, wanted, from, origin)
 
-  (added, found) = after_add(s, allowed, wanted, from)
-  if found is some(piece) { same_words(added, a, b, zone, piece.span, target_score) }
+  zone = a.memory.zone_at(wanted.end(from))
+  memory.runs_are_same(a.memory, b.memory, wanted.end(from), wanted.other_end(from))
+  open = a.memory.run_toward(zone, wanted.other_end(from))
+  (added, found) = after_add(s, wanted.overlap(open), from, open)
+  if found is some(piece) {
+    same_words(added, a, b, zone, piece.span, origin.target_score())
+  }
 }
 
 fn after_add<n>(
   scratch: Scratch<n>,
-  allowed: Span,
   wanted: Span,
   from: End,
+  allowed: Span,
 ) -> (Scratch<n>, Piece?) {
-  require can_save(allowed, wanted)
+  require allowed.has(wanted.first), allowed.has(wanted.last), wanted.last - wanted.first < 1 << 48
 
   var after = copy scratch
   piece = after.plan.add(wanted, from, allowed)
