@@ -42,29 +42,39 @@ internal fn Scratch.start<n>(edit self, machine: Machine, room: Size) {
 internal fn Scratch.ran_out<n>(self) -> Bool { @plan.has_overflowed or @leads.has_overflowed }
 
 internal fn Scratch.save_stack_top<n>(edit self, machine: Machine, size: Size) {
-  require machine.has_pointers()
+  require machine.has_named_registers()
 
   claim @plan.extends(old @plan, machine.memory)
   claim if (old self).has_only_roots() { @has_only_roots() }
-  claim if (old @plan).is_fresh() and machine.live_stack() is some(live) {
-    @plan.has_all(live.first, sure_size(machine, live, size, old @plan.room))
+  claim if (old @plan).is_fresh() and machine.stack_from_top() is some(top) {
+    @plan.has_all(top.first, sure_size(machine, top, size, old @plan.room))
   }
 
-  if machine.live_stack() is some(live) { @save_roots(machine, live, size) }
+  if machine.stack_from_top() is some(top) { @save_roots(machine, top, size) }
 }
 
 // Saves the link and the return address of each of the top frames, so that a frame with a large
-// buffer doesn't cost the whole backtrace. It stops at a link that doesn't lead up the stack.
+// buffer doesn't cost the whole backtrace.
 internal fn Scratch.save_frames<n>(edit self, machine: Machine, count: Size) {
-  require machine.has_pointers()
+  require machine.has_named_registers()
+
+  claim @plan.extends(old @plan, machine.memory)
+  claim if (old self).has_only_roots() { @has_only_roots() }
+
+  if machine.top_frame() is some(top) { @walk_frames(machine, top, count) }
+}
+
+// It stops at a link that doesn't lead up the stack.
+fn Scratch.walk_frames<n>(edit self, machine: Machine, top: u64, count: Size) {
+  require machine.has_named_registers()
 
   claim @plan.extends(old @plan, machine.memory)
   claim if (old self).has_only_roots() { @has_only_roots() }
 
   word = u64(machine.cpu.words.width.bytes)
-  var frame = machine.top_frame()
+  var frame = top
   for _ in 0..count {
-    if @plan.is_full or frame == 0 or frame % word != 0 { return }
+    if @plan.is_full or frame % word != 0 { return }
     if frame > machine.stack.last or machine.stack.last - frame < 2 * word - 1 { return }
     caller = machine.word_at(frame) else return
     @save_roots(machine, Span(frame, Int(2 * word)), Int(2 * word))
@@ -75,7 +85,7 @@ internal fn Scratch.save_frames<n>(edit self, machine: Machine, count: Size) {
 
 // Saves the first `size` bytes of a part of the stack, not counting any that it has to step over.
 fn Scratch.save_roots<n>(edit self, machine: Machine, part: Span, size: Size) {
-  require machine.has_pointers()
+  require machine.has_named_registers()
 
   claim @plan.extends(old @plan, machine.memory)
   claim if (old self).has_only_roots() { @has_only_roots() }
@@ -112,7 +122,7 @@ fn Scratch.save_roots<n>(edit self, machine: Machine, part: Span, size: Size) {
 
 // A lost stack pointer doesn't say where the newest frames are, but the oldest never move.
 internal fn Scratch.save_oldest_frames<n>(edit self, machine: Machine, size: Size) {
-  require machine.has_pointers()
+  require machine.has_named_registers()
 
   claim @plan.extends(old @plan, machine.memory)
   claim if (old self).has_only_roots() { @has_only_roots() }
@@ -122,7 +132,7 @@ internal fn Scratch.save_oldest_frames<n>(edit self, machine: Machine, size: Siz
 
 // Saves all that it can of a part of the stack, from its highest byte downward.
 fn Scratch.save_downward<n>(edit self, machine: Machine, part: Span) {
-  require machine.has_pointers()
+  require machine.has_named_registers()
 
   claim @plan.extends(old @plan, machine.memory)
   claim if (old self).has_only_roots() { @has_only_roots() }
@@ -141,7 +151,7 @@ fn Scratch.save_downward<n>(edit self, machine: Machine, part: Span) {
 // The items take turns, so that none starves. Every turn has as many addresses, so the round alone
 // says where each item has got to, and any number of them need no scratch space.
 internal fn Scratch.save_items<n>(edit self, machine: Machine, items: [Item]) {
-  require machine.has_pointers()
+  require machine.has_named_registers()
 
   claim @plan.extends(old @plan, machine.memory)
   claim if (old self).has_only_roots() { @has_only_roots() }
@@ -153,7 +163,7 @@ internal fn Scratch.save_items<n>(edit self, machine: Machine, items: [Item]) {
 }
 
 fn Scratch.take_round<n>(edit self, machine: Machine, items: [Item], start: Size) {
-  require machine.has_pointers()
+  require machine.has_named_registers()
 
   claim @plan.extends(old @plan, machine.memory)
   claim if (old self).has_only_roots() { @has_only_roots() }
@@ -167,7 +177,7 @@ fn Scratch.take_round<n>(edit self, machine: Machine, items: [Item], start: Size
 
 // `start` and `end` are positions in the item's order.
 fn Scratch.take_turn<n>(edit self, machine: Machine, entry: Entry, start: Size, end: u16) {
-  require machine.has_pointers()
+  require machine.has_named_registers()
 
   claim @plan.extends(old @plan, machine.memory)
   claim if (old self).has_only_roots() { @has_only_roots() }
@@ -186,7 +196,7 @@ fn Scratch.take_turn<n>(edit self, machine: Machine, entry: Entry, start: Size, 
 // Saves the best lead, again and again, until the budget or the leads run out. The loop's body
 // can't be a helper of its own, since the proof of privacy then can't name the loop's passes.
 internal fn Scratch.follow_leads<n>(edit self, machine: Machine) {
-  require machine.has_pointers(), @has_only_roots()
+  require machine.has_named_registers(), @has_only_roots()
 
   claim @plan.extends(old @plan, machine.memory)
 
@@ -208,7 +218,7 @@ internal fn Scratch.follow_leads<n>(edit self, machine: Machine) {
 // Returns the address where a lead's piece starts, and its zone. That's the lead's own, unless it's
 // a byte next to a piece that can't be saved. A pointer to such a byte never becomes a lead.
 fn first_open(machine: Machine, address: u64, from: End) -> (u64, Zone)? {
-  require machine.has_pointers()
+  require machine.has_named_registers()
 
   zone = machine.memory.zone_at(address)
   if zone.kind == :open { return (address, zone) }
@@ -249,7 +259,7 @@ fn Scratch.cover<n>(
   from: End,
   origin: Origin,
 ) -> Span {
-  require machine.has_pointers(), zone.span.has(part.end(from))
+  require machine.has_named_registers(), zone.span.has(part.end(from))
 
   spec is_its_zone = zone == machine.memory.zone_at(part.end(from))
   claim result.end(from) == part.end(from) and result.size() <= part.size()
@@ -277,7 +287,7 @@ fn Scratch.save<n>(
   from: End,
   origin: Origin,
 ) {
-  require machine.has_pointers(), wanted.last - wanted.first < 1 << 48
+  require machine.has_named_registers(), wanted.last - wanted.first < 1 << 48
   require zone.kind == :open, zone.span.has(wanted.end(from))
 
   spec is_its_zone = zone == machine.memory.zone_at(wanted.end(from))
@@ -322,7 +332,7 @@ fn Scratch.note_neighbors<n>(edit self, piece: Piece, score: Score, within: Span
 // Looks at each aligned word that starts in `span`. A byte is only saved once, so no word is looked
 // at twice, and a cycle of pointers comes to an end.
 fn Scratch.note_pointers_in<n>(edit self, machine: Machine, zone: Zone, span: Span, score: Size) {
-  require machine.has_pointers(), zone.kind == :open, span.last - span.first < 1 << 49
+  require machine.has_named_registers(), zone.kind == :open, span.last - span.first < 1 << 49
 
   claim @leads.worst <= max(old @leads.worst, score)
 

@@ -1,7 +1,7 @@
 // The memory that a device asks for by name, and the order of its addresses. The writer saves an
 // item in that order, and the reader follows it to the first address that's missing.
 
-import ./machine { Machine }
+import ./machine { Machine, is_lost }
 import ./span { End, Span }
 import ./words { Width }
 
@@ -107,11 +107,6 @@ internal fn Entry.run_from(self, position: Size) -> Span? {
     :task(pointer) if is_lost(pointer, @span) => @span.skip(u64(position), :last)
     :task(pointer) => (try @span.skip(pointer - @span.first, :first)).skip(u64(position), :first)
   }
-}
-
-// A pointer just past the stack isn't lost, since that's where an empty stack's is.
-fn is_lost(pointer: u64, stack: Span) -> Bool {
-  pointer < stack.first or (pointer > stack.last and pointer - stack.last > 1)
 }
 
 // `age` is how many bytes were written after the run's newest.

@@ -51,63 +51,9 @@ internal fn Machine.check(self) fails BadMachine {
   if not @memory.ends_by(largest) { fail :address_too_wide }
 }
 
-// Returns the address where the stack's stale part ends and its live part starts. That's below
-// `stack` if it has overflowed, and just past it if it's empty. It's none if the stack pointer is
-// any higher.
-fn Machine.stack_top(self) -> u64? {
-  require @has_pointers()
-
-  pointer = @registers[@cpu.stack_pointer]
-  if pointer < @stack.first { return pointer }
-  if pointer > @stack.last and pointer - @stack.last > 1 { return none }
-  pointer - min(u64(@cpu.red_zone), pointer - @stack.first)
-}
-
-// Returns the part of the stack that's in use.
-internal fn Machine.live_stack(self) -> Span? {
-  require @has_pointers()
-
-  top = try @stack_top()
-  if top <= @stack.last { Span { first: top, last: @stack.last } } else { none }
-}
-
-// Returns the rest of the stack. What's there was left by calls that have returned.
-internal fn Machine.stale_stack(self) -> Span? {
-  require @has_pointers()
-
-  top = try @stack_top()
-  if top > @stack.first { Span { first: @stack.first, last: top - 1 } } else { none }
-}
-
-// The search has come to one end of a zone that can't be saved. Returns the next address that can
-// be, if the bytes on both sides of the run are in the stack and aren't stale.
-internal fn Machine.step_over(self, zone: Zone, from: End) -> u64? {
-  require @has_pointers(), zone.kind != :open
-
-  claim if result is some(address) { @memory.kind_at(address) == :open }
-
-  (first, last) = (max(@stack.first, @stack_top() else 0), @stack.last)
-  if zone.span.first <= first or last <= zone.span.last { return none }
-  run = @memory.run_toward(zone, if from == :first { last } else { first })
-  if run.first <= first or last <= run.last { return none }
-  if from == :first { run.last + 1 } else { run.first - 1 }
-}
-
-// Returns the stack's last `size` addresses, if its pointer is lost: below the stack, or above
-// where it's empty. Nothing tells an overflow from a corrupt pointer, so it doesn't matter how far.
-internal fn Machine.oldest_frames(self, size: Size) -> Span? {
-  require @has_pointers()
-
-  if size == 0 or (@stack_top() is some(top) and top >= @stack.first) { return none }
-  Span { first: @stack.last - min(@stack.last - @stack.first, u64(size - 1)), last: @stack.last }
-}
-
-// Returns the frame pointer, or null if there's none or it's below the top of the stack.
-internal fn Machine.top_frame(self) -> u64 {
-  require @has_pointers()
-
-  frame = @registers[@cpu.frame_pointer else return 0]
-  if frame < (@stack_top() else @stack.first) { 0 } else { frame }
+// Whether the machine has the registers that its Cpu names.
+internal fn Machine.has_named_registers(self) -> Bool {
+  @cpu.stack_pointer < @registers.size and (@cpu.frame_pointer else 0) < @registers.size
 }
 
 // Returns the word at an aligned address, if every byte of it is open. It may be in several
@@ -130,15 +76,95 @@ internal fn Machine.word_at(self, address: u64) -> u64? {
   @cpu.words.load(bytes)
 }
 
+// ## The stack's parts
+// The stack is stale below its pointer and red zone, and live from there up. If the pointer is
+// lost, all of it is live. Memory that the stack has overflowed into is never live, though the top
+// of the stack is then there.
+
+// Whether a pointer is below its stack, or above where an empty stack's is, which is just past the
+// end. Nothing tells an overflow from a corrupt pointer, so it doesn't matter how far.
+internal fn is_lost(pointer: u64, stack: Span) -> Bool {
+  pointer < stack.first or (pointer > stack.last and pointer - stack.last > 1)
+}
+
+fn Machine.stack_pointer(self) -> u64 {
+  require @has_named_registers()
+
+  @registers[@cpu.stack_pointer]
+}
+
+fn Machine.stale_size(self) -> u64 {
+  require @has_named_registers()
+
+  if is_lost(@stack_pointer(), @stack) { return 0 }
+  (@stack_pointer() - @stack.first).saturating_sub(u64(@cpu.red_zone))
+}
+
+// What's here was left by calls that have returned.
+internal fn Machine.stale_stack(self) -> Span? {
+  require @has_named_registers()
+
+  size = @stale_size()
+  if size > 0 {
+    Span { first: @stack.first, last: @stack.first + (size - 1) }
+  } else {
+    none
+  }
+}
+
+// It's none if the stack is empty, and has no red zone.
+fn Machine.live_stack(self) -> Span? {
+  require @has_named_registers()
+
+  @stack.skip(@stale_size(), :first)
+}
+
+// Returns the addresses from the top of the stack to its end. A pointer that's lost below the stack
+// is taken for an overflow, and one that's lost above it leaves the stack with no top.
+internal fn Machine.stack_from_top(self) -> Span? {
+  require @has_named_registers()
+
+  pointer = @stack_pointer()
+  if not is_lost(pointer, @stack) { return @live_stack() }
+  if pointer < @stack.first { Span { first: pointer, last: @stack.last } } else { none }
+}
+
+// Returns the stack's last `size` addresses, if its pointer is lost.
+internal fn Machine.oldest_frames(self, size: Size) -> Span? {
+  require @has_named_registers()
+
+  if size > 0 and is_lost(@stack_pointer(), @stack) { @stack.keep(size, :last) } else { none }
+}
+
+// Returns the frame pointer, unless the Cpu has none, it's null, or it's below the frames in use.
+internal fn Machine.top_frame(self) -> u64? {
+  require @has_named_registers()
+
+  frame = @registers[try @cpu.frame_pointer]
+  in_use = try (@stack_from_top() else @live_stack())
+  if frame == 0 or frame < in_use.first { none } else { frame }
+}
+
+// The search has come to one end of a zone that can't be saved. Returns the next address that can
+// be, if there's live stack on both sides of the zone's run.
+internal fn Machine.step_over(self, zone: Zone, from: End) -> u64? {
+  require @has_named_registers(), zone.kind != :open
+
+  claim if result is some(address) { @memory.kind_at(address) == :open }
+
+  live = try @live_stack()
+  if not live.surrounds(zone.span) { return none }
+  run = @memory.run_toward(zone, live.other_end(from))
+  if not live.surrounds(run) { return none }
+  if from == :first { run.last + 1 } else { run.first - 1 }
+}
+
+// ## For proofs
+
 // Whether the description fits the Cpu. Any stack does.
 pub spec fn Machine.is_valid(self) -> Bool {
   largest = @cpu.words.width.largest
-  @has_pointers() and @cpu.words.can_hold(@registers) and @memory.lies_within(largest)
-}
-
-// Whether the machine has the registers that its Cpu names.
-internal fn Machine.has_pointers(self) -> Bool {
-  @cpu.stack_pointer < @registers.size and (@cpu.frame_pointer else 0) < @registers.size
+  @has_named_registers() and @cpu.words.can_hold(@registers) and @memory.lies_within(largest)
 }
 
 // Whether two machines are the same in all but what their private bytes hold.
@@ -157,14 +183,12 @@ internal proof fn words_are_same(a: Machine, b: Machine, address: u64) {
 }
 
 internal proof fn steps_are_same(a: Machine, b: Machine, address: u64, from: End) {
-  require a.looks_like(b), a.has_pointers()
+  require a.looks_like(b), a.has_named_registers()
 
   spec zone = a.memory.zone_at(address)
   claim if zone.kind != :open { a.step_over(zone, from) == b.step_over(zone, from) }
 
-  // The run is the same upward,
-  memory.runs_are_same(a.memory, b.memory, address, a.stack.last)
-
-  // and downward.
-  memory.runs_are_same(a.memory, b.memory, address, max(a.stack.first, a.stack_top() else 0))
+  if a.live_stack() is some(live) {
+    memory.runs_are_same(a.memory, b.memory, address, live.other_end(from))
+  }
 }

@@ -35,6 +35,11 @@ pub fn Span.has(self, address: u64) -> Bool {
   @first <= address <= @last
 }
 
+// Whether it has all of `inner`, and more on each side.
+internal fn Span.surrounds(self, inner: Span) -> Bool {
+  @first < inner.first and inner.last < @last
+}
+
 internal spec fn Span.size(self) -> Int { @last - @first + 1 }
 
 // The end of a span that matters most, and that's kept if only part of it can be.

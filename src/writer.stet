@@ -102,7 +102,7 @@ pub fn write<n>(
 
 // Chooses all that comes before the map.
 fn choose_roots<n>(machine: Machine, edit scratch: Scratch<n>, room: Size, options: Options) {
-  require machine.has_pointers(), room <= 1 << 48
+  require machine.has_named_registers(), room <= 1 << 48
 
   claim scratch.plan.budget() == room and scratch.plan.room <= room and scratch.has_only_roots()
   claim is_open(machine.memory, scratch.plan.chosen())

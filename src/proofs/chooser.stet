@@ -33,7 +33,7 @@ internal proof fn same_start<n>(s: Scratch<n>, a: Machine, b: Machine, room: Siz
 // ## The top of the stack
 
 internal fn after_stack_top<n>(scratch: Scratch<n>, machine: Machine, size: Size) -> Scratch<n> {
-  require machine.has_pointers()
+  require machine.has_named_registers()
 
   var after = copy scratch
   after.save_stack_top(machine, size)
@@ -41,15 +41,15 @@ internal fn after_stack_top<n>(scratch: Scratch<n>, machine: Machine, size: Size
 }
 
 internal proof fn same_stack_top<n>(s: Scratch<n>, a: Machine, b: Machine, size: Size) {
-  require a.looks_like(b), a.has_pointers()
+  require a.looks_like(b), a.has_named_registers()
 
   claim after_stack_top(s, a, size) == after_stack_top(s, b, size)
 
-  if a.live_stack() is some(live) { same_roots(s, a, b, live, size) }
+  if a.stack_from_top() is some(top) { same_roots(s, a, b, top, size) }
 }
 
 fn after_roots<n>(scratch: Scratch<n>, machine: Machine, part: Span, size: Size) -> Scratch<n> {
-  require machine.has_pointers()
+  require machine.has_named_registers()
 
   var after = copy scratch
   after.save_roots(machine, part, size)
@@ -57,7 +57,7 @@ fn after_roots<n>(scratch: Scratch<n>, machine: Machine, part: Span, size: Size)
 }
 
 proof fn same_roots<n>(s: Scratch<n>, a: Machine, b: Machine, part: Span, size: Size) {
-  require a.looks_like(b), a.has_pointers()
+  require a.looks_like(b), a.has_named_registers()
 
   claim after_roots(s, a, part, size) == after_roots(s, b, part, size)
 
@@ -107,7 +107,7 @@ proof fn same_roots<n>(s: Scratch<n>, a: Machine, b: Machine, part: Span, size: 
 // ## The frames
 
 internal fn after_frames<n>(scratch: Scratch<n>, machine: Machine, count: Size) -> Scratch<n> {
-  require machine.has_pointers()
+  require machine.has_named_registers()
 
   var after = copy scratch
   after.save_frames(machine, count)
@@ -115,40 +115,56 @@ internal fn after_frames<n>(scratch: Scratch<n>, machine: Machine, count: Size) 
 }
 
 internal proof fn same_frames<n>(s: Scratch<n>, a: Machine, b: Machine, count: Size) {
-  require a.looks_like(b), a.has_pointers()
+  require a.looks_like(b), a.has_named_registers()
 
   claim after_frames(s, a, count) == after_frames(s, b, count)
 
+  if a.top_frame() is some(top) { same_walk(s, a, b, top, count) }
+}
+
+fn after_walk<n>(scratch: Scratch<n>, machine: Machine, top: u64, count: Size) -> Scratch<n> {
+  require machine.has_named_registers()
+
+  var after = copy scratch
+  after.walk_frames(machine, top, count)
+  after
+}
+
+proof fn same_walk<n>(s: Scratch<n>, a: Machine, b: Machine, top: u64, count: Size) {
+  require a.looks_like(b), a.has_named_registers()
+
+  claim after_walk(s, a, top, count) == after_walk(s, b, top, count)
+
   passes = min(
-    Scratch<n>.save_frames.given(s, a, count).passes(),
-    Scratch<n>.save_frames.given(s, b, count).passes(),
+    Scratch<n>.walk_frames.given(s, a, top, count).passes(),
+    Scratch<n>.walk_frames.given(s, b, top, count).passes(),
   )
   prove every i in 0..passes + 1 {
-    Scratch<n>.save_frames.given(s, a, count).after(i).self
-        == Scratch<n>.save_frames.given(s, b, count).after(i).self
-      and Scratch<n>.save_frames.given(s, a, count).after(i).frame
-        == Scratch<n>.save_frames.given(s, b, count).after(i).frame
+    Scratch<n>.walk_frames.given(s, a, top, count).after(i).self
+        == Scratch<n>.walk_frames.given(s, b, top, count).after(i).self
+      and Scratch<n>.walk_frames.given(s, a, top, count).after(i).frame
+        == Scratch<n>.walk_frames.given(s, b, top, count).after(i).frame
   } by {
     if i > 0 {
       same_frame(
-        Scratch<n>.save_frames.given(s, a, count).after(i - 1).self,
+        Scratch<n>.walk_frames.given(s, a, top, count).after(i - 1).self,
         a,
         b,
-        Scratch<n>.save_frames.given(s, a, count).after(i - 1).frame,
+        Scratch<n>.walk_frames.given(s, a, top, count).after(i - 1).frame,
       )
     }
   }
 
   same_frame(
-    Scratch<n>.save_frames.given(s, a, count).after(passes).self,
+    Scratch<n>.walk_frames.given(s, a, top, count).after(passes).self,
     a,
     b,
-    Scratch<n>.save_frames.given(s, a, count).after(passes).frame,
+    Scratch<n>.walk_frames.given(s, a, top, count).after(passes).frame,
   )
 }
 
 proof fn same_frame<n>(s: Scratch<n>, a: Machine, b: Machine, frame: u64) {
-  require a.looks_like(b), a.has_pointers()
+  require a.looks_like(b), a.has_named_registers()
 
   spec size = 2 * a.cpu.words.width.bytes
   claim if frame + size <= 1 << 64 {
@@ -165,7 +181,7 @@ internal fn after_oldest_frames<n>(
   machine: Machine,
   size: Size,
 ) -> Scratch<n> {
-  require machine.has_pointers()
+  require machine.has_named_registers()
 
   var after = copy scratch
   after.save_oldest_frames(machine, size)
@@ -173,7 +189,7 @@ internal fn after_oldest_frames<n>(
 }
 
 internal proof fn same_oldest_frames<n>(s: Scratch<n>, a: Machine, b: Machine, size: Size) {
-  require a.looks_like(b), a.has_pointers()
+  require a.looks_like(b), a.has_named_registers()
 
   claim after_oldest_frames(s, a, size) == after_oldest_frames(s, b, size)
 
@@ -181,7 +197,7 @@ internal proof fn same_oldest_frames<n>(s: Scratch<n>, a: Machine, b: Machine, s
 }
 
 fn after_downward<n>(scratch: Scratch<n>, machine: Machine, part: Span) -> Scratch<n> {
-  require machine.has_pointers()
+  require machine.has_named_registers()
 
   var after = copy scratch
   after.save_downward(machine, part)
@@ -189,7 +205,7 @@ fn after_downward<n>(scratch: Scratch<n>, machine: Machine, part: Span) -> Scrat
 }
 
 proof fn same_downward<n>(s: Scratch<n>, a: Machine, b: Machine, part: Span) {
-  require a.looks_like(b), a.has_pointers()
+  require a.looks_like(b), a.has_named_registers()
 
   claim after_downward(s, a, part) == after_downward(s, b, part)
 
@@ -238,7 +254,7 @@ proof fn same_downward<n>(s: Scratch<n>, a: Machine, b: Machine, part: Span) {
 // ## The items
 
 internal fn after_items<n>(scratch: Scratch<n>, machine: Machine, items: [Item]) -> Scratch<n> {
-  require machine.has_pointers()
+  require machine.has_named_registers()
 
   var after = copy scratch
   after.save_items(machine, items)
@@ -246,7 +262,7 @@ internal fn after_items<n>(scratch: Scratch<n>, machine: Machine, items: [Item])
 }
 
 internal proof fn same_items<n>(s: Scratch<n>, a: Machine, b: Machine, xs: [Item], ys: [Item]) {
-  require a.looks_like(b), a.has_pointers(), are_alike(xs, a, ys, b)
+  require a.looks_like(b), a.has_named_registers(), are_alike(xs, a, ys, b)
 
   claim after_items(s, a, xs) == after_items(s, b, ys)
 
@@ -272,7 +288,7 @@ internal proof fn same_items<n>(s: Scratch<n>, a: Machine, b: Machine, xs: [Item
 }
 
 fn after_round<n>(scratch: Scratch<n>, machine: Machine, items: [Item], start: Size) -> Scratch<n> {
-  require machine.has_pointers()
+  require machine.has_named_registers()
 
   var after = copy scratch
   after.take_round(machine, items, start)
@@ -280,7 +296,7 @@ fn after_round<n>(scratch: Scratch<n>, machine: Machine, items: [Item], start: S
 }
 
 proof fn same_round<n>(s: Scratch<n>, a: Machine, b: Machine, xs: [Item], ys: [Item], start: Size) {
-  require a.looks_like(b), a.has_pointers(), are_alike(xs, a, ys, b)
+  require a.looks_like(b), a.has_named_registers(), are_alike(xs, a, ys, b)
 
   claim after_round(s, a, xs, start) == after_round(s, b, ys, start)
 
@@ -312,7 +328,7 @@ fn after_turn<n>(
   start: Size,
   end: u16,
 ) -> Scratch<n> {
-  require machine.has_pointers()
+  require machine.has_named_registers()
 
   var after = copy scratch
   after.take_turn(machine, entry, start, end)
@@ -320,7 +336,7 @@ fn after_turn<n>(
 }
 
 proof fn same_turn<n>(s: Scratch<n>, a: Machine, b: Machine, entry: Entry, start: Size, end: u16) {
-  require a.looks_like(b), a.has_pointers()
+  require a.looks_like(b), a.has_named_registers()
 
   claim after_turn(s, a, entry, start, end) == after_turn(s, b, entry, start, end)
 
@@ -353,7 +369,7 @@ proof fn same_turn<n>(s: Scratch<n>, a: Machine, b: Machine, entry: Entry, start
 // ## The search
 
 internal fn after_leads<n>(scratch: Scratch<n>, machine: Machine) -> Scratch<n> {
-  require machine.has_pointers(), scratch.has_only_roots()
+  require machine.has_named_registers(), scratch.has_only_roots()
 
   var after = copy scratch
   after.follow_leads(machine)
@@ -361,7 +377,7 @@ internal fn after_leads<n>(scratch: Scratch<n>, machine: Machine) -> Scratch<n> 
 }
 
 internal proof fn same_leads<n>(s: Scratch<n>, a: Machine, b: Machine) {
-  require a.looks_like(b), a.has_pointers(), s.has_only_roots()
+  require a.looks_like(b), a.has_named_registers(), s.has_only_roots()
 
   claim after_leads(s, a) == after_leads(s, b)
 
@@ -386,7 +402,7 @@ fn after_pop<n>(scratch: Scratch<n>) -> (Scratch<n>, Lead?) {
 }
 
 proof fn same_lead<n>(popped: (Scratch<n>, Lead?), a: Machine, b: Machine) {
-  require a.looks_like(b), a.has_pointers()
+  require a.looks_like(b), a.has_named_registers()
 
   spec lead = popped.1 else Lead { address: 0, score: 0, step: :pointer }
   spec from = lead.step.from
@@ -414,7 +430,7 @@ fn after_cover<n>(
   from: End,
   origin: Origin,
 ) -> (Scratch<n>, Span) {
-  require machine.has_pointers()
+  require machine.has_named_registers()
 
   var after = copy scratch
   passed = after.cover(machine, machine.memory.zone_at(part.end(from)), part, from, origin)
@@ -429,7 +445,7 @@ proof fn same_cover<n>(
   from: End,
   origin: Origin,
 ) {
-  require a.looks_like(b), a.has_pointers()
+  require a.looks_like(b), a.has_named_registers()
 
   claim after_cover(s, a, part, from, origin) == after_cover(s, b, part, from, origin)
 
@@ -444,7 +460,7 @@ fn after_save<n>(
   from: End,
   origin: Origin,
 ) -> Scratch<n> {
-  require machine.has_pointers(), wanted.last - wanted.first < 1 << 48
+  require machine.has_named_registers(), wanted.last - wanted.first < 1 << 48
   require machine.memory.zone_at(wanted.end(from)).kind == :open
 
   var after = copy scratch
@@ -460,7 +476,7 @@ proof fn same_save<n>(
   from: End,
   origin: Origin,
 ) {
-  require a.looks_like(b), a.has_pointers(), wanted.last - wanted.first < 1 << 48
+  require a.looks_like(b), a.has_named_registers(), wanted.last - wanted.first < 1 << 48
   require a.memory.zone_at(wanted.end(from)).kind == :open
 
   claim after_save(s, a, wanted, from, origin) == after_save(s, b, wanted, from, origin)
@@ -494,7 +510,7 @@ fn after_words<n>(
   span: Span,
   score: Size,
 ) -> Scratch<n> {
-  require machine.has_pointers(), zone.kind == :open, span.last - span.first < 1 << 49
+  require machine.has_named_registers(), zone.kind == :open, span.last - span.first < 1 << 49
 
   var after = copy scratch
   after.note_pointers_in(machine, zone, span, score)
@@ -502,7 +518,10 @@ fn after_words<n>(
 }
 
 proof fn same_words<n>(s: Scratch<n>, a: Machine, b: Machine, zone: Zone, span: Span, score: Size) {
-  require a.looks_like(b), a.has_pointers(), zone.kind == :open, span.last - span.first < 1 << 49
+  require a.looks_like(b),
+    a.has_named_registers(),
+    zone.kind == :open,
+    span.last - span.first < 1 << 49
 
   claim after_words(s, a, zone, span, score) == after_words(s, b, zone, span, score)
 

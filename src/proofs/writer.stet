@@ -112,10 +112,10 @@ internal proof fn contents_are_true<n>(
 }
 
 spec fn has_top<n>(scratch: Scratch<n>, machine: Machine, room: Int, options: Options) -> Bool {
-  require machine.has_pointers()
+  require machine.has_named_registers()
 
-  live = machine.live_stack() else return true
-  scratch.plan.has_all(live.first, chooser.sure_size(machine, live, options.stack_bytes, room))
+  top = machine.stack_from_top() else return true
+  scratch.plan.has_all(top.first, chooser.sure_size(machine, top, options.stack_bytes, room))
 }
 
 // ## Two calls that give the same dump
@@ -172,7 +172,7 @@ fn with_roots<n>(
   budget: Size,
   options: Options,
 ) -> Scratch<n> {
-  require machine.has_pointers(), smallest_size(machine) <= budget <= 1 << 48
+  require machine.has_named_registers(), smallest_size(machine) <= budget <= 1 << 48
 
   var after = copy scratch
   choose_roots(machine, edit after, budget - smallest_size(machine), options)
@@ -186,7 +186,7 @@ pub spec fn before_items<n>(
   budget: Size,
   options: Options,
 ) -> Scratch<n> {
-  require machine.has_pointers(), smallest_size(machine) <= budget <= 1 << 48
+  require machine.has_named_registers(), smallest_size(machine) <= budget <= 1 << 48
 
   rooted = with_roots(scratch, machine, budget, options)
   mapped = after_giving_up(rooted, size_of_map(machine, min(options.map_bytes, rooted.plan.room)))
@@ -201,7 +201,7 @@ pub spec fn listed_count<n>(before: Scratch<n>, machine: Machine, items: [Item])
 }
 
 proof fn same_roots<n>(s: Scratch<n>, a: Machine, b: Machine, budget: Size, options: Options) {
-  require a.looks_like(b), a.has_pointers(), smallest_size(a) <= budget <= 1 << 48
+  require a.looks_like(b), a.has_named_registers(), smallest_size(a) <= budget <= 1 << 48
 
   claim with_roots(s, a, budget, options) == with_roots(s, b, budget, options)
 
