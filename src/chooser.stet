@@ -76,7 +76,7 @@ fn Scratch.walk_frames<n>(edit self, machine: Machine, top: u64, count: Size) {
   for _ in 0..count {
     if @plan.is_full or frame % word != 0 { return }
     if frame > machine.stack.last or machine.stack.last - frame < 2 * word - 1 { return }
-    caller = machine.word_at(frame) else return
+    caller = machine.memory.word_to_follow(frame, machine.cpu.words) else return
     @save_roots(machine, Span(frame, Int(2 * word)), Int(2 * word))
     if caller <= frame { return }
     frame = caller
@@ -187,7 +187,7 @@ fn Scratch.take_turn<n>(edit self, machine: Machine, entry: Entry, start: Size, 
   while not @plan.is_full {
     decreases end - position
 
-    part = entry.run_within(position, end) else return
+    part = entry.segment_within(position, end) else return
     passed = @cover(machine, machine.memory.zone_at(part.end(from)), part, from, :item)
     position += Int(passed.last - passed.first) + 1
   }
@@ -353,7 +353,7 @@ fn Scratch.note_pointers_in<n>(edit self, machine: Machine, zone: Zone, span: Sp
     value = if zone.span.has(address) and zone.span.last - address >= u64(size - 1) {
       words.load(zone.bytes[Int(address - zone.span.first)..])
     } else {
-      machine.word_at(address) else continue
+      machine.memory.word_to_follow(address, words) else continue
     }
 
     @note_pointer(machine, value, score)

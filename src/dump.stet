@@ -131,11 +131,11 @@ pub fn Dump.contents(self, entry: Entry) -> ItemContents {
 
   from = entry.leading_end()
   var bytes = List<u8>(), missing: Missing? = none
-  while entry.run_from(bytes.size) is some(run) {
+  while entry.segment_from(bytes.size) is some(segment) {
     invariant every position, byte in bytes { @holds(entry.address_at(position), byte) }
     decreases entry.size() - bytes.size
 
-    byte = @byte_at(run.end(from)) catch first_missing {
+    byte = @byte_at(segment.end(from)) catch first_missing {
       missing = first_missing
       break
     }

@@ -48,8 +48,8 @@ internal fn Item.entry(self, machine: Machine) -> Entry? {
 
   words = machine.cpu.words
   kind: ItemKind = match @kind {
-    :log(address) if @is_indirect => :log(try machine.memory.read_word(address, words))
-    :task(address) if @is_indirect => :task(try machine.memory.read_word(address, words))
+    :log(address) if @is_indirect => :log(try machine.memory.word_for_item(address, words))
+    :task(address) if @is_indirect => :task(try machine.memory.word_for_item(address, words))
     else => @kind
   }
 
@@ -71,18 +71,18 @@ internal fn Entry.fits(self, width: Width) -> Bool {
 
 // Whether the writer goes as far as this position in the item's order.
 internal fn Item.reaches(self, position: Size, machine: Machine) -> Bool {
-  position < @limit and @entry(machine) is some(entry) and entry.run_from(position) is not none
+  position < @limit and @entry(machine) is some(entry) and entry.segment_from(position) is not none
 }
 
-// Returns the run that starts at a position, cut off at position `end`.
-internal fn Entry.run_within(self, position: Size, end: Size) -> Span? {
-  claim if result is some(run) { run.size() <= end - position }
+// Returns the segment that starts at a position, cut off at position `end`.
+internal fn Entry.segment_within(self, position: Size, end: Size) -> Span? {
+  claim if result is some(segment) { segment.size() <= end - position }
 
   if position >= end { return none }
-  (try @run_from(position)).keep(end - position, @leading_end())
+  (try @segment_from(position)).keep(end - position, @leading_end())
 }
 
-// Returns the end of each run that comes first in the item's order.
+// Returns the end of each segment that comes first in the item's order.
 internal fn Entry.leading_end(self) -> End {
   claim (result == :last) == @goes_downward()
 
@@ -93,24 +93,24 @@ internal fn Entry.leading_end(self) -> End {
   }
 }
 
-// Returns the item's addresses from a position in its order, up to where it ends or a log wraps.
-// It's none if the item isn't that long.
-internal fn Entry.run_from(self, position: Size) -> Span? {
+// Returns a segment, which is the item's addresses from a position in its order, up to where it
+// ends or a log wraps. It's none if the item isn't that long.
+internal fn Entry.segment_from(self, position: Size) -> Span? {
   claim (result is none) == (position >= @size())
-  claim if result is some(run) {
-    @address_at(position) == if @goes_downward() { run.last } else { run.first }
+  claim if result is some(segment) {
+    @address_at(position) == if @goes_downward() { segment.last } else { segment.first }
   }
 
   match @kind {
     :block => @span.skip(u64(position), :first)
-    :log(count) => log_run(@span, count, u64(position))
+    :log(count) => log_segment(@span, count, u64(position))
     :task(pointer) if is_lost(pointer, @span) => @span.skip(u64(position), :last)
     :task(pointer) => (try @span.skip(pointer - @span.first, :first)).skip(u64(position), :first)
   }
 }
 
-// `age` is how many bytes were written after the run's newest.
-fn log_run(ring: Span, count: u64, age: u64) -> Span? {
+// `age` is how many bytes were written after the segment's newest.
+fn log_segment(ring: Span, count: u64, age: u64) -> Span? {
   // The ring's size is one more than this, which may not fit in a u64.
   last_offset = ring.last - ring.first
   if age >= count or age > last_offset { return none }

@@ -1,9 +1,9 @@
-// Lists an item's addresses in its order, a run at a time.
+// Lists an item's addresses in its order, a segment at a time.
 fn order_of(kind: ItemKind, span: Span) -> List<u64> {
   entry = Entry { tag: 0, kind, span }
   var order = List<u64>()
-  while entry.run_from(order.size) is some(run) {
-    addresses = List.filled_by(Int(run.last - run.first) + 1, i => run.first + u64(i))
+  while entry.segment_from(order.size) is some(segment) {
+    addresses = List.filled_by(Int(segment.last - segment.first) + 1, i => segment.first + u64(i))
     order += if entry.leading_end() == :first { addresses } else { addresses.reversed() }
   }
 
@@ -34,6 +34,6 @@ test "an item can be all of a 64-bit address space" {
   all = Span { first: 0, last: top }
   expect order_of(:log(2), all) == [1, 0]
   expect order_of(:task(top), all) == [top]
-  expect Entry { tag: 0, kind: :log(top), span: all }.run_from(1)
+  expect Entry { tag: 0, kind: :log(top), span: all }.segment_from(1)
     == Span { first: 0, last: top - 2 }
 }

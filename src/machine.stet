@@ -56,26 +56,6 @@ internal fn Machine.has_named_registers(self) -> Bool {
   @cpu.stack_pointer < @registers.size and (@cpu.frame_pointer else 0) < @registers.size
 }
 
-// Returns the word at an aligned address, if every byte of it is open. It may be in several
-// regions.
-internal fn Machine.word_at(self, address: u64) -> u64? {
-  require address % @cpu.words.width.bytes == 0
-
-  var bytes = [u8(0); 8]
-  var done: Size = 0
-  while done < @cpu.words.width.bytes {
-    decreases @cpu.words.width.bytes - done
-
-    zone = @memory.zone_at(address + u64(done))
-    if zone.kind != :open { return none }
-    part = zone.bytes[Int(address + u64(done) - zone.span.first)..].first_items(bytes.size - done)
-    bytes[done..done + part.size].copy_from(part)
-    done += part.size
-  }
-
-  @cpu.words.load(bytes)
-}
-
 // ## The stack's parts
 // The stack is stale below its pointer and red zone, and live from there up. If the pointer is
 // lost, all of it is live. Memory that the stack has overflowed into is never live, though the top
@@ -173,13 +153,6 @@ pub spec fn Machine.looks_like(self, other: Machine) -> Bool {
     and @registers == other.registers
     and @stack == other.stack
     and @memory.looks_like(other.memory)
-}
-
-internal proof fn words_are_same(a: Machine, b: Machine, address: u64) {
-  require a.looks_like(b), address % a.cpu.words.width.bytes == 0
-
-  about a.looks_like(b), a.word_at(address)
-  claim a.word_at(address) == b.word_at(address)
 }
 
 internal proof fn steps_are_same(a: Machine, b: Machine, address: u64, from: End) {

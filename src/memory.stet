@@ -1,6 +1,17 @@
-// A stopped machine's memory. The regions are hidden in this module, and `zone_at` and `read_word`
-// are the only ways to their bytes, so the rest of the writer can neither save nor follow what's
-// private.
+// A stopped machine's memory. The regions are hidden in this module, and `zone_at` and
+// `word_for_item` are the only ways to their bytes, so the rest of the writer can neither save nor
+// follow what's private.
+//
+// There are three ways to group addresses:
+// - A zone is what one lookup finds. It's all of one Kind, and lies in one private span, in one
+//   region, or between two regions.
+// - A run is zones in a row that are all open, or that are all closed for any mix of reasons. The
+//   search goes on through an open one, and may step over a closed one.
+// - A stretch is what one entry of a dump's map covers. It's zones in a row that are of one Kind,
+//   except that each private span has its own.
+//
+// The lookups that are `inline` run for every word or piece, and a dump takes about a tenth longer
+// if they aren't.
 
 part proofs/memory
 
@@ -31,11 +42,11 @@ BadRegion is Shown {
   }
 }
 
-// Consecutive addresses that are all of one kind. Only open memory may be saved, and comes with its
-// bytes.
+// Only an open zone comes with its bytes.
 internal data Zone { span: Span, kind: Kind, bytes: [u8] = [] }
   where kind != :open or (bytes.size >= 1 and span.last - span.first == u64(bytes.size - 1))
 
+// Whether an address may be saved, which is what `open` means, or else why not.
 pub type Kind = open | private | in_image | unmapped
 
 // The regions have to be in order of address, and apart. The private spans can be in any order, and
@@ -69,18 +80,38 @@ internal fn Memory.ends_by(self, last: u64) -> Bool {
     and @regions.all(region => i128(region.start) + i128(region.bytes.size) <= i128(last) + 1)
 }
 
+// ## Regions
+// These take no notice of what's private.
+
+// Returns the position of the first region that starts after an address.
+inline fn Memory.next_region(self, address: u64) -> Size {
+  @regions.partition_point(region => region.start <= address)
+}
+
+inline fn Memory.region_at(self, address: u64) -> read Region? {
+  region = try @regions.get(@next_region(address) - 1)
+  if address - region.start < u64(region.bytes.size) { region } else { none }
+}
+
 // Whether an address is in a region that isn't in the image. That's much quicker to find out than
 // its zone, and rules out most of the words that aren't pointers.
 internal fn Memory.may_be_open(self, address: u64) -> Bool {
   claim if @kind_at(address) == :open { result }
 
-  next = @regions.partition_point(region => region.start <= address)
-  if next == 0 { return false }
-  region = @regions[next - 1]
-  not region.is_in_image and address - region.start < u64(region.bytes.size)
+  @region_at(address) is some(region) and not region.is_in_image
 }
 
-// Returns the zone around an address. It never reaches from one region into the next.
+fn Memory.mapped_byte(self, address: u64) -> u8? {
+  claim (result is not none) == any region in @regions { region.has(address) }
+  claim if result is some(byte) { @holds(address, byte) }
+
+  region = try @region_at(address)
+  region.bytes[Int(address - region.start)]
+}
+
+// ## Zones, runs and stretches
+
+// Returns the zone around an address.
 internal inline fn Memory.zone_at(self, address: u64) -> Zone {
   claim result.span.has(address)
   claim every at: u64 {
@@ -137,7 +168,7 @@ internal inline fn Memory.zone_at(self, address: u64) -> Zone {
     }
   }
 
-  next = @regions.partition_point(region => region.start <= address)
+  next = @next_region(address)
   if next < @regions.size { last = min(last, @regions[next].start - 1) }
   if next == 0 { return Zone { span: Span { first, last }, kind: :unmapped } }
 
@@ -153,8 +184,7 @@ internal inline fn Memory.zone_at(self, address: u64) -> Zone {
   Zone { span, kind: :open, bytes }
 }
 
-// Joins a zone to those beyond it, until they reach `goal`. It stops at one that's open if this one
-// isn't, or the reverse.
+// Returns the run from a zone toward `goal`. It ends with the zone that has `goal`, if not before.
 internal inline fn Memory.run_toward(self, zone: Zone, goal: u64) -> Span {
   spec is_open = zone.kind == :open
   claim result.has(zone.span.first) and result.has(zone.span.last)
@@ -176,8 +206,8 @@ internal inline fn Memory.run_toward(self, zone: Zone, goal: u64) -> Span {
   run
 }
 
-// Returns where the zone around an address would end, if regions of one kind that touch were one.
-// Private spans aren't joined, since they aren't sorted, and finding each would take a search.
+// Returns the last address of the stretch around an address. Private spans aren't joined, since
+// they aren't sorted, and finding each would take a search.
 internal fn Memory.stretch_end(self, address: u64) -> u64 {
   claim result >= address and every at: u64 {
     if address <= at <= result { @kind_at(at) == @kind_at(address) }
@@ -225,6 +255,8 @@ fn Memory.last_before_private(self, address: u64) -> u64 {
   last
 }
 
+// ## Bytes and words
+
 // Fills `out` with the bytes from `start` on, which may be in several regions, and have to be open.
 internal fn Memory.copy_to(self, edit out: [u8], start: u64) {
   require i128(start) + i128(out.size) <= i128(u64.max_value()) + 1
@@ -233,23 +265,45 @@ internal fn Memory.copy_to(self, edit out: [u8], start: u64) {
   claim out == @bytes_at(start, out.size)
   claim every i, byte in out { @holds(start + i, byte) and not @is_private(start + i) }
 
+  if not @copy_if_open(edit out, start) { panic("only open memory is chosen for a dump") }
+}
+
+// The same, but it returns false if it comes to a byte that isn't open.
+fn Memory.copy_if_open(self, edit out: [u8], start: u64) -> Bool {
+  require i128(start) + i128(out.size) <= i128(u64.max_value()) + 1
+
+  claim result == every at in Int(start)..start + out.size { @kind_at(at) == :open }
+  claim if result { out == @bytes_at(start, out.size) }
+
   var done: Size = 0
   while done < out.size {
+    invariant every at in Int(start)..start + done { @kind_at(at) == :open }
     invariant every i in 0..done { out[i] == @byte_at(start + i) }
     decreases out.size - done
 
     address = start + u64(done)
     zone = @zone_at(address)
-    if zone.kind != :open { panic("only open memory is chosen for a dump") }
+    if zone.kind != :open { return false }
     bytes = zone.bytes[Int(address - zone.span.first)..].first_items(out.size - done)
     out[done..done + bytes.size].copy_from(bytes)
     done += bytes.size
   }
+
+  true
 }
 
-// Returns the word at any address, unless a byte of it is private or unmapped. It may be in several
-// regions, and in the image.
-internal fn Memory.read_word(self, address: u64, words: Words) -> u64? {
+// Returns a word that may be a pointer or a frame's link. Only what a dump could show is followed,
+// so every byte of it has to be open. It's aligned, and may be in several regions.
+internal fn Memory.word_to_follow(self, address: u64, words: Words) -> u64? {
+  require address % words.width.bytes == 0
+
+  var bytes = [u8(0); 8]
+  if @copy_if_open(edit bytes[..words.width.bytes], address) { words.load(bytes) } else { none }
+}
+
+// Returns an item's count or pointer, unless a byte of it is private or unmapped. The device says
+// where it is, so it may be unaligned, in several regions, or in the image.
+internal fn Memory.word_for_item(self, address: u64, words: Words) -> u64? {
   spec size = words.width.bytes
 
   claim (result is not none) == every at in Int(address)..address + size { @is_readable(at) }
@@ -272,14 +326,7 @@ internal fn Memory.read_word(self, address: u64, words: Words) -> u64? {
   words.load(bytes)
 }
 
-// This takes no notice of what's private.
-fn Memory.mapped_byte(self, address: u64) -> u8? {
-  claim (result is not none) == any region in @regions { region.has(address) }
-  claim if result is some(byte) { @holds(address, byte) }
-
-  region = try @regions.get(@regions.partition_point(region => region.start <= address) - 1)
-  region.bytes.get(try Int.of(address - region.start))
-}
+// ## For proofs
 
 pub spec fn Memory.kind_at(self, address: Int) -> Kind {
   opaque

@@ -39,16 +39,29 @@ test "regions that overlap, are out of order or run off the end are refused" {
 
 const little32 = Words { width: :bits32 }
 
-test "a word is read at any alignment, in the machine's width and byte order" {
-  regions = [Region { start: 0, bytes: ram }]
-  memory = Memory(regions, [])
-  expect memory.read_word(1, little32) == 0x0e0d_0c0b
-  expect memory.read_word(1, Words { width: :bits32, order: :big }) == 0x0b0c_0d0e
-  expect memory.read_word(0, Words { width: :bits64 }) == 0x1110_0f0e_0d0c_0b0a
-  expect memory.read_word(0, Words { width: :bits64, order: :big }) == 0x0a0b_0c0d_0e0f_1011
+test "a word to follow can run across regions that touch, but every byte has to be open" {
+  regions = [
+    Region { start: 100, bytes: ram[..6] },
+    Region { start: 106, bytes: ram },
+    Region { start: 114, bytes: ram, is_in_image: true },
+  ]
+
+  private = [Span(111, 1)]
+  memory = Memory(regions, private)
+  expect memory.word_to_follow(104, little32) == 0x0b0a_0f0e
+  expect memory.word_to_follow(each(96, 108, 112, 116), little32) is none
 }
 
-test "a word can run across regions that touch, and into the image, but not across a gap" {
+test "an item's word is read at any alignment, in the machine's width and byte order" {
+  regions = [Region { start: 0, bytes: ram }]
+  memory = Memory(regions, [])
+  expect memory.word_for_item(1, little32) == 0x0e0d_0c0b
+  expect memory.word_for_item(1, Words { width: :bits32, order: :big }) == 0x0b0c_0d0e
+  expect memory.word_for_item(0, Words { width: :bits64 }) == 0x1110_0f0e_0d0c_0b0a
+  expect memory.word_for_item(0, Words { width: :bits64, order: :big }) == 0x0a0b_0c0d_0e0f_1011
+}
+
+test "an item's word can run across regions that touch, and into the image, but not across a gap" {
   regions = [
     Region { start: 100, bytes: ram },
     Region { start: 108, bytes: [] },
@@ -58,21 +71,21 @@ test "a word can run across regions that touch, and into the image, but not acro
   ]
 
   memory = Memory(regions, [])
-  expect memory.read_word(106, little32) == 0x0a01_1110
-  expect memory.read_word(each(0, 99, 114, 115, 116, 117, 123, 1 << 63), little32) is none
+  expect memory.word_for_item(106, little32) == 0x0a01_1110
+  expect memory.word_for_item(each(0, 99, 114, 115, 116, 117, 123, 1 << 63), little32) is none
 }
 
-test "a word with a private byte isn't read, even in the image" {
+test "an item's word with a private byte isn't read, even in the image" {
   regions = [Region { start: 100, bytes: ram, is_in_image: each(false, true) }]
   offset = each(0..8)
   private = [Span(u64(100 + offset), 1)]
-  expect (Memory(regions, private).read_word(102, little32) is none) == (2 <= offset <= 5)
+  expect (Memory(regions, private).word_for_item(102, little32) is none) == (2 <= offset <= 5)
 }
 
-test "a word can end at the last address, but doesn't wrap around to 0" {
+test "an item's word can end at the last address, but doesn't wrap around to 0" {
   top = each(u64(0xffff_ffff), u64.max_value())
   regions = [Region { start: 0, bytes: ram }, Region { start: top - 7, bytes: ram }]
   memory = Memory(regions, [])
-  expect memory.read_word(top - 3, little32) == 0x1110_0f0e
-  expect memory.read_word(top - u64(each(0..3)), little32) is none
+  expect memory.word_for_item(top - 3, little32) == 0x1110_0f0e
+  expect memory.word_for_item(top - u64(each(0..3)), little32) is none
 }

@@ -352,7 +352,7 @@ proof fn same_turn<n>(s: Scratch<n>, a: Machine, b: Machine, entry: Entry, start
   } by {
     if i > 0 {
       position = Scratch<n>.take_turn.given(s, a, entry, start, end).after(i - 1).position
-      if entry.run_within(position, end) is some(part) {
+      if entry.segment_within(position, end) is some(part) {
         same_cover(
           Scratch<n>.take_turn.given(s, a, entry, start, end).after(i - 1).self,
           a,

@@ -66,6 +66,13 @@ internal proof fn open_bytes_are_same(a: Memory, b: Memory, address: u64) {
   claim a.byte_at(address) == b.byte_at(address)
 }
 
+internal proof fn words_are_same(a: Memory, b: Memory, address: u64, words: Words) {
+  require a.looks_like(b), address % words.width.bytes == 0
+
+  about a.looks_like(b), a.word_to_follow(address, words)
+  claim a.word_to_follow(address, words) == b.word_to_follow(address, words)
+}
+
 internal proof fn extents_are_same(a: Memory, b: Memory, last: u64) {
   require a.looks_like(b)
 
