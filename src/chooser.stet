@@ -9,7 +9,7 @@
 part proofs/chooser
 
 import ./item { Entry, Item, are_alike }
-import ./leads { Lead, Leads, Origin, Score, Step, worst_score }
+import ./leads { Lead, Leads, Origin, Step, worst_score }
 import ./machine { Machine }
 import ./memory { Zone }
 import ./plan { Piece, Plan, largest_header }
@@ -17,7 +17,6 @@ import ./span { End, Span }
 
 const words_in_piece = 4
 const addresses_in_turn = 16
-const everywhere = Span { first: 0, last: u64.max_value() }
 
 // All the working memory that writing a dump needs. It holds up to n separate ranges and n
 // waiting pointers, takes about 72 n bytes, and can be used again.
@@ -36,7 +35,7 @@ internal fn Scratch.start<n>(edit self, machine: Machine, room: Size) {
 
   @plan.start(room)
   @leads.clear()
-  for value in machine.registers { @note_pointer(machine, value, 0) }
+  for value in machine.registers { @leads.note_pointer(machine, @plan, value, 0) }
 }
 
 internal fn Scratch.ran_out<n>(self) -> Bool { @plan.has_overflowed or @leads.has_overflowed }
@@ -301,74 +300,7 @@ fn Scratch.save<n>(
 
   open = machine.memory.run_toward(zone, wanted.other_end(from))
   piece = @plan.add(wanted.overlap(open), from, open) else return
-  @note_pointers_in(machine, zone, piece.span, origin.target_score())
-
-  // An item says where it ends, so what's next to it isn't wanted. The crashed stack is the
-  // exception, since the search can't pass through saved bytes on its way up the stack.
-  @note_neighbors(piece, origin.score(), if origin == :item { machine.stack } else { everywhere })
-}
-
-// A range has just one unsaved neighbor at each end, so there's always room to be made for these.
-fn Scratch.note_neighbors<n>(edit self, piece: Piece, score: Score, within: Span) {
-  claim @leads.worst <= max(old @leads.worst, score + Step.before.cost)
-
-  if not piece.joins_next
-      and piece.span.last < u64.max_value()
-      and within.has(piece.span.last + 1) {
-    @leads.make_room(:after, @plan)
-    @leads.push(Lead { address: piece.span.last + 1, score: score + Step.after.cost, step: :after })
-  }
-
-  if not piece.joins_previous and piece.span.first > 0 and within.has(piece.span.first - 1) {
-    @leads.make_room(:before, @plan)
-    @leads.push(Lead {
-      address: piece.span.first - 1,
-      score: score + Step.before.cost,
-      step: :before,
-    })
-  }
-}
-
-// Looks at each aligned word that starts in `span`. A byte is only saved once, so no word is looked
-// at twice, and a cycle of pointers comes to an end.
-fn Scratch.note_pointers_in<n>(edit self, machine: Machine, zone: Zone, span: Span, score: Size) {
-  require machine.has_named_registers(), zone.kind == :open, span.last - span.first < 1 << 49
-
-  claim @leads.worst <= max(old @leads.worst, score)
-
-  words = machine.cpu.words
-  size = words.width.bytes
-  @leads.count_saved(Int(span.last - span.first) / size + 1)
-
-  stale = machine.stale_stack()
-  padding = Int((0 -% span.first) & u64(size - 1))
-  for offset in padding..=Int(span.last - span.first) by size {
-    // Each word is aligned, so none runs past the last address.
-    invariant (span.first + offset) % size == 0
-
-    address = span.first + u64(offset)
-    if stale is some(unused) and unused.has(address) { continue }
-
-    // Nearly every word is in `zone`, and that saves looking for it.
-    value = if zone.span.has(address) and zone.span.last - address >= u64(size - 1) {
-      words.load(zone.bytes[Int(address - zone.span.first)..])
-    } else {
-      machine.memory.word_to_follow(address, words) else continue
-    }
-
-    @note_pointer(machine, value, score)
-  }
-}
-
-// Any word may be a pointer, since nothing says which ones are.
-fn Scratch.note_pointer<n>(edit self, machine: Machine, value: u64, score: Size) {
-  claim @leads.worst <= max(old @leads.worst, score)
-
-  if not machine.memory.may_be_open(value) or @leads.is_repeat(value) { return }
-  if @plan.range_at(value) is none and machine.memory.zone_at(value).kind == :open {
-    @leads.make_room(:pointer, @plan)
-    @leads.push(Lead { address: value, score, step: :pointer })
-  }
+  @leads.note_piece(machine, @plan, zone, piece, origin)
 }
 
 // Whether every lead is at most one step from the roots.

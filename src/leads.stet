@@ -1,11 +1,21 @@
-// The addresses that are waiting to be saved, best first.
+// Finds the addresses that saved memory leads to, and keeps them until it's their turn, best first.
 //
 // A lead's score is that of the memory where it was found, plus a fixed cost for its kind of step.
 // Memory is saved in order of score, so the leads of one kind arrive already sorted. A plain queue
 // for each kind therefore does the work of a heap, and a full one turns away its worst lead.
+//
+// A lead's address may be saved while it waits. So before a full queue turns one away, it's swept
+// of those. The pointers' queue can stay full even so, and its sweeps are spaced out to save time.
 
-import ./plan { Plan }
-import ./span { End }
+part proofs/leads
+
+import ./machine { Machine }
+import ./memory { Zone }
+import ./plan { Piece, Plan }
+import ./queue { Queue, Waiting }
+import ./span { End, Span }
+
+const everywhere = Span { first: 0, last: u64.max_value() }
 
 // How one piece of memory leads to another, and which end of the new piece the lead is at. Of leads
 // with the same score, the earlier kind is first. Pointers mostly point to the start of things, so
@@ -29,26 +39,20 @@ internal fn Origin.score(self) -> Score {
 }
 
 // The score of what the piece's words point to. A root's targets are as good as a register's.
-internal fn Origin.target_score(self) -> Size {
+fn Origin.target_score(self) -> Size {
   if self == :root { 0 } else { @score() + Step.pointer.cost }
 }
 
 // A lower score is better.
 internal data Lead { address: u64, score: Size, step: Step }
 
-type Entry { address: u64 = 0, score: Size = 0 }
-
-// A ring, with `count` entries from `head` on.
-type Queue<n> { entries: [Entry; n] = [Entry {}; n], head: Size = 0, count: Size = 0 }
-  where head < n, count <= n
-
 internal type Leads<n> {
-  queues: [Queue<n>; 3],
+  queues: [Queue<n>; 3],  // One for each Step.
 
   // A hash table of recent pointers, which keeps the copies of one from filling its queue.
   seen: [u64; n] = [0; n],
 
-  // How many more words have to be saved before it's worth looking through the pointers again.
+  // How many more words have to be saved before the pointers may be swept again.
   words_until_sweep: Size = 0,
 
   // A lead has been turned away.
@@ -64,23 +68,118 @@ internal fn Leads.new<n>() -> Leads<n> {
 
   claim result.worst == 0
 
-  // `[Queue<n> {}; 3]` would make one on the stack first, and a crash handler has little.
-  Leads { queues: [Queue<n> {}, Queue<n> {}, Queue<n> {}] }
+  // `[Queue<n>(); 3]` would make one on the stack first, and a crash handler has little.
+  Leads { queues: [Queue<n>(), Queue<n>(), Queue<n>()] }
 }
 
 internal fn Leads.clear<n>(edit self) {
   claim @worst == 0
 
-  for edit queue in @queues { queue.count = 0 }
+  for edit queue in @queues { queue.clear() }
   @seen.fill(0)
   @words_until_sweep = 0
   @has_overflowed = false
   @worst = 0
 }
 
+// ## Finding leads
+
+// Notes all that a piece leads to, once it's in the plan. It starts in `zone`.
+internal inline fn Leads.note_piece<n>(
+  edit self,
+  machine: Machine,
+  plan: Plan<n>,
+  zone: Zone,
+  piece: Piece,
+  origin: Origin,
+) {
+  require machine.has_named_registers(),
+    zone.kind == :open,
+    piece.span.last - piece.span.first < 1 << 49
+
+  claim @worst <= max(old @worst, origin.score() + Step.before.cost)
+
+  span = piece.span
+  @note_pointers_in(machine, plan, zone, span, origin.target_score())
+
+  // An item says where it ends, so what's next to it isn't wanted. The crashed stack is the
+  // exception, since the search can't pass through saved bytes on its way up the stack.
+  within = if origin == :item { machine.stack } else { everywhere }
+  if not piece.joins_next and span.last < u64.max_value() and within.has(span.last + 1) {
+    @push_neighbor(plan, Lead {
+      address: span.last + 1,
+      score: origin.score() + Step.after.cost,
+      step: :after,
+    })
+  }
+
+  if not piece.joins_previous and span.first > 0 and within.has(span.first - 1) {
+    @push_neighbor(plan, Lead {
+      address: span.first - 1,
+      score: origin.score() + Step.before.cost,
+      step: :before,
+    })
+  }
+}
+
+// Looks at each aligned word that starts in `span`. A byte is only saved once, so no word is looked
+// at twice, and a cycle of pointers comes to an end.
+fn Leads.note_pointers_in<n>(
+  edit self,
+  machine: Machine,
+  plan: Plan<n>,
+  zone: Zone,
+  span: Span,
+  score: Size,
+) {
+  require machine.has_named_registers(), zone.kind == :open, span.last - span.first < 1 << 49
+
+  claim @worst <= max(old @worst, score)
+
+  words = machine.cpu.words
+  size = words.width.bytes
+  word_count = Int(span.last - span.first) / size + 1
+  @words_until_sweep = max(@words_until_sweep - word_count, 0)
+
+  stale = machine.stale_stack()
+  padding = Int((0 -% span.first) & u64(size - 1))
+  for offset in padding..=Int(span.last - span.first) by size {
+    // Each word is aligned, so none runs past the last address.
+    invariant (span.first + offset) % size == 0
+
+    address = span.first + u64(offset)
+    if stale is some(unused) and unused.has(address) { continue }
+
+    // Nearly every word is in `zone`, and that saves looking for it.
+    value = if zone.span.has(address) and zone.span.last - address >= u64(size - 1) {
+      words.load(zone.bytes[Int(address - zone.span.first)..])
+    } else {
+      machine.memory.word_to_follow(address, words) else continue
+    }
+
+    @note_pointer(machine, plan, value, score)
+  }
+}
+
+// Any word or register may be a pointer, since nothing says which ones are.
+internal fn Leads.note_pointer<n>(
+  edit self,
+  machine: Machine,
+  plan: Plan<n>,
+  value: u64,
+  score: Size,
+) {
+  claim @worst <= max(old @worst, score)
+
+  if not machine.memory.may_be_open(value) or @is_repeat(value) { return }
+  if plan.range_at(value) is none and machine.memory.zone_at(value).kind == :open {
+    @push_pointer(plan, value, score)
+  }
+}
+
 // Notes a pointer, and returns true if it's null or was noted lately. An older one may be
 // forgotten.
-internal fn Leads.is_repeat<n>(edit self, pointer: u64) -> Bool {
+fn Leads.is_repeat<n>(edit self, pointer: u64) -> Bool {
   pointer == 0 or replace(edit @seen[slot_of(pointer, n)], pointer) == pointer
 }
 
@@ -92,51 +191,47 @@ fn slot_of(pointer: u64, slots: Size) -> Size {
   Int((pointer *% 0x9e37_79b9_7f4a_7c15).mul_high(u64(slots)))
 }
 
-// The score mustn't be less than that of an earlier lead of the same kind.
-internal fn Leads.push<n>(edit self, lead: Lead) {
+// ## The queues
+// A lead's score mustn't be less than that of an earlier one of the same kind.
+
+// A range has just one unsaved neighbor at each end, so a sweep always makes room for these.
+inline fn Leads.push_neighbor<n>(edit self, plan: Plan<n>, lead: Lead) {
   claim @worst == max(old @worst, lead.score)
 
   @worst = max(@worst, lead.score)
   edit queue = @queues[Int(lead.step)]
-  if queue.count == n {
-    // A later copy of this pointer may find room.
-    if lead.step == :pointer { @seen[slot_of(lead.address, n)] = 0 }
+  if queue.is_full() { queue.sweep(plan) }
+  if queue.is_full() {
     @has_overflowed = true
-    return
+  } else {
+    queue.push(Waiting { address: lead.address, score: lead.score })
   }
-
-  queue.entries[(queue.head + queue.count) % n] = Entry { address: lead.address, score: lead.score }
-  queue.count += 1
 }
 
-internal fn Leads.count_saved<n>(edit self, words: Size) {
-  @words_until_sweep = max(@words_until_sweep - words, 0)
+fn Leads.push_pointer<n>(edit self, plan: Plan<n>, address: u64, score: Size) {
+  claim @worst == max(old @worst, score)
+
+  @worst = max(@worst, score)
+  edit queue = @queues[Int(Step.pointer)]
+  if queue.is_full() and @words_until_sweep == 0 {
+    queue.sweep(plan)
+    @words_until_sweep = words_between_sweeps(n, freed: n - queue.count)
+  }
+
+  if queue.is_full() {
+    @has_overflowed = true
+    @seen[slot_of(address, n)] = 0  // A later copy of this pointer may find room.
+  } else {
+    queue.push(Waiting { address, score })
+  }
 }
 
-// If this kind's queue is full, drops the leads in it that have been saved while they waited.
-//
-// The pointers' queue can stay full, and then sweeping it for each new one would be slow. So it's
-// swept at most once in n / 4 words. That's always soon enough if the last sweep left a quarter of
-// it free, since a word has at most one pointer. After one that freed next to nothing, it waits
-// longer.
-internal fn Leads.make_room<n>(edit self, step: Step, plan: Plan<n>) {
-  claim @worst == old @worst
-
-  edit queue = @queues[Int(step)]
-  if queue.count < n or (step == :pointer and @words_until_sweep > 0) { return }
-  var kept: Size = 0
-  for i in 0..n {
-    entry = queue.entries[(queue.head + i) % n]
-    if plan.range_at(entry.address) is none {
-      queue.entries[(queue.head + kept) % n] = entry
-      kept += 1
-    }
-  }
-
-  queue.count = kept
-  if step == :pointer {
-    @words_until_sweep = if n - kept > n / 16 { n / 4 } else { n }
-  }
+// A word has at most one pointer, so waiting for a quarter of the slots turns none away if a sweep
+// left that many free. If it freed next to nothing, memory is probably all pointers and the next
+// one won't either, so that waits longer. Otherwise sweeping could double the time to write.
+fn words_between_sweeps(slots: Size, freed: Size) -> Size {
+  next_to_nothing = slots / 16
+  if freed > next_to_nothing { slots / 4 } else { slots }
 }
 
 internal fn Leads.pop<n>(edit self) -> Lead? {
@@ -145,26 +240,16 @@ internal fn Leads.pop<n>(edit self) -> Lead? {
 
   var best: Lead? = none
   for step in Step.all {
-    queue = @queues[Int(step)]
-    if queue.count == 0 { continue }
-    entry = queue.entries[queue.head]
-    if best is some(lead) and lead.score <= entry.score { continue }
-    best = Lead { address: entry.address, score: entry.score, step }
+    first = @queues[Int(step)].first() else continue
+    if best is some(lead) and lead.score <= first.score { continue }
+    best = Lead { address: first.address, score: first.score, step }
   }
 
   lead = try best
-  edit queue = @queues[Int(lead.step)]
-  queue.head = (queue.head + 1) % n
-  queue.count -= 1
+  @queues[Int(lead.step)].remove_first()
   lead
 }
 
 internal spec fn Leads.count<n>(self) -> Int {
   @queues[0].count + @queues[1].count + @queues[2].count
-}
-
-spec fn Queue.scores_are_within<n>(self, worst: Int) -> Bool {
-  every i in 0..n {
-    if @head <= i < @head + @count or i + n < @head + @count { @entries[i].score <= worst }
-  }
 }

@@ -1,12 +1,20 @@
 type Action = push(Step) | pop
 
+fn Leads.push<n>(edit self, plan: Plan<n>, lead: Lead) {
+  if lead.step == :pointer {
+    @push_pointer(plan, lead.address, lead.score)
+  } else {
+    @push_neighbor(plan, lead)
+  }
+}
+
 test "leads come out as from a sorted list, and a full queue says so" (actions: List<Action>) {
   var leads = Leads<3>(), model = List<Lead>(), score = 0, has_overflowed = false
   for index, action in actions {
     match action {
       :push(step) => {
         lead = Lead { address: u64(index), score: score + step.cost, step }
-        leads.push(lead)
+        leads.push(Plan(), lead)
         if model.count(other => other.step == step) < 3 {
           model.push(lead)
         } else {
@@ -45,10 +53,30 @@ test "a pointer only counts as a repeat if it once got into the queue" (numbers:
     } else if leads.is_repeat(pointer) {
       expect queued.has(pointer)
     } else {
-      leads.push(Lead { address: pointer, score: 0, step: :pointer })
+      leads.push_pointer(Plan(), pointer, 0)
       if count == 3 { continue }
       queued.add(pointer)
       count += 1
     }
   }
+}
+
+test "a full queue makes room by dropping what has been saved, and keeps the rest in order" {
+  var leads = Leads<3>(), plan = Plan<3>()
+  plan.start(100)
+  step = each(Step.all)
+  for address in [u64(10), 20, 30, 40] {
+    if address == 40 { _ = plan.add(Span(20, 1), :first, Span(20, 1)) }
+    leads.push(plan, Lead { address, score: 0, step })
+  }
+
+  expect List.filled_by(4, _ => leads.pop()?.address) == [10, 30, 40, none]
+  expect not leads.has_overflowed
+}
+
+test words_between_sweeps {
+  128, 0 => 128
+  128, 8 => 128
+  128, 9 => 32
+  3, 1   => 0
 }

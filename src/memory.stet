@@ -89,7 +89,9 @@ inline fn Memory.next_region(self, address: u64) -> Size {
 }
 
 inline fn Memory.region_at(self, address: u64) -> read Region? {
-  region = try @regions.get(@next_region(address) - 1)
+  next = @next_region(address)
+  if next == 0 { return none }
+  region = @regions[next - 1]
   if address - region.start < u64(region.bytes.size) { region } else { none }
 }
 

@@ -486,7 +486,7 @@ proof fn same_save<n>(
   open = a.memory.run_toward(zone, wanted.other_end(from))
   (added, found) = after_add(s, wanted.overlap(open), from, open)
   if found is some(piece) {
-    same_words(added, a, b, zone, piece.span, origin.target_score())
+    leads.same_piece(added.leads, a, b, added.plan, zone, piece, origin)
   }
 }
 
@@ -501,36 +501,4 @@ fn after_add<n>(
   var after = copy scratch
   piece = after.plan.add(wanted, from, allowed)
   (after, piece)
-}
-
-fn after_words<n>(
-  scratch: Scratch<n>,
-  machine: Machine,
-  zone: Zone,
-  span: Span,
-  score: Size,
-) -> Scratch<n> {
-  require machine.has_named_registers(), zone.kind == :open, span.last - span.first < 1 << 49
-
-  var after = copy scratch
-  after.note_pointers_in(machine, zone, span, score)
-  after
-}
-
-proof fn same_words<n>(s: Scratch<n>, a: Machine, b: Machine, zone: Zone, span: Span, score: Size) {
-  require a.looks_like(b),
-    a.has_named_registers(),
-    zone.kind == :open,
-    span.last - span.first < 1 << 49
-
-  claim after_words(s, a, zone, span, score) == after_words(s, b, zone, span, score)
-
-  passes = min(
-    Scratch<n>.note_pointers_in.given(s, a, zone, span, score).passes(),
-    Scratch<n>.note_pointers_in.given(s, b, zone, span, score).passes(),
-  )
-  prove every i in 0..passes + 1 {
-    Scratch<n>.note_pointers_in.given(s, a, zone, span, score).after(i).self
-      == Scratch<n>.note_pointers_in.given(s, b, zone, span, score).after(i).self
-  }
 }
