@@ -12,8 +12,6 @@ import ./src/span
 import ./src/words
 import ./src/writer
 
-pub type Kind = memory.Kind
-
 // ## Describing a machine
 
 pub type Machine = machine.Machine
@@ -27,6 +25,9 @@ pub type Span = span.Span
 pub type BadSpan = span.BadSpan
 pub type BadRegion = memory.BadRegion
 pub type BadMachine = machine.BadMachine
+
+// Whether an address may be saved, or else why not. Only claims need it, for `Memory.kind_at`.
+pub type Kind = memory.Kind
 
 // ## Writing
 

@@ -13,7 +13,7 @@ import ./leads { Lead, Leads, Origin, Step, worst_score }
 import ./machine { Machine }
 import ./memory { Zone }
 import ./plan { Piece, Plan, largest_header }
-import ./span { End, Span }
+import ./span { End, Span, largest_slice }
 
 const words_in_piece = 4
 const addresses_in_turn = 16
@@ -29,7 +29,7 @@ pub fn Scratch.new<n>() -> Scratch<n> {
 }
 
 internal fn Scratch.start<n>(edit self, machine: Machine, room: Size) {
-  require room <= 1 << 48
+  require room <= largest_slice
 
   claim @plan.is_fresh() and @plan.room == room and @has_only_roots()
 
@@ -286,7 +286,7 @@ fn Scratch.save<n>(
   from: End,
   origin: Origin,
 ) {
-  require machine.has_named_registers(), wanted.last - wanted.first < 1 << 48
+  require machine.has_named_registers(), wanted.last - wanted.first < largest_slice
   require zone.kind == :open, zone.span.has(wanted.end(from))
 
   spec is_its_zone = zone == machine.memory.zone_at(wanted.end(from))

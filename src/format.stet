@@ -25,7 +25,7 @@
 import crc
 import leb128
 import ./item { Entry, ItemKind }
-import ./span { Span }
+import ./span { Span, largest_slice }
 import ./words { Words }
 
 internal const magic: [u8] = [0xcd, 2]
@@ -110,8 +110,8 @@ internal spec fn Contents.body(self) -> List<u8> {
 // Whether the format can say this.
 internal spec fn Contents.is_well_formed(self) -> Bool {
   largest = @words.width.largest
-  max(@registers.size, max(@map.size, @ranges.size)) <= 1 << 48
-    and @entries.size <= 1 << 48
+  max(@registers.size, max(@map.size, @ranges.size)) <= largest_slice
+    and @entries.size <= largest_slice
     and @words.can_hold(@registers)
     and is_map_from(0, @map, largest)
     and (every entry in @entries { entry.fits(@words.width) })

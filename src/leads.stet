@@ -11,7 +11,7 @@ part proofs/leads
 
 import ./machine { Machine }
 import ./memory { Zone }
-import ./plan { Piece, Plan }
+import ./plan { Piece, Plan, largest_piece }
 import ./queue { Queue, Waiting }
 import ./span { End, Span }
 
@@ -95,7 +95,7 @@ internal inline fn Leads.note_piece<n>(
 ) {
   require machine.has_named_registers(),
     zone.kind == :open,
-    piece.span.last - piece.span.first < 1 << 49
+    piece.span.last - piece.span.first < largest_piece
 
   claim @worst <= max(old @worst, origin.score() + Step.before.cost)
 
@@ -132,7 +132,7 @@ fn Leads.note_pointers_in<n>(
   span: Span,
   score: Size,
 ) {
-  require machine.has_named_registers(), zone.kind == :open, span.last - span.first < 1 << 49
+  require machine.has_named_registers(), zone.kind == :open, span.last - span.first < largest_piece
 
   claim @worst <= max(old @worst, score)
 

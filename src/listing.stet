@@ -4,6 +4,7 @@
 import ./format { entries_bytes, entries_end_size, entry_bytes }
 import ./item { Entry, Item, are_alike }
 import ./machine { Machine }
+import ./span { largest_slice }
 import ./varint { put_byte, put_varint, varint_size }
 
 // Of the first `count` items, each one that can have an entry does. `size` is how many bytes those
@@ -12,7 +13,7 @@ internal data Listing { count: Size, size: Size, has_dropped: Bool }
 
 // Takes the items in order, until one has no room.
 internal fn Listing.new(items: [Item], machine: Machine, room: Size) -> Listing {
-  require room <= 1 << 48
+  require room <= largest_slice
 
   claim result.count <= items.size and result.size <= room
   claim {
@@ -112,7 +113,7 @@ internal proof fn same_entries(xs: [Item], a: Machine, ys: [Item], b: Machine, c
 }
 
 internal proof fn same_listing(xs: [Item], a: Machine, ys: [Item], b: Machine, room: Size) {
-  require are_alike(xs, a, ys, b), room <= 1 << 48, xs.size <= Size.max_items()
+  require are_alike(xs, a, ys, b), room <= largest_slice, xs.size <= largest_slice
 
   claim Listing(xs, a, room) == Listing(ys, b, room)
 

@@ -5,7 +5,7 @@ part proofs/plan
 import leb128
 import ./format { are_apart, covers, range_header, ranges_size }
 import ./memory { Memory }
-import ./span { End, Span }
+import ./span { End, Span, largest_slice }
 import ./varint { varint_size }
 
 // A range's header takes at least this much, so it's better to save a gap of this size than to
@@ -13,8 +13,8 @@ import ./varint { varint_size }
 const smallest_header = 2
 internal const largest_header = 20
 
-// No buffer or region is larger than this, so sums of sizes can't overflow.
-const largest_slice = 1 << 48
+// A piece can be a little larger than what was wanted, since it may fill a gap on each side.
+internal const largest_piece = 2 * largest_slice
 
 // The first `count` ranges are in use.
 internal type Plan<n> {
@@ -116,7 +116,7 @@ internal fn Plan.add<n>(edit self, wanted: Span, from: End, allowed: Span) -> Pi
     invariant is_gap(@chosen(), index, span) and allowed.has(span.first) and allowed.has(span.last)
     decreases span.last - span.first
 
-    piece = @piece_at(index, span)
+    piece = @piece_in_gap(index, span)
     if @count == n and not piece.joins_previous and not piece.joins_next {
       // The plan isn't full on this account, since the ranges that it has can still use the room.
       @has_overflowed = true
@@ -156,7 +156,8 @@ fn Plan.position_of<n>(self, address: u64) -> Size {
   @chosen().partition_point(range => range.last < address)
 }
 
-fn Plan.piece_at<n>(self, index: Size, span: Span) -> Piece {
+// Returns the piece that a span would be, in the gap before the range at `index`.
+fn Plan.piece_in_gap<n>(self, index: Size, span: Span) -> Piece {
   proved require is_gap(@chosen(), index, span)
   claim result.span == span and has_place(@chosen(), index, result)
 
@@ -170,7 +171,7 @@ fn Plan.piece_at<n>(self, index: Size, span: Span) -> Piece {
 // Returns how much a piece would make the dump grow, which is negative if it saves more in headers
 // than it holds. A header has a distance from the range before, so the next one's changes too.
 fn Plan.cost<n>(self, index: Size, piece: Piece) -> Int {
-  proved require has_place(@chosen(), index, piece) and piece.span.size() <= 2 * largest_slice
+  proved require has_place(@chosen(), index, piece) and piece.span.size() <= largest_piece
   claim result == ranges_size(0, with_piece(@chosen(), index, piece)) - ranges_size(0, @chosen())
   claim -2 * largest_header <= result <= piece.span.size() + 2 * largest_header
   claim if @count == 0 { result <= piece.span.size() + largest_header }

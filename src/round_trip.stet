@@ -7,7 +7,7 @@ import ./item { Item }
 import ./listing { entries_of }
 import ./machine { Machine }
 import ./memory { Kind }
-import ./span { Span }
+import ./span { Span, largest_slice }
 import ./writer
 
 pub spec fn is_true_of(found: Dump, crashed: Machine) -> Bool {
@@ -79,8 +79,8 @@ pub proof fn reads_back<n>(
   scratch: Scratch<n>,
   bytes: [u8],
 ) {
-  require writer.is_dump_of(bytes, crashed, items, count, scratch), bytes.size <= Size.max_items()
-  require items.size <= Size.max_items()
+  require writer.is_dump_of(bytes, crashed, items, count, scratch), bytes.size <= largest_slice
+  require items.size <= largest_slice
 
   claim is_true_of(dump.read(bytes), crashed) and has_choice(dump.read(bytes), scratch)
   claim lists(dump.read(bytes), crashed, items)

@@ -1,3 +1,6 @@
+// No buffer, region or list is larger than this, so sums of their sizes can't overflow.
+internal const largest_slice = Size.max_items()
+
 // The addresses from `first` to `last`. Both ends are included, so that a span can reach the very
 // top of a 64-bit address space.
 pub data Span { first: u64, last: u64 } where first <= last

@@ -10,7 +10,7 @@ import ./item { Item, are_alike }
 import ./listing { Listing, entries_of, put_entries }
 import ./machine { BadMachine, Machine }
 import ./memory { Kind, Memory }
-import ./span { Span }
+import ./span { Span, largest_slice }
 import ./varint { put_byte, put_varint, varint_size }
 
 pub data Options {
@@ -49,7 +49,7 @@ pub fn write<n>(
   }
 
   // This names each step, so that two calls can be compared.
-  spec rooted = with_roots(old scratch, machine, out.size, options)
+  spec rooted = before_map(old scratch, machine, out.size, options)
   spec limit = min(options.map_bytes, rooted.plan.room)
   spec mapped = after_giving_up(rooted, size_of_map(machine, limit))
   spec with_oldest = chooser.after_oldest_frames(mapped, machine, options.stack_bytes)
@@ -102,7 +102,7 @@ pub fn write<n>(
 
 // Chooses all that comes before the map.
 fn choose_roots<n>(machine: Machine, edit scratch: Scratch<n>, room: Size, options: Options) {
-  require machine.has_named_registers(), room <= 1 << 48
+  require machine.has_named_registers(), room <= largest_slice
 
   claim scratch.plan.budget() == room and scratch.plan.room <= room and scratch.has_only_roots()
   claim is_open(machine.memory, scratch.plan.chosen())

@@ -10,7 +10,7 @@ part of chooser
 // ## The registers
 
 internal fn after_start<n>(scratch: Scratch<n>, machine: Machine, room: Size) -> Scratch<n> {
-  require room <= 1 << 48
+  require room <= largest_slice
 
   var after = copy scratch
   after.start(machine, room)
@@ -18,7 +18,7 @@ internal fn after_start<n>(scratch: Scratch<n>, machine: Machine, room: Size) ->
 }
 
 internal proof fn same_start<n>(s: Scratch<n>, a: Machine, b: Machine, room: Size) {
-  require a.looks_like(b), room <= 1 << 48
+  require a.looks_like(b), room <= largest_slice
 
   claim after_start(s, a, room) == after_start(s, b, room)
 
@@ -460,7 +460,7 @@ fn after_save<n>(
   from: End,
   origin: Origin,
 ) -> Scratch<n> {
-  require machine.has_named_registers(), wanted.last - wanted.first < 1 << 48
+  require machine.has_named_registers(), wanted.last - wanted.first < largest_slice
   require machine.memory.zone_at(wanted.end(from)).kind == :open
 
   var after = copy scratch
@@ -476,7 +476,7 @@ proof fn same_save<n>(
   from: End,
   origin: Origin,
 ) {
-  require a.looks_like(b), a.has_named_registers(), wanted.last - wanted.first < 1 << 48
+  require a.looks_like(b), a.has_named_registers(), wanted.last - wanted.first < largest_slice
   require a.memory.zone_at(wanted.end(from)).kind == :open
 
   claim after_save(s, a, wanted, from, origin) == after_save(s, b, wanted, from, origin)
@@ -496,7 +496,9 @@ fn after_add<n>(
   from: End,
   allowed: Span,
 ) -> (Scratch<n>, Piece?) {
-  require allowed.has(wanted.first), allowed.has(wanted.last), wanted.last - wanted.first < 1 << 48
+  require allowed.has(wanted.first),
+    allowed.has(wanted.last),
+    wanted.last - wanted.first < largest_slice
 
   var after = copy scratch
   piece = after.plan.add(wanted, from, allowed)

@@ -13,7 +13,7 @@ internal fn after_piece<n>(
 ) -> Leads<n> {
   require machine.has_named_registers(),
     zone.kind == :open,
-    piece.span.last - piece.span.first < 1 << 49
+    piece.span.last - piece.span.first < largest_piece
 
   var after = copy leads
   after.note_piece(machine, plan, zone, piece, origin)
@@ -30,7 +30,7 @@ internal proof fn same_piece<n>(
   origin: Origin,
 ) {
   require a.looks_like(b), a.has_named_registers(), zone.kind == :open
-  require piece.span.last - piece.span.first < 1 << 49
+  require piece.span.last - piece.span.first < largest_piece
 
   claim after_piece(s, a, plan, zone, piece, origin) == after_piece(s, b, plan, zone, piece, origin)
 
@@ -45,7 +45,7 @@ fn after_words<n>(
   span: Span,
   score: Size,
 ) -> Leads<n> {
-  require machine.has_named_registers(), zone.kind == :open, span.last - span.first < 1 << 49
+  require machine.has_named_registers(), zone.kind == :open, span.last - span.first < largest_piece
 
   var after = copy leads
   after.note_pointers_in(machine, plan, zone, span, score)
@@ -62,7 +62,7 @@ proof fn same_words<n>(
   score: Size,
 ) {
   require a.looks_like(b), a.has_named_registers(), zone.kind == :open
-  require span.last - span.first < 1 << 49
+  require span.last - span.first < largest_piece
 
   claim after_words(s, a, plan, zone, span, score) == after_words(s, b, plan, zone, span, score)
 

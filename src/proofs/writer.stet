@@ -13,7 +13,7 @@ internal spec fn is_dump_of<n>(
 ) -> Bool {
   machine.is_valid()
     and is_open(machine.memory, scratch.plan.chosen())
-    and any map_limit in 0..=1 << 48 {
+    and any map_limit in 0..=largest_slice {
       bytes == contents_of(machine, map_limit, items, count, scratch).encoding()
     }
 }
@@ -30,10 +30,10 @@ internal spec fn map_limit_of<n>(
 
   require is_dump_of(bytes, machine, items, count, scratch)
 
-  claim 0 <= result <= 1 << 48
+  claim 0 <= result <= largest_slice
     and bytes == contents_of(machine, result, items, count, scratch).encoding()
 
-  for limit in 0..=1 << 48 {
+  for limit in 0..=largest_slice {
     if bytes == contents_of(machine, limit, items, count, scratch).encoding() { return limit }
   }
 
@@ -101,8 +101,8 @@ internal proof fn contents_are_true<n>(
 ) {
   require machine.is_valid(),
     is_open(machine.memory, scratch.plan.chosen()),
-    0 <= map_limit <= 1 << 48,
-    items.size <= Size.max_items()
+    0 <= map_limit <= largest_slice,
+    items.size <= largest_slice
 
   spec contents = contents_of(machine, map_limit, items, count, scratch)
   claim contents.is_well_formed()
@@ -131,9 +131,9 @@ pub proof fn same_steps<n>(
   xs: [Item],
   ys: [Item],
 ) {
-  require a.looks_like(b), are_alike(xs, a, ys, b), budget <= 1 << 48
+  require a.looks_like(b), are_alike(xs, a, ys, b), budget <= largest_slice
 
-  spec rooted = with_roots(s, a, budget, options)
+  spec rooted = before_map(s, a, budget, options)
   spec limit = min(options.map_bytes, rooted.plan.room)
   spec mapped = after_giving_up(rooted, size_of_map(a, limit))
   spec with_oldest = chooser.after_oldest_frames(mapped, a, options.stack_bytes)
@@ -143,7 +143,7 @@ pub proof fn same_steps<n>(
   spec chosen = chooser.after_leads(with_items, a)
   claim a.is_valid() == b.is_valid()
   claim if a.is_valid() and smallest_size(a) <= budget {
-    rooted == with_roots(s, b, budget, options)
+    rooted == before_map(s, b, budget, options)
       and size_of_map(a, limit) == size_of_map(b, limit)
       and with_oldest == chooser.after_oldest_frames(mapped, b, options.stack_bytes)
       and listed == Listing(ys, b, with_oldest.plan.room)
@@ -154,7 +154,7 @@ pub proof fn same_steps<n>(
           == contents_of(b, limit, ys, listed.count, chosen)
       }
   } by {
-    same_roots(s, a, b, budget, options)
+    same_before_map(s, a, b, budget, options)
     same_map(a, b, 0, limit)
     chooser.same_oldest_frames(mapped, a, b, options.stack_bytes)
     listing.same_listing(xs, a, ys, b, with_oldest.plan.room)
@@ -166,13 +166,13 @@ pub proof fn same_steps<n>(
   memory.extents_are_same(a.memory, b.memory, a.cpu.words.width.largest)
 }
 
-fn with_roots<n>(
+fn before_map<n>(
   scratch: Scratch<n>,
   machine: Machine,
   budget: Size,
   options: Options,
 ) -> Scratch<n> {
-  require machine.has_named_registers(), smallest_size(machine) <= budget <= 1 << 48
+  require machine.has_named_registers(), smallest_size(machine) <= budget <= largest_slice
 
   var after = copy scratch
   choose_roots(machine, edit after, budget - smallest_size(machine), options)
@@ -186,24 +186,24 @@ pub spec fn before_items<n>(
   budget: Size,
   options: Options,
 ) -> Scratch<n> {
-  require machine.has_named_registers(), smallest_size(machine) <= budget <= 1 << 48
+  require machine.has_named_registers(), smallest_size(machine) <= budget <= largest_slice
 
-  rooted = with_roots(scratch, machine, budget, options)
+  rooted = before_map(scratch, machine, budget, options)
   mapped = after_giving_up(rooted, size_of_map(machine, min(options.map_bytes, rooted.plan.room)))
   chooser.after_oldest_frames(mapped, machine, options.stack_bytes)
 }
 
 // How many of the items come before the first that has no room for its entry.
 pub spec fn listed_count<n>(before: Scratch<n>, machine: Machine, items: [Item]) -> Size {
-  require items.size <= Size.max_items(), before.plan.room <= 1 << 48
+  require items.size <= largest_slice, before.plan.room <= largest_slice
 
   Listing(items, machine, before.plan.room).count
 }
 
-proof fn same_roots<n>(s: Scratch<n>, a: Machine, b: Machine, budget: Size, options: Options) {
-  require a.looks_like(b), a.has_named_registers(), smallest_size(a) <= budget <= 1 << 48
+proof fn same_before_map<n>(s: Scratch<n>, a: Machine, b: Machine, budget: Size, options: Options) {
+  require a.looks_like(b), a.has_named_registers(), smallest_size(a) <= budget <= largest_slice
 
-  claim with_roots(s, a, budget, options) == with_roots(s, b, budget, options)
+  claim before_map(s, a, budget, options) == before_map(s, b, budget, options)
 
   chooser.same_start(s, a, b, budget - smallest_size(a))
   started = chooser.after_start(s, a, budget - smallest_size(a))
