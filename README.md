@@ -3,7 +3,7 @@ A Stet package that chooses the most useful bytes of a crashed machine to fit a 
 
 Add it to a project with `stet add DIR local/crashdump`, where DIR is this folder.
 
-```stet
+```stet file=first_dump.stet
 import local/crashdump { Cpu, Machine, Memory, Region, Scratch, Span, Words }
 
 fn main() {
@@ -84,7 +84,7 @@ It's lost if it's below the stack, or above the place where the stack is empty, 
 The limit of this rule is that those are the oldest frames, and not the ones that crashed. On a deeper stack, the newest are only saved if the search or the frame pointer leads to them. Steps 1 to 4 still come first, so a pointer into the heap spends `stack_bytes` there, and a budget or a Scratch that those steps fill has no room for step 5. A corrupt pointer that lands inside the stack is believed.
 
 ### Items: logs, variables and other tasks
-```stet
+```stet file=items.stet
 import local/crashdump { Cpu, Item, Machine, Memory, Region, Scratch, Span, Words }
 
 fn main() {
@@ -145,7 +145,7 @@ With no items, a dump has the format that it always had. A reader from before th
 ### Making the list once, at boot
 Counts and pointers change all the time, and fetching one in the crash handler can be a second crash. With `is_indirect`, an item's kind has the address of the word that holds it, and `write` reads that word. A list may mix both forms. Make it a constant if you can, since a wild store can reach one in RAM.
 
-```stet
+```stet file=boot_items.stet
 import local/crashdump { Cpu, Item, Machine, Memory, Region, Scratch, Span, Words }
 
 const ring = Span(0x2000_1000, 12)
@@ -203,7 +203,7 @@ What this page promises of `write` starts once the call has reached it, with arg
 
 Put this in handler.stet, and build it with `stet release handler.stet --lib c -o out`.
 
-```stet
+```stet file=handler.stet
 import local/crashdump {
   BadMachine, BadRegion, BudgetTooSmall, Cpu, Item, Machine, Memory, Options, Region, Scratch, Span,
 }
@@ -231,7 +231,7 @@ export fn on_crash(
 
 This handler stays within those limits, even if its workspace and its items are in the RAM that it saves.
 
-```c
+```c file=crash.c
 #include "handler.h"
 #include <string.h>
 

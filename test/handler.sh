@@ -1,19 +1,12 @@
 #!/bin/sh
 # Runs README.md's handler in C, on the device in test/device.c. Its arguments are tested before
 # they reach the package, so nothing inside the package shows that it gets a dump.
-set -eu
 
-package=$PWD
-. test/readme_example.sh
-work=$(mktemp -d)
-trap 'rm -rf "$work"' EXIT
-cd "$work"
-stet new handler package empty
-cd handler
-stet add "$package" local/crashdump
+. test/setup.sh
+enter_project package
 
-readme_example stet 4 > handler.stet
-readme_example c 1 > crash.c
+readme_example handler.stet > handler.stet
+readme_example crash.c > crash.c
 cat > receiver.stet <<'END'
 import local/crashdump { Damaged }
 

@@ -1,15 +1,9 @@
 #!/bin/sh
 # Releases programs that add the package as README.md says. Stet checks generic code again for each
 # importer, and not as it does here, so nothing inside the package shows that they can ship.
-set -eu
 
-package=$PWD
-. test/readme_example.sh
-work=$(mktemp -d)
-trap 'rm -rf "$work"' EXIT
-stet new "$work/app" tool empty
-cd "$work/app"
-stet add "$package" local/crashdump
+. test/setup.sh
+enter_project tool
 
 # Releases src/main.stet, and checks the first line that it prints.
 expect_release() {
@@ -22,13 +16,12 @@ expect_release() {
 # proved.stet lists 128, and not the others.
 for size in 3 100 128 4096; do
   echo "README.md's example, with Scratch<$size>"
-  readme_example stet 1 | sed "s/Scratch<128>/Scratch<$size>/" > src/main.stet
-  grep -q "Scratch<$size>" src/main.stet
+  with_scratch "$size" first_dump.stet > src/main.stet
   expect_release "200003ff held 7"
 done
 
 echo "README.md's example of items"
-readme_example stet 2 > src/main.stet
+readme_example items.stet > src/main.stet
 expect_release "log: d; link down"
 diff - printed <<'END'
 log: d; link down
@@ -37,7 +30,7 @@ memory at 20006840 is missing (not chosen)
 END
 
 echo "README.md's example of a list that's made at boot"
-readme_example stet 3 > src/main.stet
+readme_example boot_items.stet > src/main.stet
 expect_release "17 bytes were logged"
 diff - printed <<'END'
 17 bytes were logged

@@ -1,22 +1,14 @@
 #!/bin/sh
 # Checks that making a Scratch and writing a dump take only a little stack, whatever its size. No
 # claim can say that, but the release of a C library works out what its frames take.
-set -eu
+
+. test/setup.sh
+enter_project package
 
 limit=8192
 
-package=$PWD
-. test/readme_example.sh
-work=$(mktemp -d)
-trap 'rm -rf "$work"' EXIT
-cd "$work"
-stet new handler package empty
-cd handler
-stet add "$package" local/crashdump
-
 for size in 1 64 4096 65536; do
-  readme_example stet 4 | sed "s/Scratch<128>/Scratch<$size>/" > handler.stet
-  grep -q "Scratch<$size>" handler.stet
+  with_scratch "$size" handler.stet > handler.stet
   stet release handler.stet --lib c --target x86_64-linux-gnu -o "out/$size"
   used=$(sed -n 's/^#define handler_stet_own_stack //p' "out/$size/handler.h")
   echo "With Scratch<$size>, the handler takes $used bytes of stack, and the limit is $limit."
