@@ -21,7 +21,7 @@ These hold once a call has reached the package, with arguments that are valid St
 - A secret that's visible at a second address is saved from there, unless that is marked too. An item's tag, span, count and pointer are saved even if the bytes in that span are private.
 - A budget that's too small for the registers is refused, and the failure says how many bytes are needed. That depends only on how many registers there are and how wide they are, so it can be found before a device ships.
 - The red zone is saved from its far end. So with no more than `red_zone` bytes to spare, a dump has nothing at or above the stack pointer.
-- Any aligned word whose value is an address that may be saved counts as a pointer, apart from 0. Tag bits aren't stripped.
+- Any aligned word whose value is an address that may be saved counts as a pointer, apart from 0.
 - A word is only followed if all of its bytes can be saved. A pointer to private memory is saved as a value, but nothing near its target is saved on its account.
 - The top of the stack steps over bytes that can't be saved, and they don't count toward its `stack_bytes`. Below the stack, the top and a frame record only step over private bytes, and at any other they skip to the stack's lowest address.
 - The crashed stack below the stack pointer and its red zone is stale. It can be saved, but its words aren't followed, even if they're an item's. No other task's stack has a stale part.
@@ -35,5 +35,4 @@ These hold once a call has reached the package, with arguments that are valid St
 - A dump's map shows where private memory is, though not what it holds. Regions of one kind that touch share an entry in it, but each private span has its own.
 - Regions have to be in order of address, and apart. Private spans can be in any order, and can overlap.
 - A stack that goes past the machine's last address isn't cut down. So if its pointer is lost, its oldest frames are at addresses that are unmapped.
-- `read` takes exactly the bytes that were written, so padding has to be removed first.
 - `read` refuses a dump of version 1 as `not_a_dump`.

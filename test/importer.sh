@@ -18,7 +18,13 @@ for size in 3 100 128 4096; do
   echo "README.md's example, with Scratch<$size>"
   with_scratch "$size" first_dump.stet > src/main.stet
   expect_release "200003ff held 7"
+  readme_example first_dump.txt | diff - printed
 done
+
+echo "That example, changed as README.md says for a program that only panics explicitly"
+echo "must only panic explicitly" > src/main.stet
+readme_example first_dump.stet | sed 's/out\[\.\.size\]/out.first_items(size)/' >> src/main.stet
+expect_release "200003ff held 7"
 
 echo "README.md's example of items"
 readme_example items.stet > src/main.stet
@@ -30,7 +36,39 @@ memory at 20006840 is missing (not chosen)
 END
 
 echo "README.md's example of a list that's made at boot"
-readme_example boot_items.stet > src/main.stet
+cat > src/main.stet <<'END'
+import local/crashdump { Cpu, Item, Machine, Memory, Region, Scratch, Span, Words }
+
+END
+readme_example boot_items.stet >> src/main.stet
+cat >> src/main.stet <<'END'
+
+fn main() {
+  // What those words hold by the time of the crash.
+  var ram = List.filled(0x10000, u8(7))
+  ram.store_le32(0x800, 17)
+  ram.store_le32(0x900, 0x2000_6800)
+  regions = [Region { start: 0x2000_0000, bytes: ram }]
+  machine = Machine {
+    cpu: Cpu { words: Words { width: :bits32 }, stack_pointer: 0 },
+    registers: [0x2000_ff00],
+    stack: Span(0x2000_f000, 0x1000),
+    memory: Memory(regions, []),
+  }
+
+  var scratch = Scratch<128>(), out = [u8(0); 1024]
+  size = crashdump.write(machine, edit scratch, edit out, items: items)
+
+  // The receiver gets the values, and not their addresses.
+  for entry in crashdump.read(out[..size]).items {
+    match entry.kind {
+      :log(count) => Console.print("{count} bytes were logged")  // 17 bytes were logged
+      :task(pointer) => Console.print("task at {pointer.hex(8)}")  // task at 20006800
+      :block => {}
+    }
+  }
+}
+END
 expect_release "17 bytes were logged"
 diff - printed <<'END'
 17 bytes were logged
