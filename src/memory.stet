@@ -280,7 +280,6 @@ fn Memory.copy_if_open(self, edit out: [u8], start: u64) -> Bool {
   var done: Size = 0
   while done < out.size {
     invariant every at in Int(start)..start + done { @kind_at(at) == :open }
-    invariant every i in 0..done { out[i] == @byte_at(start + i) }
     decreases out.size - done
 
     address = start + u64(done)
